@@ -1,0 +1,36 @@
+// The roller's size, and the limits that a layout on it has to keep. Lengths are in millimetres.
+//
+// On the unrolled surface, x runs across the sheet of dough and y runs around the roller. Only y
+// wraps.
+
+// The whole surface is examined after each edit, one square millimetre at a time, so the sizes need
+// a bound. These are beyond the widest biscuit ovens.
+pub const max_length = 2000
+pub const max_clearance = 20
+pub const max_lanes = 100
+
+pub type Length = Int where 1 <= it <= max_length
+pub type Clearance = Int where 0 <= it <= max_clearance
+pub type LaneCount = Int where 1 <= it <= max_lanes
+
+pub data Roller {
+  width: Length = 300,
+  circumference: Length = 240,
+  // The least distance from a cutter to another, or to a side of the sheet.
+  gap: Clearance = 3,
+  // Scrap that's narrower than this is likely to tear.
+  strand: Clearance = 4,
+  lanes: LaneCount = 4,
+}
+
+// Returns the row of the roller that cuts row `y` of the endless sheet.
+pub fn Roller.wrap(self, y: Int) -> Size {
+  claim result < @circumference
+
+  y.floor_mod(@circumference)
+}
+
+test "what leaves the top comes back at the bottom" {
+  roller = Roller { circumference: 100 }
+  expect [-1, 0, 99, 100, 250].map(y => roller.wrap(y)) == [99, 0, 99, 0, 50]
+}
