@@ -1,0 +1,18 @@
+// Small shapes for the tests of several modules.
+import ./stamp { Side, Stamp }
+
+// Reads a picture whose rows are separated by spaces.
+pub fn drawn(picture: Str) -> Stamp {
+  Stamp.of_picture(picture.words().map(row => "{row}")) catch e { panic("{e.message}") }
+}
+
+pub fn block(width: Side, height: Side) -> Stamp {
+  Stamp.of_squares(width, height, (_, _) => true) else panic("a block has a square")
+}
+
+// Any squares of a 4 by 4 board, one for each bit.
+pub type Doodle = u16 where it > 0
+
+pub fn doodle(bits: Doodle) -> Stamp {
+  Stamp.of_squares(4, 4, (x, y) => ((bits >> (y * 4 + x)) & 1) == 1) else panic("a bit is set")
+}
