@@ -1,4 +1,5 @@
 // Small shapes for the tests of several modules.
+import ./cutter { Coordinate, Cutter }
 import ./stamp { Side, Stamp }
 
 // Reads a picture whose rows are separated by spaces.
@@ -15,4 +16,16 @@ pub type Doodle = u16 where it > 0
 
 pub fn doodle(bits: Doodle) -> Stamp {
   Stamp.of_squares(4, 4, (x, y) => ((bits >> (y * 4 + x)) & 1) == 1) else panic("a bit is set")
+}
+
+pub fn at(shape: Stamp, left: Coordinate, top: Coordinate) -> Cutter {
+  Cutter { stamp: Frozen.of(shape), left, top }
+}
+
+// Generated cutters are kept close together, on a small roller, so that they often meet.
+pub type Small = Int where 0 <= it <= 11
+pub data Placing { bits: Doodle, left: Small, top: Small }
+
+pub fn placed(placings: [Placing], circumference: Int) -> List<Cutter> {
+  placings.first_items(8).map(each => at(doodle(each.bits), each.left, each.top % circumference))
 }
