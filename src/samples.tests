@@ -1,5 +1,8 @@
 // Small shapes for the tests of several modules.
+import random
 import ./cutter { Coordinate, Cutter }
+import ./mask { Mask }
+import ./roller { Length }
 import ./stamp { Side, Stamp }
 
 // Reads a picture whose rows are separated by spaces.
@@ -28,4 +31,21 @@ pub data Placing { bits: Doodle, left: Small, top: Small }
 
 pub fn placed(placings: [Placing], circumference: Int) -> List<Cutter> {
   placings.first_items(8).map(each => at(doodle(each.bits), each.left, each.top % circumference))
+}
+
+// Reads a whole roller's scrap from a picture, which has # for biscuit and a space between rows.
+pub fn scrap_in(picture: Str) -> Mask {
+  rows = picture.words().list()
+  squares = rows.flat_map(row => row.bytes.map(square => square != '#'))
+  Mask { width: rows[0].size, circumference: rows.size, squares }
+}
+
+// Makes a small mask, in which about two thirds of the squares are scrap.
+pub fn speckled(width: Length, circumference: Length, seed: u64) -> Mask {
+  var rng = random.new(seed)
+  Mask {
+    width,
+    circumference,
+    squares: List.filled_by(width * circumference, _ => rng.below(3) > 0),
+  }
 }
