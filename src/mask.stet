@@ -1,6 +1,7 @@
 // A set of squares on the roller's surface, such as its scrap.
 import ./cutter { Cutter }
 import ./roller { Length, Roller, max_length }
+import ./stamp { Span }
 
 // Squares are numbered row by row, so the one at (x, y) is `y * width + x`.
 pub type Square = Int where 0 <= it < max_length * max_length
@@ -8,19 +9,64 @@ pub type Square = Int where 0 <= it < max_length * max_length
 pub data Mask { width: Length, circumference: Length, squares: List<Bool> }
   where squares.size == width * circumference
 
+// The span in row `y` of the cutter's stamp takes this square of the roller.
+pub spec fn span_cuts(roller: Roller, cutter: Cutter, y: Int, span: Span, square: Int) -> Bool {
+  start = (cutter.top + y).floor_mod(roller.circumference) * roller.width + cutter.left
+  start + span.start <= square < start + span.end
+}
+
+pub spec fn cuts(roller: Roller, cutter: Cutter, square: Int) -> Bool {
+  any y in 0..cutter.stamp.rows.size {
+    any span in cutter.stamp.rows[y] { span_cuts(roller, cutter, y, span, square) }
+  }
+}
+
 // Returns the squares that no cutter cuts.
 pub fn scrap_of(roller: Roller, cutters: [Cutter]) -> Mask {
   require every cutter in cutters { cutter.right() <= roller.width }
+  claim result.width == roller.width and result.circumference == roller.circumference
+  claim every square, is_scrap in result.squares {
+    is_scrap == not any cutter in cutters { cuts(roller, cutter, square) }
+  }
 
   var squares = List.filled(roller.width * roller.circumference, true)
-  for cutter in cutters {
-    for y, row in cutter.stamp.rows {
-      start = roller.wrap(cutter.top + y) * roller.width + cutter.left
-      for span in row {
-        for square in start + span.start..start + span.end { squares[square] = false }
-      }
+  for index, cutter in cutters {
+    invariant squares.size == roller.width * roller.circumference
+    invariant every square, is_scrap in squares {
+      is_scrap == not any done in cutters[..index] { cuts(roller, done, square) }
     }
+
+    cut_out(roller, cutter, edit squares)
   }
 
   Mask { width: roller.width, circumference: roller.circumference, squares }
+}
+
+fn cut_out(roller: Roller, cutter: Cutter, edit squares: [Bool]) {
+  claim every square, is_scrap in squares {
+    is_scrap == ((old squares)[square] and not cuts(roller, cutter, square))
+  }
+
+  for y, row in cutter.stamp.rows {
+    invariant every square, is_scrap in squares {
+      is_scrap
+        == ((old squares)[square] and not any done in 0..y {
+          any span in cutter.stamp.rows[done] { span_cuts(roller, cutter, done, span, square) }
+        })
+    }
+
+    cut_out_row(roller.wrap(cutter.top + y) * roller.width + cutter.left, row, edit squares)
+  }
+}
+
+fn cut_out_row(start: Size, row: [Span], edit squares: [Bool]) {
+  claim every square, is_scrap in squares {
+    is_scrap
+      == ((old squares)[square]
+        and not any span in row { start + span.start <= square < start + span.end })
+  }
+
+  for span in row {
+    for square in start + span.start..start + span.end { squares[square] = false }
+  }
 }

@@ -3,6 +3,8 @@
 // Squares are connected by their sides, since dough that only meets at a corner doesn't hold. A
 // region is endless if you can walk from one of its squares to the same square in another turn.
 // It isn't enough to touch both the top and the bottom, as a loose scrap on the wraparound does.
+part proofs/regions
+
 import ./mask { Mask, Square }
 
 pub data Region { first: Square, area: Size, is_endless: Bool }
@@ -12,7 +14,12 @@ pub const no_region = -1
 // `labels` has each square's position in `all`, or `no_region` if it isn't in the mask.
 pub data Regions { labels: List<i32>, all: List<Region> }
 
-type Direction = left | right | up | down
+table Direction | across: Int | along: Int {
+  left          | -1          | 0
+  right         | 1           | 0
+  up            | 0           | -1
+  down          | 0           | 1
+}
 
 // Returns the next square that way, or -1 at a side of the sheet.
 fn neighbour(mask: Mask, square: Square, direction: Direction) -> Int {
@@ -38,13 +45,101 @@ fn crossing(mask: Mask, square: Square, direction: Direction) -> Int {
   }
 }
 
+// The walks below share those two functions with the code, so this ties them to the sheet: a step
+// moves exactly one millimetre that way, and only a side of the sheet stops it.
+pub proof fn steps_follow_the_sheet(mask: Mask, square: Square, direction: Direction) {
+  require square < mask.squares.size
+
+  spec x = square % mask.width + direction.across
+  spec y = square / mask.width + direction.along
+  spec row = y - crossing(mask, square, direction) * mask.circumference
+  claim 0 <= row < mask.circumference
+  claim neighbour(mask, square, direction)
+    == if 0 <= x < mask.width { row * mask.width + x } else { -1 }
+}
+
+// A whole number of any size.
+spec data Count { value: Int }
+
+spec fn is_in(mask: Mask, square: Int) -> Bool {
+  0 <= square < mask.squares.size and mask.squares[square]
+}
+
+// A walk of so many steps stays in the mask, and leads from one square to another that's `turns`
+// turns further along the sheet.
+spec fn walks(mask: Mask, from: Int, to: Int, turns: Int, steps: Int) -> Bool {
+  decreases steps
+
+  if not is_in(mask, from) { return false }
+  if steps <= 0 { return from == to and turns == 0 }
+  any direction: Direction {
+    walks(
+      mask,
+      neighbour(mask, from, direction),
+      to,
+      turns - crossing(mask, from, direction),
+      steps - 1,
+    )
+  }
+}
+
+spec fn leads(mask: Mask, from: Int, to: Int, turns: Int) -> Bool {
+  any steps: Count { walks(mask, from, to, turns, steps.value) }
+}
+
+// The square is connected to itself in another turn, and so in endlessly many.
+pub spec fn continues(mask: Mask, square: Int) -> Bool {
+  any turns: Count {
+    turns.value != 0 and leads(mask, square, square, turns.value)
+  }
+}
+
+pub spec fn is_labelled_endless(labels: [i32], all: [Region], square: Int) -> Bool {
+  0 <= square < labels.size and 0 <= labels[square] < all.size and all[labels[square]].is_endless
+}
+
 pub fn find(mask: Mask) -> Regions {
+  claim result.labels.size == mask.squares.size
+  claim every square, label in result.labels {
+    no_region <= label < result.all.size and (label != no_region) == mask.squares[square]
+  }
+
+  claim every square in 0..mask.squares.size {
+    is_labelled_endless(result.labels, result.all, square) == continues(mask, square)
+  }
+
   var labels = List.filled(mask.squares.size, i32(no_region)), all = List<Region>()
   var turns = List.filled(mask.squares.size, i32(0))
   for square, is_in_mask in mask.squares {
+    invariant labels.size == mask.squares.size and turns.size == mask.squares.size
+    invariant every label in labels { no_region <= label < all.size }
+    invariant every each in 0..square {
+      if mask.squares[each] { labels[each] != no_region }
+    }
+
+    invariant every each, label in labels {
+      if label != no_region {
+        mask.squares[each] and leads(mask, all[label].first, each, turns[each])
+      }
+    }
+
+    invariant every each, label in labels {
+      if label != no_region { is_settled(mask, labels, turns, each, all[label].is_endless) }
+    }
+
+    invariant every region in all {
+      if region.is_endless { continues(mask, region.first) }
+    }
+
     if is_in_mask and labels[square] == no_region {
       all.push(flood(mask, square, i32(all.size), edit labels, edit turns))
     }
+  }
+
+  prove every square in 0..mask.squares.size {
+    is_labelled_endless(labels, all, square) == continues(mask, square)
+  } by {
+    labels_are_right(mask, labels, turns, all, square)
   }
 
   Regions { labels, all }
@@ -53,20 +148,101 @@ pub fn find(mask: Mask) -> Regions {
 // Labels every square that's connected to `first`, and notes in which turn it was reached. Reaching
 // a square in two different turns shows that the region is endless.
 fn flood(mask: Mask, first: Square, label: i32, edit labels: [i32], edit turns: [i32]) -> Region {
+  proved require labels.size == mask.squares.size, turns.size == mask.squares.size, label >= 0
+  proved require is_in(mask, first), labels[first] == no_region
+  proved require every each, earlier in labels {
+    earlier < label
+      and if earlier != no_region {
+        mask.squares[each] and is_settled(mask, labels, turns, each, true)
+      }
+  }
+
+  claim result.first == first and labels[first] == label
+  claim every each, now in labels {
+    if (old labels)[each] != no_region {
+      now == (old labels)[each] and turns[each] == (old turns)[each]
+    } else {
+      now == no_region or now == label
+    }
+  }
+
+  claim every each, now in labels {
+    if now == label {
+      mask.squares[each]
+        and leads(mask, first, each, turns[each])
+        and is_settled(mask, labels, turns, each, result.is_endless)
+    }
+  }
+
+  claim if result.is_endless { continues(mask, first) }
+
   var waiting: List<Square> = [first], area = 0, is_endless = false
+  proof staying_put(mask, first)
   labels[first] = label
   turns[first] = 0
   while waiting.pop() is some(square) {
+    invariant labels[first] == label
+    invariant every each, now in labels {
+      if (old labels)[each] != no_region {
+        now == (old labels)[each] and turns[each] == (old turns)[each]
+      } else {
+        now == no_region or now == label
+      }
+    }
+
+    invariant every each, now in labels {
+      if now == label { mask.squares[each] and leads(mask, first, each, turns[each]) }
+    }
+
+    invariant every each in waiting { each < labels.size and labels[each] == label }
+    invariant every each, now in labels {
+      if now == label {
+        waiting.has(each) or is_settled(mask, labels, turns, each, is_endless)
+      }
+    }
+
+    invariant if is_endless { continues(mask, first) }
+
     area += 1
-    for direction in Direction.all {
+    for index, direction in Direction.all {
+      invariant labels[first] == label and labels[square] == label
+      invariant every each, now in labels {
+        if (old labels)[each] != no_region {
+          now == (old labels)[each] and turns[each] == (old turns)[each]
+        } else {
+          now == no_region or now == label
+        }
+      }
+
+      invariant every each, now in labels {
+        if now == label { mask.squares[each] and leads(mask, first, each, turns[each]) }
+      }
+
+      invariant every each in waiting { each < labels.size and labels[each] == label }
+      invariant every each, now in labels {
+        if now == label {
+          each == square or waiting.has(each) or is_settled(mask, labels, turns, each, is_endless)
+        }
+      }
+
+      invariant every done in 0..index {
+        agrees(mask, labels, turns, square, Direction.all[done], is_endless)
+      }
+
+      invariant if is_endless { continues(mask, first) }
+
       next = neighbour(mask, square, direction)
       if next < 0 or not mask.squares[next] { continue }
       turn = turns[square] + crossing(mask, square, direction)
+      proof one_step_more(mask, first, square, turns[square], direction)
+      proof steps_reverse(mask, square, direction)
+      prove labels[next] == no_region or labels[next] == label
       if labels[next] == no_region {
         labels[next] = label
         turns[next] = i32(turn)
         waiting.push(next)
       } else if turns[next] != turn {
+        proof two_ways_there(mask, first, next, turn, turns[next])
         is_endless = true
       }
     }
