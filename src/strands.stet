@@ -1,0 +1,172 @@
+// Finds the strands of the web that are likely to tear.
+//
+// A strand is where a straight line across the web, from one edge to another, is shorter than the
+// strand width. The sides of the sheet count as edges. Any corner has such lines too, so a line
+// only counts if its ends are a long way apart along the edge, or are on different edges.
+import ./mask { Mask, Square }
+import ./regions
+import ./roller { Clearance }
+
+// `width_squared` is the square of its width at `narrowest`.
+pub data Strand { narrowest: Square, width_squared: Size }
+
+// `squares` are those that any of the lines pass through.
+pub data Strands { squares: Mask, all: List<Strand> }
+
+// The ends of a line are in one corner if the edge joins them within this many strand widths. That
+// lets off a right-angled notch, but not a slot or a wedge that's sharper than about 40 degrees.
+const corner_size = 3
+
+const not_thin = u16.max_value()
+
+pub fn find(web: Mask, strand_width: Clearance) -> Strands {
+  widths = thin_widths(web, strand_width)
+  squares = Mask {
+    width: web.width,
+    circumference: web.circumference,
+    squares: widths.map(width => width != not_thin),
+  }
+
+  found = regions.find(squares)
+  var narrowest = found.all.map(region => region.first)
+  for square, label in found.labels {
+    if label != regions.no_region and widths[square] < widths[narrowest[label]] {
+      narrowest[label] = square
+    }
+  }
+
+  all = narrowest.map(square => Strand { narrowest: square, width_squared: widths[square] })
+  Strands { squares, all }
+}
+
+// Returns, for each square, the squared length of the shortest line that makes it part of a strand.
+fn thin_widths(web: Mask, strand_width: Clearance) -> List<u16> {
+  reach = corner_size * strand_width
+  sheet = Sheet.new(web, reach + 2)
+  lines = short_lines(strand_width, sheet.stride)
+  var widths = List.filled(web.squares.size, not_thin)
+  var corner = Corner { has: List.filled(sheet.places.size, false) }
+  for y in 0..web.circumference {
+    for start in sheet.place(-1, y)..sheet.place(web.width + 1, y) {
+      if sheet.places[start] != :edge { continue }
+      for line in lines {
+        if not sheet.is_crossed_by(start, line) { continue }
+        if corner.places.is_empty() { corner.follow_edge(sheet, start, reach) }
+        if corner.has[start + line.end] { continue }
+        for offset in line.touched {
+          if sheet.places[start + offset] == :web {
+            edit width = widths[sheet.square_at(web, start + offset)]
+            width = min(width, line.width_squared)
+          }
+        }
+      }
+
+      corner.clear()
+    }
+  }
+
+  widths
+}
+
+// An `edge` isn't web, but touches it.
+type Place = web | edge | solid
+
+// One turn of the web, with a border that holds the turns before and after it, and solid ground
+// beyond its sides. So a nearby place is always at a fixed offset.
+type Sheet { places: List<Place>, stride: Size, border: Size, around: [Int; 8] }
+
+fn Sheet.new(web: Mask, border: Size) -> Sheet {
+  stride = web.width + 2 * border
+  around = [-stride - 1, -stride, -stride + 1, -1, 1, stride - 1, stride, stride + 1]
+  var places = List.filled(stride * (web.circumference + 2 * border), Place.solid)
+  for row in 0..web.circumference + 2 * border {
+    first = (row - border).floor_mod(web.circumference) * web.width
+    for x, is_web in web.squares[first..first + web.width] {
+      if is_web { places[row * stride + border + x] = :web }
+    }
+  }
+
+  for place in stride + 1..places.size - stride - 1 {
+    if places[place] != :web { continue }
+    for offset in around {
+      if places[place + offset] == :solid { places[place + offset] = :edge }
+    }
+  }
+
+  Sheet { places, stride, border, around }
+}
+
+fn Sheet.place(self, x: Int, y: Int) -> Int { (y + @border) * @stride + x + @border }
+
+fn Sheet.square_at(self, web: Mask, place: Int) -> Square {
+  (place / @stride - @border).floor_mod(web.circumference) * web.width + place % @stride - @border
+}
+
+fn Sheet.is_crossed_by(self, start: Int, line: Line) -> Bool {
+  @places[start + line.end] == :edge and line.between.all(offset => @places[start + offset] == :web)
+}
+
+// A straight line from one square to another, as offsets from the first. `between` may go
+// diagonally, and `touched` fills in its steps.
+type Line { end: Int, between: List<Int>, touched: List<Int>, width_squared: u16 }
+
+// Returns the lines between squares that are apart, but by less than the strand width. Each is
+// listed from one end only.
+fn short_lines(strand_width: Clearance, stride: Size) -> List<Line> {
+  var lines = List<Line>()
+  for down in 0..=strand_width {
+    for right in -strand_width..=strand_width {
+      width_squared = max(right.abs() - 1, 0).pow(2) + max(down - 1, 0).pow(2)
+      if (down == 0 and right < 0) or not 0 < width_squared < strand_width.pow(2) { continue }
+
+      steps = max(right.abs(), down)
+      points = List.filled_by(steps + 1, step => {
+        ((2 * right * step + steps).floor_div(2 * steps), (2 * down * step + steps) / (2 * steps))
+      })
+
+      between = points[1..steps].map(((x, y)) => y * stride + x)
+      var touched = copy between
+      for step in 0..steps {
+        (from, to) = (points[step], points[step + 1])
+        touched.push_unique(from.1 * stride + to.0)
+        touched.push_unique(to.1 * stride + from.0)
+      }
+
+      lines.push(Line {
+        end: down * stride + right,
+        between,
+        touched,
+        width_squared: u16(width_squared),
+      })
+    }
+  }
+
+  lines
+}
+
+// The edge places that are near one of them, going along the edge.
+type Corner { places: List<Int> = [], has: List<Bool> }
+
+fn Corner.follow_edge(edit self, sheet: Sheet, start: Int, steps: Size) {
+  @places.push(start)
+  @has[start] = true
+  var done = 0
+  for _ in 0..steps {
+    reached = @places.size
+    for index in done..reached {
+      for offset in sheet.around {
+        next = @places[index] + offset
+        if sheet.places[next] == :edge and not @has[next] {
+          @has[next] = true
+          @places.push(next)
+        }
+      }
+    }
+
+    done = reached
+  }
+}
+
+fn Corner.clear(edit self) {
+  while @places.pop() is some(place) { @has[place] = false }
+}

@@ -1,0 +1,86 @@
+import ./cutter { Cutter }
+import ./roller { Roller }
+import ./samples { Small, at, block, drawn, scrap_in, speckled }
+import ./spacing
+import ./stamp { Stamp }
+
+const roller_50 = Roller { width: 50, circumference: 50 }
+
+fn widths_squared(cutters: [Cutter], strand_width: Clearance) -> List<Int> {
+  find(mask.scrap_of(roller_50, cutters), strand_width).all.map(strand => strand.width_squared)
+}
+
+// Shows the strands as !.
+fn marked(picture: Str, strand_width: Clearance) -> Text {
+  web = scrap_in(picture)
+  thin = find(web, strand_width).squares
+  var shown = ""
+  for square, is_web in web.squares {
+    if square > 0 and square % web.width == 0 { shown.push(' ') }
+    shown.push(if thin.squares[square] { '!' } else if is_web { '.' } else { '#' })
+  }
+
+  shown
+}
+
+test "the scrap between two cutters is a strand if it's under the width, at any place around" {
+  top = each(0..50)
+  first = at(block(10, 10), 20, top)
+  expect widths_squared([first, at(block(10, 10), 20, (top + 13) % 50)], 4) == [9]
+  expect widths_squared([first, at(block(10, 10), 20, (top + 14) % 50)], 4).is_empty()
+}
+
+test "a strand can be along a side of the sheet, or between a cutter's own cuts" {
+  expect widths_squared([at(block(10, 10), 2, 5)], 4) == [4]
+  expect widths_squared([at(block(10, 10), 37, 5)], 4) == [9]
+  expect widths_squared([at(block(10, 49), 20, 5)], 4) == [1]
+  expect widths_squared([at(block(42, 10), 4, 5)], 4).is_empty()
+}
+
+test "two points that nearly meet leave a strand" {
+  expect widths_squared([at(block(1, 1), 20, 20), at(block(1, 1), 24, 23)], 4) == [13]
+}
+
+test "a square notch or a curve is no strand, but a deep slot is" {
+  ell = Stamp.of_squares(30, 30, (x, y) => x < 10 or y < 10) else panic("it's drawn")
+  disc = Stamp.of_squares(31, 31, (x, y) => (x - 15).pow(2) + (y - 15).pow(2) < 230)
+    else panic("it's drawn")
+  fork = Stamp.of_squares(30, 30, (x, y) => y > 20 or x is not 14 | 15) else panic("it's drawn")
+  expect widths_squared([at(ell, 10, 40)], each(0..=10)).is_empty()
+  expect widths_squared([at(disc, 10, 40)], 9).is_empty()
+  expect widths_squared([at(fork, 10, 40)], 4) == [4]
+}
+
+test "the strand's own squares are marked" {
+  expect marked("......... ......... ..##.##.. ..##.##.. ......... .........", 2)
+    == "......... ......... ..##!##.. ..##!##.. ......... ........."
+}
+
+test "two separate cutters have a strand exactly when they're closer than the width" (
+  right: Small,
+  down: Small,
+  room: Small,
+) {
+  diamond = drawn("..#.. .###. ##### .###. ..#..")
+  (a, b) = (at(diamond, 20, 44), at(diamond.turned(), 14 + right, (44 + down) % 50))
+  if spacing.cutters_clash(a, b, false, 50, 1) { return }
+  expect widths_squared([a, b], room).is_empty() != spacing.cutters_clash(a, b, false, 50, room)
+}
+
+fn rolled(web: Mask, rows: Size) -> Mask {
+  split = rows % web.circumference * web.width
+  Mask { ..web, squares: web.squares[split..] + web.squares[..split] }
+}
+
+test "the strands are in the web, and roll around with it" (
+  across: Small,
+  around: Small,
+  rows: Small,
+  room: Small,
+  seed: u64,
+) {
+  web = speckled(across + 1, around + 1, seed)
+  thin = find(web, room / 2).squares
+  for square, is_thin in thin.squares { expect web.squares[square] or not is_thin }
+  expect find(rolled(web, rows), room / 2).squares == rolled(thin, rows)
+}
