@@ -1,8 +1,10 @@
 // Small shapes for the tests of several modules.
 import random
 import ./cutter { Coordinate, Cutter }
+import ./layout { Layout, Piece }
 import ./mask { Mask }
-import ./roller { Length }
+import ./roller { Length, Roller }
+import ./shape { Shape }
 import ./stamp { Side, Stamp }
 
 // Reads a picture whose rows are separated by spaces.
@@ -48,4 +50,31 @@ pub fn speckled(width: Length, circumference: Length, seed: u64) -> Mask {
     circumference,
     squares: List.filled_by(width * circumference, _ => rng.below(3) > 0),
   }
+}
+
+pub fn named(name: Str, stamp: Stamp) -> Shape {
+  Shape.new(name, stamp) catch e { panic("{e.message}") }
+}
+
+// Returns an empty roller, 100 mm each way, whose shapes are a 20 mm Square, a Bar of 40 by 10 mm,
+// and a 20 mm Frame with a 10 mm hole.
+pub fn workshop() -> Layout {
+  frame = Stamp.of_squares(20, 20, (x, y) => x is not 5..=14 or y is not 5..=14)
+    else panic("it has a rim")
+  var layout = Layout.new(Roller { width: 100, circumference: 100 }, named("Square", block(20, 20)))
+  for shape in [named("Bar", block(40, 10)), named("Frame", frame)] {
+    layout.add_shape(shape) catch e { panic("{e.message}") }
+  }
+
+  layout
+}
+
+// Returns the workshop with a piece for each shape, x and y.
+pub fn workshop_with(pieces: [(Size, Int, Int)]) -> Layout {
+  var layout = workshop()
+  for (shape, x, y) in pieces {
+    layout.add_piece(Piece { shape, x, y }) catch e { panic("{e.message}") }
+  }
+
+  layout
 }

@@ -1,0 +1,105 @@
+// What the technician designs: a roller, the shapes for it, and the pieces placed on it.
+//
+// Pieces may overlap or be too close while they're being arranged, but each is always wholly
+// between the sides of the sheet.
+import ./cutter { Cutter }
+import ./roller { Roller }
+import ./shape { Orientation, Shape }
+
+// `shape` is a position in the layout's shapes. (x, y) is the middle of the piece's bounds, so that
+// it stays in place when it's turned or redrawn.
+pub data Piece { shape: Size, x: Int, y: Int, orientation: Orientation = Orientation {} }
+
+pub type Layout {
+  pub readonly roller: Roller,
+  pub readonly shapes: List<Shape>,
+  pub readonly pieces: List<Piece> = [],
+} where not shapes.is_empty()
+
+pub Layout is Equal
+
+// A change that's refused leaves the layout as it was.
+pub table Refusal | message: LogLine {
+  too_wide        | "That would make a piece wider than the roller."
+  piece_outside   | "That would leave a piece beyond the side of the roller."
+  name_taken      | "Another shape has that name."
+  shape_in_use    | "Remove this shape's pieces first."
+  last_shape      | "A layout needs at least one shape."
+}
+
+pub fn Layout.new(roller: Roller, take first_shape: Shape) -> Layout {
+  Layout { roller, shapes: [first_shape] }
+}
+
+pub fn Layout.cutter(self, piece: Piece) -> Cutter {
+  stamp = @shapes[piece.shape].stamp(piece.orientation)
+  Cutter { left: piece.x - stamp.width / 2, top: @roller.wrap(piece.y - stamp.height() / 2), stamp }
+}
+
+pub fn Layout.cutters(self) -> List<Cutter> { @pieces.map(piece => @cutter(piece)) }
+
+// Returns the piece wrapped around the roller, and pushed in from the sides if it sticks out.
+pub fn Layout.fitted(self, piece: Piece) -> Piece {
+  width = @shapes[piece.shape].stamp(piece.orientation).width
+  if width > @roller.width { fail Refusal.too_wide }
+  x = piece.x.clamp(width / 2, @roller.width - width + width / 2)
+  Piece { ..piece, x, y: @roller.wrap(piece.y) }
+}
+
+pub fn Layout.add_piece(edit self, piece: Piece) { @pieces.push(@fitted(piece)) }
+
+pub fn Layout.set_piece(edit self, index: Size, piece: Piece) { @pieces[index] = @fitted(piece) }
+
+pub fn Layout.remove_piece(edit self, index: Size) { _ = @pieces.remove(index) }
+
+pub fn Layout.clear_pieces(edit self) { @pieces.clear() }
+
+// Returns the piece that cuts this square, or else one whose bounds hold it, such as a ring around
+// it. Of several, it's the one whose middle is nearest.
+pub fn Layout.piece_at(self, x: Int, y: Int) -> Size? {
+  var found = List<(Bool, Int, Size)>()
+  for index, piece in @pieces {
+    cutter = @cutter(piece)
+    row = @roller.wrap(y - cutter.top)
+    if cutter.left <= x < cutter.right() and row < cutter.stamp.height() {
+      distance = (x - piece.x).pow(2) + (row - cutter.stamp.height() / 2).pow(2)
+      found.push((not cutter.stamp.covers(x - cutter.left, row), distance, index))
+    }
+  }
+
+  found.min().map(best => best.2)
+}
+
+// The pieces stay where they are, and any beyond a shorter circumference wrap around.
+pub fn Layout.set_roller(edit self, roller: Roller) {
+  if @cutters().any(cutter => cutter.right() > roller.width) { fail Refusal.piece_outside }
+  @roller = roller
+  for edit piece in @pieces { piece.y = roller.wrap(piece.y) }
+}
+
+pub fn Layout.find_shape(self, name: Str) -> Size? {
+  @shapes.find_where(shape => shape.name == name)
+}
+
+pub fn Layout.add_shape(edit self, take shape: Shape) {
+  if @find_shape(shape.name) is not none { fail Refusal.name_taken }
+  @shapes.push(shape)
+}
+
+// Every piece of the old shape takes the new one.
+pub fn Layout.set_shape(edit self, index: Size, take shape: Shape) {
+  if @find_shape(shape.name) is some(other) and other != index { fail Refusal.name_taken }
+  var changed = Layout { roller: @roller, shapes: @shapes }
+  changed.shapes[index] = shape
+  for piece in @pieces { changed.add_piece(piece) }
+  self = changed
+}
+
+pub fn Layout.remove_shape(edit self, index: Size) {
+  if @pieces.any(piece => piece.shape == index) { fail Refusal.shape_in_use }
+  if @shapes.size == 1 { fail Refusal.last_shape }
+  _ = @shapes.remove(index)
+  for edit piece in @pieces {
+    if piece.shape > index { piece.shape -= 1 }
+  }
+}

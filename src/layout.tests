@@ -1,0 +1,48 @@
+import ./samples { block, named, workshop, workshop_with }
+
+test "a piece wraps around the roller, and stops at its sides" (
+  x: i16,
+  y: i16,
+  orientation: Orientation,
+) {
+  var layout = workshop()
+  layout.add_piece(Piece { shape: 1, x, y, orientation })
+  expect layout.cutters()[0].margin(layout.roller) >= 0
+  expect layout.pieces[0].y == Int(y).floor_mod(100)
+  expect layout.pieces[0].x == x or layout.cutters()[0].margin(layout.roller) == 0
+}
+
+test "a piece is found on both sides of the wraparound, and through its hole" {
+  layout = workshop_with([(0, 20, 0), (2, 60, 50)])
+  expect layout.piece_at(10, 90) == 0 and layout.piece_at(29, 9) == 0
+  expect layout.piece_at(30, 9) is none and layout.piece_at(29, 10) is none
+  expect layout.piece_at(60, 50) == 1
+}
+
+test "the roller can't shrink past a piece's side, but can shrink around" {
+  var layout = workshop_with([(0, 50, 90)])
+  expect layout.set_roller(Roller { width: 59 }) fails :piece_outside
+  expect layout == workshop_with([(0, 50, 90)])
+  layout.set_roller(Roller { width: 60, circumference: 80 })
+  expect layout.pieces == [Piece { shape: 0, x: 50, y: 10 }]
+}
+
+test "redrawing a shape changes its pieces, unless they wouldn't fit" {
+  var layout = workshop_with([(0, 10, 50)])
+  expect layout.set_shape(0, named("Square", block(101, 5))) fails :too_wide
+  expect layout.set_shape(0, named("Bar", block(5, 5))) fails :name_taken
+  expect layout == workshop_with([(0, 10, 50)])
+  layout.set_shape(0, named("Square", block(30, 30)))
+  expect layout.pieces == [Piece { shape: 0, x: 15, y: 50 }]
+}
+
+test "removing a shape leaves the other pieces as they were" {
+  var layout = workshop_with([(2, 50, 50)])
+  before = layout.cutters()
+  expect layout.remove_shape(2) fails :shape_in_use
+  layout.remove_shape(0)
+  layout.remove_shape(0)
+  expect layout.cutters() == before
+  layout.clear_pieces()
+  expect layout.remove_shape(0) fails :last_shape
+}
