@@ -254,3 +254,8 @@ fn flood(mask: Mask, first: Square, label: i32, edit labels: [i32], edit turns: 
 pub fn Regions.is_endless(self, square: Square) -> Bool {
   @labels[square] != no_region and @all[@labels[square]].is_endless
 }
+
+// Returns the part of the mask that's in endless regions.
+pub fn Regions.endless_squares(self, mask: Mask) -> Mask {
+  Mask { ..mask, squares: List.filled_by(mask.squares.size, square => @is_endless(square)) }
+}

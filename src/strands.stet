@@ -10,8 +10,8 @@ import ./roller { Clearance }
 // `width_squared` is the square of its width at `narrowest`.
 pub data Strand { narrowest: Square, width_squared: Size }
 
-// `squares` are those that any of the lines pass through.
-pub data Strands { squares: Mask, all: List<Strand> }
+// `mask` has the squares that any of the lines pass through.
+pub data Strands { mask: Mask, all: List<Strand> }
 
 // The ends of a line are in one corner if the edge joins them within this many strand widths. That
 // lets off a right-angled notch, but not a slot or a wedge that's sharper than about 40 degrees.
@@ -21,13 +21,13 @@ const not_thin = u16.max_value()
 
 pub fn find(web: Mask, strand_width: Clearance) -> Strands {
   widths = thin_widths(web, strand_width)
-  squares = Mask {
+  thin = Mask {
     width: web.width,
     circumference: web.circumference,
     squares: widths.map(width => width != not_thin),
   }
 
-  found = regions.find(squares)
+  found = regions.find(thin)
   var narrowest = found.all.map(region => region.first)
   for square, label in found.labels {
     if label != regions.no_region and widths[square] < widths[narrowest[label]] {
@@ -36,7 +36,7 @@ pub fn find(web: Mask, strand_width: Clearance) -> Strands {
   }
 
   all = narrowest.map(square => Strand { narrowest: square, width_squared: widths[square] })
-  Strands { squares, all }
+  Strands { mask: thin, all }
 }
 
 // Returns, for each square, the squared length of the shortest line that makes it part of a strand.

@@ -13,7 +13,7 @@ fn widths_squared(cutters: [Cutter], strand_width: Clearance) -> List<Int> {
 // Shows the strands as !.
 fn marked(picture: Str, strand_width: Clearance) -> Text {
   web = scrap_in(picture)
-  thin = find(web, strand_width).squares
+  thin = find(web, strand_width).mask
   var shown = ""
   for square, is_web in web.squares {
     if square > 0 and square % web.width == 0 { shown.push(' ') }
@@ -80,7 +80,7 @@ test "the strands are in the web, and roll around with it" (
   seed: u64,
 ) {
   web = speckled(across + 1, around + 1, seed)
-  thin = find(web, room / 2).squares
+  thin = find(web, room / 2).mask
   for square, is_thin in thin.squares { expect web.squares[square] or not is_thin }
-  expect find(rolled(web, rows), room / 2).squares == rolled(thin, rows)
+  expect find(rolled(web, rows), room / 2).mask == rolled(thin, rows)
 }
