@@ -1,0 +1,93 @@
+// Puts a survey into words.
+import unicode
+import ./layout { Layout }
+import ./production { Load }
+import ./survey { Problem, Survey }
+
+// Returns the yield in tenths of a percent. It's rounded down, so 100% means no scrap at all.
+pub fn yield_tenths(found: Survey) -> Int {
+  found.dough.areas.product * 1000 / found.dough.fates.size
+}
+
+pub fn percent(tenths: Int) -> Text { "{tenths / 10}.{tenths % 10}%" }
+
+pub fn area(square_mm: Int) -> Text { "{square_mm.with_commas()} mm²" }
+
+pub fn web_verdict(found: Survey) -> Text {
+  dough = found.dough
+  if dough.areas.web + dough.areas.loose == 0 { return "No scrap is left" }
+  if dough.ribbon_count == 0 { return "No web continues" }
+  if dough.ribbon_count > 1 { return "Web is in {dough.ribbon_count} ribbons" }
+  if dough.depends_on_strands { return "Web may tear right across" }
+  if not dough.loose_scraps.is_empty() { return "Web leaves scrap behind" }
+  if not dough.strands.is_empty() { return "Web may tear in places" }
+  "Web lifts off whole"
+}
+
+pub fn describe(layout: Layout, problem: Problem) -> Text {
+  gap = layout.roller.gap
+  what = match problem.trouble {
+    :overlap(piece) => "{name_of(layout, piece)} overlaps another cut"
+    :too_close(piece) => "{name_of(layout, piece)} is under {gap} mm from another cut"
+    :near_side(piece) => "{name_of(layout, piece)} is under {gap} mm from the side"
+    :loose_scrap(size) => "{area(size)} of scrap stays behind"
+    :thin_strand(width_squared) => {
+      tenths = (width_squared * 100).isqrt()
+      "A strand {tenths / 10}.{tenths % 10} mm wide may tear"
+    }
+  }
+
+  "{what}, at {problem.x}, {problem.y}"
+}
+
+fn name_of(layout: Layout, piece: Size) -> Text { layout.shapes[layout.pieces[piece].shape].name }
+
+pub fn lines(layout: Layout, found: Survey) -> List<Text> {
+  (roller, areas) = (layout.roller, found.dough.areas)
+  var all: List<Text> = [
+    "Roller {roller.width} mm wide and {roller.circumference} mm around",
+    "Gap {roller.gap} mm, strand width {roller.strand} mm",
+    "",
+    "Yield {percent(yield_tenths(found))}",
+  ]
+
+  all.append(aligned([
+    ["Product", area(areas.product)],
+    ["Scrap in the web", area(areas.web)],
+    ["Scrap left behind", area(areas.loose)],
+    ["Whole surface", area(roller.width * roller.circumference)],
+  ]))
+
+  all.extend(["", "Mix per turn: {layout.pieces.size.with_noun("biscuit", "biscuits")}"])
+  mix = found.production.mix
+  all.append(
+    aligned(List.filled_by(mix.size, shape => load_row(layout.shapes[shape].name, mix[shape])))
+  )
+
+  all.extend(["", "Oven lanes per turn"])
+  lanes = found.production.lanes
+  all.append(aligned(List.filled_by(lanes.size, lane => load_row("Lane {lane + 1}", lanes[lane]))))
+
+  all.extend(["", web_verdict(found)])
+  for problem in found.problems { all.push("  {describe(layout, problem)}") }
+  all
+}
+
+fn load_row(title: Str, load: Load) -> List<Text> { [title, "{load.count}", area(load.area)] }
+
+// Indents the rows, with the first column to the left and the others to the right.
+fn aligned(rows: [List<Text>]) -> List<Text> {
+  widths = List.filled_by(
+    rows[0].size,
+    column => rows.map(row => unicode.display_width(row[column])).max() else 0,
+  )
+  rows.map(row => {
+    var line = ""
+    for column, cell in row {
+      padding = " ".repeat(widths[column] - unicode.display_width(cell))
+      line.add(if column == 0 { "  {cell}{padding}" } else { "  {padding}{cell}" })
+    }
+
+    line
+  })
+}

@@ -1,0 +1,66 @@
+import ./layout { Piece }
+import ./roller { Roller }
+import ./samples { block, named, workshop, workshop_with }
+
+fn report_on(layout: Layout) -> Text { lines(layout, survey.of(layout)).join("\n") }
+
+test "the report has the yield, the mix, the lanes and each problem" {
+  layout = workshop_with([(0, 12, 0), (0, 50, 95), (1, 50, 12), (2, 80, 50)])
+  expect report_on(layout) == """
+    Roller 100 mm wide and 100 mm around
+    Gap 3 mm, strand width 4 mm
+
+    Yield 15.0%
+      Product             1,500 mm²
+      Scrap in the web    8,400 mm²
+      Scrap left behind     100 mm²
+      Whole surface      10,000 mm²
+
+    Mix per turn: 4 biscuits
+      Square  2  800 mm²
+      Bar     1  400 mm²
+      Frame   1  300 mm²
+
+    Oven lanes per turn
+      Lane 1  1  400 mm²
+      Lane 2  0    0 mm²
+      Lane 3  2  800 mm²
+      Lane 4  1  300 mm²
+
+    Web leaves scrap behind
+      Square is under 3 mm from the side, at 12, 0
+      Square is under 3 mm from another cut, at 50, 95
+      Bar is under 3 mm from another cut, at 50, 12
+      100 mm² of scrap stays behind, at 75, 45
+      A strand 2.0 mm wide may tear, at 0, 0
+      A strand 2.0 mm wide may tear, at 39, 5
+    """
+}
+
+test "dough under two pieces counts once in the yield" {
+  text = report_on(workshop_with([(0, 50, 50), (0, 50, 50)]))
+  expect text.contains("Yield 4.0%") and text.contains("Square overlaps another cut, at 50, 50")
+}
+
+// Surveys one block in the middle of a 20 mm roller that asks for no gap.
+fn around_block(width: Int, height: Int) -> (Text, Bool) {
+  roller = Roller { width: 20, circumference: 20, gap: 0 }
+  var layout = Layout.new(roller, named("Block", block(width, height)))
+  layout.add_piece(Piece { shape: 0, x: 10, y: 0 }) catch e { panic("{e.message}") }
+  found = survey.of(layout)
+  (web_verdict(found), found.is_sound())
+}
+
+test "the verdict says what happens to the web" {
+  expect around_block(12, 16) == ("Web lifts off whole", true)
+  expect around_block(12, 18) == ("Web may tear in places", false)
+  expect around_block(14, 10) == ("Web may tear right across", false)
+  expect around_block(10, 20) == ("Web is in 2 ribbons", false)
+  expect around_block(20, 10) == ("No web continues", false)
+  expect around_block(20, 20) == ("No scrap is left", true)
+}
+
+test "an empty roller is all web" {
+  text = report_on(workshop())
+  expect text.contains("Yield 0.0%") and text.ends_with("Web lifts off whole")
+}
