@@ -3,6 +3,8 @@
 // On the unrolled surface, x runs across the sheet of dough and y runs around the roller. Only y
 // wraps.
 
+import json { Json }
+
 // The whole surface is examined after each edit, one square millimetre at a time, so the sizes need
 // a bound. These are beyond the widest biscuit ovens.
 pub const max_length = 2000
@@ -13,7 +15,7 @@ pub type Length = Int where 1 <= it <= max_length
 pub type Clearance = Int where 0 <= it <= max_clearance
 pub type LaneCount = Int where 1 <= it <= max_lanes
 
-pub data Roller {
+pub data Roller is Json {
   width: Length = 300,
   circumference: Length = 240,
   // The least distance from a cutter to another, or to a side of the sheet.

@@ -1,0 +1,95 @@
+// A layout as a JSON file. Each shape is a picture, so that it can be read and edited as text.
+import file_changes { Snapshot }
+import json { Json }
+import ./layout { Layout, Piece }
+import ./roller { Roller }
+import ./shape { Orientation, QuarterTurns, Shape }
+import ./stamp { Stamp }
+import ./starter
+
+data SavedLayout { roller: Roller, shapes: List<SavedShape>, pieces: List<SavedPiece> }
+data SavedShape { name: Text, picture: List<Text> }
+
+data SavedPiece {
+  shape: Text,
+  x: Int,
+  y: Int,
+  quarter_turns: QuarterTurns = 0,
+  mirrored: Bool = false,
+}
+
+SavedLayout is Json { is_saved = true }
+
+pub data Invalid { reason: LogLine }
+
+pub fn encode(layout: Layout) -> Text {
+  saved = SavedLayout {
+    roller: layout.roller,
+    shapes: layout.shapes.map(shape => SavedShape {
+      name: shape.name,
+      picture: shape.stamp().picture(),
+    }),
+    pieces: layout.pieces.map(piece => SavedPiece {
+      shape: layout.shapes[piece.shape].name,
+      x: piece.x,
+      y: piece.y,
+      quarter_turns: piece.orientation.quarter_turns,
+      mirrored: piece.orientation.is_mirrored,
+    }),
+  }
+
+  "{json.pretty(json.encode(saved))}\n"
+}
+
+pub fn decode(contents: [u8]) -> Layout {
+  saved = json.decode_saved<SavedLayout>(contents) catch e { fail Invalid { reason: "{e}" } }
+  first = saved.shapes.first() else fail Invalid { reason: "it has no shapes" }
+  var layout = Layout.new(saved.roller, decode_shape(first))
+  for shape in saved.shapes[1..] {
+    decoded = decode_shape(shape)
+    layout.add_shape(decoded) catch _ {
+      fail Invalid { reason: "two shapes are named {shape.name}" }
+    }
+  }
+
+  for index, piece in saved.pieces { add_piece(edit layout, piece, index + 1) }
+  layout
+}
+
+fn decode_shape(saved: SavedShape) -> Shape {
+  drawn = Stamp.of_picture(saved.picture) catch e {
+    fail Invalid { reason: "the shape {saved.name} {e.message}" }
+  }
+
+  Shape.new(saved.name, drawn) catch e {
+    fail Invalid { reason: "the shape {saved.name} {e.message}" }
+  }
+}
+
+// A piece that's off the roller is refused, since moving it would change someone's design.
+fn add_piece(edit layout: Layout, saved: SavedPiece, number: Int) {
+  shape = layout.find_shape(saved.shape)
+    else fail Invalid { reason: "piece {number} has the unknown shape {saved.shape}" }
+  orientation = Orientation { quarter_turns: saved.quarter_turns, is_mirrored: saved.mirrored }
+  piece = Piece { shape, x: saved.x, y: saved.y, orientation }
+  off_roller = Invalid { reason: "piece {number} is off the roller" }
+  layout.add_piece(piece) catch _ { fail off_roller }
+  if layout.pieces.last() != piece { fail off_roller }
+}
+
+// What a file held when this program last read or wrote it. If it's missing, `layout` is a new one.
+pub type Stored { pub readonly layout: Layout, snapshot: Snapshot }
+
+pub fn open(path: Path) -> Stored {
+  snapshot = file_changes.snapshot(path)
+  layout = if snapshot.bytes is some(contents) { decode(contents) } else { starter.new_layout() }
+  Stored { layout, snapshot }
+}
+
+// Saves the layout if it has changed. Fails if something else has changed the file in the meantime.
+pub fn Stored.save(edit self, path: Path, layout: Layout) {
+  if layout == @layout { return }
+  contents = encode(layout).into_bytes()
+  @snapshot.replace_if_unchanged(path, contents)
+  self = Stored { layout, snapshot: Snapshot { bytes: contents } }
+}

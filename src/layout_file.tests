@@ -1,0 +1,67 @@
+import io
+import system { FakeDisk, FakeLog }
+import tasks
+import ./samples { workshop, workshop_with }
+
+with Fs, Disk, FileInfo, FileControl = FakeDisk.new(), Log = FakeLog.new()
+
+type ShapeIndex = Int where 0 <= it <= 2
+
+test "a layout reads back as it was" (pieces: List<(ShapeIndex, i16, i16, Orientation)>) {
+  var layout = workshop()
+  for (shape, x, y, orientation) in pieces { layout.add_piece(Piece { shape, x, y, orientation }) }
+  expect decode(encode(layout).bytes) == layout
+}
+
+const small = `{"roller":{"width":9,"circumference":9},"shapes":[{"name":"A","picture":["##"]}],"pieces":[{"shape":"A","x":4,"y":0}]}`
+
+fn refusal(from: Str, to: Str) -> Text {
+  _ = decode(small.replace(from, to).bytes) catch e { return "{e.reason}" }
+  "accepted"
+}
+
+test "a file that breaks a rule is refused, with the reason" {
+  expect refusal(`"x":4`, `"x":8`) == "accepted"
+  expect refusal(`"x":4`, each(`"x":9`, `"x":0`, `"x":-9223372036854775808`))
+    == "piece 1 is off the roller"
+  expect refusal(`"y":0`, each(`"y":9`, `"y":9223372036854775807`)) == "piece 1 is off the roller"
+  expect refusal(`"width":9`, `"width":1`) == "piece 1 is off the roller"
+  expect refusal(`"width":9`, `"width":0`).contains("roller.width")
+  expect refusal(`"shape":"A"`, `"shape":"B"`) == "piece 1 has the unknown shape B"
+  expect refusal("##", "#.#").contains("separate parts")
+  expect refusal("]}]", `]},{"name":"A","picture":["#"]}]`) == "two shapes are named A"
+  expect refusal(`{"name":"A","picture":["##"]}`, "") == "it has no shapes"
+  expect refusal(`"x"`, `"colour":1,"x"`).contains("isn't known to this version")
+}
+
+test "a missing file isn't made until there's something to save" {
+  var stored = open("a.json")
+  stored.save("a.json", starter.new_layout())
+  expect not Fs.files.has("a.json")
+  stored.save("a.json", workshop())
+  expect open("a.json").layout == workshop()
+}
+
+// Returns whether the save was made.
+fn try_saving(take stored: Stored, layout: Layout) -> Bool {
+  stored.save("a.json", layout) catch _ { return false }
+  true
+}
+
+test "of two copies that save at once, one is refused and the other is kept" {
+  stored = open("a.json")
+  layouts = [workshop_with([(0, 20, 20)]), workshop_with([(1, 50, 50)])]
+  saved = tasks.map(layouts, layout => try_saving(stored, layout))
+  expect saved.count(is_saved => is_saved) == 1
+  expect open("a.json").layout == layouts[if saved[0] { 0 } else { 1 }]
+}
+
+test "a power cut during a save leaves the old layout or the new one" {
+  io.save("a.json", encode(workshop()))
+  stored = open("a.json")
+  Disk.power_loss_after = each(0..10)
+  is_saved = try_saving(stored, workshop_with([(0, 20, 20)]))
+  Disk.restart(each(0..4))
+  found = open("a.json").layout
+  expect found == workshop_with([(0, 20, 20)]) or (found == workshop() and not is_saved)
+}
