@@ -1,6 +1,11 @@
-// The state of the interface, and what the technician can do to it.
-import ./roller { Roller }
+// The state of the interface.
+import ./desk { Desk }
+import ./layout { Layout }
 
-pub type App { pub readonly roller: Roller = Roller {} }
+pub data App {
+  desk: Desk,
+  // Millimetres to a column of the screen, or none to show the whole roller.
+  scale: Size? = none,
+}
 
-pub fn App.new() -> App { App {} }
+pub fn App.new(take layout: Layout) -> App { App { desk: Desk.new(layout) } }

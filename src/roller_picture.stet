@@ -1,0 +1,200 @@
+// Draws the unrolled surface, with the turns before and after it dimmed above and below.
+//
+// A character is `scale` millimetres wide and twice as tall, and shows four quarters. Whatever the
+// scale, one square of loose scrap or of strand is enough to mark its whole character.
+import extra/tui { Color, Frame, Style }
+import ./desk { Desk }
+import ./dough { Fate }
+import ./roller { Roller }
+
+type Rgb = (u8, u8, u8)
+
+const web_color: Rgb = (66, 56, 46)
+const hanging_color: Rgb = (112, 88, 20)
+const misplaced_color: Rgb = (255, 95, 135)
+
+const shape_colors: [Rgb; 6] = [
+  (232, 186, 112),
+  (150, 196, 140),
+  (204, 156, 204),
+  (128, 184, 216),
+  (222, 150, 104),
+  (206, 204, 176),
+]
+
+pub const loose_style = Style {
+  color: :rgb(255, 255, 255),
+  background: :rgb(200, 30, 30),
+  bold: true,
+}
+
+pub const strand_style = Style { color: :rgb(0, 0, 0), background: :rgb(250, 210, 40), bold: true }
+pub const cursor_style = Style { color: :rgb(0, 0, 0), background: :rgb(80, 230, 240), bold: true }
+
+// The bits of an index are the top left, top right, bottom left and bottom right quarters.
+const quarter_glyphs = [
+  " ", "▘", "▝", "▀", "▖", "▌", "▞", "▛", "▗", "▚", "▐", "▜", "▄", "▙", "▟", "█",
+]
+
+pub fn shape_color(shape: Size) -> Color { shaded(shape_colors[shape % shape_colors.size], true) }
+
+fn shaded(color: Rgb, is_this_turn: Bool) -> Color {
+  (red, green, blue) = color
+  if is_this_turn { :rgb(red, green, blue) } else { :rgb(red / 2, green / 2, blue / 2) }
+}
+
+// Returns the smallest scale that shows a whole turn, and a row of the turn on each side. That
+// leaves out a column on each side for the wraparound's marks, and a row for the lanes.
+pub fn fitting_scale(roller: Roller, columns: Size, rows: Size) -> Size {
+  max(
+    roller.width.ceil_div(max(columns - 2, 1)),
+    roller.circumference.ceil_div(2 * max(rows - 3, 1)),
+  )
+}
+
+// The part of the sheet that's shown, in characters from the roller's top left corner.
+type Window { scale: Size, left: Int, top: Int, columns: Size, rows: Size }
+
+// Returns where to start, so that all of `size` is in the middle, or else the cursor is.
+pub fn first_shown(size: Int, room: Int, cursor: Int) -> Int {
+  if size <= room { (size - room) / 2 } else { cursor - room / 2 }
+}
+
+pub fn draw(edit frame: Frame, desk: Desk, scale: Size) {
+  if frame.columns < 3 or frame.rows < 2 { return }
+  roller = desk.layout.roller
+  across = roller.width.ceil_div(scale)
+  (columns, rows) = (min(across, frame.columns - 2), frame.rows - 1)
+  window = Window {
+    scale,
+    left: first_shown(across, columns, desk.x / scale).clamp(0, across - columns),
+    top: first_shown(roller.circumference.ceil_div(2 * scale), rows, desk.y / (2 * scale)),
+    columns,
+    rows,
+  }
+
+  indent = (frame.columns - columns) / 2
+  draw_lanes(edit frame, indent, roller, window)
+  pieces = pieces_shown(desk, window)
+  for row in 0..rows {
+    y = (window.top + row) * 2 * scale
+    for column in 0..columns {
+      x = (window.left + column) * scale
+      (glyph, style) = character(desk, x, y, scale, pieces[row * columns + column])
+      frame.put(indent + column, row + 1, glyph, style)
+    }
+
+    if roller.wrap(-y) < 2 * scale {
+      frame.put(indent - 1, row + 1, "▸", Style { color: :cyan })
+      frame.put(indent + columns, row + 1, "◂", Style { color: :cyan })
+    }
+  }
+
+  frame.put(
+    indent + desk.x / scale - window.left,
+    1 + desk.y / (2 * scale) - window.top,
+    "+",
+    cursor_style,
+  )
+}
+
+fn draw_lanes(edit frame: Frame, indent: Int, roller: Roller, window: Window) {
+  lanes = List.filled_by(window.columns, column => {
+    (window.left + column) * window.scale * roller.lanes / roller.width
+  })
+
+  var column = indent
+  for run in lanes.chunks_by(lane => lane) {
+    number = "{run[0] + 1}"
+    title = if number.size <= run.size {
+      number.pad_start((run.size + number.size) / 2)
+    } else {
+      ""
+    }
+
+    background: Color = if run[0] % 2 == 0 { :numbered(240) } else { :numbered(237) }
+    frame.put(column, 0, title.pad_end(run.size), Style { color: :numbered(253), background })
+    column += run.size
+  }
+}
+
+// Returns, for each character, a piece that's in it.
+fn pieces_shown(desk: Desk, window: Window) -> List<Size?> {
+  roller = desk.layout.roller
+
+  // A small roller is shown several times over.
+  var screen_rows = List.filled(roller.circumference, List<Size>())
+  for y in 0..window.rows * 2 * window.scale {
+    screen_rows[roller.wrap(window.top * 2 * window.scale + y)].push(y / (2 * window.scale))
+  }
+
+  var pieces = List<Size?>.filled(window.columns * window.rows, none)
+  for index, cutter in desk.layout.cutters() {
+    for y, spans in cutter.stamp.rows {
+      for row in screen_rows[roller.wrap(cutter.top + y)] {
+        for span in spans {
+          first = (cutter.left + span.start) / window.scale - window.left
+          end = (cutter.left + span.end).ceil_div(window.scale) - window.left
+          for column in max(first, 0)..min(end, window.columns) {
+            pieces[row * window.columns + column] = index
+          }
+        }
+      }
+    }
+  }
+
+  pieces
+}
+
+// Returns what to show for the character whose top left square is (x, y) on the sheet.
+fn character(desk: Desk, x: Int, y: Int, scale: Size, piece: Size?) -> (Str, Style) {
+  var quarters = 0, has_loose = false, has_strand = false, has_hanging = false
+  for quarter in 0..4 {
+    // At an odd scale, the left and right quarters share a column.
+    left = x + quarter % 2 * (scale / 2)
+    counts = count_fates(desk, left, y + quarter / 2 * scale, scale.ceil_div(2), scale)
+    has_loose = has_loose or counts[Int(Fate.loose)] > 0
+    has_strand = has_strand or counts[Int(Fate.strand)] > 0
+    has_hanging = has_hanging or counts[Int(Fate.hanging)] > 0
+
+    // Asking for well over half keeps the gaps between pieces in sight.
+    if 4 * counts[Int(Fate.product)] > 3 * counts.sum() { quarters += 1 << quarter }
+  }
+
+  if has_loose { return ("×", loose_style) }
+  if has_strand { return ("!", strand_style) }
+
+  is_this_turn = -scale < y and y + scale <= desk.layout.roller.circumference
+  background = shaded(if has_hanging { hanging_color } else { web_color }, is_this_turn)
+  index = piece else return (if has_hanging { "?" } else { " " }, Style { background })
+  is_misplaced = desk.survey.is_misplaced[index]
+  color = if is_misplaced {
+    misplaced_color
+  } else {
+    shape_colors[desk.layout.pieces[index].shape % shape_colors.size]
+  }
+
+  // Glyphs tell the same story as the colors, for a terminal that has none.
+  glyph = if quarters == 0 {
+    "·"
+  } else if quarters == 15 and is_misplaced {
+    "▒"
+  } else {
+    quarter_glyphs[quarters]
+  }
+
+  (glyph, Style { color: shaded(color, is_this_turn), background })
+}
+
+fn count_fates(desk: Desk, left: Int, top: Int, width: Size, height: Size) -> [Int; 5] {
+  roller = desk.layout.roller
+  var counts = [0; 5]
+  for y in top..top + height {
+    start = roller.wrap(y) * roller.width
+    for x in left..min(left + width, roller.width) {
+      counts[Int(desk.survey.dough.fates[start + x])] += 1
+    }
+  }
+
+  counts
+}
