@@ -22,6 +22,8 @@ const shape_colors: [Rgb; 6] = [
   (206, 204, 176),
 ]
 
+pub const misplaced_style = Style { color: shaded(misplaced_color, true) }
+
 pub const loose_style = Style {
   color: :rgb(255, 255, 255),
   background: :rgb(200, 30, 30),
