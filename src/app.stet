@@ -6,6 +6,8 @@ pub data App {
   desk: Desk,
   // Millimetres to a column of the screen, or none to show the whole roller.
   scale: Size? = none,
+  // What became of the last key. The next key clears it.
+  notice: Text = "",
 }
 
 pub fn App.new(take layout: Layout) -> App { App { desk: Desk.new(layout) } }

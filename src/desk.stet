@@ -1,5 +1,6 @@
-// The layout that's being worked on, with its survey and the cursor.
-import ./layout { Layout }
+// The layout that's being worked on, with its survey, the cursor and the history of changes.
+import ./layout { Layout, Piece }
+import ./shape { Orientation }
 import ./survey { Survey }
 
 // These are Frozen because the interface copies its state for each key.
@@ -8,6 +9,21 @@ pub type Desk {
   pub readonly survey: Frozen<Survey>,
   pub readonly x: Int,
   pub readonly y: Int,
+  // The piece that moves with the cursor, which is then at its middle.
+  pub readonly held: Size? = none,
+  // The shape and orientation of the next piece to be placed.
+  pub readonly chosen: Size = 0,
+  orientation: Orientation = Orientation {},
+  past: List<Frozen<Layout>> = [],
+  future: List<Frozen<Layout>> = [],
+  // All that happens to a piece while it's held is undone as one step.
+  is_step_open: Bool = false,
+}
+
+pub table Miss | message: LogLine {
+  no_piece     | "There's no piece at the cursor."
+  no_undo      | "There's nothing to undo."
+  no_redo      | "There's nothing to redo."
 }
 
 pub fn Desk.new(take layout: Layout) -> Desk {
@@ -15,7 +31,113 @@ pub fn Desk.new(take layout: Layout) -> Desk {
   Desk { survey: Frozen.of(survey.of(layout)), layout: Frozen.of(layout), x, y }
 }
 
-pub fn Desk.move_by(edit self, right: Int, down: Int) {
+// Every change to the layout comes through here, so the survey is never out of date.
+fn Desk.show(edit self, take layout: Frozen<Layout>) {
+  @survey = Frozen.of(survey.of(layout.value))
+  @layout = layout
+  @chosen = min(@chosen, @layout.shapes.size - 1)
+  (x, y) = if @held is some(index) {
+    (@layout.pieces[index].x, @layout.pieces[index].y)
+  } else {
+    (@x, @y)
+  }
+
+  @point_at(x, y)
+}
+
+fn Desk.point_at(edit self, x: Int, y: Int) {
   roller = @layout.roller
-  (@x, @y) = ((@x + right).clamp(0, roller.width - 1), roller.wrap(@y + down))
+  (@x, @y) = (x.clamp(0, roller.width - 1), roller.wrap(y))
+}
+
+// Makes a change that can be undone. If it fails, the layout stays as it was.
+fn Desk.change<E>(edit self, apply: fn(edit Layout) fails E) {
+  var changed = copy @layout.value
+  apply(edit changed)
+  if changed == @layout.value { return }
+  if not @is_step_open { @past.push(@layout) }
+  @is_step_open = @held is not none
+  @future.clear()
+  @show(Frozen.of(changed))
+}
+
+pub fn Desk.undo(edit self) {
+  earlier = @past.pop() else fail Miss.no_undo
+  @put_down()
+  @future.push(@layout)
+  @show(earlier)
+}
+
+pub fn Desk.redo(edit self) {
+  later = @future.pop() else fail Miss.no_redo
+  @put_down()
+  @past.push(@layout)
+  @show(later)
+}
+
+pub fn Desk.move_by(edit self, right: Int, down: Int) {
+  index = @held else return @point_at(@x + right, @y + down)
+  piece = @layout.pieces[index]
+  @change((edit layout) => layout.set_piece(index, Piece {
+    ..piece,
+    x: piece.x + right,
+    y: piece.y + down,
+  }))
+}
+
+// Returns the piece that a key would act on.
+pub fn Desk.target(self) -> Size? { @held else @layout.piece_at(@x, @y) }
+
+pub fn Desk.choose(edit self, shape: Size) {
+  require shape < @layout.shapes.size
+
+  if shape != @chosen { (@chosen, @orientation) = (shape, Orientation {}) }
+}
+
+// Adds a piece of the chosen shape at the cursor, and holds it.
+pub fn Desk.place(edit self) {
+  @put_down()
+  piece = Piece { shape: @chosen, x: @x, y: @y, orientation: @orientation }
+  @change((edit layout) => layout.add_piece(piece))
+  @hold(@layout.pieces.size - 1)
+  @is_step_open = true
+}
+
+fn Desk.hold(edit self, index: Size) {
+  @held = index
+  @attend_to(index)
+}
+
+// Puts the cursor on the piece, and makes the next piece like it.
+fn Desk.attend_to(edit self, index: Size) {
+  piece = @layout.pieces[index]
+  (@chosen, @orientation) = (piece.shape, piece.orientation)
+  @point_at(piece.x, piece.y)
+}
+
+pub fn Desk.pick_up(edit self) { @hold(@target() else fail Miss.no_piece) }
+
+pub fn Desk.put_down(edit self) { (@held, @is_step_open) = (none, false) }
+
+pub fn Desk.turn(edit self) { @reorient(orientation => orientation.turned(1)) }
+
+pub fn Desk.mirror(edit self) { @reorient(orientation => orientation.mirrored()) }
+
+fn Desk.reorient(edit self, next: fn(Orientation) -> Orientation) {
+  index = @target() else fail Miss.no_piece
+  piece = @layout.pieces[index]
+  turned = Piece { ..piece, orientation: next(piece.orientation) }
+  @change((edit layout) => layout.set_piece(index, turned))
+  @attend_to(index)
+}
+
+pub fn Desk.remove(edit self) {
+  index = @target() else fail Miss.no_piece
+  @put_down()
+  @change((edit layout) => layout.remove_piece(index))
+}
+
+pub fn Desk.clear(edit self) {
+  @put_down()
+  @change((edit layout) => layout.clear_pieces())
 }

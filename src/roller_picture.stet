@@ -120,7 +120,7 @@ fn draw_lanes(edit frame: Frame, indent: Int, roller: Roller, window: Window) {
   }
 }
 
-// Returns, for each character, a piece that's in it.
+// Returns, for each character, a piece that's in it. The held piece is on top.
 fn pieces_shown(desk: Desk, window: Window) -> List<Size?> {
   roller = desk.layout.roller
 
@@ -138,7 +138,8 @@ fn pieces_shown(desk: Desk, window: Window) -> List<Size?> {
           first = (cutter.left + span.start) / window.scale - window.left
           end = (cutter.left + span.end).ceil_div(window.scale) - window.left
           for column in max(first, 0)..min(end, window.columns) {
-            pieces[row * window.columns + column] = index
+            edit shown = pieces[row * window.columns + column]
+            if shown is none or shown != desk.held { shown = index }
           }
         }
       }
@@ -170,11 +171,7 @@ fn character(desk: Desk, x: Int, y: Int, scale: Size, piece: Size?) -> (Str, Sty
   background = shaded(if has_hanging { hanging_color } else { web_color }, is_this_turn)
   index = piece else return (if has_hanging { "?" } else { " " }, Style { background })
   is_misplaced = desk.survey.is_misplaced[index]
-  color = if is_misplaced {
-    misplaced_color
-  } else {
-    shape_colors[desk.layout.pieces[index].shape % shape_colors.size]
-  }
+  color = piece_color(desk, index)
 
   // Glyphs tell the same story as the colors, for a terminal that has none.
   glyph = if quarters == 0 {
@@ -186,6 +183,15 @@ fn character(desk: Desk, x: Int, y: Int, scale: Size, piece: Size?) -> (Str, Sty
   }
 
   (glyph, Style { color: shaded(color, is_this_turn), background })
+}
+
+fn piece_color(desk: Desk, piece: Size) -> Rgb {
+  match (desk.held == piece, desk.survey.is_misplaced[piece]) {
+    (true, true) => (255, 175, 200)
+    (true, false) => (255, 255, 255)
+    (false, true) => misplaced_color
+    (false, false) => shape_colors[desk.layout.pieces[piece].shape % shape_colors.size]
+  }
 }
 
 fn count_fates(desk: Desk, left: Int, top: Int, width: Size, height: Size) -> [Int; 5] {

@@ -82,8 +82,10 @@ fn mix_rows(desk: Desk) -> List<Row> {
     count = desk.survey.production.mix[shape].count
     share = if count == 0 { "" } else { "{(count * 200 + total) / (2 * total)}%" }
     swatch = Run { text: "█", style: Style { color: roller_picture.shape_color(shape) } }
-    title = " {desk.layout.shapes[shape].name}"
-    [swatch] + figure(title, "{share}{"{count}".pad_start(7)}", Style {}, width - 1)
+    is_chosen = shape == desk.chosen
+    title = "{if is_chosen { "▸" } else { " " }}{shape + 1} {desk.layout.shapes[shape].name}"
+    [swatch]
+      + figure(title, "{share}{"{count}".pad_start(7)}", Style { bold: is_chosen }, width - 1)
   })
 }
 

@@ -47,9 +47,9 @@ test "the panel has the yield, the checks, the mix and the lanes" {
     "× Scraps left behind 1",
     "! Thin strands 1",
     "Mix per turn 3",
-    "█ Square 67% 2",
-    "█ Bar 0",
-    "█ Frame 33% 1",
+    "█▸1 Square 67% 2",
+    "█ 2 Bar 0",
+    "█ 3 Frame 33% 1",
     "Oven lanes cm² count",
     "1 ■■■■■■■■■■■ 4 1",
     "2 0 0",
@@ -61,4 +61,49 @@ test "the panel has the yield, the checks, the mix and the lanes" {
 test "a short screen says that its lists go on" {
   var app = App.new(workshop())
   expect press(edit app, "", (80, 16)).contains("… more in the report")
+}
+
+fn positions(app: App) -> List<(Int, Int, Int)> {
+  app.desk.layout.pieces.map(piece => (piece.shape, piece.x, piece.y))
+}
+
+test "a piece is placed, carried over the wraparound and put down" {
+  var app = App.new(workshop())
+  expect press(edit app, "2\rKKKKKk").contains("50, 99 mm   holding Bar")
+  expect press(edit app, " JJ").contains("50, 19 mm   next piece: Bar")
+  expect positions(app) == [(1, 50, 99)]
+  expect press(edit app, "KK H").contains("Yield") and positions(app) == [(1, 40, 99)]
+}
+
+test "the next piece lies as the last one did" {
+  var app = App.new(workshop())
+  _ = press(edit app, "]\rr\rLL")
+  expect app.desk.layout.cutters().map(cutter => cutter.stamp.width) == [10, 10]
+}
+
+test "the checks follow each move" {
+  var app = App.new(workshop_with([(0, 50, 90)]))
+  expect panel_rows(press(edit app, "\rKKKkkkkkkk")).has("▒ Pieces too close 0")
+  expect panel_rows(press(edit app, "k")).has("▒ Pieces too close 2")
+  expect panel_rows(press(edit app, "x")).has("▒ Pieces too close 0")
+}
+
+test "a carry is undone as one step, and can be redone" {
+  var app = App.new(workshop())
+  _ = press(edit app, "\rLLr  JJ X")
+  expect positions(app).is_empty()
+  _ = press(edit app, "u")
+  expect positions(app) == [(0, 70, 70)]
+  _ = press(edit app, "u")
+  expect positions(app) == [(0, 70, 50)]
+  expect press(edit app, "uu").contains("nothing to undo") and positions(app).is_empty()
+  _ = press(edit app, "UU")
+  expect positions(app) == [(0, 70, 70)]
+  expect press(edit app, "\rU").contains("nothing to redo")
+}
+
+test "a key that can't act says why, until the next key" {
+  var app = App.new(workshop())
+  expect press(edit app, each("x", "r", " ")).contains("no piece at the cursor")
+  expect not press(edit app, "l").contains("no piece at the cursor")
 }
