@@ -8,6 +8,8 @@ pub data App {
   scale: Size? = none,
   // What became of the last key. The next key clears it.
   notice: Text = "",
+  // Why the last save failed, if it did.
+  save_error: Text? = none,
 }
 
 pub fn App.new(take layout: Layout) -> App { App { desk: Desk.new(layout) } }

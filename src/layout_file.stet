@@ -86,10 +86,11 @@ pub fn open(path: Path) -> Stored {
   Stored { layout, snapshot }
 }
 
-// Saves the layout if it has changed. Fails if something else has changed the file in the meantime.
-pub fn Stored.save(edit self, path: Path, layout: Layout) {
-  if layout == @layout { return }
+pub fn Stored.exists(self) -> Bool { @snapshot.bytes is not none }
+
+// Returns what the file holds afterwards. Fails if something else has changed it in the meantime.
+pub fn Stored.save(self, path: Path, layout: Layout) -> Stored {
   contents = encode(layout).into_bytes()
   @snapshot.replace_if_unchanged(path, contents)
-  self = Stored { layout, snapshot: Snapshot { bytes: contents } }
+  Stored { layout, snapshot: Snapshot { bytes: contents } }
 }

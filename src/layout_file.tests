@@ -34,17 +34,16 @@ test "a file that breaks a rule is refused, with the reason" {
   expect refusal(`"x"`, `"colour":1,"x"`).contains("isn't known to this version")
 }
 
-test "a missing file isn't made until there's something to save" {
-  var stored = open("a.json")
-  stored.save("a.json", starter.new_layout())
-  expect not Fs.files.has("a.json")
-  stored.save("a.json", workshop())
+test "a missing file opens as a new layout, and can be saved again and again" {
+  stored = open("a.json")
+  expect stored.layout == starter.new_layout() and not stored.exists()
+  _ = stored.save("a.json", workshop_with([(0, 20, 20)])).save("a.json", workshop())
   expect open("a.json").layout == workshop()
 }
 
 // Returns whether the save was made.
-fn try_saving(take stored: Stored, layout: Layout) -> Bool {
-  stored.save("a.json", layout) catch _ { return false }
+fn try_saving(stored: Stored, layout: Layout) -> Bool {
+  _ = stored.save("a.json", layout) catch _ { return false }
   true
 }
 

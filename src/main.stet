@@ -1,46 +1,100 @@
-// cutter
+// cutter FILE [--report]
 //
-// Shows a screen on the terminal until the user quits.
+// Opens a layout on the whole terminal, and saves it in FILE as it changes.
 import cli
 import io
 import screen_io { ScreenIo }
 import terminal
 import extra/term_ui as ui
 import ./app { App }
-import ./starter
+import ./layout_file { Stored }
+import ./report
+import ./survey
 import ./view
 
-// Lays out biscuit shapes on a cutting roller.
-data Options is cli.Cli {}
+// Lays out biscuit shapes on a cutting roller. FILE is saved as you work, and is made if it's
+// missing.
+data Options {
+  file: cli.File,
+  report: Bool,  // print the layout's report, and exit with 3 if it has problems
+}
+
+Options is cli.Cli { file as "FILE" }
+
+const save_interval = 1s
 
 // How long the program has to finish after a signal such as SIGTERM.
 const time_to_stop = 5s
 
-// Takes over the terminal, runs the view until it ends, and then puts the terminal back.
-fn run_on_screen(edit app: App) -> ui.Ending {
+type Failure { message: LogLine }
+
+type State { app: App, stored: Frozen<Stored> }
+
+fn open(path: Path) -> Stored {
+  layout_file.open(path) catch e {
+    fail match e {
+      io.Error(problem) => Failure { message: "can't read the layout: {problem}" }
+      layout_file.Invalid(problem) => Failure {
+        message: "that file isn't a valid layout: {problem.reason}",
+      }
+    }
+  }
+}
+
+fn save(path: Path, edit state: State) {
+  layout = state.app.desk.layout.value
+  if layout != state.stored.layout { state.stored = Frozen.of(state.stored.save(path, layout)) }
+}
+
+// Work goes on after a failure, and the save is tried again.
+fn autosave(path: Path, edit state: State) {
+  if not ui.every("save", save_interval) { return }
+  state.app.save_error = none
+  save(path, edit state) catch e { state.app.save_error = "{e}" }
+}
+
+fn edit_layout(path: Path) -> u8 {
+  stored = open(path)
+  var state = State { app: App.new(stored.layout), stored: Frozen.of(stored) }
+  options = ui.Options { uses_mouse: false, uses_alt: false }
   (ending, received) = terminal.full_screen(time_to_stop, screen => with ScreenIo = screen.io() {
-    ui.run(
-      edit app,
-      ui.Options { uses_mouse: false, uses_alt: false },
-      (edit draft, edit provider) => with ui.View = edit provider { view.show(edit draft) },
-    )
-  })
+    ui.run(edit state, options, (edit draft, edit provider) => with ui.View = edit provider {
+      view.show(edit draft.app)
+      autosave(path, edit draft)
+    })
+  }) catch e {
+    fail Failure { message: "can't use the terminal: {e}" }
+  }
 
   // If a signal stopped the program, it exits by that signal once main has returned.
   if received is some(signal) { Signals.exit_with_signal(signal) }
-  ending
-}
 
-fn main() -> u8 {
-  _ = cli.read<Options>("cutter") catch e { return cli.report(e) }
-  var app = App.new(starter.new_layout())
-  ending = run_on_screen(edit app) catch e {
-    return io.report(1, "cutter: can't use the terminal: {e}")
+  save(path, edit state) catch e {
+    Console.print(layout_file.encode(state.app.desk.layout.value))
+    fail Failure { message: "can't save the layout, so it's printed above: {e}" }
   }
 
-  // Save the user's work however it ended, but act on what they chose only after a quit.
   match ending {
     :quit => 0
     :interrupted => 130  // as a shell reports Ctrl-C
+  }
+}
+
+fn print_report(path: Path) -> u8 {
+  stored = open(path)
+  if not stored.exists() {
+    fail Failure { message: "can't read the layout: {io.error(path, :missing)}" }
+  }
+
+  found = survey.of(stored.layout)
+  for line in report.lines(stored.layout, found) { Console.print(line) }
+  if found.is_sound() { 0 } else { 3 }
+}
+
+fn main() -> u8 {
+  options = cli.read<Options>("cutter") catch e { return cli.report(e) }
+  path = options.file.path()
+  (if options.report { print_report(path) } else { edit_layout(path) }) catch failure {
+    io.report(1, "cutter: {failure.message}")
   }
 }

@@ -1,37 +1,84 @@
 // These tests run the real main on a fake terminal. Time is simulated, so waiting takes no time.
 import sockets { FakeSignals }
-import system { FakeEnv, FakeLog, FakeStdin, FakeStdout }
+import system { FakeDisk, FakeEnv, FakeLog, FakeStdin, FakeStdout }
 import unix { FakeTerminal }
+import ./layout { Layout }
+import ./samples { workshop, workshop_with }
 
-with Env = FakeEnv.new(),
+with Env = FakeEnv { vars: Map(), arguments: ["a.json"] },
+  Fs, Disk, FileInfo, FileControl = FakeDisk.new(),
   Log = FakeLog.new(),
   Signals = FakeSignals.new(),
   Stdin = FakeStdin { input: [], stays_open: true },
   Stdout, Console = FakeStdout.new(),
   Terminal = FakeTerminal.new()
 
-test "q quits, and the terminal is put back" {
+fn put_file(layout: Layout) { Fs.files["a.json"] = layout_file.encode(layout).into_bytes() }
+
+fn saved() -> Layout { layout_file.decode(Fs.files["a.json"]) }
+
+fn has_logged(text: Str) -> Bool { Log.lines.any(line => line.contains(text)) }
+
+test "q saves and quits, and the terminal is put back" {
   // If the q were lost, the program would rightly keep running.
   run_as_written()
-  Stdin.after(2s, "q")
+  Stdin.after(1500ms, "\rq")
   expect main() == 0 and Terminal.mode is :normal
-  expect Stdout.out.contains("Roller")
+  expect Stdout.out.contains("Roller") and saved().pieces.size == 1
 }
 
-test "Ctrl-C isn't a success" {
+test "a missing file isn't made until there's something to save" {
   run_as_written()
-  Stdin.after(1s, "\x03")
-  expect main() == 130
+  Stdin.after(3s, "llq")
+  expect main() == 0 and not Fs.files.has("a.json")
 }
 
-test "the terminal is put back after SIGTERM" {
+test "Ctrl-C isn't a success, but the work is saved" {
+  run_as_written()
+  put_file(workshop())
+  Stdin.after(1500ms, "\r\x03")
+  expect main() == 130 and saved() == workshop_with([(0, 50, 50)])
+}
+
+test "the work is saved and the terminal is put back after SIGTERM" {
   run_as_written()  // If the signal were lost, the program would rightly keep running.
-  Signals.after(1s, :term)
+  put_file(workshop())
+  Stdin.after(1100ms, "\r")
+  Signals.after(1200ms, :term)
   _ = main()
   expect Terminal.mode is :normal and Signals.exit_signal == :term
+  expect saved() == workshop_with([(0, 50, 50)])
+}
+
+test "a layout that can't be saved is printed at the end" {
+  run_as_written()
+  Fs.free_bytes = 0
+  Stdin.after(500ms, "\r")
+  Stdin.after(3s, "q")
+  expect main() == 1 and has_logged("printed above")
+  expect Stdout.out.contains("Not saved") and Stdout.out.contains(`"shape": "Round"`)
+}
+
+test "a file that isn't a layout is left alone" {
+  run_as_written()
+  Fs.files["a.json"] = copy "shopping list".bytes
+  Stdin.after(1s, "\rq")
+  expect main() == 1 and has_logged("isn't a valid layout")
+  expect Fs.files["a.json"] == "shopping list"
 }
 
 test "it says so if there's no terminal" {
   Terminal.attached = false
-  expect main() == 1 and Log.lines.any(line => line.contains("can't use the terminal"))
+  expect main() == 1 and has_logged("can't use the terminal")
+}
+
+test "--report needs no terminal, and its exit code says whether there are problems" {
+  run_as_written()
+  Terminal.attached = false
+  Env.arguments = ["a.json", "--report"]
+  expect main() == 1 and has_logged("no such file")
+  put_file(workshop_with([(0, 50, 50)]))
+  expect main() == 0 and Stdout.out.contains("Yield 4.0%")
+  put_file(workshop_with([(2, 50, 50)]))
+  expect main() == 3 and Stdout.out.contains("100 mm² of scrap stays behind")
 }

@@ -10,11 +10,7 @@ import ./side_panel
 
 // This runs again after every key or timer, so change the state only inside a handler.
 pub fn show(edit app: App) {
-  roller = app.desk.layout.roller
-  ui.label(
-    " Roller {roller.width} × {roller.circumference} mm   gap {roller.gap} mm   strand {roller.strand} mm",
-    style: Style { reverse: true },
-  )
+  title_bar(app)
   ui.row(height: :fill, gap: 1, () => {
     ui.with_size((columns, rows) => roller_canvas(edit app, columns, rows))
     side_panel.show(app.desk)
@@ -42,6 +38,18 @@ pub fn show(edit app: App) {
   }
 
   if is_typed('q') { ui.quit() }
+}
+
+fn title_bar(app: App) {
+  if app.save_error is some(reason) {
+    return ui.label(" Not saved: {reason}", style: Style { color: :red, reverse: true, bold: true })
+  }
+
+  roller = app.desk.layout.roller
+  limits = "gap {roller.gap} mm   strand {roller.strand} mm"
+  ui.label(" Roller {roller.width} × {roller.circumference} mm   {limits}", style: Style {
+    reverse: true,
+  })
 }
 
 fn piece_keys(edit current: Desk) {
