@@ -1,5 +1,6 @@
 // The layout that's being worked on, with its survey, the cursor and the history of changes.
 import ./layout { Layout, Piece }
+import ./nesting
 import ./shape { Orientation }
 import ./survey { Survey }
 
@@ -22,6 +23,8 @@ pub type Desk {
 
 pub table Miss | message: LogLine {
   no_piece     | "There's no piece at the cursor."
+  no_stop      | "There's no place for it to stop that way."
+  no_room      | "There's no room for another of those."
   no_undo      | "There's nothing to undo."
   no_redo      | "There's nothing to redo."
 }
@@ -129,6 +132,21 @@ fn Desk.reorient(edit self, next: fn(Orientation) -> Orientation) {
   turned = Piece { ..piece, orientation: next(piece.orientation) }
   @change((edit layout) => layout.set_piece(index, turned))
   @attend_to(index)
+}
+
+pub fn Desk.slide(edit self, right: Int, down: Int) {
+  index = @target() else fail Miss.no_piece
+  slid = nesting.slide(@layout.value, index, right, down) else fail Miss.no_stop
+  @change((edit layout) => layout.set_piece(index, slid))
+  @attend_to(index)
+}
+
+// Fills the free space with the chosen shape.
+pub fn Desk.fill(edit self) {
+  @put_down()
+  pieces = nesting.fill(@layout.value, @chosen)
+  if pieces.is_empty() { fail Miss.no_room }
+  @change((edit layout) => for piece in pieces { layout.add_piece(piece) })
 }
 
 pub fn Desk.remove(edit self) {

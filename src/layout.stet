@@ -38,6 +38,11 @@ pub fn Layout.cutter(self, piece: Piece) -> Cutter {
 
 pub fn Layout.cutters(self) -> List<Cutter> { @pieces.map(piece => @cutter(piece)) }
 
+pub fn Layout.is_within_sides(self, piece: Piece) -> Bool {
+  width = @shapes[piece.shape].stamp(piece.orientation).width
+  width / 2 <= piece.x <= @roller.width - width + width / 2
+}
+
 // Returns the piece wrapped around the roller, and pushed in from the sides if it sticks out.
 pub fn Layout.fitted(self, piece: Piece) -> Piece {
   width = @shapes[piece.shape].stamp(piece.orientation).width

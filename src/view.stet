@@ -18,9 +18,9 @@ pub fn show(edit app: App) {
 
   status_line(app)
   hint = if app.desk.held is none {
-    "Enter place  Space pick up  1-9 shape  q quit"
+    "Enter place  Space pick up  1-9 shape  f fill  q quit"
   } else {
-    "←↑↓→ move  r turn  m mirror  x remove  Space put down"
+    "←↑↓→ move  wasd slide  r turn  m mirror  x remove  Space put down"
   }
 
   ui.label(hint, style: Style { dim: true })
@@ -60,6 +60,11 @@ fn piece_keys(edit current: Desk) {
   }
 
   if ui.is_pressed(:escape) { current.put_down() }
+  if is_typed('w') { current.slide(0, -1) }
+  if is_typed('a') { current.slide(-1, 0) }
+  if is_typed('s') { current.slide(0, 1) }
+  if is_typed('d') { current.slide(1, 0) }
+  if is_typed('f') { current.fill() }
   if is_typed('r') { current.turn() }
   if is_typed('m') { current.mirror() }
   if is_typed('x') or ui.is_pressed(:delete) { current.remove() }

@@ -107,3 +107,14 @@ test "a key that can't act says why, until the next key" {
   expect press(edit app, each("x", "r", " ")).contains("no piece at the cursor")
   expect not press(edit app, "l").contains("no piece at the cursor")
 }
+
+test "a piece slides into place, and f fills in around it" {
+  var app = App.new(workshop())
+  expect press(edit app, "\rw").contains("no place for it to stop")
+  _ = press(edit app, "a\rd")
+  expect positions(app) == [(0, 14, 50), (0, 38, 50)]
+  expect press(edit app, "f").contains("Web lifts off whole") and positions(app).size > 10
+  expect press(edit app, "f").contains("no room")
+  _ = press(edit app, "u")
+  expect positions(app).size == 2
+}

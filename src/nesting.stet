@@ -1,0 +1,140 @@
+// Helps to nest pieces closely. Both helpers keep the gap and the strand width, whichever is more,
+// from other pieces and from the sides of the sheet.
+import ./cutter { Cutter }
+import ./layout { Layout, Piece }
+import ./roller { Clearance, Roller }
+import ./shape { Orientation }
+import ./spacing
+import ./stamp { Stamp }
+
+fn clearance(roller: Roller) -> Clearance { max(roller.gap, roller.strand) }
+
+// Slides a piece by steps of (right, down), and returns it at the last place where it has room. If
+// it starts without room, it stops at the first place that has some. Returns none if there's no
+// such place, as when nothing is in its way around the roller.
+pub fn slide(layout: Layout, index: Size, right: Int, down: Int) -> Piece? {
+  roller = layout.roller
+  var others = layout.cutters(), piece = layout.pieces[index]
+  had_room = has_room(roller, others.remove(index), others)
+  for _ in 0..if right == 0 { roller.circumference } else { roller.width } {
+    next = Piece { ..piece, x: piece.x + right, y: roller.wrap(piece.y + down) }
+    if not layout.is_within_sides(next) {
+      return if had_room { piece } else { none }
+    }
+
+    if has_room(roller, layout.cutter(next), others) != had_room {
+      return if had_room { piece } else { next }
+    }
+
+    piece = next
+  }
+
+  none
+}
+
+fn has_room(roller: Roller, cutter: Cutter, others: [Cutter]) -> Bool {
+  room = clearance(roller)
+  cutter.margin(roller) >= room
+    and not spacing.cutters_clash(cutter, cutter, true, roller.circumference, room)
+    and not others.any(
+      other => spacing.cutters_clash(cutter, other, false, roller.circumference, room)
+    )
+}
+
+// Returns pieces of one shape for the space that's free. It puts each at the first place that has
+// room, and keeps the best of several ways to turn them and to go over the roller. That's a good
+// start, but it isn't always the most that could fit.
+pub fn fill(layout: Layout, shape: Size) -> List<Piece> {
+  var best = List<Piece>()
+  for quarter_turns in 0..2 {
+    upright = Pose.new(layout, shape, Orientation { quarter_turns })
+    poses = [upright, Pose.new(layout, shape, upright.orientation.turned(2))]
+    for count in 1..=2 {
+      for is_by_rows in [true, false] {
+        pieces = pack(layout.roller, shape, poses[..count], is_by_rows)
+        if pieces.size > best.size { best = pieces }
+      }
+    }
+  }
+
+  best
+}
+
+// One orientation of the new shape. `has_room` says which squares its top left corner could be on.
+type Pose { orientation: Orientation, stamp: Frozen<Stamp>, has_room: List<Bool> }
+
+fn Pose.new(layout: Layout, shape: Size, orientation: Orientation) -> Pose {
+  (roller, room) = (layout.roller, clearance(layout.roller))
+  stamp = layout.shapes[shape].stamp(orientation)
+  alone = Cutter { stamp, left: 0, top: 0 }
+  fits_around = not spacing.cutters_clash(alone, alone, true, roller.circumference, room)
+  var free = List.filled_by(roller.width * roller.circumference, square => {
+    fits_around and room <= square % roller.width <= roller.width - stamp.width - room
+  })
+
+  var zones = Map<(Size, Orientation), Zone>()
+  for piece in layout.pieces {
+    cutter = layout.cutter(piece)
+    zone = zones.get_or_insert_by(
+      (piece.shape, piece.orientation),
+      () => Zone.new(cutter.stamp.value, stamp.value, room),
+    )
+    zone.rule_out(roller, cutter.left, cutter.top, edit free)
+  }
+
+  Pose { orientation, stamp, has_room: free }
+}
+
+fn pack(roller: Roller, shape: Size, poses: [Pose], is_by_rows: Bool) -> List<Piece> {
+  zones = poses.map(
+    placed => poses.map(next => Zone.new(placed.stamp.value, next.stamp.value, clearance(roller)))
+  )
+  var free = poses.map(pose => copy pose.has_room), pieces = List<Piece>()
+  (lines, places) = if is_by_rows {
+    (roller.circumference, roller.width)
+  } else {
+    (roller.width, roller.circumference)
+  }
+
+  for line in 0..lines {
+    for place in 0..places {
+      (left, top) = if is_by_rows { (place, line) } else { (line, place) }
+      chosen = free.find_where(squares => squares[top * roller.width + left]) else continue
+      for next, zone in zones[chosen] { zone.rule_out(roller, left, top, edit free[next]) }
+      pose = poses[chosen]
+      (x, y) = (left + pose.stamp.width / 2, roller.wrap(top + pose.stamp.height() / 2))
+      pieces.push(Piece { shape, x, y, orientation: pose.orientation })
+    }
+  }
+
+  pieces
+}
+
+// Where a new stamp's corner can't go, measured from the corner of one that's already placed.
+type Zone { strips: List<Strip> }
+type Strip { down: Int, start: Int, end: Int }
+
+fn Zone.new(placed: Stamp, next: Stamp, room: Clearance) -> Zone {
+  var strips = List<Strip>()
+  for down in 1 - next.height() - room..placed.height() + room {
+    for right in 1 - next.width - room..placed.width + room {
+      if not spacing.stamps_clash(placed, next, right, down, room) { continue }
+      if edit strips.last() is some(last) and last.down == down and last.end == right {
+        last.end += 1
+      } else {
+        strips.push(Strip { down, start: right, end: right + 1 })
+      }
+    }
+  }
+
+  Zone { strips }
+}
+
+fn Zone.rule_out(self, roller: Roller, left: Int, top: Int, edit free: [Bool]) {
+  for strip in @strips {
+    row = roller.wrap(top + strip.down) * roller.width
+    for x in max(left + strip.start, 0)..min(left + strip.end, roller.width) {
+      free[row + x] = false
+    }
+  }
+}

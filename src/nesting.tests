@@ -1,0 +1,57 @@
+import ./samples { Small, block, drawn, named, workshop, workshop_with }
+import ./starter
+import ./survey
+
+fn slid(layout: Layout, right: Int, down: Int) -> (Int, Int)? {
+  slide(layout, 0, right, down).map(piece => (piece.x, piece.y))
+}
+
+test "a piece slides up to a side, or to another piece across the wraparound" {
+  layout = workshop_with([(0, 50, 20), (0, 50, 70)])
+  expect slid(layout, -1, 0) == (14, 20) and slid(layout, 1, 0) == (86, 20)
+  expect slid(layout, 0, 1) == (50, 46) and slid(layout, 0, -1) == (50, 94)
+}
+
+test "a piece without room slides until it has some" {
+  expect slid(workshop_with([(0, 50, 50), (0, 50, 50)]), 1, 0) == (74, 50)
+  expect slid(workshop_with([(0, 80, 50), (0, 80, 50)]), 1, 0) is none
+}
+
+test "a piece with nothing in its way stays put" {
+  expect slid(workshop_with([(0, 50, 50)]), 0, 1) is none
+}
+
+fn filled(take layout: Layout, shape: Size) -> Layout {
+  for piece in fill(layout, shape) {
+    layout.add_piece(piece) catch e { panic("{e.message}") }
+  }
+
+  layout
+}
+
+test "squares fill a grid" { expect fill(workshop(), 0).size == 16 }
+
+test "a shape is turned if only that fits, and left out if nothing does" {
+  tall = named("Tall", block(5, 30))
+  expect fill(Layout.new(Roller { width: 40, circumference: 20 }, tall), 0).size == 2
+  expect fill(Layout.new(Roller { width: 20, circumference: 20 }, tall), 0).is_empty()
+}
+
+test "each starting shape fills the roller with no spacing fault or strand" {
+  found = survey.of(filled(starter.new_layout(), each(0..6)))
+  expect found.misplaced_count() == 0 and found.dough.strands.is_empty()
+  expect found.dough.areas.product > 300 * 240 * 2 / 5
+}
+
+test "filling keeps the spacing, and leaves no room for another" (
+  across: Small,
+  around: Small,
+  room: Small,
+) {
+  roller = Roller { width: 8 + across * 2, circumference: 1 + around * 2, gap: room / 3, strand: 0 }
+  var layout = Layout.new(roller, named("Hook", drawn("#... #..# ####")))
+  layout.add_shape(named("Dot", block(1, 1)))
+  full = filled(filled(layout, 0), 1)
+  expect survey.of(full).misplaced_count() == 0
+  expect fill(full, 1).is_empty()
+}
