@@ -1,9 +1,15 @@
 // The state of the interface.
 import ./desk { Desk }
 import ./layout { Layout }
+import ./report
+
+pub type Screen =
+  | roller
+  | page(title: Text, lines: Frozen<List<Text>>)  // text to read, such as the report
 
 pub data App {
   desk: Desk,
+  screen: Screen = :roller,
   // Millimetres to a column of the screen, or none to show the whole roller.
   scale: Size? = none,
   // What became of the last key. The next key clears it.
@@ -13,3 +19,13 @@ pub data App {
 }
 
 pub fn App.new(take layout: Layout) -> App { App { desk: Desk.new(layout) } }
+
+pub fn App.visit_problem(edit self) {
+  index = @desk.visit_problem()
+  problems = @desk.survey.problems
+  @notice = "{index + 1} of {problems.size}: {report.describe(@desk.layout.value, problems[index])}"
+}
+
+pub fn App.open_report(edit self) {
+  @screen = :page("Report", Frozen.of(report.lines(@desk.layout.value, @desk.survey.value)))
+}

@@ -15,6 +15,10 @@ pub type Desk {
   // The shape and orientation of the next piece to be placed.
   pub readonly chosen: Size = 0,
   orientation: Orientation = Orientation {},
+  // The last piece and the last problem that the cursor was taken to. The piece stays the target
+  // until the cursor moves, so that one can be reached under another.
+  visited_piece: Size? = none,
+  visited_problem: Size? = none,
   past: List<Frozen<Layout>> = [],
   future: List<Frozen<Layout>> = [],
   // All that happens to a piece while it's held is undone as one step.
@@ -25,6 +29,8 @@ pub table Miss | message: LogLine {
   no_piece     | "There's no piece at the cursor."
   no_stop      | "There's no place for it to stop that way."
   no_room      | "There's no room for another of those."
+  no_pieces    | "There are no pieces yet."
+  no_problem   | "There's no problem to go to."
   no_undo      | "There's nothing to undo."
   no_redo      | "There's nothing to redo."
 }
@@ -38,6 +44,7 @@ pub fn Desk.new(take layout: Layout) -> Desk {
 fn Desk.show(edit self, take layout: Frozen<Layout>) {
   @survey = Frozen.of(survey.of(layout.value))
   @layout = layout
+  @visited_problem = none
   @chosen = min(@chosen, @layout.shapes.size - 1)
   (x, y) = if @held is some(index) {
     (@layout.pieces[index].x, @layout.pieces[index].y)
@@ -50,6 +57,7 @@ fn Desk.show(edit self, take layout: Frozen<Layout>) {
 
 fn Desk.point_at(edit self, x: Int, y: Int) {
   roller = @layout.roller
+  @visited_piece = none
   (@x, @y) = (x.clamp(0, roller.width - 1), roller.wrap(y))
 }
 
@@ -89,7 +97,25 @@ pub fn Desk.move_by(edit self, right: Int, down: Int) {
 }
 
 // Returns the piece that a key would act on.
-pub fn Desk.target(self) -> Size? { @held else @layout.piece_at(@x, @y) }
+pub fn Desk.target(self) -> Size? { @held else @visited_piece else @layout.piece_at(@x, @y) }
+
+// Takes the cursor to the piece after the one that it's on, or to the one before.
+pub fn Desk.visit_piece(edit self, step: Int) {
+  if @layout.pieces.is_empty() { fail Miss.no_pieces }
+  next = if @target() is some(index) { (index + step).floor_mod(@layout.pieces.size) } else { 0 }
+  @put_down()
+  @attend_to(next)
+}
+
+// Takes the cursor to the next problem, and returns its position in the survey.
+pub fn Desk.visit_problem(edit self) -> Size {
+  if @survey.problems.is_empty() { fail Miss.no_problem }
+  next = if @visited_problem is some(index) { (index + 1) % @survey.problems.size } else { 0 }
+  @put_down()
+  @point_at(@survey.problems[next].x, @survey.problems[next].y)
+  @visited_problem = next
+  next
+}
 
 pub fn Desk.choose(edit self, shape: Size) {
   require shape < @layout.shapes.size
@@ -116,6 +142,7 @@ fn Desk.attend_to(edit self, index: Size) {
   piece = @layout.pieces[index]
   (@chosen, @orientation) = (piece.shape, piece.orientation)
   @point_at(piece.x, piece.y)
+  @visited_piece = index
 }
 
 pub fn Desk.pick_up(edit self) { @hold(@target() else fail Miss.no_piece) }

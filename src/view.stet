@@ -8,9 +8,37 @@ import ./layout
 import ./roller_picture
 import ./side_panel
 
+const help = """
+  The sheet runs up the screen. ▸ ◂ mark the wraparound, with the turns before
+  and after dimmed beyond it. The oven lanes are numbered along the top.
+  ▒ too close   × stays behind   ! thin strand   ? held only by strands
+
+  Arrows, hjkl  move 1 mm, or 10 with Shift    + -    zoom
+  1-9  [ ]      choose a shape                 Tab    go to the next piece
+  Enter         place one, and hold it         p      go to the next problem
+  Space         pick up, or put down           R      read the whole report
+  r  m          turn, mirror                   u  U   undo, redo
+  w a s d       slide up to the next piece     x  X   remove one, remove all
+  f             fill the free space            q      quit
+
+  Every change is saved as you work.
+  """
+
 // This runs again after every key or timer, so change the state only inside a handler.
 pub fn show(edit app: App) {
   title_bar(app)
+  ui.intercept_keys(_ => {
+    app.notice.clear()
+    false
+  })
+
+  match copy app.screen {
+    :roller => roller_screen(edit app)
+    :page(title, lines) => page_screen(edit app, title, lines.value)
+  }
+}
+
+fn roller_screen(edit app: App) {
   ui.row(height: :fill, gap: 1, () => {
     ui.with_size((columns, rows) => roller_canvas(edit app, columns, rows))
     side_panel.show(app.desk)
@@ -18,26 +46,42 @@ pub fn show(edit app: App) {
 
   status_line(app)
   hint = if app.desk.held is none {
-    "Enter place  Space pick up  1-9 shape  f fill  q quit"
+    "? help  Enter place  Space pick up  1-9 shape  f fill  p problem  q quit"
   } else {
-    "←↑↓→ move  wasd slide  r turn  m mirror  x remove  Space put down"
+    "? help  ←↑↓→ move  wasd slide  r turn  m mirror  x remove  Space put down"
   }
 
   ui.label(hint, style: Style { dim: true })
 
-  ui.intercept_keys(_ => {
-    app.notice.clear()
-    false
-  })
-
-  piece_keys(edit app.desk) catch e {
+  {
+    piece_keys(edit app.desk)
+    screen_keys(edit app)
+  } catch e {
     app.notice = match e {
       desk.Miss(miss) => "{miss.message}"
       layout.Refusal(refusal) => "{refusal.message}"
     }
   }
+}
+
+fn screen_keys(edit app: App) {
+  if is_typed('p') { app.visit_problem() }
+  if is_typed('R') { app.open_report() }
+  if is_typed('?') {
+    app.screen = :page("Help", Frozen.of(help.lines().map(line => "{line}")))
+  }
 
   if is_typed('q') { ui.quit() }
+}
+
+fn page_screen(edit app: App, title: Str, lines: [Text]) {
+  ui.panel(
+    title,
+    height: :fill,
+    () => ui.scroll_list("page", lines.size, row => ui.label(lines[row])),
+  )
+  ui.label("↑↓ PgUp PgDn scroll  Esc back", style: Style { dim: true })
+  if ui.is_pressed(:escape) or is_typed('q') { app.screen = :roller }
 }
 
 fn title_bar(app: App) {
@@ -60,6 +104,8 @@ fn piece_keys(edit current: Desk) {
   }
 
   if ui.is_pressed(:escape) { current.put_down() }
+  if ui.is_pressed(:tab) { current.visit_piece(1) }
+  if ui.is_pressed(:tab, mods: :shift) { current.visit_piece(-1) }
   if is_typed('w') { current.slide(0, -1) }
   if is_typed('a') { current.slide(-1, 0) }
   if is_typed('s') { current.slide(0, 1) }

@@ -118,3 +118,26 @@ test "a piece slides into place, and f fills in around it" {
   _ = press(edit app, "u")
   expect positions(app).size == 2
 }
+
+test "p goes round the problems" {
+  var app = App.new(workshop_with([(2, 20, 0), (2, 70, 50)]))
+  expect press(edit app, "p").contains("1 of 2: 100 mm² of scrap stays behind, at 15, 0")
+  expect press(edit app, "p").contains("2 of 2") and (app.desk.x, app.desk.y) == (65, 45)
+  expect press(edit app, "p").contains("1 of 2")
+  expect press(edit app, "Xp").contains("no problem")
+}
+
+test "Tab goes round the pieces, even those that lie on top of each other" {
+  var app = App.new(workshop_with([(0, 20, 0), (0, 20, 0), (1, 70, 50)]))
+  expect press(edit app, "\t").contains("20, 0 mm   on Square")
+  expect press(edit app, "\t\t").contains("70, 50 mm   on Bar")
+  expect press(edit app, "\t\x1b[Z").contains("on Bar")
+}
+
+test "the report and the help are pages that scroll, and leave the layout alone" {
+  var app = App.new(workshop_with([(2, 50, 50)]))
+  expect press(edit app, "Rx").contains("Whole surface")
+  expect press(edit app, "\x1b[F").contains("scrap stays behind")
+  expect press(edit app, "q?").contains("Every change is saved")
+  expect press(edit app, "\x1b").contains("on Frame")
+}
