@@ -2,9 +2,11 @@
 import ./desk { Desk }
 import ./layout { Layout }
 import ./report
+import ./roller_form { RollerForm }
 
 pub type Screen =
   | roller
+  | settings(RollerForm)                          // a dialog over the roller
   | page(title: Text, lines: Frozen<List<Text>>)  // text to read, such as the report
 
 pub data App {
@@ -28,4 +30,20 @@ pub fn App.visit_problem(edit self) {
 
 pub fn App.open_report(edit self) {
   @screen = :page("Report", Frozen.of(report.lines(@desk.layout.value, @desk.survey.value)))
+}
+
+pub fn App.open_settings(edit self) { @screen = :settings(RollerForm.of(@desk.layout.roller)) }
+
+// The dialog stays open if the settings are refused.
+pub fn App.apply_settings(edit self, form: RollerForm) {
+  @desk.set_roller(form.roller()) catch e {
+    @notice = match e {
+      roller_form.OutOfRange(bad) => "{bad.field.title}: use {bad.field.least} to {bad.field.most}."
+      layout.Refusal(refusal) => "{refusal.message}"
+    }
+
+    return
+  }
+
+  @screen = :roller
 }

@@ -1,6 +1,7 @@
 // The layout that's being worked on, with its survey, the cursor and the history of changes.
 import ./layout { Layout, Piece }
 import ./nesting
+import ./roller { Roller }
 import ./shape { Orientation }
 import ./survey { Survey }
 
@@ -185,4 +186,9 @@ pub fn Desk.remove(edit self) {
 pub fn Desk.clear(edit self) {
   @put_down()
   @change((edit layout) => layout.clear_pieces())
+}
+
+pub fn Desk.set_roller(edit self, roller: Roller) {
+  @put_down()
+  @change((edit layout) => layout.set_roller(roller))
 }

@@ -5,6 +5,7 @@ import ./app { App }
 import ./desk { Desk }
 import ./keys { is_typed }
 import ./layout
+import ./roller_form { RollerForm }
 import ./roller_picture
 import ./side_panel
 
@@ -19,7 +20,8 @@ const help = """
   Space         pick up, or put down           R      read the whole report
   r  m          turn, mirror                   u  U   undo, redo
   w a s d       slide up to the next piece     x  X   remove one, remove all
-  f             fill the free space            q      quit
+  f             fill the free space            o      set up the roller
+  q             quit
 
   Every change is saved as you work.
   """
@@ -34,6 +36,10 @@ pub fn show(edit app: App) {
 
   match copy app.screen {
     :roller => roller_screen(edit app)
+    :settings(form) => {
+      roller_screen(edit app)
+      settings_dialog(edit app, form)
+    }
     :page(title, lines) => page_screen(edit app, title, lines.value)
   }
 }
@@ -46,7 +52,7 @@ fn roller_screen(edit app: App) {
 
   status_line(app)
   hint = if app.desk.held is none {
-    "? help  Enter place  Space pick up  1-9 shape  f fill  p problem  q quit"
+    "? help  Enter place  Space pick up  1-9 shape  f fill  o roller  q quit"
   } else {
     "? help  ←↑↓→ move  wasd slide  r turn  m mirror  x remove  Space put down"
   }
@@ -66,12 +72,32 @@ fn roller_screen(edit app: App) {
 
 fn screen_keys(edit app: App) {
   if is_typed('p') { app.visit_problem() }
+  if is_typed('o') { app.open_settings() }
   if is_typed('R') { app.open_report() }
   if is_typed('?') {
     app.screen = :page("Help", Frozen.of(help.lines().map(line => "{line}")))
   }
 
   if is_typed('q') { ui.quit() }
+}
+
+fn settings_dialog(edit app: App, take form: RollerForm) {
+  var is_submitted = false, is_canceled = false
+  ui.dialog("settings", "Roller", width: :fixed(44), () => {
+    for field in roller_form.Field.all {
+      ui.row(gap: 1, () => {
+        ui.label(field.title, width: :fixed(19))
+        if ui.text_input(field.name, edit form.typed[Int(field)]) { is_submitted = true }
+      })
+    }
+
+    ui.text(app.notice, style: Style { color: :yellow })
+    ui.label("↑↓ field  Enter apply  Esc cancel", style: Style { dim: true })
+    is_canceled = ui.is_pressed(:escape)
+  })
+
+  app.screen = if is_canceled { :roller } else { :settings(form) }
+  if is_submitted { app.apply_settings(form) }
 }
 
 fn page_screen(edit app: App, title: Str, lines: [Text]) {

@@ -141,3 +141,22 @@ test "the report and the help are pages that scroll, and leave the layout alone"
   expect press(edit app, "q?").contains("Every change is saved")
   expect press(edit app, "\x1b").contains("on Frame")
 }
+
+const down = "\x1b[B"
+const erase = "\x15"  // Ctrl-U
+
+test "o changes the roller, and the checks follow" {
+  var app = App.new(workshop_with([(1, 50, 50)]))
+  screen = press(edit app, "o{erase}80{down}{erase}12{down}{down}{down}{erase}2\r")
+  expect screen.contains("Roller 80 × 12 mm") and panel_rows(screen).has("▒ Pieces too close 1")
+  expect app.desk.survey.production.lanes.size == 2
+  expect press(edit app, "u").contains("Roller 100 × 100 mm")
+}
+
+test "settings that are refused or canceled change nothing" {
+  var app = App.new(workshop_with([(0, 50, 50)]))
+  expect press(edit app, "o{erase}0\r").contains("Width, mm: use 1 to 2000.")
+  expect press(edit app, "{erase}59\r").contains("beyond the side")
+  expect not press(edit app, "\x1b").contains("Circumference")
+  expect app.desk.layout.value == workshop_with([(0, 50, 50)])
+}
