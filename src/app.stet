@@ -1,11 +1,20 @@
 // The state of the interface.
 import ./desk { Desk }
+import ./draft { Draft }
 import ./layout { Layout }
 import ./report
 import ./roller_form { RollerForm }
+import ./shape
+import ./stamp
+
+pub type Question = name | discard
+
+// `scale` is the millimetres to a column of the screen.
+pub data Drawing { draft: Draft, scale: Size = 1, question: Question? = none }
 
 pub type Screen =
   | roller
+  | drawing(Drawing)
   | settings(RollerForm)                          // a dialog over the roller
   | page(title: Text, lines: Frozen<List<Text>>)  // text to read, such as the report
 
@@ -21,6 +30,8 @@ pub data App {
 }
 
 pub fn App.new(take layout: Layout) -> App { App { desk: Desk.new(layout) } }
+
+pub fn App.show_roller(edit self) { @screen = :roller }
 
 pub fn App.visit_problem(edit self) {
   index = @desk.visit_problem()
@@ -45,5 +56,28 @@ pub fn App.apply_settings(edit self, form: RollerForm) {
     return
   }
 
-  @screen = :roller
+  @show_roller()
+}
+
+pub fn App.draw_new_shape(edit self) {
+  @screen = :drawing(Drawing { draft: Draft.blank(@desk.layout.value) })
+}
+
+pub fn App.redraw_chosen_shape(edit self) {
+  @screen = :drawing(Drawing { draft: Draft.of(@desk.layout.value, @desk.chosen) })
+}
+
+// The drawing stays open if its shape is refused.
+pub fn App.keep(edit self, drawn: Draft) {
+  @desk.keep_shape(drawn.replaces, drawn.shape()) catch e {
+    @notice = match e {
+      stamp.PictureError(problem) => "The shape {problem.message}."
+      shape.ShapeError(problem) => "The shape {problem.message}."
+      layout.Refusal(refusal) => "{refusal.message}"
+    }
+
+    return
+  }
+
+  @show_roller()
 }

@@ -2,7 +2,7 @@
 import ./layout { Layout, Piece }
 import ./nesting
 import ./roller { Roller }
-import ./shape { Orientation }
+import ./shape { Orientation, Shape }
 import ./survey { Survey }
 
 // These are Frozen because the interface copies its state for each key.
@@ -191,4 +191,21 @@ pub fn Desk.clear(edit self) {
 pub fn Desk.set_roller(edit self, roller: Roller) {
   @put_down()
   @change((edit layout) => layout.set_roller(roller))
+}
+
+// Replaces a shape or adds a new one, and chooses it.
+pub fn Desk.keep_shape(edit self, replaces: Size?, shape: Shape) {
+  @put_down()
+  @change((edit layout) => match replaces {
+    some(index) => layout.set_shape(index, shape)
+    none => layout.add_shape(shape)
+  })
+
+  @choose(replaces else (@layout.shapes.size - 1))
+}
+
+pub fn Desk.remove_chosen_shape(edit self) {
+  @put_down()
+  index = @chosen
+  @change((edit layout) => layout.remove_shape(index))
 }

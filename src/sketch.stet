@@ -32,6 +32,17 @@ pub fn Sketch.has(self, x: Int, y: Int) -> Bool {
   0 <= x < board_size and 0 <= y < board_size and @squares[y * board_size + x]
 }
 
+// Returns whether it has any of the `side` by `side` squares that start at (left, top).
+pub fn Sketch.has_any(self, left: Int, top: Int, side: Size) -> Bool {
+  for y in top..top + side {
+    for x in left..left + side {
+      if @has(x, y) { return true }
+    }
+  }
+
+  false
+}
+
 // Returns none if the board is blank.
 pub fn Sketch.stamp(self) -> Stamp? {
   Stamp.of_squares(board_size, board_size, (x, y) => @has(x, y))

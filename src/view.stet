@@ -3,6 +3,7 @@ import extra/term_ui as ui
 import extra/tui { Style }
 import ./app { App }
 import ./desk { Desk }
+import ./draft_view
 import ./keys { is_typed }
 import ./layout
 import ./roller_form { RollerForm }
@@ -21,9 +22,9 @@ const help = """
   r  m          turn, mirror                   u  U   undo, redo
   w a s d       slide up to the next piece     x  X   remove one, remove all
   f             fill the free space            o      set up the roller
-  q             quit
+  n  e  D       new, edit, delete a shape      q      quit
 
-  Every change is saved as you work.
+  Every change is saved as you work, and a drawing is saved when you keep it.
   """
 
 // This runs again after every key or timer, so change the state only inside a handler.
@@ -36,6 +37,7 @@ pub fn show(edit app: App) {
 
   match copy app.screen {
     :roller => roller_screen(edit app)
+    :drawing(drawing) => draft_view.show(edit app, drawing)
     :settings(form) => {
       roller_screen(edit app)
       settings_dialog(edit app, form)
@@ -52,7 +54,7 @@ fn roller_screen(edit app: App) {
 
   status_line(app)
   hint = if app.desk.held is none {
-    "? help  Enter place  Space pick up  1-9 shape  f fill  o roller  q quit"
+    "? help  Enter place  Space lift  1-9 shape  n draw  f fill  o roller  q quit"
   } else {
     "? help  ←↑↓→ move  wasd slide  r turn  m mirror  x remove  Space put down"
   }
@@ -72,6 +74,8 @@ fn roller_screen(edit app: App) {
 
 fn screen_keys(edit app: App) {
   if is_typed('p') { app.visit_problem() }
+  if is_typed('n') { app.draw_new_shape() }
+  if is_typed('e') { app.redraw_chosen_shape() }
   if is_typed('o') { app.open_settings() }
   if is_typed('R') { app.open_report() }
   if is_typed('?') {
@@ -107,7 +111,7 @@ fn page_screen(edit app: App, title: Str, lines: [Text]) {
     () => ui.scroll_list("page", lines.size, row => ui.label(lines[row])),
   )
   ui.label("↑↓ PgUp PgDn scroll  Esc back", style: Style { dim: true })
-  if ui.is_pressed(:escape) or is_typed('q') { app.screen = :roller }
+  if ui.is_pressed(:escape) or is_typed('q') { app.show_roller() }
 }
 
 fn title_bar(app: App) {
@@ -141,6 +145,7 @@ fn piece_keys(edit current: Desk) {
   if is_typed('m') { current.mirror() }
   if is_typed('x') or ui.is_pressed(:delete) { current.remove() }
   if is_typed('X') { current.clear() }
+  if is_typed('D') { current.remove_chosen_shape() }
   if is_typed('u') { current.undo() }
   if is_typed('U') { current.redo() }
 

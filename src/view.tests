@@ -160,3 +160,33 @@ test "settings that are refused or canceled change nothing" {
   expect not press(edit app, "\x1b").contains("Circumference")
   expect app.desk.layout.value == workshop_with([(0, 50, 50)])
 }
+
+test "a shape is drawn, named, kept and placed, and its hole is found" {
+  var app = App.new(workshop())
+  expect press(edit app, "nb LJ").contains("Space ends the box at 11 × 11 mm")
+  expect press(edit app, " chhkk hk ").contains("11 × 11 mm, 117 mm²")
+  screen = press(edit app, "n{erase}Docked\r\r\rp")
+  expect panel_rows(screen).has("█▸4 Docked 100% 1") and screen.contains("4 mm² of scrap stays")
+}
+
+test "redrawing a shape changes its pieces, and can be undone" {
+  var app = App.new(workshop_with([(0, 50, 50)]))
+  expect press(edit app, "eb Ll \r").contains("402 mm²")
+  expect press(edit app, "u").contains("400 mm²")
+}
+
+test "a drawing that isn't one biscuit stays open, and is discarded only after y" {
+  var app = App.new(workshop())
+  expect press(edit app, "n\r").contains("The shape has nothing in it.")
+  expect press(edit app, "  L  \r").contains("is in separate parts")
+  expect press(edit app, "\x1b").contains("Discard this drawing?")
+  expect press(edit app, "n").contains("11 × 1 mm")
+  _ = press(edit app, "\x1b")
+  expect press(edit app, "y").contains("Yield") and app.desk.layout.value == workshop()
+}
+
+test "D deletes the chosen shape, unless it has pieces" {
+  var app = App.new(workshop_with([(0, 50, 50)]))
+  expect press(edit app, "D").contains("Remove this shape's pieces first.")
+  expect panel_rows(press(edit app, "3D")).has("█▸2 Bar 0")
+}

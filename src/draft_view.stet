@@ -1,0 +1,158 @@
+// The screen on which a shape is drawn, and what each key does there.
+import extra/term_ui as ui
+import extra/tui { Color, Frame, Style }
+import ./app { App, Drawing }
+import ./draft { Draft }
+import ./keys { is_typed }
+import ./report
+import ./sketch { Sketch, board_size }
+
+const key_list = """
+  Arrows  move, Shift for 10
+  Space   set a corner
+  b o p   box, oval, polygon
+  c       add or cut away
+  m       mirror the left half
+  u       undo
+  + -     zoom
+  n       name the shape
+  Enter   keep the shape
+  Esc     discard it
+  """
+
+const max_scale = 6
+
+pub fn show(edit app: App, take drawing: Drawing) {
+  ui.row(height: :fill, gap: 1, () => {
+    ui.canvas((edit frame) => draw_board(edit frame, drawing.draft, drawing.scale))
+    ui.column(width: :fixed(28), () => side_panel(drawing.draft))
+  })
+
+  if app.notice.is_empty() {
+    ui.label(progress(drawing.draft))
+  } else {
+    ui.label(app.notice, style: Style { color: :yellow, bold: true })
+  }
+
+  drawing_keys(edit drawing)
+  is_entered = ui.is_pressed(:enter)
+  is_escaped = ui.is_pressed(:escape)
+  if not drawing.draft.corners.is_empty() {
+    if is_entered { drawing.draft.finish_figure() }
+    if is_escaped { drawing.draft.drop_figure() }
+  } else if is_entered {
+    return app.keep(drawing.draft)
+  } else if is_escaped {
+    if not drawing.draft.has_changes() { return app.show_roller() }
+    drawing.question = :discard
+  }
+
+  match drawing.question {
+    none => {}
+    :name => ui.dialog("name", "Name", width: :fixed(36), () => {
+      if ui.text_input("name", edit drawing.draft.name) or ui.is_pressed(:escape) {
+        drawing.question = none
+      }
+    })
+    :discard => {
+      var is_discarded = false
+      ui.dialog("discard", "Discard this drawing?", width: :fixed(36), () => {
+        ui.label("y discard   n keep drawing")
+        is_discarded = is_typed('y')
+        if is_typed('n') or ui.is_pressed(:escape) { drawing.question = none }
+      })
+
+      if is_discarded { return app.show_roller() }
+    }
+  }
+
+  app.screen = :drawing(drawing)
+}
+
+fn drawing_keys(edit drawing: Drawing) {
+  if is_typed('+') or is_typed('=') { drawing.scale = max(drawing.scale - 1, 1) }
+  if is_typed('-') { drawing.scale = min(drawing.scale + 1, max_scale) }
+  if is_typed('n') { drawing.question = :name }
+
+  edit current = drawing.draft
+  if keys.movement() is some((right, down)) { current.move_by(right, down) }
+  if is_typed(' ') { current.set_corner() }
+  if is_typed('b') { current.choose(:box) }
+  if is_typed('o') { current.choose(:oval) }
+  if is_typed('p') { current.choose(:polygon) }
+  if is_typed('c') { current.is_cutting = not current.is_cutting }
+  if is_typed('m') { current.reflect() }
+  if is_typed('u') { current.undo() }
+}
+
+fn side_panel(current: Draft) {
+  ui.label(current.name, style: Style { bold: true, color: :cyan })
+  ui.label(match current.board.stamp() {
+    some(drawn) => "{drawn.width} × {drawn.height()} mm, {report.area(drawn.area())}"
+    none => "Nothing is drawn yet"
+  })
+
+  ui.label(
+    "Tool: {current.tool.name}, {if current.is_cutting { "cutting away" } else { "adding" }}"
+  )
+  ui.label("")
+  for line in key_list.lines() { ui.label(line, style: Style { dim: true }) }
+}
+
+fn progress(current: Draft) -> Text {
+  (x, y) = (current.cursor.x, current.cursor.y)
+  place = "{x - board_size / 2}, {y - board_size / 2} mm"
+  last = current.corners.last() else return "{place}   Space starts the {current.tool.name}"
+  if current.tool == :polygon {
+    return "{place}   Space sets a corner, and Enter ends the polygon"
+  }
+
+  "{place}   Space ends the {current.tool.name} at {(x - last.x).abs() + 1} × {(y - last.y).abs() + 1} mm"
+}
+
+// Each character shows two dots, one above the other, and a dot is `scale` millimetres each way.
+fn draw_board(edit frame: Frame, current: Draft, scale: Size) {
+  figure = current.figure().map(started => started.sketch()) else Sketch.blank()
+  left = first_dot(frame.columns, current.cursor.x, scale)
+  top = first_dot(2 * frame.rows, current.cursor.y, scale)
+  for row in 0..frame.rows {
+    for column in 0..frame.columns {
+      (x, y) = ((left + column) * scale, (top + 2 * row) * scale)
+      upper = dot_color(current, figure, x, y, scale)
+      lower = dot_color(current, figure, x, y + scale, scale)
+      (glyph, color, background) = match (upper, lower) {
+        (none, none) => (" ", Color.usual, paper_color(x, y))
+        (some(ink), none) => ("▀", ink, paper_color(x, y))
+        (none, some(ink)) => ("▄", ink, paper_color(x, y))
+        (some(above), some(below)) => (if above == below { "█" } else { "▀" }, above, below)
+      }
+
+      frame.put(column, row, glyph, Style { color, background })
+    }
+  }
+}
+
+// Keeps the board in the middle, until the cursor nears an edge of the screen.
+fn first_dot(room: Size, cursor: Int, scale: Size) -> Int {
+  reach = max(room / 2 - 3, 0)
+  (board_size / 2 / scale).clamp(cursor / scale - reach, cursor / scale + reach) - room / 2
+}
+
+// Returns none for bare paper.
+fn dot_color(current: Draft, figure: Sketch, x: Int, y: Int, scale: Size) -> Color? {
+  if x <= current.cursor.x < x + scale and y <= current.cursor.y < y + scale {
+    return :rgb(80, 230, 240)
+  }
+
+  if figure.has_any(x, y, scale) {
+    return if current.is_cutting { :rgb(200, 70, 70) } else { :rgb(120, 190, 120) }
+  }
+
+  if current.board.has_any(x, y, scale) { :rgb(232, 186, 112) } else { none }
+}
+
+// The board is checked in centimetres.
+fn paper_color(x: Int, y: Int) -> Color {
+  if not (0 <= x < board_size and 0 <= y < board_size) { return :usual }
+  if (x / 10 + y / 10) % 2 == 0 { :numbered(236) } else { :numbered(237) }
+}
