@@ -3,6 +3,7 @@
 // A character is `scale` millimetres wide and twice as tall, and shows four quarters. Whatever the
 // scale, one square of loose scrap or of strand is enough to mark its whole character.
 import extra/tui { Color, Frame, Style }
+import ./cutter { Cutter }
 import ./desk { Desk }
 import ./dough { Fate }
 import ./roller { Roller }
@@ -35,7 +36,7 @@ pub const cursor_style = Style { color: :rgb(0, 0, 0), background: :rgb(80, 230,
 
 // The bits of an index are the top left, top right, bottom left and bottom right quarters.
 const quarter_glyphs = [
-  " ", "▘", "▝", "▀", "▖", "▌", "▞", "▛", "▗", "▚", "▐", "▜", "▄", "▙", "▟", "█",
+  "·", "▘", "▝", "▀", "▖", "▌", "▞", "▛", "▗", "▚", "▐", "▜", "▄", "▙", "▟", "█",
 ]
 
 pub fn shape_color(shape: Size) -> Color { shaded(shape_colors[shape % shape_colors.size], true) }
@@ -120,37 +121,63 @@ fn draw_lanes(edit frame: Frame, indent: Int, roller: Roller, window: Window) {
   }
 }
 
-// Returns, for each character, a piece that's in it. The held piece is on top.
-fn pieces_shown(desk: Desk, window: Window) -> List<Size?> {
-  roller = desk.layout.roller
+// The piece that a character shows. `area` is how much of it is there. A fine piece is too thin to
+// fill a quarter at this scale, so it's shown by dots.
+type Occupant { piece: Size, area: Size, is_fine: Bool }
 
+// Returns, for each character, the piece with the most in it. The held piece is always on top.
+fn pieces_shown(desk: Desk, window: Window) -> List<Occupant?> {
   // A small roller is shown several times over.
+  roller = desk.layout.roller
   var screen_rows = List.filled(roller.circumference, List<Size>())
   for y in 0..window.rows * 2 * window.scale {
     screen_rows[roller.wrap(window.top * 2 * window.scale + y)].push(y / (2 * window.scale))
   }
 
-  var pieces = List<Size?>.filled(window.columns * window.rows, none)
-  for index, cutter in desk.layout.cutters() {
-    for y, spans in cutter.stamp.rows {
-      for row in screen_rows[roller.wrap(cutter.top + y)] {
-        for span in spans {
-          first = (cutter.left + span.start) / window.scale - window.left
-          end = (cutter.left + span.end).ceil_div(window.scale) - window.left
-          for column in max(first, 0)..min(end, window.columns) {
-            edit shown = pieces[row * window.columns + column]
-            if shown is none or shown != desk.held { shown = index }
-          }
-        }
-      }
+  var pieces = List<Occupant?>.filled(window.columns * window.rows, none)
+  for piece, cutter in desk.layout.cutters() {
+    stamp = cutter.stamp
+    is_fine = stamp.area() < 2 * window.scale * max(stamp.width, stamp.height())
+    for place, area in areas_shown(cutter, roller, window, screen_rows) {
+      is_hidden = pieces[place] is some(other)
+        and desk.held != piece
+        and (desk.held == other.piece or other.area > area)
+      if not is_hidden { pieces[place] = Occupant { piece, area, is_fine } }
     }
   }
 
   pieces
 }
 
+// Returns how much of the cutter is in each character that it touches.
+fn areas_shown(
+  cutter: Cutter,
+  roller: Roller,
+  window: Window,
+  screen_rows: [List<Size>],
+) -> Map<Int, Int> {
+  var areas = Map<Int, Int>()
+  for y, spans in cutter.stamp.rows {
+    for row in screen_rows[roller.wrap(cutter.top + y)] {
+      for span in spans {
+        start = max(cutter.left + span.start - window.left * window.scale, 0)
+        end = min(
+          cutter.left + span.end - window.left * window.scale,
+          window.columns * window.scale,
+        )
+        for column in start / window.scale..end.ceil_div(window.scale) {
+          width = min(end, (column + 1) * window.scale) - max(start, column * window.scale)
+          areas.get_or_insert(row * window.columns + column, 0) += width
+        }
+      }
+    }
+  }
+
+  areas
+}
+
 // Returns what to show for the character whose top left square is (x, y) on the sheet.
-fn character(desk: Desk, x: Int, y: Int, scale: Size, piece: Size?) -> (Str, Style) {
+fn character(desk: Desk, x: Int, y: Int, scale: Size, occupant: Occupant?) -> (Str, Style) {
   var quarters = 0, has_loose = false, has_strand = false, has_hanging = false
   for quarter in 0..4 {
     // At an odd scale, the left and right quarters share a column.
@@ -169,20 +196,17 @@ fn character(desk: Desk, x: Int, y: Int, scale: Size, piece: Size?) -> (Str, Sty
 
   is_this_turn = -scale < y and y + scale <= desk.layout.roller.circumference
   background = shaded(if has_hanging { hanging_color } else { web_color }, is_this_turn)
-  index = piece else return (if has_hanging { "?" } else { " " }, Style { background })
-  is_misplaced = desk.survey.is_misplaced[index]
-  color = piece_color(desk, index)
-
-  // Glyphs tell the same story as the colors, for a terminal that has none.
-  glyph = if quarters == 0 {
-    "·"
-  } else if quarters == 15 and is_misplaced {
-    "▒"
-  } else {
-    quarter_glyphs[quarters]
+  if occupant is some(shown) and (quarters > 0 or shown.is_fine) {
+    // Glyphs tell the same story as the colors, for a terminal that has none.
+    is_shaded = quarters == 15 and desk.survey.is_misplaced[shown.piece]
+    glyph = if is_shaded { "▒" } else { quarter_glyphs[quarters] }
+    return (
+      glyph,
+      Style { color: shaded(piece_color(desk, shown.piece), is_this_turn), background },
+    )
   }
 
-  (glyph, Style { color: shaded(color, is_this_turn), background })
+  (if has_hanging { "?" } else { " " }, Style { background })
 }
 
 fn piece_color(desk: Desk, piece: Size) -> Rgb {

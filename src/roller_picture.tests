@@ -45,3 +45,10 @@ test "the fitting scale shows a whole turn, with the wraparound at both ends" (
   lines = picture(layout, size, fitting_scale(layout.roller, size.0, size.1))
   expect lines.count(line => line.contains("◂")) >= 2
 }
+
+test "only a piece that's too thin for the scale is drawn with dots" {
+  var layout = Layout.new(Roller {}, named("Stick", block(2, 60)))
+  layout.add_piece(Piece { shape: 0, x: 20, y: 100 })
+  expect picture(layout, (60, 24), 7).count(line => line.contains("·")) == 5
+  expect not picture(workshop_with([(0, 21, 21)]), (60, 24), 3).any(line => line.contains("·"))
+}
