@@ -1,5 +1,8 @@
 // A Session runs the view with no terminal.
+import ./layout_file
+import ./roller { Roller }
 import ./samples { workshop, workshop_with }
+import ./survey
 
 // Types the keys, and returns the text on the screen.
 fn press(edit app: App, typed: Str, size: (Int, Int) = (80, 24)) -> Text {
@@ -189,4 +192,32 @@ test "D deletes the chosen shape, unless it has pieces" {
   var app = App.new(workshop_with([(0, 50, 50)]))
   expect press(edit app, "D").contains("Remove this shape's pieces first.")
   expect panel_rows(press(edit app, "3D")).has("█▸2 Bar 0")
+}
+
+type Keystroke = Int where 0 <= it < 40
+const any_keys = "\r\r\r \t\x1bhjklHJKLwasdrmxXuUf12[]neDobpcy+-R?".char_list()
+
+test "after any keys, on any screen, the survey is that of the layout and the layout can be saved" (
+  strokes: List<Keystroke>,
+  columns: u8,
+  rows: u8,
+) {
+  var start = workshop_with([(2, 20, 0)])
+  start.set_roller(Roller { width: 50, circumference: 36 })
+  var app = App.new(start), session = ui.Session.new((columns / 2, rows / 8))
+  for stroke in strokes.first_items(30) {
+    session.send_keys("{any_keys[stroke]}", uses_alt: false)
+    _ = session.render((edit provider) => with ui.View = edit provider { show(edit app) })
+  }
+
+  final = app.desk.layout.value
+  expect app.desk.survey.value == survey.of(final)
+  expect layout_file.decode(layout_file.encode(final).bytes) == final
+
+  var current = app.desk
+  loop {
+    current.undo() catch _ { break }
+  }
+
+  expect current.layout.value == start
 }
