@@ -52,12 +52,6 @@ pub fn examine(roller: Roller, cutters: [Cutter]) -> Dough {
 
   var fates = List.filled(scrap.squares.size, Fate.product)
   for square, is_scrap in scrap.squares {
-    invariant fates.size == scrap.squares.size
-    invariant every each, fate in fates {
-      (fate == :product) == (each >= square or not scrap.squares[each])
-        and (fate == :loose) == (each < square and scrap.squares[each] and not web.squares[each])
-    }
-
     if not is_scrap { continue }
     fates[square] = if not web.squares[square] {
       :loose

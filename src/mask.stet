@@ -30,14 +30,7 @@ pub fn scrap_of(roller: Roller, cutters: [Cutter]) -> Mask {
   }
 
   var squares = List.filled(roller.width * roller.circumference, true)
-  for index, cutter in cutters {
-    invariant squares.size == roller.width * roller.circumference
-    invariant every square, is_scrap in squares {
-      is_scrap == not any done in cutters[..index] { cuts(roller, done, square) }
-    }
-
-    cut_out(roller, cutter, edit squares)
-  }
+  for cutter in cutters { cut_out(roller, cutter, edit squares) }
 
   Mask { width: roller.width, circumference: roller.circumference, squares }
 }
@@ -48,13 +41,6 @@ fn cut_out(roller: Roller, cutter: Cutter, edit squares: [Bool]) {
   }
 
   for y, row in cutter.stamp.rows {
-    invariant every square, is_scrap in squares {
-      is_scrap
-        == ((old squares)[square] and not any done in 0..y {
-          any span in cutter.stamp.rows[done] { span_cuts(roller, cutter, done, span, square) }
-        })
-    }
-
     cut_out_row(roller.wrap(cutter.top + y) * roller.width + cutter.left, row, edit squares)
   }
 }

@@ -22,12 +22,7 @@ pub fn of(layout: Layout) -> Production {
   var mix = List.filled(layout.shapes.size, Load {})
   var lanes = List.filled(layout.roller.lanes, Load {})
   for index, piece in layout.pieces {
-    invariant mix.size == layout.shapes.size and lanes.size == layout.roller.lanes
     invariant mix.sum(load => load.count) == index and lanes.sum(load => load.count) == index
-    invariant lanes.sum(load => load.area) == mix.sum(load => load.area)
-    invariant every shape, load in mix {
-      load.count == layout.pieces[..index].count(done => done.shape == shape)
-    }
 
     cutter = layout.cutter(piece)
     (lane, area) = (lane_of(layout.roller, cutter), cutter.stamp.area())

@@ -104,6 +104,7 @@ pub fn find(mask: Mask) -> Regions {
     no_region <= label < result.all.size and (label != no_region) == mask.squares[square]
   }
 
+  // A square's region is endless exactly when the square continues along the sheet.
   claim every square in 0..mask.squares.size {
     is_labelled_endless(result.labels, result.all, square) == continues(mask, square)
   }
@@ -111,24 +112,12 @@ pub fn find(mask: Mask) -> Regions {
   var labels = List.filled(mask.squares.size, i32(no_region)), all = List<Region>()
   var turns = List.filled(mask.squares.size, i32(0))
   for square, is_in_mask in mask.squares {
-    invariant labels.size == mask.squares.size and turns.size == mask.squares.size
-    invariant every label in labels { no_region <= label < all.size }
     invariant every each in 0..square {
       if mask.squares[each] { labels[each] != no_region }
     }
 
     invariant every each, label in labels {
-      if label != no_region {
-        mask.squares[each] and leads(mask, all[label].first, each, turns[each])
-      }
-    }
-
-    invariant every each, label in labels {
       if label != no_region { is_settled(mask, labels, turns, each, all[label].is_endless) }
-    }
-
-    invariant every region in all {
-      if region.is_endless { continues(mask, region.first) }
     }
 
     if is_in_mask and labels[square] == no_region {
@@ -148,6 +137,7 @@ pub fn find(mask: Mask) -> Regions {
 // Labels every square that's connected to `first`, and notes in which turn it was reached. Reaching
 // a square in two different turns shows that the region is endless.
 fn flood(mask: Mask, first: Square, label: i32, edit labels: [i32], edit turns: [i32]) -> Region {
+  // The regions that were labelled earlier are complete.
   proved require labels.size == mask.squares.size, turns.size == mask.squares.size, label >= 0
   proved require is_in(mask, first), labels[first] == no_region
   proved require every each, earlier in labels {
@@ -157,6 +147,7 @@ fn flood(mask: Mask, first: Square, label: i32, edit labels: [i32], edit turns: 
       }
   }
 
+  // They stay as they were, and this one is complete too.
   claim result.first == first and labels[first] == label
   claim every each, now in labels {
     if (old labels)[each] != no_region {
@@ -177,19 +168,10 @@ fn flood(mask: Mask, first: Square, label: i32, edit labels: [i32], edit turns: 
   claim if result.is_endless { continues(mask, first) }
 
   var waiting: List<Square> = [first], area = 0, is_endless = false
-  proof staying_put(mask, first)
   labels[first] = label
   turns[first] = 0
   while waiting.pop() is some(square) {
-    invariant labels[first] == label
-    invariant every each, now in labels {
-      if (old labels)[each] != no_region {
-        now == (old labels)[each] and turns[each] == (old turns)[each]
-      } else {
-        now == no_region or now == label
-      }
-    }
-
+    // A walk from `first` reaches each labelled square, in the turn that's noted for it.
     invariant every each, now in labels {
       if now == label { mask.squares[each] and leads(mask, first, each, turns[each]) }
     }
@@ -200,8 +182,6 @@ fn flood(mask: Mask, first: Square, label: i32, edit labels: [i32], edit turns: 
         waiting.has(each) or is_settled(mask, labels, turns, each, is_endless)
       }
     }
-
-    invariant if is_endless { continues(mask, first) }
 
     area += 1
     for index, direction in Direction.all {
@@ -218,7 +198,6 @@ fn flood(mask: Mask, first: Square, label: i32, edit labels: [i32], edit turns: 
         if now == label { mask.squares[each] and leads(mask, first, each, turns[each]) }
       }
 
-      invariant every each in waiting { each < labels.size and labels[each] == label }
       invariant every each, now in labels {
         if now == label {
           each == square or waiting.has(each) or is_settled(mask, labels, turns, each, is_endless)
@@ -228,8 +207,6 @@ fn flood(mask: Mask, first: Square, label: i32, edit labels: [i32], edit turns: 
       invariant every done in 0..index {
         agrees(mask, labels, turns, square, Direction.all[done], is_endless)
       }
-
-      invariant if is_endless { continues(mask, first) }
 
       next = neighbour(mask, square, direction)
       if next < 0 or not mask.squares[next] { continue }

@@ -107,13 +107,8 @@ pub fn find_crowded(cutters: [Cutter], circumference: Length, gap: Clearance) ->
   // Filing the cutters by their left column saves comparing those that are far apart.
   var by_column = List.filled(max_length, List<Size>()), widest = 0
   for index, cutter in cutters {
-    invariant by_column.size == max_length and 0 <= widest <= 200
     invariant every done in 0..index {
       by_column[cutters[done].left].has(done) and cutters[done].stamp.width <= widest
-    }
-
-    invariant every column in by_column {
-      every other in column { other < cutters.size }
     }
 
     by_column[cutter.left].push(index)

@@ -41,18 +41,11 @@ proof fn steps_reverse(mask: Mask, square: Int, direction: Direction) {
     == -crossing(mask, square, direction)
 }
 
-proof fn staying_put(mask: Mask, square: Int) {
-  require is_in(mask, square)
-  claim leads(mask, square, square, 0)
-  prove walks(mask, square, square, 0, 0)
-}
-
 proof fn one_step(mask: Mask, square: Int, direction: Direction) {
   require is_in(mask, square), is_in(mask, neighbour(mask, square, direction))
   claim leads(mask, square, neighbour(mask, square, direction), crossing(mask, square, direction))
 
   next = neighbour(mask, square, direction)
-  prove walks(mask, next, next, 0, 0)
   prove walks(mask, square, next, crossing(mask, square, direction), 1)
 }
 
@@ -119,9 +112,7 @@ proof fn walks_reverse(mask: Mask, a: Int, b: Int, turns: Int, steps: Int) {
   claim leads(mask, b, a, -turns)
   decreases steps
 
-  if steps <= 0 {
-    staying_put(mask, a)
-  } else {
+  if steps > 0 {
     prove every direction: Direction {
       if walks(
         mask,
@@ -135,7 +126,6 @@ proof fn walks_reverse(mask: Mask, a: Int, b: Int, turns: Int, steps: Int) {
     } by {
       next = neighbour(mask, a, direction)
       walks_reverse(mask, next, b, turns - crossing(mask, a, direction), steps - 1)
-      steps_reverse(mask, a, direction)
       one_step_more(mask, b, next, -(turns - crossing(mask, a, direction)), opposite(direction))
     }
   }
@@ -222,7 +212,6 @@ proof fn walks_follow_turns(
         is_in(mask, b) and turns[b] == turns[a] + moved
       }
     } by {
-      prove agrees(mask, labels, turns, a, direction, false)
       walks_follow_turns(
         mask,
         labels,
