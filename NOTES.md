@@ -19,3 +19,27 @@ SPEC.md is a short brief, so these were decided without the owner.
 4. Product and scrap areas add up to the roller's whole surface.
 5. Where the web is narrower than the strand width, I'm warned.
 6. A layout opens as I left it, and a file that the program can't read is never overwritten.
+
+## Other rules
+- The sheet is as wide as the roller. Its sides don't wrap, and count as edges for the gap and for
+  strands.
+- Scrap is joined by the sides of its squares. Scrap that only meets at a corner is cut off.
+- If the web runs in several separate ribbons, none of them is marked, but the layout is reported as
+  having a problem, since it doesn't lift off in one piece.
+- A corner of a shape isn't a strand. A slot is, and so is a notch sharper than about 40 degrees.
+- A piece that breaks the spacing can be placed and saved. It's marked, and still counts in the mix
+  and the lanes. Dough under two pieces counts once in the yield.
+- The yield is rounded down to a tenth of a percent, and counts all of the scrap as waste.
+- A biscuit whose centre is exactly on the line between two lanes goes to the one on the right.
+- A shape is one connected biscuit, which may have holes, and has a name of its own.
+- A roller is 1 to 2,000 mm each way, with 1 to 100 lanes. The gap and the strand width are 0 to
+  20 mm, and a shape is at most 200 mm each way.
+- A piece can't cross a side of the sheet. One that's turned or redrawn there is pushed back in, and
+  the roller can't be narrowed past one. If the circumference shrinks, pieces beyond it wrap around.
+- Sliding and filling keep the gap or the strand width, whichever is more. Filling is quick, and
+  doesn't always find the most that would fit.
+- The file is saved within a second of each change, and at the end. If something else has changed
+  it, or it can't be written, it's left alone, the title bar says so, and the layout is printed at
+  the end.
+- A drawing is only saved once it's kept with Enter, so Ctrl-C loses one that's unfinished. Undo
+  doesn't reach back past the start of the session.

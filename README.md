@@ -1,2 +1,85 @@
 # Rolling Cutter Layout
-A full-screen terminal program for laying out biscuit shapes on a cutting roller.
+A full-screen terminal program for laying out biscuit shapes on a cutting roller. You draw the
+shapes and nest them on the unrolled surface, where anything that leaves the top comes back at the
+bottom. After each key it marks pieces that are too close, scraps that would stay behind and strands
+that are likely to tear, and shows the yield, the mix per turn and the load on each oven lane.
+
+```text
+ Roller 300 × 240 mm   gap 3 mm   strand 4 mm
+         1          2          3         4          Yield                  61.5%
+         ▐████▌▗▄▄▄▄ ████▛ ▄▟█▄▖▀████▘ ▗▟███▖       Product           44,296 mm²
+   ▸ ▄██▙▄▝▀▀▘ █████▌  ▀  ▐█████   ▄▄▖ ▐████▛  ◂    Scrap             27,704 mm²
+     █████  ▄▄▖▝▜██▀ ▟███▙ ▀▜█▀▘  █████ ▝▀▀▀        Web leaves scrap behind
+     ▝▀▀▀▘▗████▙     █████  ▗▄▄▄▄ ▜███▛ ▄██▙▖       ▒ Pieces too close         0
+     ▗▄▄▄▖▝████▀▗▟██▄ ▀▀▀   █████▌     ▐█████       × Scraps left behind       1
+     █████      █████▌▗████▖▝▜██▀ ▟███▙ ▀▀▀▀        ! Thin strands             0
+     ▀██▛▀▗████▄ ▀▀▀▀ ▐████▌ ▄▄▄▄ █████             Mix per turn              35
+     ▗▄▄▄ ▝████▛ ▄▄▄▄  ▝▀▀▘ ▐████▌ ▝▀▀▗▄▄▖          █▸1 Round         97%     34
+     █████  ▀▀▘ █████▌ ▄██▙▄▝▜██▛▘   ▐████▌         █ 2 Finger                 0
+     ▀███▀▗▟███▖▝▜██▀ ▐█×+×█▌   ▄██▙▄▝████▘         █ 3 Heart                  0
+      ▄▄▄ ▐████▛ ▄▄▄▖  ▀×××▀    █████  ▄▄▖          █ 4 Star                   0
+     █████ ▝▀▀▀ ▟████▌     ▄██▙▖▝▀▀▀▘▗████▙         █ 5 Wedge                  0
+     ▜███▛ ▄██▙▖▝███▛▘ ▄  ▐█████ ▗▄▄ ▝████▀         █ 6 Ring           3%      1
+       ▄  ▐█████     ████▙ ▀▀▀▀ ▟████▖              Oven lanes        cm²  count
+     ████▙ ▀▀▀▀▗▄▄▄▄ ████▛ ▄▟█▄▖▀████▘▄███▄         1  ■■■■■■■■■■■    126     10
+     ████▛     █████▌  ▀  ▐█████  ▄▖  █████         2  ■■■■■■■■■■     114      9
+       ▀ ▗▟██▙▖▝▜██▀ ▟███▙ ▀▜█▀▘▟████▖▝▀▀▀▘         3  ■■■■■■■■■■     114      9
+         ▐████▌ ▄▄▄▖ █████ ▄▄▄▄ ▜████▘  ▄██▙▖       4  ■■■■■■■■        88      7
+   ▸ ▗▄▄▄▖▀▀▀▀ █████▖ ▀▀▀ ▐█████  ▀▘   ▐█████  ◂
+     █████     ▀███▛ ▄███▄ ▀██▛▘  ▟███▙ ▀▀▀▀
+1 of 1: 208 mm² of scrap stays behind, at 147, 112
+? help  Enter place  Space lift  1-9 shape  n draw  f fill  o roller  q quit
+```
+
+## Running it
+
+    stet build -o tmp/cutter
+    tmp/cutter tmp/demo.json            # saved as you work, and made if it's missing
+    tmp/cutter tmp/demo.json --report   # prints the figures, and exits with 3 if there are problems
+
+A new file has an empty roller and six shapes. For the screen above, press `6`, Enter and Space to
+place a ring, `1` and `f` to fill in with rounds, and `p` to go to the ring's hole. It's best with at
+least 80 by 24 characters, and a larger window shows more detail.
+
+| Mark | Meaning |
+|-|-|
+| `▸ ◂` | The wraparound. The turns before and after are dimmed beyond it |
+| `▒`, pink | A piece that overlaps, or is under the gap from another cut or a side of the sheet |
+| `×`, red | Scrap that's cut off from the web, and would stay behind |
+| `!`, yellow | A strand that's narrower than the strand width |
+| `?`, brown | Web that would stay behind if the strands tore |
+
+| Key | On the roller |
+|-|-|
+| Arrows or `hjkl` | Move the cursor, or the piece that it holds, by 1 mm, or by 10 with Shift |
+| `1` to `9`, `[` `]` | Choose a shape |
+| Enter, Space | Place a piece and hold it; pick one up or put it down |
+| `r`, `m`, `x`, `X` | Turn, mirror or remove a piece; remove them all |
+| `w` `a` `s` `d` | Slide a piece up to the next one |
+| `f` | Fill the free space with the chosen shape |
+| `n`, `e`, `D` | Draw a new shape; edit or delete the chosen one |
+| `o` | Set the roller's size, gap, strand width and lanes |
+| `p`, Tab, `R` | Go to the next problem, or the next piece; read the whole report |
+| `+` `-`, `u` `U`, `?`, `q` | Zoom; undo and redo; help; quit |
+
+To draw, choose a box, an oval or a polygon with `b`, `o` or `p`, and set its corners with Space.
+`c` switches to cutting away, `m` makes the drawing symmetrical, `n` names it and Enter keeps it.
+
+## What's proved
+These hold for any cutters on any roller:
+- The spacing check flags a cutter exactly when some square of its cut overlaps, or is under the gap
+  from, another cut in any turn, including its own next cut. Rolling two cutters around together
+  never changes whether they clash, so the wraparound is like anywhere else.
+- A square is product exactly when a cutter cuts it. A square of scrap is classed as left behind
+  exactly when no path through scrap leads from it to the same square in another turn.
+- Product, web and scrap left behind add up to the roller's whole surface, and each is the count of
+  its own squares.
+- Each piece counts once in the mix, under its own shape, and once in the lanes.
+
+## What's only tested
+- Turning a placed piece into a cutter, and putting the results on the screen and in the report
+- The distance from the sides of the sheet, and which lane a biscuit goes to
+- Finding strands and what hangs from them, and counting the separate scraps and ribbons
+- Drawing, sliding, filling, undo, and reading and saving files
+
+That a cutter lies between the sides of the sheet is checked at run time, on every survey.
