@@ -33,6 +33,15 @@ test "a missing file isn't made until there's something to save" {
   expect main() == 0 and not Fs.files.has("a.json")
 }
 
+test "a change is saved within a second, and so is its undoing" {
+  run_as_written()
+  Stdin.after(500ms, "\r")
+  Stdin.after(1600ms, "uq")
+
+  // Without the first save there would be no file, since the layout ends as it began.
+  expect main() == 0 and saved().pieces.is_empty()
+}
+
 test "Ctrl-C isn't a success, but the work is saved" {
   run_as_written()
   put_file(workshop())

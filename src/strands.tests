@@ -1,6 +1,6 @@
 import ./cutter { Cutter }
 import ./roller { Roller }
-import ./samples { Small, at, block, drawn, scrap_in, speckled }
+import ./samples { Placing, Small, at, block, doodle, drawn, scrap_in, speckled }
 import ./spacing
 import ./stamp { Stamp }
 
@@ -65,6 +65,15 @@ test "two separate cutters have a strand exactly when they're closer than the wi
   (a, b) = (at(diamond, 20, 44), at(diamond.turned(), 14 + right, (44 + down) % 50))
   if spacing.cutters_clash(a, b, false, 50, 1) { return }
   expect widths_squared([a, b], room).is_empty() != spacing.cutters_clash(a, b, false, 50, room)
+}
+
+test "any two cutters that nearly meet are warned of" (a: Placing, b: Placing, room: Small) {
+  first = at(doodle(a.bits), 20 + a.left / 2, (44 + a.top) % 50)
+  second = at(doodle(b.bits), 20 + b.left / 2, (44 + b.top) % 50)
+  are_touching = spacing.cutters_clash(first, second, false, 50, 1)
+  if spacing.cutters_clash(first, second, false, 50, room) and not are_touching {
+    expect not widths_squared([first, second], room).is_empty()
+  }
 }
 
 fn rolled(web: Mask, rows: Size) -> Mask {
