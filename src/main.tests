@@ -3,7 +3,7 @@ import sockets { FakeSignals }
 import system { FakeDisk, FakeEnv, FakeLog, FakeStdin, FakeStdout }
 import unix { FakeTerminal }
 import ./layout { Layout }
-import ./samples { workshop, workshop_with }
+import ./samples { alone, slotted_square, workshop, workshop_with }
 
 with Env = FakeEnv { vars: Map(), arguments: ["a.json"] },
   Fs, Disk, FileInfo, FileControl = FakeDisk.new(),
@@ -90,4 +90,19 @@ test "--report needs no terminal, and its exit code says whether there are probl
   expect main() == 0 and Stdout.out.contains("Yield 4.0%")
   put_file(workshop_with([(2, 50, 50)]))
   expect main() == 3 and Stdout.out.contains("100 mm² of scrap stays behind")
+}
+
+test "--report exits with 3 for a slot, at every strand width above the slot's" {
+  run_as_written()
+  strand = each(0..=20)
+  Env.arguments = ["a.json", "--report"]
+  put_file(alone(slotted_square(), strand))
+  (code, verdict) = if strand <= 2 {
+    (0, "Web lifts off whole")
+  } else {
+    (3, "Web may tear in places")
+  }
+
+  expect main() == code and Stdout.out.contains(verdict)
+  expect Stdout.out.contains("Product             1,590 mm²")
 }

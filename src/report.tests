@@ -1,6 +1,7 @@
 import ./layout { Piece }
 import ./roller { Roller }
-import ./samples { block, named, workshop, workshop_with }
+import ./samples { alone, block, named, slotted_square, square_without, workshop, workshop_with }
+import ./shape { Orientation }
 
 fn report_on(layout: Layout) -> Text { lines(layout, survey.of(layout)).join("\n") }
 
@@ -63,4 +64,55 @@ test "the verdict says what happens to the web" {
 test "an empty roller is all web" {
   text = report_on(workshop())
   expect text.contains("Yield 0.0%") and text.ends_with("Web lifts off whole")
+}
+
+// Returns the verdict and the problems, without their places.
+fn warnings(layout: Layout) -> List<Text> {
+  found = survey.of(layout)
+  [web_verdict(found)]
+    + found.problems.map(problem => "{describe(layout, problem).cut_text(", at ").0}")
+}
+
+// What's said of a layout whose only thin place is this wide.
+fn warnings_for(thin_width: Int, strand_width: Int) -> List<Text> {
+  if strand_width <= thin_width { return ["Web lifts off whole"] }
+  ["Web may tear in places", "A strand {thin_width}.0 mm wide may tear"]
+}
+
+test "a slot is warned of at every strand width above its own" {
+  strand = each(0..=20)
+  expect warnings(alone(slotted_square(), strand)) == warnings_for(2, strand)
+  long_slot = square_without((x, y) => x is 19..=22 and y < 20)
+  expect warnings(alone(long_slot, strand)) == warnings_for(4, strand)
+}
+
+test "a slot that crosses the wraparound, or lies along it, is one strand" {
+  strand = each(0..=20)
+  piece = each(
+    Piece { shape: 0, x: 60, y: 18 },
+    Piece { shape: 0, x: 60, y: 0, orientation: Orientation { quarter_turns: 1 } },
+  )
+  expect warnings(alone(slotted_square(), strand, piece)) == warnings_for(2, strand)
+}
+
+test "the neck of a pocket is warned of at every strand width above its own" {
+  strand = each(0..=20)
+  pocket = square_without((x, y) => (x == 20 and y == 0) or (x is 16..=23 and y is 1..=8))
+  expect warnings(alone(pocket, strand)) == warnings_for(1, strand)
+}
+
+test "each slot of a comb is warned of" {
+  // There are five slots in each edge.
+  comb = square_without((x, y) => {
+    (x is 10..=29 and x % 4 >= 2 and y is not 5..=34)
+      or (y is 10..=29 and y % 4 >= 2 and x is not 5..=34)
+  })
+
+  expect warnings(alone(comb, each(3..=20)))[1..]
+    == List.filled(20, "A strand 2.0 mm wide may tear")
+}
+
+test "an L lifts off whole at every strand width" {
+  ell = square_without((x, y) => x >= 20 and y < 20)
+  expect warnings(alone(ell, each(0..=20))) == ["Web lifts off whole"]
 }

@@ -3,7 +3,7 @@ import random
 import ./cutter { Coordinate, Cutter }
 import ./layout { Layout, Piece }
 import ./mask { Mask }
-import ./roller { Length, Roller }
+import ./roller { Clearance, Length, Roller }
 import ./shape { Shape }
 import ./stamp { Side, Stamp }
 
@@ -76,5 +76,24 @@ pub fn workshop_with(pieces: [(Size, Int, Int)]) -> Layout {
     layout.add_piece(Piece { shape, x, y }) catch e { panic("{e.message}") }
   }
 
+  layout
+}
+
+// Returns a 40 mm square with some of it cut away.
+pub fn square_without(is_cut_away: fn(Int, Int) -> Bool) -> Stamp {
+  Stamp.of_squares(40, 40, (x, y) => not is_cut_away(x, y)) else panic("some of it is left")
+}
+
+// The slot is in its top edge, and is 2 mm wide and 5 mm deep.
+pub fn slotted_square() -> Stamp { square_without((x, y) => x is 19 | 20 and y < 5) }
+
+// Returns a roller, 120 mm each way, with just one piece on it.
+pub fn alone(
+  stamp: Stamp,
+  strand: Clearance,
+  piece: Piece = Piece { shape: 0, x: 60, y: 60 },
+) -> Layout {
+  var layout = Layout.new(Roller { width: 120, circumference: 120, strand }, named("Only", stamp))
+  layout.add_piece(piece) catch e { panic("{e.message}") }
   layout
 }

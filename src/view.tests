@@ -1,7 +1,7 @@
 // A Session runs the view with no terminal.
 import ./layout_file
 import ./roller { Roller }
-import ./samples { workshop, workshop_with }
+import ./samples { alone, slotted_square, workshop, workshop_with }
 import ./survey
 
 // Types the keys, and returns the text on the screen.
@@ -154,6 +154,16 @@ test "o changes the roller, and the checks follow" {
   expect screen.contains("Roller 80 × 12 mm") and panel_rows(screen).has("▒ Pieces too close 1")
   expect app.desk.survey.production.lanes.size == 2
   expect press(edit app, "u").contains("Roller 100 × 100 mm")
+}
+
+test "a slot keeps its warning when o raises the strand width" {
+  var app = App.new(alone(slotted_square(), 3))
+  before = press(edit app, "")
+  after = press(edit app, "o{down}{down}{down}{erase}4\r")
+  expect after.contains("strand 4 mm") and panel_rows(after).has("! Thin strands 1")
+  expect before.contains("████!!████") and after.contains("████!!████")
+  expect press(edit app, "p").contains("1 of 1: A strand 2.0 mm wide may tear, at 59, 40")
+  expect (app.desk.x, app.desk.y) == (59, 40)
 }
 
 test "settings that are refused or canceled change nothing" {
