@@ -1,4 +1,4 @@
-import ./samples { Placing, Small, at, block, drawn, placed }
+import ./samples { Placing, Small, at, block, drawn, placed, square_without }
 
 table symbol(fate: Fate) -> Str {
   :product => "#"
@@ -59,4 +59,34 @@ test "rolling the whole layout around changes no finding" (
   expect after.loose_scraps.size == before.loose_scraps.size
   expect after.strands.size == before.strands.size
   expect before.loose_scraps.sum(scrap => scrap.area) == before.areas.loose
+}
+
+// A rectangle that's cut away from a biscuit.
+data Bite { left: Small, top: Small, width: Small, height: Small }
+
+fn Bite.takes(self, x: Int, y: Int) -> Bool {
+  0 <= x - @left <= @width and 0 <= y - @top <= @height
+}
+
+test "raising the strand width only adds warnings, and changes nothing else" (
+  bites: List<Bite>,
+  placings: List<Placing>,
+  top: Small,
+  one: Clearance,
+  other: Clearance,
+) {
+  bitten = square_without((x, y) => bites.first_items(4).any(bite => bite.takes(x - 5, y)))
+  cutters = placed(placings, 55) + [at(bitten, 12, 5 * top % 55)]
+  roller = Roller { width: 60, circumference: 55 }
+  before = examine(Roller { ..roller, strand: min(one, other) }, cutters)
+  after = examine(Roller { ..roller, strand: max(one, other) }, cutters)
+  for square, was in before.fates {
+    now = after.fates[square]
+    expect now == was or (was, now) is (:web, :hanging) | (:web, :strand) | (:hanging, :strand)
+  }
+
+  expect before.strands.is_empty() or not after.strands.is_empty()
+  expect after.depends_on_strands or not before.depends_on_strands
+  expect after.areas == before.areas and after.loose_scraps == before.loose_scraps
+  expect after.ribbon_count == before.ribbon_count
 }

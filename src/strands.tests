@@ -1,8 +1,10 @@
 import ./cutter { Cutter }
 import ./roller { Roller }
-import ./samples { Placing, Small, at, block, doodle, drawn, scrap_in, speckled }
+import ./samples { Placing, Small, at, block, doodle, drawn, named, scrap_in, speckled }
+import ./shape { Orientation }
 import ./spacing
 import ./stamp { Stamp }
+import ./starter
 
 const roller_50 = Roller { width: 50, circumference: 50 }
 
@@ -92,4 +94,80 @@ test "the strands are in the web, and roll around with it" (
   thin = find(web, room / 2).mask
   for square, is_thin in thin.squares { expect web.squares[square] or not is_thin }
   expect find(rolled(web, rows), room / 2).mask == rolled(thin, rows)
+}
+
+test "in any web, a square that's a strand at one width is a strand at every larger one" (
+  across: Small,
+  around: Small,
+  seed: u64,
+) {
+  web = speckled(across + 1, around + 1, seed)
+  masks = List.filled_by(roller.max_clearance + 1, strand_width => find(web, strand_width).mask)
+  for strand_width in 1..masks.size {
+    for square, was_thin in masks[strand_width - 1].squares {
+      expect masks[strand_width].squares[square] or not was_thin
+    }
+  }
+}
+
+// Returns the squared widths of the strands around a cutter that's too far from the sides, and from
+// its own next cut, to leave one there. The wraparound passes above its row `rows_before`.
+fn own_widths_squared(stamp: Stamp, rows_before: Size, strand_width: Clearance) -> List<Int> {
+  room = roller.max_clearance
+  around = Roller { width: stamp.width + 2 * room, circumference: stamp.height() + room }
+  scrap = mask.scrap_of(around, [at(stamp, room, around.wrap(-rows_before))])
+  web = regions.find(scrap).endless_squares(scrap)
+  find(web, strand_width).all.map(strand => strand.width_squared)
+}
+
+type SlotWidth = Int where 1 <= it <= roller.max_clearance
+
+// Returns a U, whose sides and bottom are `wall` thick.
+fn slotted(width: SlotWidth, depth: Size, wall: Size) -> Stamp {
+  Stamp.of_squares(
+    width + 2 * wall,
+    depth + wall,
+    (x, y) => y >= depth or not wall <= x < wall + width,
+  ) else panic("it has walls")
+}
+
+test "a deep slot is a strand exactly when it's under the width, whichever way and wherever it lies" (
+  width: SlotWidth,
+  extra_depth: Small,
+  extra_wall: Small,
+  orientation: Orientation,
+  rows_before: u8,
+  strand_width: Clearance,
+) {
+  slot = slotted(width, max(5, 2 * width) + extra_depth, 1 + extra_wall)
+  found =
+    own_widths_squared(named("Slot", slot).stamp(orientation).value, rows_before, strand_width)
+  expect found == if width < strand_width { [width.pow(2)] } else { [] }
+}
+
+test "right angles are never strands" (
+  across: Clearance,
+  along: Clearance,
+  orientation: Orientation,
+  rows_before: u8,
+  strand_width: Clearance,
+) {
+  ell = Stamp.of_squares(across + 1, along + 1, (x, y) => x == 0 or y == 0) else panic("it's drawn")
+  lying = named("L", ell).stamp(orientation).value
+  expect own_widths_squared(lying, rows_before, strand_width).is_empty()
+}
+
+test "the starting shapes have no strands of their own" {
+  for shape in starter.new_layout().shapes {
+    for strand_width in 0..=roller.max_clearance {
+      expect own_widths_squared(shape.stamp().value, 10, strand_width).is_empty()
+    }
+
+    for quarter_turns in 0..4 {
+      for is_mirrored in [false, true] {
+        lying = shape.stamp(Orientation { quarter_turns, is_mirrored }).value
+        expect own_widths_squared(lying, 10, roller.max_clearance).is_empty()
+      }
+    }
+  }
 }
