@@ -18,7 +18,12 @@ SPEC.md is a short brief, so these were decided without the owner.
 3. Every scrap that's cut off from the continuing web is marked, and no other scrap is.
 4. Product and scrap areas add up to the roller's whole surface.
 5. Where the web is narrower than the strand width, I'm warned.
-6. A layout opens as I left it, and a file that the program can't read is never overwritten.
+6. Raising the strand width never takes a warning away. A square that's marked as a strand stays
+   marked, though marks that grow together count as one strand.
+7. A thin slot is warned of whichever way the piece is turned, and across the wraparound too. That's
+   any straight slot, along or across the roller, that's narrower than the strand width, at least
+   5 mm deep, and at least twice as deep as it's wide.
+8. A layout opens as I left it, and a file that the program can't read is never overwritten.
 
 ## Other rules
 - The sheet is as wide as the roller. Its sides don't wrap, and count as edges for the gap and for

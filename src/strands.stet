@@ -2,7 +2,8 @@
 //
 // A strand is where a straight line across the web, from one edge to another, is shorter than the
 // strand width. The sides of the sheet count as edges. Any corner has such lines too, so a line
-// only counts if its ends are a long way apart along the edge, or are on different edges.
+// only counts if its ends are on different edges, or are far apart along the edge for a line of its
+// length. That mustn't depend on the roller's strand width, so that raising it can only add lines.
 import ./mask { Mask, Square }
 import ./regions
 import ./roller { Clearance }
@@ -13,8 +14,9 @@ pub data Strand { narrowest: Square, width_squared: Size }
 // `mask` has the squares that any of the lines pass through.
 pub data Strands { mask: Mask, all: List<Strand> }
 
-// The ends of a line are in one corner if the edge joins them within this many strand widths. That
-// lets off a right-angled notch, but not a slot or a wedge that's sharper than about 40 degrees.
+// The ends of a line are in one corner if the edge joins them within this many times the least
+// strand width that the line is under. That lets off a right angle, but not a deep slot or a sharp
+// notch.
 const corner_size = 3
 
 const not_thin = u16.max_value()
@@ -41,18 +43,18 @@ pub fn find(web: Mask, strand_width: Clearance) -> Strands {
 
 // Returns, for each square, the squared length of the shortest line that makes it part of a strand.
 fn thin_widths(web: Mask, strand_width: Clearance) -> List<u16> {
-  reach = corner_size * strand_width
+  reach = corner_size * strand_width  // No line has more `corner_steps` than this.
   sheet = Sheet.new(web, reach + 2)
   lines = short_lines(strand_width, sheet.stride)
   var widths = List.filled(web.squares.size, not_thin)
-  var corner = Corner { has: List.filled(sheet.places.size, false) }
+  var corner = Corner { steps_to: List.filled(sheet.places.size, far) }
   for y in 0..web.circumference {
     for start in sheet.place(-1, y)..sheet.place(web.width + 1, y) {
       if sheet.places[start] != :edge { continue }
       for line in lines {
         if not sheet.is_crossed_by(start, line) { continue }
         if corner.places.is_empty() { corner.follow_edge(sheet, start, reach) }
-        if corner.has[start + line.end] { continue }
+        if corner.steps_to[start + line.end] <= line.corner_steps { continue }
         for offset in line.touched {
           if sheet.places[start + offset] == :web {
             edit width = widths[sheet.square_at(web, start + offset)]
@@ -107,8 +109,15 @@ fn Sheet.is_crossed_by(self, start: Int, line: Line) -> Bool {
 }
 
 // A straight line from one square to another, as offsets from the first. `between` may go
-// diagonally, and `touched` fills in its steps.
-type Line { end: Int, between: List<Int>, touched: List<Int>, width_squared: u16 }
+// diagonally, and `touched` fills in its steps. It only cuts across a corner if the edge joins its
+// ends within `corner_steps`.
+type Line {
+  end: Int,
+  between: List<Int>,
+  touched: List<Int>,
+  width_squared: u16,
+  corner_steps: Size,
+}
 
 // Returns the lines between squares that are apart, but by less than the strand width. Each is
 // listed from one end only.
@@ -137,6 +146,7 @@ fn short_lines(strand_width: Clearance, stride: Size) -> List<Line> {
         between,
         touched,
         width_squared: u16(width_squared),
+        corner_steps: corner_size * (width_squared.isqrt() + 1),
       })
     }
   }
@@ -144,20 +154,23 @@ fn short_lines(strand_width: Clearance, stride: Size) -> List<Line> {
   lines
 }
 
-// The edge places that are near one of them, going along the edge.
-type Corner { places: List<Int> = [], has: List<Bool> }
+// The edge places that are near one of them, going along the edge. `steps_to` says how near, and is
+// `far` for every other place.
+type Corner { places: List<Int> = [], steps_to: List<u8> }
+
+const far = u8.max_value()
 
 fn Corner.follow_edge(edit self, sheet: Sheet, start: Int, steps: Size) {
   @places.push(start)
-  @has[start] = true
+  @steps_to[start] = 0
   var done = 0
-  for _ in 0..steps {
+  for step in 1..=steps {
     reached = @places.size
     for index in done..reached {
       for offset in sheet.around {
         next = @places[index] + offset
-        if sheet.places[next] == :edge and not @has[next] {
-          @has[next] = true
+        if sheet.places[next] == :edge and @steps_to[next] == far {
+          @steps_to[next] = u8(step)
           @places.push(next)
         }
       }
@@ -168,5 +181,5 @@ fn Corner.follow_edge(edit self, sheet: Sheet, start: Int, steps: Size) {
 }
 
 fn Corner.clear(edit self) {
-  while @places.pop() is some(place) { @has[place] = false }
+  while @places.pop() is some(place) { @steps_to[place] = far }
 }
