@@ -1,15 +1,7 @@
 # Notes
 
 ## Open questions
-SPEC.md is a short brief, so these were decided without the owner.
-
-- **Is a millimetre fine enough?** Shapes and positions are whole squares of 1 mm, which makes every
-  area and distance exact. Pieces turn by quarter turns and can be mirrored, so their area never
-  changes.
-- **When is a strand likely to tear?** When it's narrower than the roller's strand width, which the
-  technician sets. The dough's strength and the pull on it aren't modelled.
-- **What is a lane's load?** The lanes share the width equally. A biscuit goes whole to the lane
-  that holds its centre of area, and the load is the lane's biscuits and their area in one turn.
+None.
 
 ## Rules that must always hold
 1. Spacing is checked across the wraparound exactly as it is everywhere else, even between a piece
@@ -17,7 +9,8 @@ SPEC.md is a short brief, so these were decided without the owner.
 2. A piece counts once in the mix and once in the oven lanes, even if it crosses the wraparound.
 3. Every scrap that's cut off from the continuing web is marked, and no other scrap is.
 4. Product and scrap areas add up to the roller's whole surface.
-5. Where the web is narrower than the strand width, I'm warned.
+5. Where the web is narrower than the strand width, I'm warned. For corners, slots and notches,
+   that holds within the limits below.
 6. Raising the strand width never takes a warning away. A square that's marked as a strand stays
    marked, though marks that grow together count as one strand.
 7. A thin slot is warned of whichever way the piece is turned, and across the wraparound too. That's
@@ -26,12 +19,23 @@ SPEC.md is a short brief, so these were decided without the owner.
 8. A layout opens as I left it, and a file that the program can't read is never overwritten.
 
 ## Other rules
+- Shapes and positions are whole squares of 1 mm. Pieces turn by quarter turns and can be mirrored.
+- A strand is likely to tear when it's narrower than the roller's strand width, which the technician
+  sets. The dough's strength and the pull on it aren't modelled.
+- The lanes share the width equally. A biscuit goes whole to the lane that holds its centre of area,
+  and a lane's load is its biscuits and their area in one turn.
 - The sheet is as wide as the roller. Its sides don't wrap, and count as edges for the gap and for
   strands.
 - Scrap is joined by the sides of its squares. Scrap that only meets at a corner is cut off.
 - If the web runs in several separate ribbons, none of them is marked, but the layout is reported as
   having a problem, since it doesn't lift off in one piece.
-- A corner of a shape isn't a strand. A slot is, and so is a notch sharper than about 40 degrees.
+- A right-angled corner is never a strand, and the six starting shapes have none of their own.
+- A straight slot, along or across the roller, that's narrower than the strand width is a strand if
+  it's at least 3 mm deeper than it's wide. A shallower one isn't, and a slanting one may have to be
+  deeper.
+- A V-shaped notch of 10 to 20 degrees that's 20 mm deep is a strand at a strand width of 4 mm or
+  more. One of 50 degrees or more never is. Any other may be missed, depending on its depth, the
+  strand width and how it lies on the grid. At the default width, most of 35 degrees are missed.
 - A piece that breaks the spacing can be placed and saved. It's marked, and still counts in the mix
   and the lanes. Dough under two pieces counts once in the yield.
 - The yield is rounded down to a tenth of a percent, and counts all of the scrap as waste.

@@ -65,6 +65,22 @@ least 80 by 24 characters, and a larger window shows more detail.
 To draw, choose a box, an oval or a polygon with `b`, `o` or `p`, and set its corners with Space.
 `c` switches to cutting away, `m` makes the drawing symmetrical, `n` names it and Enter keeps it.
 
+## What counts as a strand
+Web that's narrower than the strand width is a strand if it lies between two separate cuts, or
+between a cut and a side of the sheet that it doesn't touch. Raising the strand width never takes a
+warning away, though marks that grow together count as one strand.
+
+Every inside corner narrows to nothing. So within one outline, a narrow place such as the neck of a
+pocket only counts if the way from one side of it to the other, along the edge, is over three times
+its width plus 3 mm. A diagonal step on the grid counts as 1 mm. That gives these limits:
+
+| Shape | Warned of |
+|-|-|
+| A straight slot, along or across the roller, that's narrower than the strand width | If it's at least 3 mm deeper than it's wide, such as 2 mm wide and 5 mm deep. Not if it's shallower |
+| A V-shaped notch of 10 to 20 degrees, 20 mm deep | At a strand width of 4 mm, the default, or more |
+| Any other notch under 50 degrees, or a slanting slot | Not always. It depends on its depth, the strand width and how it lies on the 1 mm grid. At the default width, some notches of 25 or 30 degrees are missed, most of 35, and nearly all of 40 |
+| A notch of 50 degrees or more, or a right-angled corner | Never |
+
 ## What's proved
 These hold for any cutters on any roller:
 - The spacing check flags a cutter exactly when some square of its cut overlaps, or is under the gap
@@ -80,6 +96,8 @@ These hold for any cutters on any roller:
 - Turning a placed piece into a cutter, and putting the results on the screen and in the report
 - The distance from the sides of the sheet, and which lane a biscuit goes to
 - Finding strands and what hangs from them, and counting the separate scraps and ribbons
+- That raising the strand width never takes a warning away, and the limits for slots. Those for
+  notches were measured, on notches at many headings and places on the grid
 - Drawing, sliding, filling, undo, and reading and saving files
 
 That a cutter lies between the sides of the sheet is checked at run time, on every survey.

@@ -145,6 +145,56 @@ test "a deep slot is a strand exactly when it's under the width, whichever way a
   expect found == if width < strand_width { [width.pow(2)] } else { [] }
 }
 
+test "a slot is a strand once it's 3 mm deeper than it's wide" {
+  width = each(1..roller.max_clearance)
+  strand_width = each(width + 1, roller.max_clearance)
+  expect own_widths_squared(slotted(width, width + 2, 5), 0, strand_width).is_empty()
+  expect own_widths_squared(slotted(width, width + 3, 5), 0, strand_width) == [width.pow(2)]
+}
+
+// Which way a notch opens, in degrees, and where its point is in a square, in tenths.
+data Lie { heading: Heading, right: Tenths, down: Tenths }
+type Heading = Int where 0 <= it < 360
+type Tenths = Int where 0 <= it < 10
+
+// Returns a round biscuit with a V-shaped notch that reaches its middle, and is 20 mm deep.
+fn notched(degrees: Int, lie: Lie) -> Stamp {
+  (heading, half) = (F64(lie.heading).to_radians(), F64(degrees).to_radians() / 2.0)
+  Stamp.of_squares(42, 42, (column, row) => {
+    x = F64(column - 20) - F64(lie.right) / 10.0
+    y = F64(row - 20) - F64(lie.down) / 10.0
+    distance = (x * x + y * y).sqrt()
+    distance <= 20.0 and x * heading.cos() + y * heading.sin() <= distance * half.cos()
+  }) else panic("it's drawn")
+}
+
+type Sharp = Int where 10 <= it <= 20
+type Blunt = Int where 50 <= it <= 120
+
+test "a deep notch of 10 to 20 degrees is a strand at the default width" (
+  degrees: Sharp,
+  lie: Lie,
+) {
+  expect not own_widths_squared(notched(degrees, lie), 0, Roller {}.strand).is_empty()
+}
+
+test "a notch of 50 degrees or more is no strand, even at the largest width" (
+  degrees: Blunt,
+  lie: Lie,
+) {
+  expect own_widths_squared(notched(degrees, lie), 0, roller.max_clearance).is_empty()
+}
+
+test "whether a notch of 30 or 35 degrees is a strand depends on how it lies" {
+  degrees = each(30, 35)
+  is_warned = List.filled_by(46, heading => {
+    notch = notched(degrees, Lie { heading, right: 0, down: 0 })
+    not own_widths_squared(notch, 0, Roller {}.strand).is_empty()
+  })
+
+  expect is_warned.has(true) and is_warned.has(false)
+}
+
 test "right angles are never strands" (
   across: Clearance,
   along: Clearance,
