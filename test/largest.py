@@ -36,3 +36,10 @@ assert code == 3 and "Web may tear right across" in lines, lines[-3:]
 assert sum(line.startswith("22,500 mm² of scrap stays behind") for line in lines) == 100
 for figure in ["Product 1,360,000", "Scrap in the web 390,000", "Scrap left behind 2,250,000"]:
     assert f"{figure} mm²" in lines, lines[:12]
+
+# Slotted squares 20 mm apart, with the widest strand setting, so that only the slots are thin.
+slotted = ["#" * 19 + ".." + "#" * 19] * 5 + ["#" * 40] * 35
+squares = [(x, y) for x in range(40, SIDE - 39, 60) for y in range(18, SIDE - 41, 60)]
+code, lines = report(slotted, squares, gap=3, strand=20)
+assert code == 3 and "Web may tear in places" in lines, lines[-3:]
+assert sum(line.startswith("A strand 2.0 mm wide") for line in lines) == len(squares)
