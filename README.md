@@ -16,7 +16,7 @@ that are likely to tear, and shows the yield, the mix per turn and the load on e
      ▀██▛▀▗████▄ ▀▀▀▀ ▐████▌ ▄▄▄▄ █████             Mix per turn              35
      ▗▄▄▄ ▝████▛ ▄▄▄▄  ▝▀▀▘ ▐████▌ ▝▀▀▗▄▄▖          █▸1 Round         97%     34
      █████  ▀▀▘ █████▌ ▄██▙▄▝▜██▛▘   ▐████▌         █ 2 Finger                 0
-     ▀███▀▗▟███▖▝▜██▀ ▐█×+×█▌   ▄██▙▄▝████▘         █ 3 Heart                  0
+     ▀███▀▗▟███▖▝▜██▀ ▐█×××█▌   ▄██▙▄▝████▘         █ 3 Heart                  0
       ▄▄▄ ▐████▛ ▄▄▄▖  ▀×××▀    █████  ▄▄▖          █ 4 Star                   0
      █████ ▝▀▀▀ ▟████▌     ▄██▙▖▝▀▀▀▘▗████▙         █ 5 Wedge                  0
      ▜███▛ ▄██▙▖▝███▛▘ ▄  ▐█████ ▗▄▄ ▝████▀         █ 6 Ring           3%      1
@@ -48,6 +48,7 @@ least 80 by 24 characters, and a larger window shows more detail.
 | `×`, red | Scrap that's cut off from the web, and would stay behind |
 | `!`, yellow | A strand that's narrower than the strand width |
 | `?`, brown | Web that would stay behind if the strands tore |
+| `+`, cyan | The cursor. On a `×` or a `!`, it colors and underlines that mark and doesn't hide it |
 
 | Key | On the roller |
 |-|-|

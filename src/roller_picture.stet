@@ -93,11 +93,21 @@ pub fn draw(edit frame: Frame, desk: Desk, scale: Size) {
     }
   }
 
+  draw_cursor(edit frame, indent, desk, window)
+}
+
+// The cursor takes on a warning's glyph, since that may be the only mark that a scrap has. It's
+// then underlined, for a terminal that has no colors.
+fn draw_cursor(edit frame: Frame, indent: Int, desk: Desk, window: Window) {
+  scale = window.scale
+  (column, row) = (desk.x / scale, desk.y / (2 * scale))
+  (under, _) = character(desk, column * scale, row * 2 * scale, scale, none)
+  is_warning = under is "×" | "!"
   frame.put(
-    indent + desk.x / scale - window.left,
-    1 + desk.y / (2 * scale) - window.top,
-    "+",
-    cursor_style,
+    indent + column - window.left,
+    1 + row - window.top,
+    if is_warning { under } else { "+" },
+    Style { ..cursor_style, underline: is_warning },
   )
 }
 

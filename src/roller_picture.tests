@@ -1,5 +1,5 @@
 import ./layout { Layout, Piece }
-import ./samples { block, drawn, named, workshop_with }
+import ./samples { Small, block, drawn, named, scattered, workshop_with }
 
 fn picture(layout: Layout, size: (Int, Int), scale: Size) -> List<Text> {
   var frame = Frame.new(size)
@@ -51,4 +51,76 @@ test "only a piece that's too thin for the scale is drawn with dots" {
   layout.add_piece(Piece { shape: 0, x: 20, y: 100 })
   expect picture(layout, (60, 24), 7).count(line => line.contains("·")) == 5
   expect not picture(workshop_with([(0, 21, 21)]), (60, 24), 3).any(line => line.contains("·"))
+}
+
+// A character on the screen, and its place counted from the cursor's.
+data Seen { glyph: Char, right: Int, down: Int }
+
+// Returns the characters that show the sheet, which are those below the lanes with a background.
+fn seen_in(frame: Frame) -> List<Seen> {
+  var seen = List<Seen>(), cursors = List<(Int, Int)>()
+  for row, runs in frame.runs() {
+    var column = 0
+    for run in runs {
+      for glyph in run.text.chars {
+        background = run.style.background
+        if background == cursor_style.background { cursors.push((column, row)) }
+        if row > 0 and background != :usual { seen.push(Seen { glyph, right: column, down: row }) }
+        column += 1
+      }
+    }
+  }
+
+  [(column, row)] = cursors else panic("there should be one cursor")
+  seen.map(each => Seen { ..each, right: each.right - column, down: each.down - row })
+}
+
+// Returns the roller's squares that a character stands for, given that the cursor's holds the
+// cursor.
+fn squares_under(desk: Desk, seen: Seen, scale: Size) -> List<Int> {
+  Roller { width, circumference, .. } = desk.layout.roller
+  left = (desk.x / scale + seen.right) * scale
+  top = (desk.y / (2 * scale) + seen.down) * 2 * scale
+  var squares = List<Int>()
+  for y in top..top + 2 * scale {
+    for x in left..min(left + scale, width) { squares.push(y.floor_mod(circumference) * width + x) }
+  }
+
+  squares
+}
+
+test "at any zoom and size, a character is marked exactly when it holds loose scrap or a strand" (
+  seed: u64,
+  columns: u8,
+  rows: u8,
+  zoom: Small,
+  cursor: (i8, i8),
+) {
+  var desk = Desk.new(scattered(seed)), frame = Frame.new((3 + columns % 45, 2 + rows % 25))
+  desk.move_by(cursor.0, cursor.1)
+  whole = fitting_scale(desk.layout.roller, frame.columns, frame.rows)
+  scale = max(whole - zoom, 1)
+  draw(edit frame, desk, scale)
+
+  var shown = Set<Int>()
+  for seen in seen_in(frame) {
+    squares = squares_under(desk, seen, scale)
+    fates = squares.map(square => desk.survey.dough.fates[square])
+    expect (seen.glyph == '×') == fates.has(:loose)
+    expect (seen.glyph == '!') == (fates.has(:strand) and not fates.has(:loose))
+    shown.extend(squares)
+  }
+
+  // Zoomed out, no square of the roller is left off the screen.
+  if scale == whole { expect shown.size == desk.survey.dough.fates.size }
+}
+
+test "the cursor doesn't hide a scrap's only mark, or a strand's" {
+  var docked = Layout.new(Roller {}, named("Docked", drawn("### #.# ###")))
+  docked.add_piece(Piece { shape: 0, x: 150, y: 120 })
+  expect picture(docked, (52, 21), each(1, 7)).any(line => line.contains("×"))
+
+  var dots = Layout.new(Roller {}, named("Dot", block(1, 1)))
+  for x in [149, 151] { dots.add_piece(Piece { shape: 0, x, y: 120 }) }
+  expect picture(dots, (52, 21), 7).any(line => line.contains("!"))
 }

@@ -4,7 +4,7 @@ import ./cutter { Coordinate, Cutter }
 import ./layout { Layout, Piece }
 import ./mask { Mask }
 import ./roller { Clearance, Length, Roller }
-import ./shape { Shape }
+import ./shape { Orientation, Shape }
 import ./stamp { Side, Stamp }
 
 // Reads a picture whose rows are separated by spaces.
@@ -95,5 +95,51 @@ pub fn alone(
 ) -> Layout {
   var layout = Layout.new(Roller { width: 120, circumference: 120, strand }, named("Only", stamp))
   layout.add_piece(piece) catch e { panic("{e.message}") }
+  layout
+}
+
+// Draws one biscuit by wandering over a small board, which often leaves holes, slots and necks.
+fn wandered(edit rng: random.Rng) -> Stamp {
+  (width, height) = (1 + rng.below(10), 1 + rng.below(10))
+  var squares = Set<(Int, Int)>(), x = 0, y = 0
+  squares.add((x, y))
+  for _ in 0..rng.below(12) {
+    (right, down) = [(1, 0), (0, 1), (-1, 0), (0, -1)][rng.below(4)]
+    for _ in 0..2 + rng.below(5) {
+      (x, y) = ((x + right).clamp(0, width - 1), (y + down).clamp(0, height - 1))
+      squares.add((x, y))
+    }
+  }
+
+  Stamp.of_squares(width, height, (a, b) => squares.has((a, b))) else panic("it has a square")
+}
+
+// Makes a small roller with up to three shapes, whose pieces lie any way and anywhere.
+pub fn scattered(seed: u64) -> Layout {
+  var rng = random.new(seed)
+  roller = Roller {
+    width: 1 + rng.below(36),
+    circumference: 1 + rng.below(30),
+    gap: rng.below(4),
+    strand: rng.below(6),
+    lanes: 1 + rng.below(7),
+  }
+
+  var layout = Layout.new(roller, named("A", wandered(edit rng)))
+  for name in ["B", "C"][..rng.below(3)] {
+    layout.add_shape(named(name, wandered(edit rng))) catch e { panic("{e.message}") }
+  }
+
+  for _ in 0..rng.below([3, 12][rng.below(2)]) {
+    piece = Piece {
+      shape: rng.below(layout.shapes.size),
+      x: rng.below(roller.width),
+      y: rng.below(roller.circumference),
+      orientation: Orientation { quarter_turns: rng.below(4), is_mirrored: rng.below(2) == 0 },
+    }
+
+    layout.add_piece(piece) catch :too_wide {}
+  }
+
   layout
 }

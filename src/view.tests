@@ -1,7 +1,7 @@
 // A Session runs the view with no terminal.
 import ./layout_file
 import ./roller { Roller }
-import ./samples { alone, slotted_square, workshop, workshop_with }
+import ./samples { Small, alone, scattered, slotted_square, workshop, workshop_with }
 import ./survey
 
 // Types the keys, and returns the text on the screen.
@@ -128,6 +128,33 @@ test "p goes round the problems" {
   expect press(edit app, "p").contains("2 of 2") and (app.desk.x, app.desk.y) == (65, 45)
   expect press(edit app, "p").contains("1 of 2")
   expect press(edit app, "Xp").contains("no problem")
+}
+
+// Returns the character that's drawn in the cursor's colors.
+fn under_cursor(frame: tui.Frame) -> Text {
+  runs = frame.runs().flat_map(row => row)
+  cursor = runs.filter(run => run.style.background == roller_picture.cursor_style.background)
+  cursor.map(run => run.text).join("")
+}
+
+test "p brings each scrap's mark into sight, at any zoom and in any window that shows the roller" (
+  seed: u64,
+  columns: u8,
+  rows: u8,
+  zoom: Small,
+) {
+  var app = App.new(scattered(seed)), session = ui.Session.new((32 + columns / 4, 5 + rows / 8))
+  for key in "+".repeat(zoom / 2).chars {
+    session.send_keys("{key}", uses_alt: false)
+    _ = session.render((edit provider) => with ui.View = edit provider { show(edit app) })
+  }
+
+  for problem in copy app.desk.survey.problems {
+    session.send_keys("p", uses_alt: false)
+    frame = session.render((edit provider) => with ui.View = edit provider { show(edit app) })
+    if problem.trouble is :loose_scrap(_) { expect under_cursor(frame) == "×" }
+    if problem.trouble is :thin_strand(_) { expect under_cursor(frame) is "×" | "!" }
+  }
 }
 
 test "Tab goes round the pieces, even those that lie on top of each other" {
