@@ -1,6 +1,6 @@
 import ./cutter { Cutter }
 import ./roller { Roller }
-import ./samples { Placing, Small, at, block, doodle, drawn, named, scrap_in, speckled }
+import ./samples { Placing, Small, at, block, doodle, drawn, named, scattered, scrap_in, speckled }
 import ./shape { Orientation }
 import ./spacing
 import ./stamp { Stamp }
@@ -219,5 +219,170 @@ test "the starting shapes have no strands of their own" {
         expect own_widths_squared(lying, 10, roller.max_clearance).is_empty()
       }
     }
+  }
+}
+
+// What follows is a plain model, from README.md's words. It works on the endless sheet, a point at
+// a time, and shares nothing with the code.
+type Point = (Int, Int)
+
+const eight_ways = [(-1, -1), (0, -1), (1, -1), (-1, 0), (1, 0), (-1, 1), (0, 1), (1, 1)]
+
+fn square_under(web: Mask, point: Point) -> Int {
+  point.1.floor_mod(web.circumference) * web.width + point.0
+}
+
+fn is_on_web(web: Mask, point: Point) -> Bool {
+  0 <= point.0 < web.width and web.squares[square_under(web, point)]
+}
+
+fn next_to(point: Point) -> List<Point> { eight_ways.map(((x, y)) => (point.0 + x, point.1 + y)) }
+
+fn is_on_edge(web: Mask, point: Point) -> Bool {
+  not is_on_web(web, point) and next_to(point).any(next => is_on_web(web, next))
+}
+
+// Returns how many steps it takes to reach each point, over points that are allowed.
+fn steps_from(start: Point, limit: Int, is_allowed: fn(Point) -> Bool) -> Map<Point, Int> {
+  var steps = Map.of_pairs([(start, 0)]), waiting = Deque<Point>()
+  waiting.push_back(start)
+  while waiting.pop_front() is some(point) and steps[point] < limit {
+    for next in next_to(point) {
+      if steps.has(next) or not is_allowed(next) { continue }
+      steps[next] = steps[point] + 1
+      waiting.push_back(next)
+    }
+  }
+
+  steps
+}
+
+// The square of the distance between the nearest corners of two squares.
+fn apart_squared(a: Point, b: Point) -> Int {
+  next_to(b).map(((x, y)) => (x - a.0).pow(2) + (y - a.1).pow(2)).min() else panic("there are 8")
+}
+
+// Calls `visit` with each two points of the edge that don't touch but are under the width apart.
+fn each_narrow_pair(web: Mask, strand_width: Int, visit: fn(Point, Point)) {
+  for y in 0..web.circumference {
+    for x in -1..=web.width {
+      from = (x, y)
+      if not is_on_edge(web, from) { continue }
+      for to_y in y..=y + strand_width + 1 {
+        for to_x in x - strand_width - 1..=x + strand_width + 1 {
+          to = (to_x, to_y)
+          is_narrow = (y, x) < (to_y, to_x) and 0 < apart_squared(from, to) < strand_width.pow(2)
+          if is_narrow and is_on_edge(web, to) { visit(from, to) }
+        }
+      }
+    }
+  }
+}
+
+fn nearest(amount: Int, parts: Int) -> Int {
+  (F64(amount) / F64(parts) + 0.5).floor().to_int() else panic("it's small")
+}
+
+// Returns the squares nearest to a straight line, from one end to the other.
+fn straight_line(from: Point, to: Point) -> List<Point> {
+  steps = max((to.0 - from.0).abs(), (to.1 - from.1).abs())
+  List.filled_by(steps + 1, step => {
+    (
+      from.0 + nearest((to.0 - from.0) * step, steps),
+      from.1 + nearest((to.1 - from.1) * step, steps),
+    )
+  })
+}
+
+// Returns the squared width of the strand at each square that's in one.
+fn plain_widths(web: Mask, strand_width: Int) -> Map<Int, Int> {
+  var widths = Map<Int, Int>()
+  each_narrow_pair(web, strand_width, (from, to) => {
+    line = straight_line(from, to)
+    if not line[1..line.size - 1].all(point => is_on_web(web, point)) { return }
+    width_squared = apart_squared(from, to)
+    way_round = 3 * width_squared.isqrt() + 3
+    if steps_from(from, way_round, point => is_on_edge(web, point)).has(to) { return }
+    for step in 1..line.size {
+      (a, b) = (line[step - 1], line[step])
+      for point in [a, (a.0, b.1), (b.0, a.1), b].filter(each => is_on_web(web, each)) {
+        edit width = widths.get_or_insert(square_under(web, point), width_squared)
+        width = min(width, width_squared)
+      }
+    }
+  })
+
+  widths
+}
+
+// Returns either speckles, or the web that some biscuits leave.
+fn any_web(seed: u64) -> Mask {
+  if seed % 3 == 0 {
+    return speckled(1 + Int(seed / 3 % 12), 1 + Int(seed / 36 % 12), seed)
+  }
+
+  layout = scattered(seed)
+  scrap = mask.scrap_of(layout.roller, layout.cutters())
+  regions.find(scrap).endless_squares(scrap)
+}
+
+fn expect_plain_strands(web: Mask, strand_width: Clearance) {
+  found = find(web, strand_width)
+  widths = plain_widths(web, strand_width)
+  expect found.mask.squares == List.filled_by(web.squares.size, square => widths.has(square))
+
+  // Marks that share a side are one strand, which is given where it's first at its narrowest.
+  parts = regions.find(found.mask)
+  expect found.all == List.filled_by(parts.all.size, part => {
+    own = widths.filter_map((square, width) => {
+      if parts.labels[square] == part { (width, square) } else { none }
+    })
+
+    (width_squared, narrowest) = own.min() else panic("a strand has a square")
+    Strand { narrowest, width_squared }
+  })
+}
+
+test "it agrees with a plain model" (seed: u64, strand_width: Small) {
+  expect_plain_strands(any_web(seed), strand_width)
+}
+
+test "it agrees with a plain model at the largest width" {
+  expect_plain_strands(any_web(u64(each(0..12))), roller.max_clearance)
+}
+
+fn box_around(from: Point, to: Point) -> List<Point> {
+  var points = List<Point>()
+  for y in from.1..=to.1 {
+    for x in min(from.0, to.0)..=max(from.0, to.0) { points.push((x, y)) }
+  }
+
+  points
+}
+
+// These two don't depend on how a line is drawn, or on what counts as a corner.
+test "two edges that don't touch are never under the width apart without a warning between them" (
+  seed: u64,
+  strand_width: Small,
+) {
+  web = any_web(seed)
+  thin = find(web, strand_width / 2).mask
+  each_narrow_pair(web, strand_width / 2, (from, to) => {
+    is_warned = box_around(from, to).any(point => is_on_web(thin, point))
+    expect is_warned or steps_from(from, 40, point => not is_on_web(web, point)).has(to)
+  })
+}
+
+test "there's no warning where the web is wide enough" (seed: u64, strand_width: Small) {
+  web = any_web(seed)
+  var is_narrow = List.filled(web.squares.size, false)
+  each_narrow_pair(web, strand_width / 2, (from, to) => {
+    for point in box_around(from, to) {
+      if is_on_web(web, point) { is_narrow[square_under(web, point)] = true }
+    }
+  })
+
+  for square, is_thin in find(web, strand_width / 2).mask.squares {
+    expect is_narrow[square] or not is_thin
   }
 }
