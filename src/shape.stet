@@ -18,6 +18,10 @@ pub fn Orientation.mirrored(self) -> Orientation {
 }
 
 pub type Shape { pub readonly name: Text, stamps: List<Frozen<Stamp>> } where stamps.size == 8
+  claim stamp.is_mirrored(@stamps[0].value, @stamps[4].value)
+  claim every index in 1..8 {
+    index == 4 or stamp.is_turned(@stamps[index - 1].value, @stamps[index].value)
+  }
 
 pub Shape is Equal
 
@@ -27,22 +31,21 @@ pub table ShapeError | message: LogLine {
 }
 
 pub fn Shape.new(name: Str, drawn: Stamp) -> Shape {
+  claim if succeeds { result.stamp().value == drawn }
+
   if name.is_blank() or name.chars.any(char => char.is_unsafe_to_print()) {
     fail ShapeError.bad_name
   }
 
   if part_count(drawn) > 1 { fail ShapeError.in_parts }
 
-  var stamps = List<Frozen<Stamp>>()
-  for side in [copy drawn, drawn.mirrored()] {
-    var lying = side
-    for _ in 0..4 {
-      stamps.push(Frozen.of(lying))
-      lying = lying.turned()
-    }
-  }
+  Shape { name, stamps: four_ways(drawn) + four_ways(drawn.mirrored()) }
+}
 
-  Shape { name, stamps }
+fn four_ways(upright: Stamp) -> List<Frozen<Stamp>> {
+  quarter = upright.turned()
+  half = quarter.turned()
+  [Frozen.of(upright), Frozen.of(quarter), Frozen.of(half), Frozen.of(half.turned())]
 }
 
 fn part_count(drawn: Stamp) -> Size {
@@ -54,4 +57,12 @@ fn part_count(drawn: Stamp) -> Size {
 
 pub fn Shape.stamp(self, orientation: Orientation = Orientation {}) -> Frozen<Stamp> {
   @stamps[orientation.quarter_turns + if orientation.is_mirrored { 4 } else { 0 }]
+}
+
+// Each orientation is what its name says: the drawing, mirrored or not, and then turned.
+pub proof fn orientations_are_as_named(shape: Shape, orientation: Orientation) {
+  claim stamp.is_mirrored(shape.stamp().value, shape.stamp(Orientation { is_mirrored: true }).value)
+  claim if orientation.quarter_turns < 3 {
+    stamp.is_turned(shape.stamp(orientation).value, shape.stamp(orientation.turned(1)).value)
+  }
 }
