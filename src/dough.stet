@@ -27,6 +27,7 @@ pub data Dough {
 }
 
 pub fn examine(roller: Roller, cutters: [Cutter]) -> Dough {
+  proved require every cutter in cutters { cutter.right() <= roller.width }
   claim result.fates.size == roller.width * roller.circumference
 
   // Product is exactly what the cutters cut.

@@ -15,6 +15,26 @@ pub type Layout {
   pub readonly shapes: List<Shape>,
   pub readonly pieces: List<Piece> = [],
 } where not shapes.is_empty()
+  claim every piece in @pieces { is_on_roller(@roller, @shapes, piece) }
+  // A file gives each piece's shape by its name.
+  claim every later in 0..@shapes.size {
+    every earlier in 0..later { @shapes[earlier].name != @shapes[later].name }
+  }
+
+pub spec fn is_on_roller(roller: Roller, shapes: [Shape], piece: Piece) -> Bool {
+  if piece.shape >= shapes.size { return false }
+  width = shapes[piece.shape].stamp(piece.orientation).width
+  left = piece.x - width / 2
+  0 <= left and left + width <= roller.width and 0 <= piece.y < roller.circumference
+}
+
+// The cutter has the piece's shape as it lies, with its middle at the piece's place.
+pub spec fn is_cutter_for(layout: Layout, piece: Piece, cutter: Cutter) -> Bool {
+  piece.shape < layout.shapes.size
+    and cutter.stamp == layout.shapes[piece.shape].stamp(piece.orientation)
+    and cutter.left + cutter.stamp.width / 2 == piece.x
+    and cutter.top == (piece.y - cutter.stamp.height() / 2).floor_mod(layout.roller.circumference)
+}
 
 pub Layout is Equal
 
@@ -32,11 +52,19 @@ pub fn Layout.new(roller: Roller, take first_shape: Shape) -> Layout {
 }
 
 pub fn Layout.cutter(self, piece: Piece) -> Cutter {
+  claim is_cutter_for(self, piece, result)
+
   stamp = @shapes[piece.shape].stamp(piece.orientation)
   Cutter { left: piece.x - stamp.width / 2, top: @roller.wrap(piece.y - stamp.height() / 2), stamp }
 }
 
-pub fn Layout.cutters(self) -> List<Cutter> { @pieces.map(piece => @cutter(piece)) }
+pub fn Layout.cutters(self) -> List<Cutter> {
+  claim result.size == @pieces.size
+  claim every index, cutter in result { is_cutter_for(self, @pieces[index], cutter) }
+  claim every cutter in result { cutter.right() <= @roller.width }
+
+  @pieces.map(piece => @cutter(piece))
+}
 
 pub fn Layout.is_within_sides(self, piece: Piece) -> Bool {
   width = @shapes[piece.shape].stamp(piece.orientation).width
@@ -45,6 +73,9 @@ pub fn Layout.is_within_sides(self, piece: Piece) -> Bool {
 
 // Returns the piece wrapped around the roller, and pushed in from the sides if it sticks out.
 pub fn Layout.fitted(self, piece: Piece) -> Piece {
+  claim if succeeds { is_on_roller(@roller, @shapes, result) }
+  claim if is_on_roller(@roller, @shapes, piece) { succeeds and result == piece }
+
   width = @shapes[piece.shape].stamp(piece.orientation).width
   if width > @roller.width { fail Refusal.too_wide }
   x = piece.x.clamp(width / 2, @roller.width - width + width / 2)
