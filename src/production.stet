@@ -1,13 +1,54 @@
 // What one turn of the roller makes: the mix of shapes, and the load on each oven lane.
 import ./cutter { Cutter }
-import ./layout { Layout }
+import ./layout { Layout, Piece }
 import ./roller { Roller }
+import ./stamp { Stamp }
 
 // `area` is in square millimetres.
 pub data Load { count: Size = 0, area: Size = 0 }
 
 // `mix` has a load for each shape, and `lanes` has one for each lane, from the left.
 pub data Production { mix: List<Load>, lanes: List<Load> }
+
+// The number of squares that the piece cuts.
+spec fn area_of(layout: Layout, piece: Piece) -> Int {
+  if piece.shape >= layout.shapes.size { return 0 }
+  stamp.square_count(layout.shapes[piece.shape].stamp(piece.orientation).value)
+}
+
+// The lane holds the centre of area of a stamp at `left`. On a line, that's the one to the right.
+spec fn holds_centre(roller: Roller, lane: Int, cut: Stamp, left: Int) -> Bool {
+  // The centre is at `moment / weight`, and each lane is `width / lanes` wide.
+  weight = 2 * stamp.square_count(cut)
+  moment = left * weight + stamp.doubled_middles(cut)
+  lane * (weight * roller.width) <= moment * roller.lanes < (lane + 1) * (weight * roller.width)
+}
+
+spec fn is_in_lane(layout: Layout, piece: Piece, lane: Int) -> Bool {
+  if piece.shape >= layout.shapes.size { return false }
+  cut = layout.shapes[piece.shape].stamp(piece.orientation).value
+  holds_centre(layout.roller, lane, cut, piece.x - cut.width / 2)
+}
+
+// A load is the number and the area of just the pieces that have its shape, or are in its lane.
+pub spec fn is_mix_of(mix: [Load], layout: Layout, pieces: [Piece]) -> Bool {
+  mix.size == layout.shapes.size and every shape, load in mix {
+    load.count == pieces.count(piece => piece.shape == shape)
+      and load.area
+        == pieces.sum(piece => if piece.shape == shape { area_of(layout, piece) } else { 0 })
+  }
+}
+
+pub spec fn are_lanes_of(lanes: [Load], layout: Layout, pieces: [Piece]) -> Bool {
+  lanes.size == layout.roller.lanes and every lane, load in lanes {
+    load.count == pieces.count(piece => is_in_lane(layout, piece, lane))
+      and load.area == pieces.sum(piece => if is_in_lane(layout, piece, lane) {
+        area_of(layout, piece)
+      } else {
+        0
+      })
+  }
+}
 
 pub fn of(layout: Layout) -> Production {
   // Each piece counts once under its shape and once in the lanes, wherever it is on the roller.
@@ -19,13 +60,20 @@ pub fn of(layout: Layout) -> Production {
     load.count == layout.pieces.count(piece => piece.shape == shape)
   }
 
+  claim is_mix_of(result.mix, layout, layout.pieces)
+  claim are_lanes_of(result.lanes, layout, layout.pieces)
+
   var mix = List.filled(layout.shapes.size, Load {})
   var lanes = List.filled(layout.roller.lanes, Load {})
   for index, piece in layout.pieces {
     invariant mix.sum(load => load.count) == index and lanes.sum(load => load.count) == index
+    invariant is_mix_of(mix, layout, layout.pieces[..index])
+    invariant are_lanes_of(lanes, layout, layout.pieces[..index])
 
     cutter = layout.cutter(piece)
     (lane, area) = (lane_of(layout.roller, cutter), cutter.stamp.area())
+    prove area == area_of(layout, piece)
+    prove every each in 0..lanes.size { is_in_lane(layout, piece, each) == (each == lane) }
     mix[piece.shape] = mix[piece.shape].with_biscuit(area)
     lanes[lane] = lanes[lane].with_biscuit(area)
   }
@@ -37,6 +85,10 @@ fn Load.with_biscuit(self, area: Size) -> Load { Load { count: @count + 1, area:
 
 // Returns the lane that holds the biscuit's centre of area. On a line, that's the one to the right.
 fn lane_of(roller: Roller, cutter: Cutter) -> Size {
+  claim every lane in 0..roller.lanes {
+    holds_centre(roller, lane, cutter.stamp.value, cutter.left) == (lane == result)
+  }
+
   // The centre is at `moment / weight`, which is kept as a fraction so that it's exact.
   weight = 2 * cutter.stamp.area()
   moment = cutter.left * weight + cutter.stamp.moment()
