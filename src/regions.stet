@@ -94,6 +94,19 @@ pub spec fn continues(mask: Mask, square: Int) -> Bool {
   }
 }
 
+// A path through the mask leads from one square to the other, in some turn.
+pub spec fn is_joined(mask: Mask, from: Int, to: Int) -> Bool {
+  any turns: Count { leads(mask, from, to, turns.value) }
+}
+
+// The region has the area of all that's joined to its first square, and goes on if that does.
+pub spec fn is_region_of(mask: Mask, region: Region) -> Bool {
+  is_in(mask, region.first)
+    and region.area
+      == range_list(0, mask.squares.size).count(square => is_joined(mask, region.first, square))
+    and region.is_endless == continues(mask, region.first)
+}
+
 pub spec fn is_labelled_endless(labels: [i32], all: [Region], square: Int) -> Bool {
   0 <= square < labels.size and 0 <= labels[square] < all.size and all[labels[square]].is_endless
 }
@@ -109,6 +122,17 @@ pub fn find(mask: Mask) -> Regions {
     is_labelled_endless(result.labels, result.all, square) == continues(mask, square)
   }
 
+  // Two squares have the same region exactly when they're joined.
+  claim every from, label in result.labels {
+    every to, other in result.labels {
+      is_joined(mask, from, to) == (label != no_region and label == other)
+    }
+  }
+
+  claim every label, region in result.all {
+    is_region_of(mask, region) and result.labels[region.first] == label
+  }
+
   var labels = List.filled(mask.squares.size, i32(no_region)), all = List<Region>()
   var turns = List.filled(mask.squares.size, i32(0))
   for square, is_in_mask in mask.squares {
@@ -120,8 +144,24 @@ pub fn find(mask: Mask) -> Regions {
       if label != no_region { is_settled(mask, labels, turns, each, all[label].is_endless) }
     }
 
+    invariant every each, label in labels {
+      if label != no_region { leads(mask, all[label].first, each, turns[each]) }
+    }
+
+    invariant every label, region in all {
+      region.first < labels.size
+        and labels[region.first] == label
+        and region.area == labelled(labels, label)
+    }
+
     if is_in_mask and labels[square] == no_region {
+      spec before = labels
       all.push(flood(mask, square, i32(all.size), edit labels, edit turns))
+      prove every label in 0..all.size - 1 {
+        labelled(labels, label) == labelled(before, label)
+      } by {
+        same_squares_labelled(labels, before, label)
+      }
     }
   }
 
@@ -129,6 +169,20 @@ pub fn find(mask: Mask) -> Regions {
     is_labelled_endless(labels, all, square) == continues(mask, square)
   } by {
     labels_are_right(mask, labels, turns, all, square)
+  }
+
+  prove every from, label in labels {
+    every to, other in labels {
+      is_joined(mask, from, to) == (label != no_region and label == other)
+    }
+  } by {
+    labels_show_joins(mask, labels, turns, all, from, to)
+  }
+
+  prove every label, region in all {
+    region.area == range_list(0, labels.size).count(square => is_joined(mask, region.first, square))
+  } by {
+    labelled_is_joined(mask, labels, label, region.first)
   }
 
   Regions { labels, all }
@@ -166,7 +220,9 @@ fn flood(mask: Mask, first: Square, label: i32, edit labels: [i32], edit turns: 
   }
 
   claim if result.is_endless { continues(mask, first) }
+  claim result.area == labelled(labels, label)
 
+  prove labelled(labels, label) == 0
   var waiting: List<Square> = [first], area = 0, is_endless = false
   labels[first] = label
   turns[first] = 0
@@ -176,6 +232,7 @@ fn flood(mask: Mask, first: Square, label: i32, edit labels: [i32], edit turns: 
       if now == label { mask.squares[each] and leads(mask, first, each, turns[each]) }
     }
 
+    invariant area + waiting.size == labelled(labels, label)
     invariant every each in waiting { each < labels.size and labels[each] == label }
     invariant every each, now in labels {
       if now == label {
@@ -186,6 +243,7 @@ fn flood(mask: Mask, first: Square, label: i32, edit labels: [i32], edit turns: 
     area += 1
     for index, direction in Direction.all {
       invariant labels[first] == label and labels[square] == label
+      invariant area + waiting.size == labelled(labels, label)
       invariant every each, now in labels {
         if (old labels)[each] != no_region {
           now == (old labels)[each] and turns[each] == (old turns)[each]

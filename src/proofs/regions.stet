@@ -1,4 +1,4 @@
-// Why the flood finds exactly the squares that continue along the sheet.
+// Why the flood finds exactly the squares that are joined, and those that continue along the sheet.
 part of regions
 
 // A step that way leaves the mask, or reaches the same region. Unless the region is endless, it
@@ -249,4 +249,83 @@ proof fn labels_are_right(mask: Mask, labels: [i32], turns: [i32], all: [Region]
       walks_follow_turns(mask, labels, turns, all, square, square, moved.value, steps.value)
     }
   }
+}
+
+// A walk never leaves its region.
+proof fn walks_keep_labels(
+  mask: Mask,
+  labels: [i32],
+  turns: [i32],
+  all: [Region],
+  a: Int,
+  b: Int,
+  moved: Int,
+  steps: Int,
+) {
+  require is_finished(mask, labels, turns, all), walks(mask, a, b, moved, steps)
+  claim is_in(mask, a) and is_in(mask, b) and labels[b] == labels[a]
+  decreases steps
+
+  if steps > 0 {
+    prove every direction: Direction {
+      if walks(
+        mask,
+        neighbour(mask, a, direction),
+        b,
+        moved - crossing(mask, a, direction),
+        steps - 1,
+      ) {
+        is_in(mask, b) and labels[b] == labels[a]
+      }
+    } by {
+      next = neighbour(mask, a, direction)
+      walks_keep_labels(
+        mask,
+        labels,
+        turns,
+        all,
+        next,
+        b,
+        moved - crossing(mask, a, direction),
+        steps - 1,
+      )
+    }
+  }
+}
+
+proof fn labels_show_joins(mask: Mask, labels: [i32], turns: [i32], all: [Region], a: Int, b: Int) {
+  require is_finished(mask, labels, turns, all), 0 <= a < labels.size, 0 <= b < labels.size
+  require every square, label in labels {
+    if label != no_region { leads(mask, all[label].first, square, turns[square]) }
+  }
+
+  claim is_joined(mask, a, b) == (labels[a] != no_region and labels[a] == labels[b])
+
+  if labels[a] != no_region and labels[a] == labels[b] {
+    first = all[labels[a]].first
+    go_back(mask, first, a, turns[a])
+    join(mask, a, first, b, -turns[a], turns[b])
+  } else {
+    prove every moved: Count {
+      every steps: Count {
+        if walks(mask, a, b, moved.value, steps.value) { false }
+      }
+    } by {
+      walks_keep_labels(mask, labels, turns, all, a, b, moved.value, steps.value)
+    }
+  }
+}
+
+spec fn labelled(labels: [i32], label: Int) -> Int { labels.count(each => each == label) }
+
+proof fn same_squares_labelled(labels: [i32], others: [i32], label: Int) {
+  require labels.size == others.size
+  require every square, each in labels { (each == label) == (others[square] == label) }
+  claim labelled(labels, label) == labelled(others, label)
+}
+
+proof fn labelled_is_joined(mask: Mask, labels: [i32], label: Int, first: Int) {
+  require every square, each in labels { (each == label) == is_joined(mask, first, square) }
+  claim labelled(labels, label)
+    == range_list(0, labels.size).count(square => is_joined(mask, first, square))
 }
