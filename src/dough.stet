@@ -1,4 +1,6 @@
 // What becomes of each square of dough in one turn of the roller.
+part proofs/dough
+
 import ./cutter { Cutter }
 import ./mask { Mask }
 import ./regions { Region }
@@ -26,6 +28,33 @@ pub data Dough {
   depends_on_strands: Bool,
 }
 
+// Each separate scrap that stays behind is listed once, with its area and one of its squares.
+pub spec fn lists_loose_scraps(listed: [Region], scrap: Mask) -> Bool {
+  (every region in listed {
+    regions.is_region_of(scrap, region) and not region.is_endless
+  })
+    and every square, is_scrap in scrap.squares {
+      listed.count(region => regions.is_joined(scrap, region.first, square))
+        == if is_scrap and not regions.continues(scrap, square) { 1 } else { 0 }
+    }
+}
+
+// Some scrap continues along the sheet.
+pub spec fn has_web(scrap: Mask) -> Bool {
+  any square in 0..scrap.squares.size { regions.continues(scrap, square) }
+}
+
+// Two squares of scrap continue along the sheet, but aren't joined.
+pub spec fn is_in_ribbons(scrap: Mask) -> Bool {
+  any a in 0..scrap.squares.size {
+    any b in 0..scrap.squares.size {
+      regions.continues(scrap, a)
+        and regions.continues(scrap, b)
+        and not regions.is_joined(scrap, a, b)
+    }
+  }
+}
+
 pub fn examine(roller: Roller, cutters: [Cutter]) -> Dough {
   proved require every cutter in cutters { cutter.right() <= roller.width }
   claim result.fates.size == roller.width * roller.circumference
@@ -46,6 +75,12 @@ pub fn examine(roller: Roller, cutters: [Cutter]) -> Dough {
   claim result.areas.product + result.areas.web + result.areas.loose
     == roller.width * roller.circumference
 
+  // The findings that the verdict is made from agree with the fates.
+  claim lists_loose_scraps(result.loose_scraps, mask.scrap_of(roller, cutters))
+  claim result.loose_scraps.is_empty() == not result.fates.has(:loose)
+  claim (result.ribbon_count > 0) == has_web(mask.scrap_of(roller, cutters))
+  claim (result.ribbon_count > 1) == is_in_ribbons(mask.scrap_of(roller, cutters))
+
   scrap = mask.scrap_of(roller, cutters)
   parts = regions.find(scrap)
   web = parts.endless_squares(scrap)
@@ -65,6 +100,9 @@ pub fn examine(roller: Roller, cutters: [Cutter]) -> Dough {
     }
   }
 
+  proof loose_regions_are_listed(scrap, parts)
+  proof endless_regions_are_ribbons(scrap, parts)
+  prove every region in parts.all { (fates[region.first] == :loose) == not region.is_endless }
   Dough {
     areas: measure(fates),
     fates,

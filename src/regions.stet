@@ -111,6 +111,25 @@ pub spec fn is_labelled_endless(labels: [i32], all: [Region], square: Int) -> Bo
   0 <= square < labels.size and 0 <= labels[square] < all.size and all[labels[square]].is_endless
 }
 
+pub spec fn are_regions_of(mask: Mask, found: Regions) -> Bool {
+  found.labels.size == mask.squares.size
+    and (every square, label in found.labels {
+      no_region <= label < found.all.size
+        and (label != no_region) == mask.squares[square]
+        // A square's region is endless exactly when the square continues along the sheet.
+        and is_labelled_endless(found.labels, found.all, square) == continues(mask, square)
+    })
+    // Two squares have the same region exactly when they're joined.
+    and (every from, label in found.labels {
+      every to, other in found.labels {
+        is_joined(mask, from, to) == (label != no_region and label == other)
+      }
+    })
+    and every label, region in found.all {
+      is_region_of(mask, region) and found.labels[region.first] == label
+    }
+}
+
 pub fn find(mask: Mask) -> Regions {
   claim result.labels.size == mask.squares.size
   claim every square, label in result.labels {
@@ -122,16 +141,7 @@ pub fn find(mask: Mask) -> Regions {
     is_labelled_endless(result.labels, result.all, square) == continues(mask, square)
   }
 
-  // Two squares have the same region exactly when they're joined.
-  claim every from, label in result.labels {
-    every to, other in result.labels {
-      is_joined(mask, from, to) == (label != no_region and label == other)
-    }
-  }
-
-  claim every label, region in result.all {
-    is_region_of(mask, region) and result.labels[region.first] == label
-  }
+  claim are_regions_of(mask, result)
 
   var labels = List.filled(mask.squares.size, i32(no_region)), all = List<Region>()
   var turns = List.filled(mask.squares.size, i32(0))

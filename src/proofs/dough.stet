@@ -1,0 +1,48 @@
+// Why the regions of the scrap give its loose scraps and its ribbons.
+part of dough
+
+proof fn loose_regions_are_listed(scrap: Mask, parts: regions.Regions) {
+  require regions.are_regions_of(scrap, parts)
+  claim lists_loose_scraps(parts.all.filter(part => not part.is_endless), scrap)
+
+  prove every square, is_scrap in scrap.squares {
+    parts.all
+        .filter(part => not part.is_endless)
+        .count(region => regions.is_joined(scrap, region.first, square))
+      == if is_scrap and not regions.continues(scrap, square) { 1 } else { 0 }
+  } by {
+    listed_once(scrap, parts.all, square, parts.labels[square])
+  }
+}
+
+proof fn listed_once(scrap: Mask, all: [Region], square: Int, label: Int) {
+  require every index, region in all {
+    regions.is_joined(scrap, region.first, square) == (index == label)
+  }
+
+  claim all
+      .filter(part => not part.is_endless)
+      .count(region => regions.is_joined(scrap, region.first, square))
+    == if 0 <= label < all.size and not all[label].is_endless { 1 } else { 0 }
+}
+
+proof fn endless_regions_are_ribbons(scrap: Mask, parts: regions.Regions) {
+  require regions.are_regions_of(scrap, parts)
+  claim (parts.all.count(part => part.is_endless) > 0) == has_web(scrap)
+  claim (parts.all.count(part => part.is_endless) > 1) == is_in_ribbons(scrap)
+
+  two_are_counted(parts.all)
+  prove every a, one in parts.all {
+    every b, other in parts.all {
+      if a != b and one.is_endless and other.is_endless { is_in_ribbons(scrap) }
+    }
+  } by {
+    prove not regions.is_joined(scrap, one.first, other.first)
+  }
+}
+
+proof fn two_are_counted(all: [Region]) {
+  claim (all.count(part => part.is_endless) > 1) == any b in 0..all.size {
+    any a in 0..b { all[a].is_endless and all[b].is_endless }
+  }
+}
