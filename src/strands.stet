@@ -4,9 +4,11 @@
 // strand width. The sides of the sheet count as edges. Any corner has such lines too, so a line
 // only counts if its ends are on different edges, or are far apart along the edge for a line of its
 // length. That mustn't depend on the roller's strand width, so that raising it can only add lines.
+part proofs/strands
+
 import ./mask { Mask, Square }
 import ./regions
-import ./roller { Clearance }
+import ./roller { Clearance, max_clearance }
 
 // `width_squared` is the square of its width at `narrowest`.
 pub data Strand { narrowest: Square, width_squared: Size }
@@ -20,6 +22,21 @@ pub data Strands { mask: Mask, all: List<Strand> }
 const corner_size = 3
 
 const not_thin = u16.max_value()
+
+// The specs are about the endless sheet, where y goes on past the wraparound both ways.
+pub spec fn square_under(web: Mask, x: Int, y: Int) -> Int {
+  y.floor_mod(web.circumference) * web.width + x
+}
+
+pub spec fn is_web_at(web: Mask, x: Int, y: Int) -> Bool {
+  0 <= x < web.width and web.squares.get(square_under(web, x, y)) == true
+}
+
+spec fn is_edge_at(web: Mask, x: Int, y: Int) -> Bool {
+  not is_web_at(web, x, y) and any right in -1..=1 {
+    any down in -1..=1 { is_web_at(web, x + right, y + down) }
+  }
+}
 
 pub fn find(web: Mask, strand_width: Clearance) -> Strands {
   widths = thin_widths(web, strand_width)
@@ -75,27 +92,76 @@ type Place = web | edge | solid
 
 // One turn of the web, with a border that holds the turns before and after it, and solid ground
 // beyond its sides. So a nearby place is always at a fixed offset.
-type Sheet { places: List<Place>, stride: Size, border: Size, around: [Int; 8] }
+type Sheet { places: List<Place>, stride: Size, border: Border, around: [Int; 8] }
+type Border = Int where 2 <= it <= corner_size * max_clearance + 2
 
-fn Sheet.new(web: Mask, border: Size) -> Sheet {
+fn Sheet.new(web: Mask, border: Border) -> Sheet {
+  claim result.border == border and shows(result, web)
+
   stride = web.width + 2 * border
   around = [-stride - 1, -stride, -stride + 1, -1, 1, stride - 1, stride, stride + 1]
+  var places = bordered(web, stride, border)
+  spec plain = places
+  mark_edges(edit places, stride, around)
+  sheet = Sheet { places, stride, border, around }
+  prove every y in 2 - border..web.circumference + border - 2 {
+    every x in 1 - border..web.width + border - 1 { shows_point(sheet, web, x, y) }
+  } by {
+    point_is_shown(sheet, web, plain, x, y)
+  }
+
+  sheet
+}
+
+fn bordered(web: Mask, stride: Size, border: Border) -> List<Place> {
+  proved require stride == web.width + 2 * border
+  claim is_bordered(result, web, stride, border, web.circumference + 2 * border)
+
   var places = List.filled(stride * (web.circumference + 2 * border), Place.solid)
   for row in 0..web.circumference + 2 * border {
+    invariant is_bordered(places, web, stride, border, row)
+
     first = (row - border).floor_mod(web.circumference) * web.width
+    spec before = places
     for x, is_web in web.squares[first..first + web.width] {
+      invariant places.size == before.size
+      invariant every place, kind in places {
+        column = place - row * stride - border
+        kind == if 0 <= column < x and web.squares[first + column] { :web } else { before[place] }
+      }
+
       if is_web { places[row * stride + border + x] = :web }
+    }
+
+    prove every place in 0..places.size {
+      (place / stride == row) == (0 <= place - row * stride < stride)
     }
   }
 
+  places
+}
+
+fn mark_edges(edit places: [Place], stride: Size, around: [Int; 8]) {
+  claim are_edges_marked(places, old places, around, stride + 1, places.size - stride - 1)
+
   for place in stride + 1..places.size - stride - 1 {
+    invariant are_edges_marked(places, old places, around, stride + 1, place)
+
     if places[place] != :web { continue }
-    for offset in around {
+    spec before = places
+    for index, offset in around {
+      invariant every each, kind in places {
+        kind
+          == if before[each] == :solid and any done in 0..index { each == place + around[done] } {
+            :edge
+          } else {
+            before[each]
+          }
+      }
+
       if places[place + offset] == :solid { places[place + offset] = :edge }
     }
   }
-
-  Sheet { places, stride, border, around }
 }
 
 fn Sheet.place(self, x: Int, y: Int) -> Int { (y + @border) * @stride + x + @border }
