@@ -227,25 +227,66 @@ type Corner { places: List<Int> = [], steps_to: List<u8> }
 const far = u8.max_value()
 
 fn Corner.follow_edge(edit self, sheet: Sheet, start: Int, steps: Size) {
+  proved require is_clear(self, sheet), steps < far
+  claim is_around(self, sheet, start, steps)
+
   @places.push(start)
   @steps_to[start] = 0
   var done = 0
-  for step in 1..=steps {
+  for step in 1..steps + 1 {
+    invariant is_around(self, sheet, start, step - 1) and 0 <= done <= @places.size
+    invariant every found in @steps_to { found == far or found < step }
+    invariant every place, found in @steps_to {
+      if found == step - 1 { @places[done..].has(place) }
+    }
+
     reached = @places.size
+    spec before = self
     for index in done..reached {
-      for offset in sheet.around {
+      invariant is_spreading(self, before, sheet, start, step)
+      invariant every earlier in done..index {
+        every offset in sheet.around { is_met(self, sheet, before.places[earlier] + offset) }
+      }
+
+      for way, offset in sheet.around {
+        invariant is_spreading(self, before, sheet, start, step)
+        invariant every earlier in done..index {
+          every each in sheet.around { is_met(self, sheet, before.places[earlier] + each) }
+        }
+
+        invariant every each in 0..way {
+          is_met(self, sheet, before.places[index] + sheet.around[each])
+        }
+
         next = @places[index] + offset
         if sheet.places[next] == :edge and @steps_to[next] == far {
+          prove is_near(sheet, start, @places[index], step - 1)
+          prove is_near(sheet, start, next, step)
           @steps_to[next] = u8(step)
           @places.push(next)
         }
       }
     }
 
+    prove every place, found in before.steps_to {
+      if found == step - 1 {
+        every offset in sheet.around { is_met(self, sheet, place + offset) }
+      }
+    }
+
+    proof spreading_is_complete(self, before, sheet, start, step)
     done = reached
   }
 }
 
 fn Corner.clear(edit self) {
-  while @places.pop() is some(place) { @steps_to[place] = far }
+  proved require lists_its_places(self)
+  claim @places.is_empty() and @steps_to.size == (old @steps_to).size
+  claim every found in @steps_to { found == far }
+
+  while @places.pop() is some(place) {
+    invariant every each, found in @steps_to { found == far or @places.has(each) }
+
+    @steps_to[place] = far
+  }
 }

@@ -108,3 +108,115 @@ proof fn point_is_shown(sheet: Sheet, web: Mask, plain: [Place], x: Int, y: Int)
     point_is_copied(sheet, web, plain, x + right, y + down)
   }
 }
+
+// So many steps over edge places, or fewer, lead from `start` to the place.
+spec fn is_near(sheet: Sheet, start: Int, place: Int, steps: Int) -> Bool {
+  decreases steps
+
+  if place == start { return true }
+  steps > 0 and sheet.places.get(place) == :edge and any offset in sheet.around {
+    sheet.places.get(place - offset) is not none
+      and is_near(sheet, start, place - offset, steps - 1)
+  }
+}
+
+proof fn near_stays_near(sheet: Sheet, start: Int, place: Int, steps: Int) {
+  require is_near(sheet, start, place, steps)
+  claim is_near(sheet, start, place, steps + 1)
+  decreases steps
+
+  if place != start {
+    prove every offset in sheet.around {
+      if is_near(sheet, start, place - offset, steps - 1) {
+        is_near(sheet, start, place - offset, steps)
+      }
+    } by {
+      near_stays_near(sheet, start, place - offset, steps - 1)
+    }
+  }
+}
+
+spec fn lists_its_places(corner: Corner) -> Bool {
+  (every place in corner.places {
+    0 <= place < corner.steps_to.size and corner.steps_to[place] != far
+  }) and every place, found in corner.steps_to { found == far or corner.places.has(place) }
+}
+
+spec fn is_clear(corner: Corner, sheet: Sheet) -> Bool {
+  corner.places.is_empty()
+    and corner.steps_to.size == sheet.places.size
+    and every found in corner.steps_to { found == far }
+}
+
+// The corner has the least number of steps to each place, up to `steps`.
+spec fn is_around(corner: Corner, sheet: Sheet, start: Int, steps: Int) -> Bool {
+  corner.steps_to.size == sheet.places.size
+    and lists_its_places(corner)
+    and not corner.places.is_empty()
+    and every place, found in corner.steps_to {
+      every limit in 0..=steps { (found <= limit) == is_near(sheet, start, place, limit) }
+    }
+}
+
+// All that's been added since `before` is `step` steps away.
+spec fn is_spreading(corner: Corner, before: Corner, sheet: Sheet, start: Int, step: Int) -> Bool {
+  corner.steps_to.size == before.steps_to.size
+    and lists_its_places(corner)
+    and before.places.size <= corner.places.size
+    and (every index, place in before.places { corner.places[index] == place })
+    and every place, found in corner.steps_to {
+      found == before.steps_to[place]
+        or (before.steps_to[place] == far and found == step and is_near(sheet, start, place, step))
+    }
+}
+
+spec fn is_met(corner: Corner, sheet: Sheet, place: Int) -> Bool {
+  sheet.places.get(place) != :edge or corner.steps_to.get(place) != far
+}
+
+proof fn spreading_is_complete(
+  corner: Corner,
+  before: Corner,
+  sheet: Sheet,
+  start: Int,
+  step: Int,
+) {
+  require 0 < step < far,
+    is_around(before, sheet, start, step - 1),
+    is_spreading(corner, before, sheet, start, step)
+  require every found in before.steps_to { found == far or found < step }
+  require every place, found in before.steps_to {
+    if found == step - 1 {
+      every offset in sheet.around { is_met(corner, sheet, place + offset) }
+    }
+  }
+
+  claim is_around(corner, sheet, start, step)
+
+  prove every place, found in corner.steps_to {
+    if found <= step - 1 { is_near(sheet, start, place, step) }
+  } by {
+    near_stays_near(sheet, start, place, step - 1)
+  }
+
+  prove every place, found in corner.steps_to {
+    every offset in sheet.around {
+      if sheet.places[place] == :edge
+          and sheet.places.get(place - offset) is not none
+          and is_near(sheet, start, place - offset, step - 1) {
+        found <= step
+      }
+    }
+  } by {
+    if before.steps_to[place - offset] < step - 1 {
+      prove is_near(sheet, start, place - offset, step - 2)
+      prove is_near(sheet, start, place, step - 1)
+    } else {
+      prove is_met(corner, sheet, place - offset + offset)
+    }
+  }
+
+  prove every place, found in corner.steps_to {
+    (found <= step) == is_near(sheet, start, place, step)
+  }
+}
