@@ -55,6 +55,29 @@ pub spec fn is_in_ribbons(scrap: Mask) -> Bool {
   }
 }
 
+// What would be left of the web if its strands tore.
+spec fn without_strands(web: Mask, strand_width: Int) -> Mask {
+  thin = strands.thin_part(web, strand_width)
+  Mask {
+    ..web,
+    squares: range_list(0, web.squares.size)
+      .map(square => web.squares[square] and not thin.squares[square]),
+  }
+}
+
+pub spec fn fate_of(scrap: Mask, strand_width: Int, square: Int) -> Fate {
+  web = regions.continuing_part(scrap)
+  if scrap.squares.get(square) != true { return :product }
+  if not regions.continues(scrap, square) { return :loose }
+  if strands.is_thin(web, square, strand_width * strand_width) { return :strand }
+  if regions.continues(without_strands(web, strand_width), square) { :web } else { :hanging }
+}
+
+pub spec fn lists_strands(listed: [Strand], scrap: Mask, strand_width: Int) -> Bool {
+  web = regions.continuing_part(scrap)
+  strands.lists_strands(listed, web, strands.thin_part(web, strand_width))
+}
+
 pub fn examine(roller: Roller, cutters: [Cutter]) -> Dough {
   proved require every cutter in cutters { cutter.right() <= roller.width }
   claim result.fates.size == roller.width * roller.circumference
@@ -81,9 +104,18 @@ pub fn examine(roller: Roller, cutters: [Cutter]) -> Dough {
   claim (result.ribbon_count > 0) == has_web(mask.scrap_of(roller, cutters))
   claim (result.ribbon_count > 1) == is_in_ribbons(mask.scrap_of(roller, cutters))
 
+  claim every square, fate in result.fates {
+    fate == fate_of(mask.scrap_of(roller, cutters), roller.strand, square)
+  }
+
+  claim lists_strands(result.strands, mask.scrap_of(roller, cutters), roller.strand)
+  claim result.strands.is_empty() == not result.fates.has(:strand)
+  claim result.depends_on_strands == (result.fates.has(:strand) and not result.fates.has(:web))
+
   scrap = mask.scrap_of(roller, cutters)
   parts = regions.find(scrap)
   web = parts.endless_squares(scrap)
+  proof regions.continuing_part_continues(scrap)
   weak = find_weakness(web, roller.strand)
 
   var fates = List.filled(scrap.squares.size, Fate.product)
@@ -98,6 +130,11 @@ pub fn examine(roller: Roller, cutters: [Cutter]) -> Dough {
     } else {
       :hanging
     }
+  }
+
+  prove every square, fate in fates {
+    (fate == :strand) == weak.thin.mask.squares[square]
+      and (fate == :web) == weak.sound.squares[square]
   }
 
   proof loose_regions_are_listed(scrap, parts)
@@ -117,7 +154,15 @@ pub fn examine(roller: Roller, cutters: [Cutter]) -> Dough {
 type Weakness { thin: strands.Strands, sound: Mask }
 
 fn find_weakness(web: Mask, strand_width: Clearance) -> Weakness {
+  proved require regions.continuing_part(web) == web
+  claim result.thin == strands.find(web, strand_width)
+  claim result.sound == regions.continuing_part(without_strands(web, strand_width))
+  claim every square, is_sound in result.sound.squares {
+    if is_sound { web.squares[square] and not result.thin.mask.squares[square] }
+  }
+
   thin = strands.find(web, strand_width)
+  prove if thin.all.is_empty() { without_strands(web, strand_width) == web }
   if thin.all.is_empty() { return Weakness { thin, sound: web } }
   rest = Mask {
     ..web,
@@ -127,6 +172,7 @@ fn find_weakness(web: Mask, strand_width: Clearance) -> Weakness {
     ),
   }
 
+  prove rest == without_strands(web, strand_width)
   Weakness { thin, sound: regions.find(rest).endless_squares(rest) }
 }
 

@@ -94,6 +94,10 @@ pub spec fn continues(mask: Mask, square: Int) -> Bool {
   }
 }
 
+pub spec fn continuing_part(mask: Mask) -> Mask {
+  Mask { ..mask, squares: range_list(0, mask.squares.size).map(square => continues(mask, square)) }
+}
+
 // A path through the mask leads from one square to the other, in some turn.
 pub spec fn is_joined(mask: Mask, from: Int, to: Int) -> Bool {
   any turns: Count { leads(mask, from, to, turns.value) }
@@ -302,5 +306,7 @@ pub fn Regions.is_endless(self, square: Square) -> Bool {
 
 // Returns the part of the mask that's in endless regions.
 pub fn Regions.endless_squares(self, mask: Mask) -> Mask {
+  claim if are_regions_of(mask, self) { result == continuing_part(mask) }
+
   Mask { ..mask, squares: List.filled_by(mask.squares.size, square => @is_endless(square)) }
 }

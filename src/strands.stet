@@ -24,11 +24,11 @@ const corner_size = 3
 const not_thin = u16.max_value()
 
 // The specs are about the endless sheet, where y goes on past the wraparound both ways.
-pub spec fn square_under(web: Mask, x: Int, y: Int) -> Int {
+spec fn square_under(web: Mask, x: Int, y: Int) -> Int {
   y.floor_mod(web.circumference) * web.width + x
 }
 
-pub spec fn is_web_at(web: Mask, x: Int, y: Int) -> Bool {
+spec fn is_web_at(web: Mask, x: Int, y: Int) -> Bool {
   0 <= x < web.width and web.squares.get(square_under(web, x, y)) == true
 }
 
@@ -39,7 +39,7 @@ spec fn is_edge_at(web: Mask, x: Int, y: Int) -> Bool {
 }
 
 // So many steps along the edge, or fewer, lead from (x, y) to (to_x, to_y). A step may be diagonal.
-pub spec fn edge_leads(web: Mask, x: Int, y: Int, to_x: Int, to_y: Int, steps: Int) -> Bool {
+spec fn edge_leads(web: Mask, x: Int, y: Int, to_x: Int, to_y: Int, steps: Int) -> Bool {
   decreases steps
 
   if to_x == x and to_y == y { return true }
@@ -49,11 +49,11 @@ pub spec fn edge_leads(web: Mask, x: Int, y: Int, to_x: Int, to_y: Int, steps: I
 }
 
 // A straight line from the square at (x, y) to the one that's so far to the right and down.
-pub spec data Crossing { x: Int, y: Int, right: Across, down: Clearance }
-pub type Across = Int where -max_clearance <= it <= max_clearance
+spec data Crossing { x: Int, y: Int, right: Across, down: Clearance }
+type Across = Int where -max_clearance <= it <= max_clearance
 
 // The square of the distance between two squares' nearest corners.
-pub spec fn width_squared_of(right: Across, down: Clearance) -> Int {
+spec fn width_squared_of(right: Across, down: Clearance) -> Int {
   (across, along) = (max(right.abs() - 1, 0), max(down - 1, 0))
   across * across + along * along
 }
@@ -107,11 +107,35 @@ pub spec fn is_thin(web: Mask, square: Int, limit: Int) -> Bool {
   any line: Crossing { marks(web, line, square, limit) }
 }
 
-pub fn find(web: Mask, strand_width: Clearance) -> Strands {
-  claim result.mask.width == web.width and result.mask.circumference == web.circumference
-  claim every square, is_marked in result.mask.squares {
-    is_marked == is_thin(web, square, strand_width * strand_width)
+pub spec fn thin_part(web: Mask, strand_width: Int) -> Mask {
+  Mask {
+    ..web,
+    squares: range_list(0, web.squares.size)
+      .map(square => is_thin(web, square, strand_width * strand_width)),
   }
+}
+
+// Marks that are joined are one strand, which is listed once, where it's narrowest.
+pub spec fn lists_strands(listed: [Strand], web: Mask, thin: Mask) -> Bool {
+  (every square, is_marked in thin.squares {
+    listed.count(strand => regions.is_joined(thin, strand.narrowest, square)) == Int(is_marked)
+  })
+    and every strand in listed {
+      thin.squares.get(strand.narrowest) == true
+        and is_thin(web, strand.narrowest, strand.width_squared + 1)
+        and every square in 0..thin.squares.size {
+          if regions.is_joined(thin, strand.narrowest, square) {
+            not is_thin(web, square, strand.width_squared)
+          }
+        }
+    }
+}
+
+pub fn find(web: Mask, strand_width: Clearance) -> Strands {
+  claim result.mask == thin_part(web, strand_width)
+  claim lists_strands(result.all, web, result.mask)
+  claim result.all.is_empty() == not result.mask.squares.has(true)
+  claim every square, is_marked in result.mask.squares { web.squares[square] or not is_marked }
 
   widths = thin_widths(web, strand_width)
   thin = Mask {
@@ -123,12 +147,25 @@ pub fn find(web: Mask, strand_width: Clearance) -> Strands {
   found = regions.find(thin)
   var narrowest = found.all.map(region => region.first)
   for square, label in found.labels {
+    invariant narrowest.size == found.all.size
+    invariant every part, best in narrowest { best < widths.size and found.labels[best] == part }
+    invariant every done in 0..square {
+      found.labels[done] == regions.no_region
+        or widths[narrowest[found.labels[done]]] <= widths[done]
+    }
+
     if label != regions.no_region and widths[square] < widths[narrowest[label]] {
       narrowest[label] = square
     }
   }
 
   all = narrowest.map(square => Strand { narrowest: square, width_squared: widths[square] })
+  prove every square, is_marked in thin.squares {
+    all.count(strand => regions.is_joined(thin, strand.narrowest, square)) == Int(is_marked)
+  } by {
+    listed_once(thin, all, square, found.labels[square])
+  }
+
   Strands { mask: thin, all }
 }
 

@@ -329,3 +329,52 @@ proof fn labelled_is_joined(mask: Mask, labels: [i32], label: Int, first: Int) {
   claim labelled(labels, label)
     == range_list(0, labels.size).count(square => is_joined(mask, first, square))
 }
+
+// A walk from a square that continues only meets others that do.
+proof fn walks_stay_in_continuing_part(mask: Mask, a: Int, b: Int, turns: Int, steps: Int) {
+  require continues(mask, a), walks(mask, a, b, turns, steps)
+  claim walks(continuing_part(mask), a, b, turns, steps)
+  decreases steps
+
+  if steps > 0 {
+    prove every direction: Direction {
+      if walks(
+        mask,
+        neighbour(mask, a, direction),
+        b,
+        turns - crossing(mask, a, direction),
+        steps - 1,
+      ) {
+        walks(continuing_part(mask), a, b, turns, steps)
+      }
+    } by {
+      next = neighbour(mask, a, direction)
+      one_step(mask, a, direction)
+      continuing_spreads(mask, a, next, crossing(mask, a, direction))
+      walks_stay_in_continuing_part(mask, next, b, turns - crossing(mask, a, direction), steps - 1)
+      prove neighbour(continuing_part(mask), a, direction) == next
+      prove crossing(continuing_part(mask), a, direction) == crossing(mask, a, direction)
+    }
+  }
+}
+
+// So taking away the loose scrap leaves the web as it was.
+pub proof fn continuing_part_continues(mask: Mask) {
+  claim continuing_part(continuing_part(mask)) == continuing_part(mask)
+
+  prove every square in 0..mask.squares.size {
+    continues(continuing_part(mask), square) == continues(mask, square)
+  } by {
+    if continues(mask, square) {
+      prove every turns: Count {
+        every steps: Count {
+          if walks(mask, square, square, turns.value, steps.value) {
+            walks(continuing_part(mask), square, square, turns.value, steps.value)
+          }
+        }
+      } by {
+        walks_stay_in_continuing_part(mask, square, square, turns.value, steps.value)
+      }
+    }
+  }
+}

@@ -597,3 +597,12 @@ proof fn every_start_is_done(widths: [u16], web: Mask, strand_width: Clearance) 
     }
   }
 }
+
+proof fn listed_once(thin: Mask, all: [Strand], square: Int, label: Int) {
+  require every index, strand in all {
+    regions.is_joined(thin, strand.narrowest, square) == (index == label)
+  }
+
+  claim all.count(strand => regions.is_joined(thin, strand.narrowest, square))
+    == Int(0 <= label < all.size)
+}
