@@ -90,7 +90,7 @@ pub fn examine(roller: Roller, cutters: [Cutter]) -> Dough {
   // Every scrap that's cut off from the continuing web is marked, and nothing else is.
   claim every square, fate in result.fates {
     (fate == :loose)
-      == (fate != :product and not regions.continues(mask.scrap_of(roller, cutters), square))
+      == (fate != :product and not regions.continues(mask.uncut(roller, cutters), square))
   }
 
   claim result.areas.product == result.fates.count(fate => fate == :product)
@@ -99,16 +99,16 @@ pub fn examine(roller: Roller, cutters: [Cutter]) -> Dough {
     == roller.width * roller.circumference
 
   // The findings that the verdict is made from agree with the fates.
-  claim lists_loose_scraps(result.loose_scraps, mask.scrap_of(roller, cutters))
+  claim lists_loose_scraps(result.loose_scraps, mask.uncut(roller, cutters))
   claim result.loose_scraps.is_empty() == not result.fates.has(:loose)
-  claim (result.ribbon_count > 0) == has_web(mask.scrap_of(roller, cutters))
-  claim (result.ribbon_count > 1) == is_in_ribbons(mask.scrap_of(roller, cutters))
+  claim (result.ribbon_count > 0) == has_web(mask.uncut(roller, cutters))
+  claim (result.ribbon_count > 1) == is_in_ribbons(mask.uncut(roller, cutters))
 
   claim every square, fate in result.fates {
-    fate == fate_of(mask.scrap_of(roller, cutters), roller.strand, square)
+    fate == fate_of(mask.uncut(roller, cutters), roller.strand, square)
   }
 
-  claim lists_strands(result.strands, mask.scrap_of(roller, cutters), roller.strand)
+  claim lists_strands(result.strands, mask.uncut(roller, cutters), roller.strand)
   claim result.strands.is_empty() == not result.fates.has(:strand)
   claim result.depends_on_strands == (result.fates.has(:strand) and not result.fates.has(:web))
 
@@ -148,6 +148,37 @@ pub fn examine(roller: Roller, cutters: [Cutter]) -> Dough {
     strands: weak.thin.all,
     depends_on_strands: not weak.thin.all.is_empty() and not weak.sound.squares.has(true),
   }
+}
+
+// Raising the strand width never takes a warning away, and changes no product or loose scrap.
+pub proof fn raising_keeps_warnings(
+  roller: Roller,
+  wider: Clearance,
+  cutters: [Cutter],
+  square: Size,
+) {
+  require roller.strand <= wider
+
+  spec was = fate_of(mask.uncut(roller, cutters), roller.strand, square)
+  spec now = fate_of(mask.uncut(Roller { ..roller, strand: wider }, cutters), wider, square)
+  claim now == was
+    or (was is :web and now is :hanging | :strand)
+    or (was is :hanging and now is :strand)
+
+  prove mask.uncut(Roller { ..roller, strand: wider }, cutters) == mask.uncut(roller, cutters)
+  web = regions.continuing_part(mask.uncut(roller, cutters))
+  prove roller.strand * roller.strand <= wider * wider
+  prove every each in 0..web.squares.size {
+    if strands.is_thin(web, each, roller.strand * roller.strand) {
+      strands.is_thin(web, each, wider * wider)
+    }
+  }
+
+  regions.more_still_continues(
+    without_strands(web, wider),
+    without_strands(web, roller.strand),
+    square,
+  )
 }
 
 // `sound` is the web that would still continue without the strands.

@@ -21,6 +21,12 @@ pub spec fn cuts(roller: Roller, cutter: Cutter, square: Int) -> Bool {
   }
 }
 
+pub spec fn uncut(roller: Roller, cutters: [Cutter]) -> Mask {
+  squares = range_list(0, roller.width * roller.circumference)
+    .map(square => not any cutter in cutters { cuts(roller, cutter, square) })
+  Mask { width: roller.width, circumference: roller.circumference, squares }
+}
+
 // Returns the squares that no cutter cuts.
 pub fn scrap_of(roller: Roller, cutters: [Cutter]) -> Mask {
   require every cutter in cutters { cutter.right() <= roller.width }
@@ -29,6 +35,8 @@ pub fn scrap_of(roller: Roller, cutters: [Cutter]) -> Mask {
   claim every square, is_scrap in result.squares {
     is_scrap == not any cutter in cutters { cuts(roller, cutter, square) }
   }
+
+  claim result == uncut(roller, cutters)
 
   var squares = List.filled(roller.width * roller.circumference, true)
   for cutter in cutters { cut_out(roller, cutter, edit squares) }

@@ -4,7 +4,7 @@
 // strand width. The sides of the sheet count as edges. Any corner has such lines too, so a line
 // only counts if its ends are on different edges, or are far apart along the edge for a line of its
 // length. That mustn't depend on the roller's strand width, so that raising it can only add lines.
-part proofs/strands
+part proofs/strands, proofs/strand_warnings
 
 import ./mask { Mask, Square }
 import ./regions

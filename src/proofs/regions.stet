@@ -378,3 +378,49 @@ pub proof fn continuing_part_continues(mask: Mask) {
     }
   }
 }
+
+pub spec fn is_part_of(less: Mask, more: Mask) -> Bool {
+  less.width == more.width
+    and less.circumference == more.circumference
+    and every square, is_in_less in less.squares { more.squares[square] or not is_in_less }
+}
+
+proof fn more_still_walks(less: Mask, more: Mask, a: Int, b: Int, turns: Int, steps: Int) {
+  require is_part_of(less, more), walks(less, a, b, turns, steps)
+  claim walks(more, a, b, turns, steps)
+  decreases steps
+
+  if steps > 0 {
+    prove every direction: Direction {
+      if walks(
+        less,
+        neighbour(less, a, direction),
+        b,
+        turns - crossing(less, a, direction),
+        steps - 1,
+      ) {
+        walks(more, a, b, turns, steps)
+      }
+    } by {
+      next = neighbour(less, a, direction)
+      more_still_walks(less, more, next, b, turns - crossing(less, a, direction), steps - 1)
+      prove neighbour(more, a, direction) == next
+      prove crossing(more, a, direction) == crossing(less, a, direction)
+    }
+  }
+}
+
+pub proof fn more_still_continues(less: Mask, more: Mask, square: Int) {
+  require is_part_of(less, more)
+  claim if continues(less, square) { continues(more, square) }
+
+  prove every turns: Count {
+    every steps: Count {
+      if walks(less, square, square, turns.value, steps.value) {
+        walks(more, square, square, turns.value, steps.value)
+      }
+    }
+  } by {
+    more_still_walks(less, more, square, square, turns.value, steps.value)
+  }
+}

@@ -1,0 +1,302 @@
+// Narrow places that are always warned of. These say nothing of how a line is drawn, or of what
+// counts as a corner, so they'd catch a mistake in the rule itself.
+part of strands
+
+// So many steps or fewer lead from one point to the other without crossing web. A step may be
+// diagonal, and may be beyond a side of the sheet.
+spec fn touch_within(web: Mask, x: Int, y: Int, to_x: Int, to_y: Int, steps: Int) -> Bool {
+  decreases steps
+
+  if is_web_at(web, to_x, to_y) { return false }
+  if to_x == x and to_y == y { return true }
+  steps > 0 and any right in -1..=1 {
+    any down in -1..=1 {
+      touch_within(web, x, y, to_x - right, to_y - down, steps - 1)
+    }
+  }
+}
+
+spec data Steps { count: Int }
+
+// Neither point is web, and web lies between them whichever way you go.
+spec fn are_separate(web: Mask, x: Int, y: Int, to_x: Int, to_y: Int) -> Bool {
+  not is_web_at(web, x, y)
+    and not is_web_at(web, to_x, to_y)
+    and every steps: Steps { not touch_within(web, x, y, to_x, to_y, steps.count) }
+}
+
+spec fn is_thin_at(web: Mask, x: Int, y: Int, strand_width: Int) -> Bool {
+  is_web_at(web, x, y) and is_thin(web, square_under(web, x, y), strand_width * strand_width)
+}
+
+// The box that has the two points at its corners holds some of a strand.
+spec fn is_warned_between(
+  web: Mask,
+  x: Int,
+  y: Int,
+  to_x: Int,
+  to_y: Int,
+  strand_width: Int,
+) -> Bool {
+  any a in min(x, to_x)..=max(x, to_x) {
+    any b in min(y, to_y)..=max(y, to_y) { is_thin_at(web, a, b, strand_width) }
+  }
+}
+
+// Wherever two separate cuts, or a cut and a side, are under the strand width apart, there's a
+// warning between them.
+pub proof fn separate_cuts_are_warned_of(
+  web: Mask,
+  x: Int,
+  y: Int,
+  right: Across,
+  down: Clearance,
+  strand_width: Clearance,
+) {
+  require are_separate(web, x, y, x + right, y + down)
+  require width_squared_of(right, down) < strand_width * strand_width
+  claim is_warned_between(web, x, y, x + right, y + down, strand_width)
+
+  if down == 0 and right < 0 {
+    separate_both_ways(web, x, y, x + right, y)
+    warned_from_first_end(web, x + right, y, -right, 0, strand_width)
+  } else {
+    warned_from_first_end(web, x, y, right, down, strand_width)
+  }
+}
+
+proof fn warned_from_first_end(
+  web: Mask,
+  x: Int,
+  y: Int,
+  right: Across,
+  down: Clearance,
+  strand_width: Clearance,
+) {
+  require are_separate(web, x, y, x + right, y + down), down > 0 or right >= 0
+  require width_squared_of(right, down) < strand_width * strand_width
+  claim is_warned_between(web, x, y, x + right, y + down, strand_width)
+  decreases right.abs() + down
+
+  steps = steps_of(right, down)
+  prove touch_within(web, x, y, x, y, 0)
+  prove not touch_within(web, x, y, x + right, y + down, 1)
+  prove steps >= 2
+  prove every step in 1..steps {
+    if not is_web_at(web, x + part_of(right, step, steps), y + part_of(down, step, steps)) {
+      is_warned_between(web, x, y, x + right, y + down, strand_width)
+    }
+  } by {
+    // Something else is in the way, and it's separate from one end or the other.
+    (across, along) = (part_of(right, step, steps), part_of(down, step, steps))
+    parts_are_between(right, step, steps)
+    parts_are_between(down, step, steps)
+    prove 0 < across.abs() + along < right.abs() + down
+    shorter_is_narrower(right, down, across, along)
+    shorter_is_narrower(right, down, right - across, down - along)
+    one_half_is_separate(web, x, y, x + across, y + along, x + right, y + down)
+    if are_separate(web, x, y, x + across, y + along) {
+      if along == 0 and across < 0 {
+        separate_both_ways(web, x, y, x + across, y)
+        warned_from_first_end(web, x + across, y, -across, 0, strand_width)
+      } else {
+        warned_from_first_end(web, x, y, across, along, strand_width)
+      }
+    } else if along == down and right < across {
+      separate_both_ways(web, x + across, y + down, x + right, y + down)
+      warned_from_first_end(web, x + right, y + down, across - right, 0, strand_width)
+    } else {
+      warned_from_first_end(web, x + across, y + along, right - across, down - along, strand_width)
+    }
+  }
+
+  if every step in 1..steps {
+    is_web_at(web, x + part_of(right, step, steps), y + part_of(down, step, steps))
+  } {
+    clear_line_is_warned_of(web, x, y, right, down, strand_width)
+  }
+}
+
+proof fn parts_are_between(whole: Int, step: Int, steps: Int) {
+  require 0 < step < steps, whole.abs() <= steps
+  claim min(whole, 0) <= part_of(whole, step, steps) <= max(whole, 0)
+  claim if whole.abs() == steps { part_of(whole, step, steps).abs() == step }
+  claim part_of(whole, 1, steps).abs() <= 1
+    and (whole - part_of(whole, steps - 1, steps)).abs() <= 1
+}
+
+proof fn shorter_is_narrower(right: Across, down: Clearance, across: Across, along: Clearance) {
+  require across.abs() <= right.abs(), along <= down
+  claim width_squared_of(across, along) <= width_squared_of(right, down)
+}
+
+proof fn touches_join(
+  web: Mask,
+  x: Int,
+  y: Int,
+  a: Int,
+  b: Int,
+  to_x: Int,
+  to_y: Int,
+  first: Int,
+  second: Int,
+) {
+  require touch_within(web, x, y, a, b, first), touch_within(web, a, b, to_x, to_y, second)
+  claim any steps: Steps { touch_within(web, x, y, to_x, to_y, steps.count) }
+  decreases second
+
+  if to_x != a or to_y != b {
+    prove every right in -1..=1 {
+      every down in -1..=1 {
+        if touch_within(web, a, b, to_x - right, to_y - down, second - 1) {
+          any steps: Steps { touch_within(web, x, y, to_x, to_y, steps.count) }
+        }
+      }
+    } by {
+      touches_join(web, x, y, a, b, to_x - right, to_y - down, first, second - 1)
+      prove every steps: Steps {
+        if touch_within(web, x, y, to_x - right, to_y - down, steps.count) {
+          touch_within(web, x, y, to_x, to_y, max(steps.count, 0) + 1)
+        }
+      }
+    }
+  }
+}
+
+proof fn one_half_is_separate(web: Mask, x: Int, y: Int, a: Int, b: Int, to_x: Int, to_y: Int) {
+  require are_separate(web, x, y, to_x, to_y), not is_web_at(web, a, b)
+  claim are_separate(web, x, y, a, b) or are_separate(web, a, b, to_x, to_y)
+
+  prove every first: Steps {
+    every second: Steps {
+      if touch_within(web, x, y, a, b, first.count)
+          and touch_within(web, a, b, to_x, to_y, second.count) {
+        false
+      }
+    }
+  } by {
+    touches_join(web, x, y, a, b, to_x, to_y, first.count, second.count)
+  }
+}
+
+proof fn touches_reverse(web: Mask, x: Int, y: Int, to_x: Int, to_y: Int, count: Int) {
+  require touch_within(web, x, y, to_x, to_y, count)
+  claim not are_separate(web, to_x, to_y, x, y) and not is_web_at(web, x, y)
+  decreases count
+
+  prove touch_within(web, to_x, to_y, to_x, to_y, 0)
+
+  if to_x != x or to_y != y {
+    prove every right in -1..=1 {
+      every down in -1..=1 {
+        if touch_within(web, x, y, to_x - right, to_y - down, count - 1) {
+          not are_separate(web, to_x, to_y, x, y) and not is_web_at(web, x, y)
+        }
+      }
+    } by {
+      touches_reverse(web, x, y, to_x - right, to_y - down, count - 1)
+      prove touch_within(web, to_x, to_y, to_x - right, to_y - down, 1)
+      if are_separate(web, to_x, to_y, x, y) {
+        one_half_is_separate(web, to_x, to_y, to_x - right, to_y - down, x, y)
+      }
+    }
+  }
+}
+
+proof fn separate_both_ways(web: Mask, x: Int, y: Int, to_x: Int, to_y: Int) {
+  require are_separate(web, x, y, to_x, to_y)
+  claim are_separate(web, to_x, to_y, x, y)
+
+  prove every steps: Steps {
+    if touch_within(web, to_x, to_y, x, y, steps.count) { false }
+  } by {
+    touches_reverse(web, to_x, to_y, x, y, steps.count)
+  }
+}
+
+// The sheet is the same in every turn.
+proof fn turns_are_alike(web: Mask, x: Int, y: Int, down: Int) {
+  claim square_under(web, x, y.floor_mod(web.circumference) + down)
+    == square_under(web, x, y + down)
+  claim is_web_at(web, x, y.floor_mod(web.circumference) + down) == is_web_at(web, x, y + down)
+}
+
+proof fn edges_touch(web: Mask, x: Int, y: Int, to_x: Int, along: Int, steps: Int) {
+  spec top = y.floor_mod(web.circumference)
+
+  require not is_web_at(web, x, y), edge_leads(web, x, top, to_x, top + along, steps)
+
+  claim touch_within(web, x, y, to_x, y + along, steps)
+
+  decreases steps
+
+  turns_are_alike(web, to_x, y, along)
+  if to_x != x or along != 0 {
+    prove every right in -1..=1 {
+      every down in -1..=1 {
+        if edge_leads(web, x, top, to_x - right, top + along - down, steps - 1) {
+          touch_within(web, x, y, to_x, y + along, steps)
+        }
+      }
+    } by {
+      edges_touch(web, x, y, to_x - right, along - down, steps - 1)
+    }
+  }
+}
+
+proof fn clear_line_is_warned_of(
+  web: Mask,
+  x: Int,
+  y: Int,
+  right: Across,
+  down: Clearance,
+  strand_width: Clearance,
+) {
+  spec steps = steps_of(right, down)
+
+  require are_separate(web, x, y, x + right, y + down), down > 0 or right > 0, steps >= 2
+  require width_squared_of(right, down) < strand_width * strand_width
+  require every step in 1..steps {
+    is_web_at(web, x + part_of(right, step, steps), y + part_of(down, step, steps))
+  }
+
+  claim is_warned_between(web, x, y, x + right, y + down, strand_width)
+
+  top = y.floor_mod(web.circumference)
+  line = Crossing { x, y: top, right, down }
+  prove every step in 1..steps {
+    is_web_at(web, x + part_of(right, step, steps), top + part_of(down, step, steps))
+  } by {
+    turns_are_alike(web, x + part_of(right, step, steps), y, part_of(down, step, steps))
+  }
+
+  parts_are_between(right, 1, steps)
+  parts_are_between(down, 1, steps)
+  turns_are_alike(web, x, y, 0)
+  turns_are_alike(web, x + right, y, down)
+  (across, along) = (part_of(right, 1, steps), part_of(down, 1, steps))
+  beside_web_is_edge(web, x, top, x + across, top + along)
+  beside_web_is_edge(
+    web,
+    x + right,
+    top + down,
+    x + part_of(right, steps - 1, steps),
+    top + part_of(down, steps - 1, steps),
+  )
+  prove is_over_web(web, line)
+  if is_in_a_corner(web, line) {
+    edges_touch(web, x, y, x + right, down, 3 * width_squared_of(right, down).isqrt() + 3)
+  }
+
+  turns_are_alike(web, x + across, y, along)
+  prove marks(web, line, square_under(web, x + across, y + along), strand_width * strand_width)
+  prove is_thin_at(web, x + across, y + along, strand_width)
+}
+
+proof fn beside_web_is_edge(web: Mask, x: Int, y: Int, web_x: Int, web_y: Int) {
+  require not is_web_at(web, x, y),
+    is_web_at(web, web_x, web_y),
+    (web_x - x).abs() <= 1,
+    (web_y - y).abs() <= 1
+  claim is_edge_at(web, x, y)
+}
