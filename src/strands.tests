@@ -145,6 +145,41 @@ test "a deep slot is a strand exactly when it's under the width, whichever way a
   expect found == if width < strand_width { [width.pow(2)] } else { [] }
 }
 
+// The proof leaves out a slot that has its own outline, or one that touches it, just in front of
+// it.
+test "a slot is warned of or stays behind, whatever is in front of it" (
+  seed: u64,
+  narrowness: Small,
+  is_across: Bool,
+  is_reversed: Bool,
+  top: Small,
+) {
+  width = 1 + narrowness % 3
+  (depth, clutter) = (width + 3, speckled(16, 16, seed))
+
+  // The slot's mouth is the first of its rows, and the clutter is before that.
+  points = List.filled_by(16 * 16, square => {
+    (x, y) = (square % 16, (square / 16 + top) % 16)
+    (over, along) = if is_across { (x, y) } else { (y, x) }
+    (over - 6, if is_reversed { 8 - along } else { along - 7 })
+  })
+
+  scrap = Mask {
+    ..clutter,
+    squares: List.filled_by(16 * 16, square => {
+      (over, along) = points[square]
+      if not -3 <= over <= width + 2 or not -5 <= along <= depth { return true }
+      if along < 0 { clutter.squares[square] } else { along < depth and 0 <= over < width }
+    }),
+  }
+
+  web = regions.find(scrap).endless_squares(scrap)
+  thin = find(web, 4).mask
+  for square, (over, along) in points {
+    if along == 0 and 0 <= over < width { expect thin.squares[square] == web.squares[square] }
+  }
+}
+
 test "a slot is a strand once it's 3 mm deeper than it's wide" {
   width = each(1..roller.max_clearance)
   strand_width = each(width + 1, roller.max_clearance)

@@ -65,6 +65,126 @@ pub proof fn separate_cuts_are_warned_of(
   }
 }
 
+// (x, y) is a wall at the mouth of a slot, and the other wall is `width` squares of web away, to
+// the right if `is_across` and else down. Nothing that touches the wall comes between the two for
+// `width + 2` squares, either into the slot or out in front of it. So it's at least 3 mm deeper
+// than it's wide, whichever way it opens.
+spec fn is_slot(web: Mask, x: Int, y: Int, width: Int, is_across: Bool) -> Bool {
+  if is_across {
+    not is_web_at(web, x, y)
+      and not is_web_at(web, x + width + 1, y)
+      and (every over in 1..=width { is_web_at(web, x + over, y) })
+      and is_clear_of(web, x, y, x + 1, x + width, y - width - 2, y + width + 2)
+  } else {
+    not is_web_at(web, x, y)
+      and not is_web_at(web, x, y + width + 1)
+      and (every over in 1..=width { is_web_at(web, x, y + over) })
+      and is_clear_of(web, x, y, x - width - 2, x + width + 2, y + 1, y + width)
+  }
+}
+
+// Nothing in the box touches (x, y), even by way of other cuts.
+spec fn is_clear_of(
+  web: Mask,
+  x: Int,
+  y: Int,
+  left: Int,
+  right: Int,
+  top: Int,
+  bottom: Int,
+) -> Bool {
+  every a in left..=right {
+    every b in top..=bottom { is_web_at(web, a, b) or are_separate(web, x, y, a, b) }
+  }
+}
+
+// The mouth of a slot that's under the strand width is marked from wall to wall, in any turn and
+// across the wraparound.
+pub proof fn slots_are_warned_of(
+  web: Mask,
+  x: Int,
+  y: Int,
+  width: Clearance,
+  is_across: Bool,
+  strand_width: Clearance,
+) {
+  require 0 < width < strand_width, is_slot(web, x, y, width, is_across)
+  claim every over in 1..=width {
+    if is_across {
+      is_thin_at(web, x + over, y, strand_width)
+    } else {
+      is_thin_at(web, x, y + over, strand_width)
+    }
+  }
+
+  right = if is_across { width + 1 } else { 0 }
+  down = width + 1 - right
+  prove width_squared_of(right, down) == width * width and (width * width).isqrt() == width
+  prove width * width < strand_width * strand_width
+  prove every step in 1..=width {
+    part_of(width + 1, step, width + 1) == step and part_of(0, step, width + 1) == 0
+  }
+
+  if touch_within(web, x, y, x + right, y + down, 3 * width + 3) {
+    way_round_is_long(web, x, y, width, is_across, x + right, y + down, 3 * width + 3)
+  }
+
+  prove every over in 1..=width {
+    if is_across {
+      is_thin_at(web, x + over, y, strand_width)
+    } else {
+      is_thin_at(web, x, y + over, strand_width)
+    }
+  } by {
+    clear_line_is_thin(web, x, y, right, down, strand_width, over)
+  }
+}
+
+// The least steps from a slot's first wall to a point that's `over` toward the other one, and
+// `along` from the mouth. The way has to go out past one end, over, and back.
+spec fn least_steps(width: Int, over: Int, along: Int) -> Int {
+  depth = width + 3
+  if over <= 0 { return along.abs() }
+  if over <= width { depth + over - 1 } else { depth + width - 1 + max(depth - along.abs(), 1) }
+}
+
+proof fn way_round_is_long(
+  web: Mask,
+  x: Int,
+  y: Int,
+  width: Int,
+  is_across: Bool,
+  to_x: Int,
+  to_y: Int,
+  steps: Int,
+) {
+  require width > 0,
+    is_slot(web, x, y, width, is_across),
+    touch_within(web, x, y, to_x, to_y, steps),
+    steps >= 0
+
+  spec over = if is_across { to_x - x } else { to_y - y }
+  spec along = if is_across { to_y - y } else { to_x - x }
+  claim along.abs() <= steps and least_steps(width, over, along) <= steps
+  claim not 1 <= over <= width or along.abs() >= width + 3
+
+  decreases steps
+
+  prove not is_web_at(web, to_x, to_y) and not are_separate(web, x, y, to_x, to_y)
+  prove not 1 <= over <= width or along.abs() >= width + 3
+  if to_x != x or to_y != y {
+    prove every right in -1..=1 {
+      every down in -1..=1 {
+        if touch_within(web, x, y, to_x - right, to_y - down, steps - 1) {
+          along.abs() <= steps and least_steps(width, over, along) <= steps
+        }
+      }
+    } by {
+      way_round_is_long(web, x, y, width, is_across, to_x - right, to_y - down, steps - 1)
+    }
+  }
+}
+
 proof fn warned_from_first_end(
   web: Mask,
   x: Int,
@@ -113,7 +233,9 @@ proof fn warned_from_first_end(
   if every step in 1..steps {
     is_web_at(web, x + part_of(right, step, steps), y + part_of(down, step, steps))
   } {
-    clear_line_is_warned_of(web, x, y, right, down, strand_width)
+    parts_are_between(right, 1, steps)
+    parts_are_between(down, 1, steps)
+    clear_line_is_thin(web, x, y, right, down, strand_width, 1)
   }
 }
 
@@ -244,23 +366,40 @@ proof fn edges_touch(web: Mask, x: Int, y: Int, to_x: Int, along: Int, steps: In
   }
 }
 
-proof fn clear_line_is_warned_of(
+proof fn clear_line_is_thin(
   web: Mask,
   x: Int,
   y: Int,
   right: Across,
   down: Clearance,
   strand_width: Clearance,
+  chosen: Int,
 ) {
   spec steps = steps_of(right, down)
 
-  require are_separate(web, x, y, x + right, y + down), down > 0 or right > 0, steps >= 2
+  require not is_web_at(web, x, y),
+    not is_web_at(web, x + right, y + down),
+    down > 0 or right > 0,
+    0 < chosen < steps
   require width_squared_of(right, down) < strand_width * strand_width
+  require not touch_within(
+    web,
+    x,
+    y,
+    x + right,
+    y + down,
+    3 * width_squared_of(right, down).isqrt() + 3,
+  )
   require every step in 1..steps {
     is_web_at(web, x + part_of(right, step, steps), y + part_of(down, step, steps))
   }
 
-  claim is_warned_between(web, x, y, x + right, y + down, strand_width)
+  claim is_thin_at(
+    web,
+    x + part_of(right, chosen, steps),
+    y + part_of(down, chosen, steps),
+    strand_width,
+  )
 
   top = y.floor_mod(web.circumference)
   line = Crossing { x, y: top, right, down }
@@ -274,8 +413,7 @@ proof fn clear_line_is_warned_of(
   parts_are_between(down, 1, steps)
   turns_are_alike(web, x, y, 0)
   turns_are_alike(web, x + right, y, down)
-  (across, along) = (part_of(right, 1, steps), part_of(down, 1, steps))
-  beside_web_is_edge(web, x, top, x + across, top + along)
+  beside_web_is_edge(web, x, top, x + part_of(right, 1, steps), top + part_of(down, 1, steps))
   beside_web_is_edge(
     web,
     x + right,
@@ -288,6 +426,7 @@ proof fn clear_line_is_warned_of(
     edges_touch(web, x, y, x + right, down, 3 * width_squared_of(right, down).isqrt() + 3)
   }
 
+  (across, along) = (part_of(right, chosen, steps), part_of(down, chosen, steps))
   turns_are_alike(web, x + across, y, along)
   prove marks(web, line, square_under(web, x + across, y + along), strand_width * strand_width)
   prove is_thin_at(web, x + across, y + along, strand_width)
