@@ -78,6 +78,13 @@ pub spec fn lists_strands(listed: [Strand], scrap: Mask, strand_width: Int) -> B
   strands.lists_strands(listed, web, strands.thin_part(web, strand_width))
 }
 
+// No scrap stays behind, none is a strand, and all of it is joined.
+pub spec fn lifts_off_whole(scrap: Mask, strand_width: Int) -> Bool {
+  not is_in_ribbons(scrap) and every square in 0..scrap.squares.size {
+    fate_of(scrap, strand_width, square) is not :loose | :strand
+  }
+}
+
 pub fn examine(roller: Roller, cutters: [Cutter]) -> Dough {
   proved require every cutter in cutters { cutter.right() <= roller.width }
   claim result.fates.size == roller.width * roller.circumference

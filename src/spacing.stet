@@ -97,6 +97,12 @@ pub proof fn rolling_changes_nothing(
   }
 }
 
+pub proof fn overlapping_is_crowded(cutters: [Cutter], index: Int, circumference: Int, gap: Int) {
+  claim if is_crowded(cutters, index, circumference, 0) {
+    is_crowded(cutters, index, circumference, gap)
+  }
+}
+
 // Returns, for each cutter, whether its cut clashes with any other cut in the sheet.
 pub fn find_crowded(cutters: [Cutter], circumference: Length, gap: Clearance) -> List<Bool> {
   claim result.size == cutters.size

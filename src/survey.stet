@@ -1,7 +1,10 @@
 // Everything that the program finds out about a layout.
+import ./cutter { Cutter }
 import ./dough { Dough }
 import ./layout { Layout }
+import ./mask
 import ./production { Production }
+import ./roller { Length, Roller }
 import ./spacing
 
 // The ones about a piece hold its position in the layout.
@@ -22,7 +25,63 @@ pub data Survey {
   problems: List<Problem>,
 }
 
+spec fn breaks_spacing(roller: Roller, cutters: [Cutter], index: Int) -> Bool {
+  cutters.get(index) is some(own)
+    and (spacing.is_crowded(cutters, index, roller.circumference, roller.gap)
+      or cutter.is_near_a_side(own, roller, roller.gap))
+}
+
+// Every cut keeps the gap, and the scrap lifts off in one piece.
+pub spec fn can_be_made(roller: Roller, cutters: [Cutter]) -> Bool {
+  dough.lifts_off_whole(mask.uncut(roller, cutters), roller.strand)
+    and every index in 0..cutters.size { not breaks_spacing(roller, cutters, index) }
+}
+
+spec fn problems_with(layout: Layout, cutters: [Cutter], index: Int) -> List<Problem> {
+  if not 0 <= index < min(layout.pieces.size, cutters.size) { return [] }
+  (roller, x, y) = (layout.roller, layout.pieces[index].x, layout.pieces[index].y)
+  var found = List<Problem>()
+  if spacing.is_crowded(cutters, index, roller.circumference, 0) {
+    found.push(Problem { trouble: :overlap(index), x, y })
+  } else if spacing.is_crowded(cutters, index, roller.circumference, roller.gap) {
+    found.push(Problem { trouble: :too_close(index), x, y })
+  }
+
+  if cutter.is_near_a_side(cutters[index], roller, roller.gap) {
+    found.push(Problem { trouble: :near_side(index), x, y })
+  }
+
+  found
+}
+
+spec fn piece_problems(layout: Layout, cutters: [Cutter], count: Int) -> List<Problem> {
+  range_list(0, count).flat_map(index => problems_with(layout, cutters, index))
+}
+
 pub fn of(layout: Layout) -> Survey {
+  claim result.dough == dough.examine(layout.roller, layout.cutters())
+  claim result.production == production.of(layout)
+  claim result.is_misplaced.size == layout.pieces.size
+  claim every index, is_misplaced in result.is_misplaced {
+    is_misplaced == breaks_spacing(layout.roller, layout.cutters(), index)
+  }
+
+  // Each problem is listed once, at its place, and nothing else is.
+  claim result.problems
+    == piece_problems(layout, layout.cutters(), layout.pieces.size)
+      + result.dough.loose_scraps.map(
+        scrap => at_square(:loose_scrap(scrap.area), scrap.first, layout.roller.width)
+      )
+      + result.dough.strands.map(
+        strand => at_square(
+          :thin_strand(strand.width_squared),
+          strand.narrowest,
+          layout.roller.width,
+        )
+      )
+
+  claim result.is_sound() == can_be_made(layout.roller, layout.cutters())
+
   roller = layout.roller
   cutters = layout.cutters()
   is_crowded = spacing.find_crowded(cutters, roller.circumference, roller.gap)
@@ -30,6 +89,12 @@ pub fn of(layout: Layout) -> Survey {
 
   var problems = List<Problem>(), is_misplaced = List<Bool>()
   for index, piece in layout.pieces {
+    invariant problems == piece_problems(layout, cutters, index) and is_misplaced.size == index
+    invariant every done in 0..index { is_misplaced[done] == breaks_spacing(roller, cutters, done) }
+    invariant problems.is_empty()
+      == every done in 0..index { not breaks_spacing(roller, cutters, done) }
+
+    proof spacing.overlapping_is_crowded(cutters, index, roller.circumference, roller.gap)
     is_near_side = cutters[index].margin(roller) < roller.gap
     is_misplaced.push(is_crowded[index] or is_near_side)
     if is_crowded[index] {
@@ -54,7 +119,11 @@ pub fn of(layout: Layout) -> Survey {
   Survey { dough: found, production: production.of(layout), is_misplaced, problems }
 }
 
-fn at_square(trouble: Trouble, square: Size, width: Size) -> Problem {
+fn at_square(trouble: Trouble, square: Size, width: Length) -> Problem {
+  claim result.trouble == trouble
+    and 0 <= result.x < width
+    and result.y * width + result.x == square
+
   Problem { trouble, x: square % width, y: square / width }
 }
 
