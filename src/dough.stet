@@ -29,7 +29,7 @@ pub data Dough {
 }
 
 // Each separate scrap that stays behind is listed once, with its area and one of its squares.
-pub spec fn lists_loose_scraps(listed: [Region], scrap: Mask) -> Bool {
+spec fn lists_loose_scraps(listed: [Region], scrap: Mask) -> Bool {
   (every region in listed {
     regions.is_region_of(scrap, region) and not region.is_endless
   })
@@ -73,7 +73,7 @@ pub spec fn fate_of(scrap: Mask, strand_width: Int, square: Int) -> Fate {
   if regions.continues(without_strands(web, strand_width), square) { :web } else { :hanging }
 }
 
-pub spec fn lists_strands(listed: [Strand], scrap: Mask, strand_width: Int) -> Bool {
+spec fn lists_strands(listed: [Strand], scrap: Mask, strand_width: Int) -> Bool {
   web = regions.continuing_part(scrap)
   strands.lists_strands(listed, web, strands.thin_part(web, strand_width))
 }
@@ -83,6 +83,28 @@ pub spec fn lifts_off_whole(scrap: Mask, strand_width: Int) -> Bool {
   not is_in_ribbons(scrap) and every square in 0..scrap.squares.size {
     fate_of(scrap, strand_width, square) is not :loose | :strand
   }
+}
+
+// Each square has the right fate, and all that the verdict is made from agrees with those.
+pub spec fn is_dough_of(found: Dough, scrap: Mask, strand_width: Int) -> Bool {
+  fates = found.fates
+  fates.size == scrap.squares.size
+    and (every square, fate in fates { fate == fate_of(scrap, strand_width, square) })
+    and are_areas_of(found.areas, fates)
+    and lists_loose_scraps(found.loose_scraps, scrap)
+    and found.loose_scraps.is_empty() == not fates.has(:loose)
+    and (found.ribbon_count > 0) == has_web(scrap)
+    and (found.ribbon_count > 1) == is_in_ribbons(scrap)
+    and lists_strands(found.strands, scrap, strand_width)
+    and found.strands.is_empty() == not fates.has(:strand)
+    and found.depends_on_strands == (fates.has(:strand) and not fates.has(:web))
+    and found.is_whole() == lifts_off_whole(scrap, strand_width)
+}
+
+spec fn are_areas_of(areas: Areas, fates: [Fate]) -> Bool {
+  areas.product == fates.count(fate => fate == :product)
+    and areas.loose == fates.count(fate => fate == :loose)
+    and areas.product + areas.web + areas.loose == fates.size
 }
 
 pub fn examine(roller: Roller, cutters: [Cutter]) -> Dough {
@@ -105,19 +127,7 @@ pub fn examine(roller: Roller, cutters: [Cutter]) -> Dough {
   claim result.areas.product + result.areas.web + result.areas.loose
     == roller.width * roller.circumference
 
-  // The findings that the verdict is made from agree with the fates.
-  claim lists_loose_scraps(result.loose_scraps, mask.uncut(roller, cutters))
-  claim result.loose_scraps.is_empty() == not result.fates.has(:loose)
-  claim (result.ribbon_count > 0) == has_web(mask.uncut(roller, cutters))
-  claim (result.ribbon_count > 1) == is_in_ribbons(mask.uncut(roller, cutters))
-
-  claim every square, fate in result.fates {
-    fate == fate_of(mask.uncut(roller, cutters), roller.strand, square)
-  }
-
-  claim lists_strands(result.strands, mask.uncut(roller, cutters), roller.strand)
-  claim result.strands.is_empty() == not result.fates.has(:strand)
-  claim result.depends_on_strands == (result.fates.has(:strand) and not result.fates.has(:web))
+  claim is_dough_of(result, mask.uncut(roller, cutters), roller.strand)
 
   scrap = mask.scrap_of(roller, cutters)
   parts = regions.find(scrap)
@@ -125,6 +135,25 @@ pub fn examine(roller: Roller, cutters: [Cutter]) -> Dough {
   proof regions.continuing_part_continues(scrap)
   weak = find_weakness(web, roller.strand)
 
+  fates = fates_of(scrap, web, weak)
+  prove every square, fate in fates { fate == fate_of(scrap, roller.strand, square) }
+  prove fates.has(:strand) == weak.thin.mask.squares.has(true)
+  prove fates.has(:web) == weak.sound.squares.has(true)
+  proof loose_regions_are_listed(scrap, parts)
+  proof endless_regions_are_ribbons(scrap, parts)
+  prove every region in parts.all { (fates[region.first] == :loose) == not region.is_endless }
+  prove parts.all.filter(part => not part.is_endless).is_empty() == not fates.has(:loose)
+  Dough {
+    areas: measure(fates),
+    fates,
+    loose_scraps: parts.all.filter(part => not part.is_endless),
+    ribbon_count: parts.all.count(part => part.is_endless),
+    strands: weak.thin.all,
+    depends_on_strands: not weak.thin.all.is_empty() and not weak.sound.squares.has(true),
+  }
+}
+
+fn fates_of(scrap: Mask, web: Mask, weak: Weakness) -> List<Fate> {
   var fates = List.filled(scrap.squares.size, Fate.product)
   for square, is_scrap in scrap.squares {
     if not is_scrap { continue }
@@ -139,22 +168,11 @@ pub fn examine(roller: Roller, cutters: [Cutter]) -> Dough {
     }
   }
 
-  prove every square, fate in fates {
-    (fate == :strand) == weak.thin.mask.squares[square]
-      and (fate == :web) == weak.sound.squares[square]
-  }
+  fates
+}
 
-  proof loose_regions_are_listed(scrap, parts)
-  proof endless_regions_are_ribbons(scrap, parts)
-  prove every region in parts.all { (fates[region.first] == :loose) == not region.is_endless }
-  Dough {
-    areas: measure(fates),
-    fates,
-    loose_scraps: parts.all.filter(part => not part.is_endless),
-    ribbon_count: parts.all.count(part => part.is_endless),
-    strands: weak.thin.all,
-    depends_on_strands: not weak.thin.all.is_empty() and not weak.sound.squares.has(true),
-  }
+pub fn Dough.is_whole(self) -> Bool {
+  @ribbon_count <= 1 and @loose_scraps.is_empty() and @strands.is_empty()
 }
 
 // Raising the strand width never takes a warning away, and changes no product or loose scrap.

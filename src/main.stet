@@ -81,6 +81,12 @@ fn edit_layout(path: Path) -> u8 {
 }
 
 fn print_report(path: Path) -> u8 {
+  claim if succeeds {
+    last open(_) returned opened
+      and result
+        == if survey.can_be_made(opened.layout.roller, opened.layout.cutters()) { 0 } else { 3 }
+  }
+
   stored = open(path)
   if not stored.exists() {
     fail Failure { message: "can't read the layout: {io.error(path, :missing)}" }
@@ -92,6 +98,9 @@ fn print_report(path: Path) -> u8 {
 }
 
 fn main() -> u8 {
+  claim every print_report(_) returned code { result == code }
+  claim if print_report failed _ { result == 1 }
+
   options = cli.read<Options>("cutter") catch e { return cli.report(e) }
   path = options.file.path()
   (if options.report { print_report(path) } else { edit_layout(path) }) catch failure {

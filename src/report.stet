@@ -1,11 +1,17 @@
 // Puts a survey into words.
 import unicode
+import ./dough
 import ./layout { Layout }
+import ./mask { Mask }
 import ./production { Load }
+import ./roller { Clearance }
 import ./survey { Problem, Survey }
 
 // Returns the yield in tenths of a percent. It's rounded down, so 100% means no scrap at all.
 pub fn yield_tenths(found: Survey) -> Int {
+  spec surface = found.dough.fates.size
+  claim result * surface <= 1000 * found.dough.areas.product < (result + 1) * surface
+
   found.dough.areas.product * 1000 / found.dough.fates.size
 }
 
@@ -22,6 +28,21 @@ pub fn web_verdict(found: Survey) -> Text {
   if not dough.loose_scraps.is_empty() { return "Web leaves scrap behind" }
   if not dough.strands.is_empty() { return "Web may tear in places" }
   "Web lifts off whole"
+}
+
+// Each verdict is only given when it's so, and the good one is given whenever it is.
+pub proof fn the_verdict_is_true(found: Survey, scrap: Mask, strand_width: Clearance) {
+  require dough.is_dough_of(found.dough, scrap, strand_width)
+
+  spec (verdict, fates) = (web_verdict(found), found.dough.fates)
+  claim (verdict == "Web lifts off whole")
+    == (dough.has_web(scrap) and dough.lifts_off_whole(scrap, strand_width))
+  claim (verdict == "No scrap is left") == every fate in fates { fate == :product }
+  claim if verdict == "No web continues" { fates.has(:loose) and not dough.has_web(scrap) }
+  claim (verdict == "Web is in {found.dough.ribbon_count} ribbons") == dough.is_in_ribbons(scrap)
+  claim if verdict == "Web may tear right across" { fates.has(:strand) and not fates.has(:web) }
+  claim if verdict == "Web leaves scrap behind" { fates.has(:loose) }
+  claim if verdict == "Web may tear in places" { fates.has(:strand) and not fates.has(:loose) }
 }
 
 pub fn describe(layout: Layout, problem: Problem) -> Text {

@@ -56,14 +56,11 @@ fn yield_rows(desk: Desk) -> List<Row> {
 
 fn check_rows(desk: Desk) -> List<Row> {
   found = desk.survey.value
-  is_whole = found.dough.ribbon_count <= 1
-    and found.dough.loose_scraps.is_empty()
-    and found.dough.strands.is_empty()
   [
     [
       Run {
         text: report.web_verdict(found),
-        style: Style { bold: true, color: if is_whole { :green } else { :red } },
+        style: Style { bold: true, color: if found.dough.is_whole() { :green } else { :red } },
       },
     ],
     check_row("▒", roller_picture.misplaced_style, "Pieces too close", found.misplaced_count()),

@@ -59,7 +59,11 @@ spec fn piece_problems(layout: Layout, cutters: [Cutter], count: Int) -> List<Pr
 }
 
 pub fn of(layout: Layout) -> Survey {
-  claim result.dough == dough.examine(layout.roller, layout.cutters())
+  claim dough.is_dough_of(
+    result.dough,
+    mask.uncut(layout.roller, layout.cutters()),
+    layout.roller.strand,
+  )
   claim result.production == production.of(layout)
   claim result.is_misplaced.size == layout.pieces.size
   claim every index, is_misplaced in result.is_misplaced {

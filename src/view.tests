@@ -1,5 +1,6 @@
 // A Session runs the view with no terminal.
 import ./layout_file
+import ./report
 import ./roller { Roller }
 import ./samples { Small, alone, scattered, slotted_square, workshop, workshop_with }
 import ./survey
@@ -59,6 +60,17 @@ test "the panel has the yield, the checks, the mix and the lanes" {
     "3 ■■■■■■■■■■■ 4 1",
     "4 ■■■■■■■■■ 3 1",
   ]
+}
+
+test "the panel's verdict is green exactly when the scrap lifts off whole, or there's none" (
+  seed: u64,
+) {
+  var app = App.new(scattered(seed)), session = ui.Session.new((80, 24))
+  frame = session.render((edit provider) => with ui.View = edit provider { show(edit app) })
+  verdict = report.web_verdict(app.desk.survey.value)
+  [run] = frame.runs()[4].filter(run => run.text == verdict) else panic("it isn't shown")
+  is_good = verdict is "Web lifts off whole" | "No scrap is left"
+  expect run.style.color == if is_good { :green } else { :red }
 }
 
 test "a short screen says that its lists go on" {
