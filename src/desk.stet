@@ -25,6 +25,9 @@ pub type Desk {
   // All that happens to a piece while it's held is undone as one step.
   is_step_open: Bool = false,
 }
+  // What's shown is never out of date.
+  claim @survey.value == survey.of(@layout.value)
+  claim 0 <= @x < @layout.roller.width and 0 <= @y < @layout.roller.circumference
 
 pub table Miss | message: LogLine {
   no_piece     | "There's no piece at the cursor."
@@ -45,7 +48,7 @@ pub fn Desk.new(take layout: Layout) -> Desk {
 fn Desk.show(edit self, take layout: Frozen<Layout>) {
   @survey = Frozen.of(survey.of(layout.value))
   @layout = layout
-  @visited_problem = none
+  (@visited_piece, @visited_problem) = (none, none)
   @chosen = min(@chosen, @layout.shapes.size - 1)
   (x, y) = if @held is some(index) {
     (@layout.pieces[index].x, @layout.pieces[index].y)
@@ -53,13 +56,16 @@ fn Desk.show(edit self, take layout: Frozen<Layout>) {
     (@x, @y)
   }
 
-  @point_at(x, y)
+  (@x, @y) = on_roller(@layout.roller, x, y)
 }
 
 fn Desk.point_at(edit self, x: Int, y: Int) {
-  roller = @layout.roller
   @visited_piece = none
-  (@x, @y) = (x.clamp(0, roller.width - 1), roller.wrap(y))
+  (@x, @y) = on_roller(@layout.roller, x, y)
+}
+
+fn on_roller(roller: Roller, x: Int, y: Int) -> (Int, Int) {
+  (x.clamp(0, roller.width - 1), roller.wrap(y))
 }
 
 // Makes a change that can be undone. If it fails, the layout stays as it was.

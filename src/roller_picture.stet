@@ -2,6 +2,8 @@
 //
 // A character is `scale` millimetres wide and twice as tall, and shows four quarters. Whatever the
 // scale, one square of loose scrap or of strand is enough to mark its whole character.
+part proofs/roller_picture
+
 import extra/tui { Color, Frame, Style }
 import ./cutter { Cutter }
 import ./desk { Desk }
@@ -63,11 +65,37 @@ pub fn first_shown(size: Int, room: Int, cursor: Int) -> Int {
   if size <= room { (size - room) / 2 } else { cursor - room / 2 }
 }
 
-pub fn draw(edit frame: Frame, desk: Desk, scale: Size) {
-  if frame.columns < 3 or frame.rows < 2 { return }
+// Some character of the window has this square of the sheet in it.
+spec fn is_in_sight(window: Window, x: Int, y: Int) -> Bool {
+  window.left * window.scale <= x < (window.left + window.columns) * window.scale
+    and window.top * 2 * window.scale <= y < (window.top + window.rows) * 2 * window.scale
+}
+
+fn Window.new(desk: Desk, frame_columns: Size, frame_rows: Size, scale: Size) -> Window {
+  require frame_columns >= 3 and frame_rows >= 2 and scale >= 1
+
+  // It fits beside the wraparound's marks and below the lanes.
+  claim result.scale == scale
+    and result.columns <= frame_columns - 2
+    and result.rows <= frame_rows - 1
+  claim is_in_sight(result, desk.x, desk.y)
+
+  // Zoomed out, it shows a whole turn.
+  claim if scale >= fitting_scale(desk.layout.roller, frame_columns, frame_rows) {
+    is_in_sight(result, 0, 0)
+      and is_in_sight(result, desk.layout.roller.width - 1, desk.layout.roller.circumference - 1)
+  }
+
   roller = desk.layout.roller
   across = roller.width.ceil_div(scale)
-  (columns, rows) = (min(across, frame.columns - 2), frame.rows - 1)
+  (columns, rows) = (min(across, frame_columns - 2), frame_rows - 1)
+  proof fewer_at_a_larger_scale(roller.width, frame_columns - 2, scale)
+  proof fewer_at_a_larger_scale(roller.circumference, 2 * max(frame_rows - 3, 1), scale)
+  prove if scale >= fitting_scale(roller, frame_columns, frame_rows) {
+    across == columns and roller.circumference.ceil_div(2 * scale) <= rows
+  }
+
+  prove desk.x / scale < across and desk.y / (2 * scale) < roller.circumference.ceil_div(2 * scale)
   window = Window {
     scale,
     left: first_shown(across, columns, desk.x / scale).clamp(0, across - columns),
@@ -76,6 +104,18 @@ pub fn draw(edit frame: Frame, desk: Desk, scale: Size) {
     rows,
   }
 
+  proof shown_characters_are_in_sight(window, desk.x, desk.y)
+  proof shown_characters_are_in_sight(window, 0, 0)
+  proof shown_characters_are_in_sight(window, roller.width - 1, roller.circumference - 1)
+  prove (roller.width - 1) / scale == across - 1
+  prove (roller.circumference - 1) / (2 * scale) == roller.circumference.ceil_div(2 * scale) - 1
+  window
+}
+
+pub fn draw(edit frame: Frame, desk: Desk, scale: Size) {
+  if frame.columns < 3 or frame.rows < 2 { return }
+  (roller, window) = (desk.layout.roller, Window.new(desk, frame.columns, frame.rows, scale))
+  (columns, rows) = (window.columns, window.rows)
   indent = (frame.columns - columns) / 2
   draw_lanes(edit frame, indent, roller, window)
   pieces = pieces_shown(desk, window)
@@ -186,10 +226,30 @@ fn areas_shown(
   areas
 }
 
+// Some square in this box on the sheet has the fate. The box may cross the wraparound.
+spec fn has_fate(desk: Desk, fate: Fate, left: Int, top: Int, width: Int, height: Int) -> Bool {
+  any y in top..top + height { row_has_fate(desk, fate, left, left + width, y) }
+}
+
+spec fn row_has_fate(desk: Desk, fate: Fate, left: Int, right: Int, y: Int) -> Bool {
+  roller = desk.layout.roller
+  any x in left..min(right, roller.width) {
+    desk.survey.dough.fates.get(y.floor_mod(roller.circumference) * roller.width + x) == fate
+  }
+}
+
 // Returns what to show for the character whose top left square is (x, y) on the sheet.
 fn character(desk: Desk, x: Int, y: Int, scale: Size, occupant: Occupant?) -> (Str, Style) {
+  claim (result.0 == "×") == has_fate(desk, :loose, x, y, scale, 2 * scale)
+  claim (result.0 == "!") == (has_fate(desk, :strand, x, y, scale, 2 * scale) and result.0 != "×")
+
   var quarters = 0, has_loose = false, has_strand = false, has_hanging = false
   for quarter in 0..4 {
+    invariant has_loose
+      == any done in 0..quarter { quarter_has_fate(desk, :loose, x, y, scale, done) }
+    invariant has_strand
+      == any done in 0..quarter { quarter_has_fate(desk, :strand, x, y, scale, done) }
+
     // At an odd scale, the left and right quarters share a column.
     left = x + quarter % 2 * (scale / 2)
     counts = count_fates(desk, left, y + quarter / 2 * scale, scale.ceil_div(2), scale)
@@ -201,6 +261,8 @@ fn character(desk: Desk, x: Int, y: Int, scale: Size, occupant: Occupant?) -> (S
     if 4 * counts[Int(Fate.product)] > 3 * counts.sum() { quarters += 1 << quarter }
   }
 
+  proof quarters_make_a_character(desk, :loose, x, y, scale)
+  proof quarters_make_a_character(desk, :strand, x, y, scale)
   if has_loose { return ("×", loose_style) }
   if has_strand { return ("!", strand_style) }
 
@@ -229,11 +291,27 @@ fn piece_color(desk: Desk, piece: Size) -> Rgb {
 }
 
 fn count_fates(desk: Desk, left: Int, top: Int, width: Size, height: Size) -> [Int; 5] {
+  claim every fate: Fate {
+    (result[Int(fate)] > 0) == has_fate(desk, fate, left, top, width, height)
+  }
+
   roller = desk.layout.roller
   var counts = [0; 5]
   for y in top..top + height {
+    invariant every fate: Fate {
+      counts[Int(fate)] >= 0
+        and (counts[Int(fate)] > 0) == has_fate(desk, fate, left, top, width, y - top)
+    }
+
     start = roller.wrap(y) * roller.width
     for x in left..min(left + width, roller.width) {
+      invariant every fate: Fate {
+        counts[Int(fate)] >= 0
+          and (counts[Int(fate)] > 0)
+            == (has_fate(desk, fate, left, top, width, y - top)
+              or row_has_fate(desk, fate, left, x, y))
+      }
+
       counts[Int(desk.survey.dough.fates[start + x])] += 1
     }
   }
