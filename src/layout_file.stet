@@ -79,6 +79,12 @@ fn add_piece(edit layout: Layout, saved: SavedPiece, number: Int) {
 
 // What a file held when this program last read or wrote it. If it's missing, `layout` is a new one.
 pub type Stored { pub readonly layout: Layout, snapshot: Snapshot }
+  claim if @snapshot.bytes is some(contents) { holds(contents, @layout) }
+
+// The contents were read as this layout, or were written for it.
+spec fn holds(contents: [u8], layout: Layout) -> Bool {
+  (decode(contents) returns found and found == layout) or encode(layout).bytes == contents
+}
 
 pub fn open(path: Path) -> Stored {
   snapshot = file_changes.snapshot(path)
@@ -90,6 +96,15 @@ pub fn Stored.exists(self) -> Bool { @snapshot.bytes is not none }
 
 // Returns what the file holds afterwards. Fails if something else has changed it in the meantime.
 pub fn Stored.save(self, path: Path, layout: Layout) -> Stored {
+  claim never uses files except [Snapshot.replace_if_unchanged]
+  claim before Snapshot.replace_if_unchanged(seen, to, written, _) {
+    seen == @snapshot and to == path and written == encode(layout).bytes
+  }
+
+  claim if succeeds {
+    Snapshot.replace_if_unchanged returned _ and result.layout == layout
+  }
+
   contents = encode(layout).into_bytes()
   @snapshot.replace_if_unchanged(path, contents)
   Stored { layout, snapshot: Snapshot { bytes: contents } }

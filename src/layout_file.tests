@@ -1,7 +1,7 @@
 import io
 import system { FakeDisk, FakeLog }
 import tasks
-import ./samples { workshop, workshop_with }
+import ./samples { block, scattered, workshop, workshop_with }
 
 with Fs, Disk, FileInfo, FileControl = FakeDisk.new(), Log = FakeLog.new()
 
@@ -10,6 +10,18 @@ type ShapeIndex = Int where 0 <= it <= 2
 test "a layout reads back as it was" (pieces: List<(ShapeIndex, i16, i16, Orientation)>) {
   var layout = workshop()
   for (shape, x, y, orientation) in pieces { layout.add_piece(Piece { shape, x, y, orientation }) }
+  expect decode(encode(layout).bytes) == layout
+}
+
+test "any roller, shapes and names read back, and so do pieces after the roller has changed" (
+  seed: u64,
+  roller: Roller,
+  name: Text,
+) {
+  var layout = scattered(seed)
+  layout.add_shape(Shape.new(name, block(200, 1))) catch _ {}
+  expect decode(encode(layout).bytes) == layout
+  layout.set_roller(roller) catch _ {}
   expect decode(encode(layout).bytes) == layout
 }
 

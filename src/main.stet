@@ -2,6 +2,7 @@
 //
 // Opens a layout on the whole terminal, and saves it in FILE as it changes.
 import cli
+import file_changes
 import io
 import screen_io { ScreenIo }
 import terminal
@@ -11,6 +12,9 @@ import ./layout_file { Stored }
 import ./report
 import ./survey
 import ./view
+
+// A file is only ever written by a Stored, which has read it and found a layout in it.
+claim never uses files except [file_changes.snapshot, layout_file.Stored.save]
 
 // Lays out biscuit shapes on a cutting roller. FILE is saved as you work, and is made if it's
 // missing.

@@ -1,6 +1,7 @@
 // These tests run the real main on a fake terminal. Time is simulated, so waiting takes no time.
 import sockets { FakeSignals }
 import system { FakeDisk, FakeEnv, FakeLog, FakeStdin, FakeStdout }
+import tasks
 import unix { FakeTerminal }
 import ./layout { Layout }
 import ./samples { alone, slotted_square, workshop, workshop_with }
@@ -74,6 +75,40 @@ test "a file that isn't a layout is left alone" {
   Stdin.after(1s, "\rq")
   expect main() == 1 and has_logged("isn't a valid layout")
   expect Fs.files["a.json"] == "shopping list"
+}
+
+test "a file that something else changes meanwhile is left alone, and the layout is printed" {
+  run_as_written()
+  if each(true, false) { put_file(workshop()) }
+  Stdin.after(1500ms, "\r")
+  Stdin.after(5s, "q")
+  (code, _) = tasks.all(
+    () => main(),
+    () => {
+      _ = tasks.sleep(500ms)
+      Fs.files["a.json"] = copy "shopping list".bytes
+    },
+  )
+
+  expect code == 1 and Fs.files["a.json"] == "shopping list"
+  expect Stdout.out.contains("Not saved") and Stdout.out.contains(`"quarter_turns"`)
+}
+
+test "a layout that's damaged anywhere opens as it's written, or is left alone" (
+  at: u16,
+  byte: u8,
+) {
+  run_as_written()
+  var damaged = layout_file.encode(workshop_with([(0, 20, 20)])).into_bytes()
+  damaged[at % damaged.size] = byte
+  Fs.files["a.json"] = damaged
+  Stdin.after(500ms, "\rq")
+  is_layout = (layout_file.decode(damaged).pieces.size == 1) catch _ { false }
+  if is_layout {
+    expect main() == 0 and saved().pieces.size == 2
+  } else {
+    expect main() == 1 and Fs.files["a.json"] == damaged
+  }
 }
 
 test "it says so if there's no terminal" {
