@@ -167,6 +167,16 @@ pub fn stamps_clash(a: Stamp, b: Stamp, right: Shift, down: Shift, gap: Clearanc
 
   if right >= a.width + gap or -right >= b.width + gap { return false }
 
+  // Rows that are more than the gap apart can't clash, so those aren't compared.
+  prove every a_y in 0..a.height() {
+    every b_y in 0..b.height() {
+      apart = b_y + down - a_y
+      apart.abs() <= gap or not row_squares_clash(a.rows[a_y], b.rows[b_y], right, apart, gap)
+    }
+  } by {
+    far_rows_are_clear(a.rows[a_y], b.rows[b_y], right, b_y + down - a_y, gap)
+  }
+
   for a_y in max(down - gap, 0)..min(down + b.height() + gap, a.height()) {
     for b_y in max(a_y - down - gap, 0)..min(a_y - down + gap + 1, b.height()) {
       if rows_clash(a.rows[a_y], b.rows[b_y], right, b_y + down - a_y, gap) { return true }
@@ -174,6 +184,10 @@ pub fn stamps_clash(a: Stamp, b: Stamp, right: Shift, down: Shift, gap: Clearanc
   }
 
   false
+}
+
+proof fn far_rows_are_clear(a: [Span], b: [Span], right: Int, down: Int, gap: Clearance) {
+  claim down.abs() <= gap or not row_squares_clash(a, b, right, down, gap)
 }
 
 fn rows_clash(a: [Span], b: [Span], right: Shift, down: Shift, gap: Clearance) -> Bool {
