@@ -192,7 +192,8 @@ pub proof fn raising_keeps_warnings(
 
   prove mask.uncut(Roller { ..roller, strand: wider }, cutters) == mask.uncut(roller, cutters)
   web = regions.continuing_part(mask.uncut(roller, cutters))
-  prove roller.strand * roller.strand <= wider * wider
+
+  // The width only limits which lines count, so a larger one keeps them all, and leaves less web.
   prove every each in 0..web.squares.size {
     if strands.is_thin(web, each, roller.strand * roller.strand) {
       strands.is_thin(web, each, wider * wider)

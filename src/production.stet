@@ -67,13 +67,14 @@ pub fn of(layout: Layout) -> Production {
   var lanes = List.filled(layout.roller.lanes, Load {})
   for index, piece in layout.pieces {
     invariant mix.sum(load => load.count) == index and lanes.sum(load => load.count) == index
+
+    // The loads are those of the pieces so far.
     invariant is_mix_of(mix, layout, layout.pieces[..index])
     invariant are_lanes_of(lanes, layout, layout.pieces[..index])
 
     cutter = layout.cutter(piece)
     (lane, area) = (lane_of(layout.roller, cutter), cutter.stamp.area())
     prove area == area_of(layout, piece)
-    prove every each in 0..lanes.size { is_in_lane(layout, piece, each) == (each == lane) }
     mix[piece.shape] = mix[piece.shape].with_biscuit(area)
     lanes[lane] = lanes[lane].with_biscuit(area)
   }

@@ -236,7 +236,6 @@ fn flood(mask: Mask, first: Square, label: i32, edit labels: [i32], edit turns: 
   claim if result.is_endless { continues(mask, first) }
   claim result.area == labelled(labels, label)
 
-  prove labelled(labels, label) == 0
   var waiting: List<Square> = [first], area = 0, is_endless = false
   labels[first] = label
   turns[first] = 0
@@ -264,10 +263,6 @@ fn flood(mask: Mask, first: Square, label: i32, edit labels: [i32], edit turns: 
         } else {
           now == no_region or now == label
         }
-      }
-
-      invariant every each, now in labels {
-        if now == label { mask.squares[each] and leads(mask, first, each, turns[each]) }
       }
 
       invariant every each, now in labels {

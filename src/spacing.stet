@@ -173,8 +173,6 @@ pub fn stamps_clash(a: Stamp, b: Stamp, right: Shift, down: Shift, gap: Clearanc
       apart = b_y + down - a_y
       apart.abs() <= gap or not row_squares_clash(a.rows[a_y], b.rows[b_y], right, apart, gap)
     }
-  } by {
-    far_rows_are_clear(a.rows[a_y], b.rows[b_y], right, b_y + down - a_y, gap)
   }
 
   for a_y in max(down - gap, 0)..min(down + b.height() + gap, a.height()) {
@@ -184,10 +182,6 @@ pub fn stamps_clash(a: Stamp, b: Stamp, right: Shift, down: Shift, gap: Clearanc
   }
 
   false
-}
-
-proof fn far_rows_are_clear(a: [Span], b: [Span], right: Int, down: Int, gap: Clearance) {
-  claim down.abs() <= gap or not row_squares_clash(a, b, right, down, gap)
 }
 
 fn rows_clash(a: [Span], b: [Span], right: Shift, down: Shift, gap: Clearance) -> Bool {

@@ -139,11 +139,7 @@ fn spans_where(width: Side, is_cut: fn(Int) -> Bool) -> List<Span> {
     invariant every done in 0..min(x, width) { has(spans, done) == is_cut(done) }
 
     start = x
-    while x < width and is_cut(x) {
-      invariant every done in start..x { is_cut(done) }
-
-      x += 1
-    }
+    while x < width and is_cut(x) { x += 1 }
 
     if x > start { spans.push(Span { start, end: x }) }
     x += 1
@@ -245,9 +241,6 @@ pub spec fn is_mirrored(before: Stamp, after: Stamp) -> Bool {
 pub fn Stamp.turned(self) -> Stamp {
   claim is_turned(self, result)
 
-  prove any x in 0..@height() { @covers(0, @height() - 1 - x) }
-  prove any x in 0..@height() { @covers(@width - 1, @height() - 1 - x) }
-  prove is_tight(0, @height(), 0, @width, (x, y) => @covers(y, @height() - 1 - x))
   Stamp.of_squares(@height(), @width, (x, y) => @covers(y, @height() - 1 - x))
     else panic("a stamp has a square")
 }
@@ -266,7 +259,6 @@ pub fn Stamp.mirrored(self) -> Stamp {
     seen_from_the_right(self, @width - 1 - x, y)
   }
 
-  prove is_tight(0, @width, 0, @height(), (x, y) => @covers(@width - 1 - x, y))
   Stamp.of_squares(@width, @height(), (x, y) => @covers(@width - 1 - x, y))
     else panic("a stamp has a square")
 }

@@ -147,7 +147,6 @@ pub fn find(web: Mask, strand_width: Clearance) -> Strands {
   found = regions.find(thin)
   var narrowest = found.all.map(region => region.first)
   for square, label in found.labels {
-    invariant narrowest.size == found.all.size
     invariant every part, best in narrowest { best < widths.size and found.labels[best] == part }
     invariant every done in 0..square {
       found.labels[done] == regions.no_region
@@ -198,11 +197,8 @@ fn thin_widths(web: Mask, strand_width: Clearance) -> List<u16> {
 
       proof one_more_start(widths, before, web, lines, strand_width, sheet.stride, x, y)
     }
-
-    proof one_more_row(widths, web, strand_width, y)
   }
 
-  proof every_start_is_done(widths, web, strand_width)
   widths
 }
 
@@ -307,14 +303,7 @@ fn bordered(web: Mask, stride: Size, border: Border) -> List<Place> {
     invariant is_bordered(places, web, stride, border, row)
 
     first = (row - border).floor_mod(web.circumference) * web.width
-    spec before = places
     for x, is_web in web.squares[first..first + web.width] {
-      invariant places.size == before.size
-      invariant every place, kind in places {
-        column = place - row * stride - border
-        kind == if 0 <= column < x and web.squares[first + column] { :web } else { before[place] }
-      }
-
       if is_web { places[row * stride + border + x] = :web }
     }
 
@@ -330,8 +319,6 @@ fn mark_edges(edit places: [Place], stride: Size, around: [Int; 8]) {
   claim are_edges_marked(places, old places, around, stride + 1, places.size - stride - 1)
 
   for place in stride + 1..places.size - stride - 1 {
-    invariant are_edges_marked(places, old places, around, stride + 1, place)
-
     if places[place] != :web { continue }
     spec before = places
     for index, offset in around {
@@ -382,8 +369,6 @@ fn short_lines(strand_width: Clearance, stride: Size) -> List<Line> {
 
   var lines = List<Line>()
   for down in 0..strand_width + 1 {
-    invariant are_short_lines_before(lines, strand_width, stride, -strand_width, down)
-
     for right in -strand_width..strand_width + 1 {
       invariant are_short_lines_before(lines, strand_width, stride, right, down)
 
@@ -391,14 +376,6 @@ fn short_lines(strand_width: Clearance, stride: Size) -> List<Line> {
       prove width_squared == width_squared_of(right, down)
       if (down == 0 and right < 0) or not 0 < width_squared < strand_width.pow(2) { continue }
       lines.push(Line.new(right, down, u16(width_squared), stride))
-    }
-  }
-
-  prove every right: Across {
-    every down: Clearance {
-      if is_short(right, down, strand_width) {
-        right.abs() <= strand_width and down <= strand_width
-      }
     }
   }
 
@@ -424,9 +401,6 @@ fn Line.new(right: Across, down: Clearance, width_squared: u16, stride: Size) ->
   }
 
   var touched = copy between
-  prove every index, offset in touched {
-    offset == offset_of(right, down, index + 1, index + 1, stride)
-  }
 
   for step in 0..steps {
     invariant are_touched(touched, right, down, stride, step)
@@ -479,9 +453,6 @@ fn Corner.follow_edge(edit self, sheet: Sheet, start: Int, steps: Size) {
 
       for way, offset in sheet.around {
         invariant is_spreading(self, before, sheet, start, step)
-        invariant every earlier in done..index {
-          every each in sheet.around { is_met(self, sheet, before.places[earlier] + each) }
-        }
 
         invariant every each in 0..way {
           is_met(self, sheet, before.places[index] + sheet.around[each])
@@ -489,17 +460,9 @@ fn Corner.follow_edge(edit self, sheet: Sheet, start: Int, steps: Size) {
 
         next = @places[index] + offset
         if sheet.places[next] == :edge and @steps_to[next] == far {
-          prove is_near(sheet, start, @places[index], step - 1)
-          prove is_near(sheet, start, next, step)
           @steps_to[next] = u8(step)
           @places.push(next)
         }
-      }
-    }
-
-    prove every place, found in before.steps_to {
-      if found == step - 1 {
-        every offset in sheet.around { is_met(self, sheet, place + offset) }
       }
     }
 

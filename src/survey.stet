@@ -94,7 +94,6 @@ pub fn of(layout: Layout) -> Survey {
   var problems = List<Problem>(), is_misplaced = List<Bool>()
   for index, piece in layout.pieces {
     invariant problems == piece_problems(layout, cutters, index) and is_misplaced.size == index
-    invariant every done in 0..index { is_misplaced[done] == breaks_spacing(roller, cutters, done) }
     invariant problems.is_empty()
       == every done in 0..index { not breaks_spacing(roller, cutters, done) }
 

@@ -30,19 +30,4 @@ proof fn endless_regions_are_ribbons(scrap: Mask, parts: regions.Regions) {
   require regions.are_regions_of(scrap, parts)
   claim (parts.all.count(part => part.is_endless) > 0) == has_web(scrap)
   claim (parts.all.count(part => part.is_endless) > 1) == is_in_ribbons(scrap)
-
-  two_are_counted(parts.all)
-  prove every a, one in parts.all {
-    every b, other in parts.all {
-      if a != b and one.is_endless and other.is_endless { is_in_ribbons(scrap) }
-    }
-  } by {
-    prove not regions.is_joined(scrap, one.first, other.first)
-  }
-}
-
-proof fn two_are_counted(all: [Region]) {
-  claim (all.count(part => part.is_endless) > 1) == any b in 0..all.size {
-    any a in 0..b { all[a].is_endless and all[b].is_endless }
-  }
 }

@@ -352,8 +352,6 @@ proof fn walks_stay_in_continuing_part(mask: Mask, a: Int, b: Int, turns: Int, s
       one_step(mask, a, direction)
       continuing_spreads(mask, a, next, crossing(mask, a, direction))
       walks_stay_in_continuing_part(mask, next, b, turns - crossing(mask, a, direction), steps - 1)
-      prove neighbour(continuing_part(mask), a, direction) == next
-      prove crossing(continuing_part(mask), a, direction) == crossing(mask, a, direction)
     }
   }
 }
@@ -404,8 +402,6 @@ proof fn more_still_walks(less: Mask, more: Mask, a: Int, b: Int, turns: Int, st
     } by {
       next = neighbour(less, a, direction)
       more_still_walks(less, more, next, b, turns - crossing(less, a, direction), steps - 1)
-      prove neighbour(more, a, direction) == next
-      prove crossing(more, a, direction) == crossing(less, a, direction)
     }
   }
 }

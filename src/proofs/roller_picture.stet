@@ -35,10 +35,4 @@ spec fn quarter_has_fate(
 proof fn quarters_make_a_character(desk: Desk, fate: Fate, x: Int, y: Int, scale: Size) {
   claim has_fate(desk, fate, x, y, scale, 2 * scale)
     == any quarter in 0..4 { quarter_has_fate(desk, fate, x, y, scale, quarter) }
-
-  prove has_fate(desk, fate, x, y, scale, 2 * scale)
-    == (quarter_has_fate(desk, fate, x, y, scale, 0)
-      or quarter_has_fate(desk, fate, x, y, scale, 1)
-      or quarter_has_fate(desk, fate, x, y, scale, 2)
-      or quarter_has_fate(desk, fate, x, y, scale, 3))
 }

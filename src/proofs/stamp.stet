@@ -12,9 +12,6 @@ proof fn spans_add_up(row: [Span], width: Int) {
     before = row[..row.size - 1]
     spans_add_up(before, last.start)
     prove every x in 0..last.start { has(row, x) == has(before, x) }
-    prove every x in last.start..width { has(row, x) == (x < last.end) }
-    prove range_list(0, last.start).count(x => has(row, x))
-      == range_list(0, last.start).count(x => has(before, x))
     prove range_list(0, last.start).sum(x => if has(row, x) { 2 * x + 1 } else { 0 })
       == range_list(0, last.start).sum(x => if has(before, x) { 2 * x + 1 } else { 0 })
     last_span_adds_up(row, last.start, last.end, width)

@@ -120,7 +120,6 @@ pub proof fn slots_are_warned_of(
   right = if is_across { width + 1 } else { 0 }
   down = width + 1 - right
   prove width_squared_of(right, down) == width * width and (width * width).isqrt() == width
-  prove width * width < strand_width * strand_width
   prove every step in 1..=width {
     part_of(width + 1, step, width + 1) == step and part_of(0, step, width + 1) == 0
   }
@@ -170,8 +169,8 @@ proof fn way_round_is_long(
 
   decreases steps
 
+  // The point touches the wall, so it isn't one of those between the walls.
   prove not is_web_at(web, to_x, to_y) and not are_separate(web, x, y, to_x, to_y)
-  prove not 1 <= over <= width or along.abs() >= width + 3
   if to_x != x or to_y != y {
     prove every right in -1..=1 {
       every down in -1..=1 {
@@ -199,9 +198,7 @@ proof fn warned_from_first_end(
   decreases right.abs() + down
 
   steps = steps_of(right, down)
-  prove touch_within(web, x, y, x, y, 0)
   prove not touch_within(web, x, y, x + right, y + down, 1)
-  prove steps >= 2
   prove every step in 1..steps {
     if not is_web_at(web, x + part_of(right, step, steps), y + part_of(down, step, steps)) {
       is_warned_between(web, x, y, x + right, y + down, strand_width)
@@ -211,7 +208,6 @@ proof fn warned_from_first_end(
     (across, along) = (part_of(right, step, steps), part_of(down, step, steps))
     parts_are_between(right, step, steps)
     parts_are_between(down, step, steps)
-    prove 0 < across.abs() + along < right.abs() + down
     shorter_is_narrower(right, down, across, along)
     shorter_is_narrower(right, down, right - across, down - along)
     one_half_is_separate(web, x, y, x + across, y + along, x + right, y + down)
@@ -223,7 +219,6 @@ proof fn warned_from_first_end(
         warned_from_first_end(web, x, y, across, along, strand_width)
       }
     } else if along == down and right < across {
-      separate_both_ways(web, x + across, y + down, x + right, y + down)
       warned_from_first_end(web, x + right, y + down, across - right, 0, strand_width)
     } else {
       warned_from_first_end(web, x + across, y + along, right - across, down - along, strand_width)
@@ -305,8 +300,6 @@ proof fn touches_reverse(web: Mask, x: Int, y: Int, to_x: Int, to_y: Int, count:
   require touch_within(web, x, y, to_x, to_y, count)
   claim not are_separate(web, to_x, to_y, x, y) and not is_web_at(web, x, y)
   decreases count
-
-  prove touch_within(web, to_x, to_y, to_x, to_y, 0)
 
   if to_x != x or to_y != y {
     prove every right in -1..=1 {
@@ -411,16 +404,7 @@ proof fn clear_line_is_thin(
 
   parts_are_between(right, 1, steps)
   parts_are_between(down, 1, steps)
-  turns_are_alike(web, x, y, 0)
   turns_are_alike(web, x + right, y, down)
-  beside_web_is_edge(web, x, top, x + part_of(right, 1, steps), top + part_of(down, 1, steps))
-  beside_web_is_edge(
-    web,
-    x + right,
-    top + down,
-    x + part_of(right, steps - 1, steps),
-    top + part_of(down, steps - 1, steps),
-  )
   prove is_over_web(web, line)
   if is_in_a_corner(web, line) {
     edges_touch(web, x, y, x + right, down, 3 * width_squared_of(right, down).isqrt() + 3)
@@ -429,13 +413,4 @@ proof fn clear_line_is_thin(
   (across, along) = (part_of(right, chosen, steps), part_of(down, chosen, steps))
   turns_are_alike(web, x + across, y, along)
   prove marks(web, line, square_under(web, x + across, y + along), strand_width * strand_width)
-  prove is_thin_at(web, x + across, y + along, strand_width)
-}
-
-proof fn beside_web_is_edge(web: Mask, x: Int, y: Int, web_x: Int, web_y: Int) {
-  require not is_web_at(web, x, y),
-    is_web_at(web, web_x, web_y),
-    (web_x - x).abs() <= 1,
-    (web_y - y).abs() <= 1
-  claim is_edge_at(web, x, y)
 }

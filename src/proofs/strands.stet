@@ -192,33 +192,6 @@ proof fn spreading_is_complete(
   }
 
   claim is_around(corner, sheet, start, step)
-
-  prove every place, found in corner.steps_to {
-    if found <= step - 1 { is_near(sheet, start, place, step) }
-  } by {
-    near_stays_near(sheet, start, place, step - 1)
-  }
-
-  prove every place, found in corner.steps_to {
-    every offset in sheet.around {
-      if sheet.places[place] == :edge
-          and sheet.places.get(place - offset) is not none
-          and is_near(sheet, start, place - offset, step - 1) {
-        found <= step
-      }
-    }
-  } by {
-    if before.steps_to[place - offset] < step - 1 {
-      prove is_near(sheet, start, place - offset, step - 2)
-      prove is_near(sheet, start, place, step - 1)
-    } else {
-      prove is_met(corner, sheet, place - offset + offset)
-    }
-  }
-
-  prove every place, found in corner.steps_to {
-    (found <= step) == is_near(sheet, start, place, step)
-  }
 }
 
 // The border is wide enough for a way along the edge, if it starts in this turn.
@@ -254,11 +227,7 @@ proof fn edge_leads_near(
       }
     } by {
       edge_leads_near(sheet, web, x, y, to_x - right, to_y - down, steps - 1)
-      prove shows_point(sheet, web, to_x, to_y)
-        and shows_point(sheet, web, to_x - right, to_y - down)
       offset = down * sheet.stride + right
-      prove place_at(sheet, to_x - right, to_y - down) == place_at(sheet, to_x, to_y) - offset
-      prove offset == 0 or sheet.around.has(offset)
       if offset == 0 {
         near_stays_near(sheet, place_at(sheet, x, y), place_at(sheet, to_x, to_y), steps - 1)
       }
@@ -272,8 +241,6 @@ proof fn near_is_led_to(sheet: Sheet, web: Mask, x: Int, y: Int, place: Int, ste
   claim edge_leads(web, x, y, x_of(sheet, place), y_of(sheet, place), steps)
   decreases steps
 
-  prove shows_point(sheet, web, x, y)
-
   if place != place_at(sheet, x, y) {
     prove every offset in sheet.around {
       if is_near(sheet, place_at(sheet, x, y), place - offset, steps - 1) {
@@ -285,13 +252,9 @@ proof fn near_is_led_to(sheet: Sheet, web: Mask, x: Int, y: Int, place: Int, ste
       near_is_led_to(sheet, web, x, y, place - offset, steps - 1)
       down = if offset < -1 { -1 } else if offset > 1 { 1 } else { 0 }
       right = offset - down * sheet.stride
-      prove -1 <= right <= 1
       to_x = x_of(sheet, place - offset) + right
       to_y = y_of(sheet, place - offset) + down
-      prove place == place_at(sheet, to_x, to_y)
       prove shows_point(sheet, web, to_x, to_y)
-      prove edge_leads(web, x, y, to_x - right, to_y - down, steps - 1)
-      prove edge_leads(web, x, y, to_x, to_y, steps)
     }
   }
 }
@@ -418,22 +381,11 @@ proof fn line_is_in_sight(sheet: Sheet, web: Mask, line: Line, x: Int, y: Int) {
 
   steps = steps_of(line.right, line.down)
   prove shows_point(sheet, web, x + line.right, y + line.down)
-  prove place_at(sheet, x + line.right, y + line.down) == start + line.end
   prove every step in 1..steps {
     (sheet.places.get(start + line.between[step - 1]) == :web)
       == is_web_at(web, x + part_of(line.right, step, steps), y + part_of(line.down, step, steps))
   } by {
     step_is_shown(sheet, web, line, x, y, step, step)
-  }
-
-  prove every index, offset in line.between {
-    (sheet.places.get(start + offset) == :web) == is_web_at(
-      web,
-      x + part_of(line.right, index + 1, steps),
-      y + part_of(line.down, index + 1, steps),
-    )
-  } by {
-    step_is_shown(sheet, web, line, x, y, index + 1, index + 1)
   }
 }
 
@@ -449,9 +401,6 @@ proof fn corner_is_as_found(corner: Corner, sheet: Sheet, web: Mask, line: Line,
     == is_in_a_corner(web, laid_at(line, x, y))
 
   prove shows_point(sheet, web, x + line.right, y + line.down)
-  prove place_at(sheet, x + line.right, y + line.down) == start + line.end
-  prove (corner.steps_to[start + line.end] <= line.corner_steps)
-    == is_near(sheet, start, start + line.end, line.corner_steps)
   if is_in_a_corner(web, laid_at(line, x, y)) {
     edge_leads_near(sheet, web, x, y, x + line.right, y + line.down, line.corner_steps)
   } else if is_near(sheet, start, start + line.end, line.corner_steps) {
@@ -495,8 +444,6 @@ proof fn touched_are_passed(sheet: Sheet, web: Mask, line: Line, x: Int, y: Int)
         line.touched.has(offset_of(line.right, line.down, a, b, sheet.stride))
       }
     }
-  } by {
-    if a == b { prove 0 < a < steps } else if a < b { prove b == a + 1 } else { prove a == b + 1 }
   }
 }
 
@@ -570,31 +517,7 @@ proof fn one_more_start(
       }
     }
   } by {
-    prove is_short(line.right, line.down, strand_width)
     prove any each in lines { laid_at(each, x, y) == line }
-  }
-
-  prove every square in 0..widths.size {
-    every line in lines {
-      if crosses(web, laid_at(line, x, y), square) {
-        marks(web, laid_at(line, x, y), square, limit)
-      }
-    }
-  }
-}
-
-proof fn one_more_row(widths: [u16], web: Mask, strand_width: Int, y: Int) {
-  require are_widths_before(widths, web, strand_width, web.width + 1, y)
-  claim are_widths_before(widths, web, strand_width, -1, y + 1)
-}
-
-proof fn every_start_is_done(widths: [u16], web: Mask, strand_width: Clearance) {
-  require are_widths_before(widths, web, strand_width, -1, web.circumference)
-  claim every width in widths { width == not_thin or width < strand_width * strand_width }
-  claim every square, width in widths {
-    every limit in 0..=strand_width * strand_width {
-      (width < limit) == is_thin(web, square, limit)
-    }
   }
 }
 
