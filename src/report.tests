@@ -1,6 +1,8 @@
 import ./layout { Piece }
 import ./roller { Roller }
-import ./samples { alone, block, named, slotted_square, square_without, workshop, workshop_with }
+import ./samples {
+  alone, block, named, scattered, slotted_square, square_without, workshop, workshop_with,
+}
 import ./shape { Orientation }
 
 fn report_on(layout: Layout) -> Text { lines(layout, survey.of(layout)).join("\n") }
@@ -36,6 +38,40 @@ test "the report has the yield, the mix, the lanes and each problem" {
       A strand 2.0 mm wide may tear, at 0, 0
       A strand 2.0 mm wide may tear, at 39, 5
     """
+}
+
+test "the report has each of the survey's figures and problems" (seed: u64) {
+  layout = scattered(seed)
+  found = survey.of(layout)
+  rows = lines(layout, found).map(line => line.words().list().join(" "))
+  areas = found.dough.areas
+  expect rows[4..8] == [
+    "Product {areas.product.with_commas()} mm²",
+    "Scrap in the web {areas.web.with_commas()} mm²",
+    "Scrap left behind {areas.loose.with_commas()} mm²",
+    "Whole surface {(areas.product + areas.web + areas.loose).with_commas()} mm²",
+  ]
+
+  for shape, load in found.production.mix {
+    expect rows.has("{layout.shapes[shape].name} {load.count} {load.area.with_commas()} mm²")
+  }
+
+  for lane, load in found.production.lanes {
+    expect rows.has("Lane {lane + 1} {load.count} {load.area.with_commas()} mm²")
+  }
+
+  listed = rows.last_items(found.problems.size)
+  expect rows[rows.size - listed.size - 1] == web_verdict(found)
+  for index, problem in found.problems {
+    expect listed[index].ends_with(", at {problem.x}, {problem.y}")
+    expect listed[index].contains(match problem.trouble {
+      :overlap(piece) => "{layout.shapes[layout.pieces[piece].shape].name} overlaps"
+      :too_close(_) => "under {layout.roller.gap} mm from another cut"
+      :near_side(_) => "under {layout.roller.gap} mm from the side"
+      :loose_scrap(size) => "{size.with_commas()} mm² of scrap"
+      :thin_strand(squared) => "{((F64(squared).sqrt() * 10.0).floor() / 10.0).to_fixed(1)} mm wide"
+    })
+  }
 }
 
 test "dough under two pieces counts once in the yield" {

@@ -108,6 +108,8 @@ test "at any zoom and size, a character is marked exactly when it holds loose sc
     fates = squares.map(square => desk.survey.dough.fates[square])
     expect (seen.glyph == '×') == fates.has(:loose)
     expect (seen.glyph == '!') == (fates.has(:strand) and not fates.has(:loose))
+    if seen.glyph == '?' { expect fates.has(:hanging) }
+    if seen.glyph == ' ' { expect not fates.has(:hanging) }
     shown.extend(squares)
   }
 

@@ -1,8 +1,10 @@
 // A Session runs the view with no terminal.
+import ./layout { Layout, Piece }
 import ./layout_file
+import ./production { Production }
 import ./report
 import ./roller { Roller }
-import ./samples { Small, alone, scattered, slotted_square, workshop, workshop_with }
+import ./samples { Small, alone, drawn, named, scattered, slotted_square, workshop, workshop_with }
 import ./survey
 
 // Types the keys, and returns the text on the screen.
@@ -60,6 +62,30 @@ test "the panel has the yield, the checks, the mix and the lanes" {
     "3 ■■■■■■■■■■■ 4 1",
     "4 ■■■■■■■■■ 3 1",
   ]
+}
+
+test "each figure in the panel is the survey's" (seed: u64) {
+  var app = App.new(scattered(seed))
+  (rows, found) = (panel_rows(press(edit app, "")), copy app.desk.survey.value)
+  (areas, surface) = (found.dough.areas, found.dough.fates.size)
+  expect rows[1..9] == [
+    "Yield {areas.product * 100 / surface}.{areas.product * 1000 / surface % 10}%",
+    "Product {areas.product.with_commas()} mm²",
+    "Scrap {(surface - areas.product).with_commas()} mm²",
+    report.web_verdict(found),
+    "▒ Pieces too close {found.is_misplaced.count(is_misplaced => is_misplaced)}",
+    "× Scraps left behind {found.dough.loose_scraps.size}",
+    "! Thin strands {found.dough.strands.size}",
+    "Mix per turn {app.desk.layout.pieces.size}",
+  ]
+
+  Production { mix, lanes } = found.production
+  for shape, load in mix { expect rows[9 + shape].ends_with(" {load.count}") }
+  for lane, load in lanes {
+    row = rows[10 + mix.size + lane]
+    square_cm = (F64(load.area) / 100.0).round()
+    expect row.starts_with("{lane + 1} ") and row.ends_with(" {square_cm} {load.count}")
+  }
 }
 
 test "the panel's verdict is green exactly when the scrap lifts off whole, or there's none" (
@@ -167,6 +193,26 @@ test "p brings each scrap's mark into sight, at any zoom and in any window that 
     if problem.trouble is :loose_scrap(_) { expect under_cursor(frame) == "×" }
     if problem.trouble is :thin_strand(_) { expect under_cursor(frame) is "×" | "!" }
   }
+}
+
+test "zoomed out, a scrap in any corner of the roller is in sight, in any window that shows it" (
+  size: (u8, u8),
+  columns: u8,
+  rows: u8,
+  is_right: Bool,
+  is_bottom: Bool,
+) {
+  roller = Roller { width: 3 + Int(size.0), circumference: 4 + Int(size.1) }
+  var layout =
+    Layout.new(roller, named("Clip", drawn(if is_right { "## #. ##" } else { "## .# ##" })))
+  (x, y) = (if is_right { roller.width } else { 0 }, if is_bottom { -1 } else { 0 })
+  layout.add_piece(Piece { shape: 0, x, y })
+  var app = App.new(layout)
+  expect app.desk.survey.dough.areas.loose == 1
+
+  // The panel has a × of its own.
+  screen = press(edit app, "", (32 + columns / 4, 5 + rows / 8))
+  expect screen.replace("× Scraps", "").lines()[1..].any(line => line.contains("×"))
 }
 
 test "Tab goes round the pieces, even those that lie on top of each other" {
