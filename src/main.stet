@@ -102,6 +102,11 @@ fn print_report(path: Path) -> u8 {
 }
 
 fn main() -> u8 {
+  claim cli.read<Options> called
+  claim every cli.read<Options>(_, _, _, _, _) returned options {
+    options.report == (print_report called)
+  }
+
   claim every print_report(_) returned code { result == code }
   claim if print_report failed _ { result == 1 }
 
