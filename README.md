@@ -83,22 +83,64 @@ its width plus 3 mm. A diagonal step on the grid counts as 1 mm. That gives thes
 | A notch of 50 degrees or more, or a right-angled corner | Never |
 
 ## What's proved
-These hold for any cutters on any roller:
-- The spacing check flags a cutter exactly when some square of its cut overlaps, or is under the gap
-  from, another cut in any turn, including its own next cut. Rolling two cutters around together
-  never changes whether they clash, so the wraparound is like anywhere else.
-- A square is product exactly when a cutter cuts it. A square of scrap is classed as left behind
-  exactly when no path through scrap leads from it to the same square in another turn.
+These hold for any layout on any roller. They're about the answers that the program gives, and don't
+say that it never panics.
+
+**Pieces**
+- Every piece is between the sides of the sheet, after any change. It cuts its shape as drawn,
+  mirrored and turned as it lies, with its middle at the piece's place.
+- A piece is flagged exactly when some square of its cut overlaps, or is under the gap from, another
+  cut in any turn, including its own next cut, or is under the gap from a side. Rolling two cutters
+  around together never changes whether they clash, so the wraparound is like anywhere else.
+- Each piece counts once in the mix, under its own shape, and once in the lanes, in the one that
+  holds its centre of area. A shape's or a lane's area is the number of squares that its pieces cut.
+
+**Scrap**
+- A square is product exactly when a piece cuts it. A square of scrap is classed as left behind
+  exactly when no path through scrap leads from it to the same square in another turn. Each separate
+  scrap that stays behind is listed once, with its area.
 - Product, web and scrap left behind add up to the roller's whole surface, and each is the count of
-  its own squares.
-- Each piece counts once in the mix, under its own shape, and once in the lanes.
+  its own squares. The yield is product over surface, rounded down.
+
+**Strands**
+- A square is a strand exactly when it's on a straight line across the web, or beside one of its
+  diagonal steps, that's under the strand width and isn't let off as a corner, as described above. It
+  hangs exactly when it would stay behind if the strands tore. Each strand is listed once, with its
+  least width.
+- Wherever two separate cuts, or a cut and a side, are under the strand width apart, there's a strand
+  between them. Separate means that they don't touch, even by way of other cuts, a side or scrap that
+  stays behind.
+- A straight slot, along or across the roller, that's under the strand width and at least 3 mm
+  deeper than it's wide, is marked across its mouth, whichever way it opens and across the
+  wraparound too. The proof leaves out a slot that has its own outline, or a cut that's joined to it,
+  within its width plus 2 mm in front of its mouth.
+- Raising the strand width leaves every strand square a strand, and changes no product or scrap left
+  behind.
+
+**The verdict**
+- The list of problems has each of those findings once, at its place, and nothing else.
+- A layout is called sound, and `--report` exits with 0, exactly when no piece breaks the spacing, no
+  scrap stays behind, there's no strand, and the web isn't in separate ribbons. That's of the layout
+  as it was read from the file.
+- The verdict is "Web lifts off whole" exactly when there's a web and the last three of those hold.
+  The other verdicts are only given when they're so, apart from the exact number of ribbons.
+
+**The screen and the file**
+- The survey that the screen reads is always that of the current layout.
+- At any zoom, the character for a patch of the sheet is a `×` exactly when a square in it stays
+  behind, and otherwise a `!` exactly when one is a strand. The part of the sheet that's chosen for
+  the window has the cursor in it, and a whole turn at the scale that's worked out to fit.
+- The program has one way to write a file. That asks the library to replace it only if it's still
+  missing, or still has the bytes that were read as a layout or were last saved.
 
 ## What's only tested
-- Turning a placed piece into a cutter, and putting the results on the screen and in the report
-- The distance from the sides of the sheet, and which lane a biscuit goes to
-- Finding strands and what hangs from them, and counting the separate scraps and ribbons
-- That raising the strand width never takes a warning away, and the limits for slots. Those for
-  notches were measured, on notches at many headings and places on the grid
-- Drawing, sliding, filling, undo, and reading and saving files
+- Putting those characters in their places on the screen, which is checked for generated layouts,
+  zooms and windows. A window under 32 columns or 5 rows may have no room for the roller
+- The figures and the words in the panel and the report, and the exact number of ribbons beyond one
+- Slots with their own outline just in front of them, and that shallow slots and right angles aren't
+  strands. The limits for notches were measured, at many headings and places on the grid
+- Drawing, sliding, filling and undo, and that a shape is one biscuit
+- That a saved layout reads back as it was, and what a power cut or a full disk leaves
 
-That a cutter lies between the sides of the sheet is checked at run time, on every survey.
+The survey and the strands are also tested against plain models, in src/survey.tests and
+src/strands.tests, in case a claim has the same mistake as the code.
