@@ -94,6 +94,23 @@ test "a file that something else changes meanwhile is left alone, and the layout
   expect Stdout.out.contains("Not saved") and Stdout.out.contains(`"quarter_turns"`)
 }
 
+test "a file that's replaced or removed after the last save is noticed, and the layout is printed" {
+  run_as_written()
+  is_removed = each(true, false)
+  Stdin.after(500ms, "\r")
+  Stdin.after(5s, "q")
+  (code, _) = tasks.all(
+    () => main(),
+    () => {
+      _ = tasks.sleep(2500ms)
+      if is_removed { io.remove("a.json") } else { io.save("a.json", "shopping list") }
+    },
+  )
+
+  expect code == 1 and Fs.files.has("a.json") != is_removed
+  expect Stdout.out.contains("Not saved") and Stdout.out.contains(`"quarter_turns"`)
+}
+
 test "a layout that's damaged anywhere opens as it's written, or is left alone" (
   at: u16,
   byte: u8,
