@@ -3,6 +3,7 @@ import sockets { FakeSignals }
 import system { FakeDisk, FakeEnv, FakeLog, FakeStdin, FakeStdout }
 import tasks
 import unix { FakeTerminal }
+import ./desk { Desk }
 import ./layout { Layout }
 import ./samples { alone, slotted_square, workshop, workshop_with }
 
@@ -109,6 +110,56 @@ test "a file that's replaced or removed after the last save is noticed, and the 
 
   expect code == 1 and Fs.files.has("a.json") != is_removed
   expect Stdout.out.contains("Not saved") and Stdout.out.contains(`"quarter_turns"`)
+}
+
+// What the technician does, and what happens to the file meanwhile.
+type Step = place | undo | pause | overwrite(is_layout: Bool) | remove
+
+// Takes the steps while main runs, and then quits. Returns the layout that was on the screen.
+fn take_steps(start: Layout, steps: [Step]) -> Layout {
+  var model = Desk.new(start)
+  for step in steps {
+    _ = tasks.sleep(310ms)
+    match step {
+      :place => {
+        Stdin.after(1ms, "\r")
+        model.place()
+      }
+      :undo => {
+        Stdin.after(1ms, "u")
+        model.undo() catch :no_undo {}
+      }
+      :pause => _ = tasks.sleep(1s)
+      :overwrite(true) => put_file(workshop_with([(1, 30, 30)]))
+      :overwrite(false) => Fs.files["a.json"] = copy "shopping list".bytes
+      :remove => io.remove("a.json")
+    }
+  }
+
+  Stdin.after(100ms, "q")
+  model.layout.value
+}
+
+test "whatever happens to the file, the layout is in it at the end, or else is printed" (
+  drawn: List<Step>,
+) {
+  run_as_written()
+  steps = drawn.first_items(10)
+  put_file(workshop())
+  (code, left) = tasks.all(() => main(), () => take_steps(workshop(), steps))
+
+  expected = layout_file.encode(left)
+  is_saved = Fs.files.get("a.json") == expected.bytes
+  expect code == if is_saved { 0 } else { 1 }
+  expect Stdout.out.contains(expected) == not is_saved
+
+  // The last thing that someone else did to the file stands.
+  match steps.last_where(step => step is :overwrite(_) | :remove) {
+    :overwrite(true) => expect saved() == workshop_with([(1, 30, 30)])
+    :overwrite(false) => expect Fs.files["a.json"] == "shopping list"
+    :remove => expect not Fs.files.has("a.json")
+    else => expect is_saved
+  }
 }
 
 test "a layout that's damaged anywhere opens as it's written, or is left alone" (
