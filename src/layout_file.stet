@@ -1,5 +1,6 @@
 // A layout as a JSON file. Each shape is a picture, so that it can be read and edited as text.
 import file_changes { Snapshot }
+import io
 import json { Json }
 import ./layout { Layout, Piece }
 import ./roller { Roller }
@@ -93,6 +94,15 @@ pub fn open(path: Path) -> Stored {
 }
 
 pub fn Stored.exists(self) -> Bool { @snapshot.bytes is not none }
+
+// Fails if something else has changed the file, or removed it.
+pub fn Stored.check(self, path: Path) {
+  claim never uses files except [io.stat, file_changes.snapshot]
+
+  // A pipe can only be read once, and a second try could wait forever.
+  if io.stat(path)?.kind == :pipe { return }
+  if file_changes.snapshot(path).bytes != @snapshot.bytes { fail io.error(path, :changed) }
+}
 
 // Returns what the file holds afterwards. Fails if something else has changed it in the meantime.
 pub fn Stored.save(self, path: Path, layout: Layout) -> Stored {

@@ -14,7 +14,11 @@ import ./survey
 import ./view
 
 // A file is only ever written by a Stored, which has read it and found a layout in it.
-claim never uses files except [file_changes.snapshot, layout_file.Stored.save]
+claim never uses files except [
+  file_changes.snapshot,
+  layout_file.Stored.check,
+  layout_file.Stored.save,
+]
 
 // Lays out biscuit shapes on a cutting roller. FILE is saved as you work, and is made if it's
 // missing.
@@ -45,9 +49,11 @@ fn open(path: Path) -> Stored {
   }
 }
 
+// Even with nothing new to write, the file may no longer hold the layout.
 fn save(path: Path, edit state: State) {
   layout = state.app.desk.layout.value
-  if layout != state.stored.layout { state.stored = Frozen.of(state.stored.save(path, layout)) }
+  if layout == state.stored.layout { return state.stored.check(path) }
+  state.stored = Frozen.of(state.stored.save(path, layout))
 }
 
 // Work goes on after a failure, and the save is tried again.
