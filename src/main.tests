@@ -70,6 +70,16 @@ test "a layout that can't be saved is printed at the end" {
   expect Stdout.out.contains("Not saved") and Stdout.out.contains(`"shape": "Round"`)
 }
 
+test "saving goes on after the disk fails once, at any step of a save" {
+  run_as_written()
+  put_file(workshop())
+  Disk.failing_changes = [each(0..10)]
+  Stdin.after(500ms, "\r")
+  Stdin.after(3500ms, "L")
+  Stdin.after(7s, "q")
+  expect main() == 0 and saved() == workshop_with([(0, 60, 50)])
+}
+
 test "a file that isn't a layout is left alone" {
   run_as_written()
   Fs.files["a.json"] = copy "shopping list".bytes
