@@ -5,7 +5,7 @@ import tasks
 import unix { FakeTerminal }
 import ./desk { Desk }
 import ./layout { Layout }
-import ./samples { alone, slotted_square, workshop, workshop_with }
+import ./samples { Small, alone, slotted_square, workshop, workshop_with }
 
 with Env = FakeEnv { vars: Map(), arguments: ["a.json"] },
   Fs, Disk, FileInfo, FileControl = FakeDisk.new(),
@@ -123,7 +123,13 @@ test "a file that's replaced or removed after the last save is noticed, and the 
 }
 
 // What the technician does, and what happens to the file meanwhile.
-type Step = place | undo | pause | overwrite(is_layout: Bool) | remove
+type Step =
+  | place
+  | undo
+  | pause
+  | overwrite(is_layout: Bool)
+  | remove
+  | stumble(after: Small)  // the disk fails once, after so many more changes
 
 // Takes the steps while main runs, and then quits. Returns the layout that was on the screen.
 fn take_steps(start: Layout, steps: [Step]) -> Layout {
@@ -142,10 +148,12 @@ fn take_steps(start: Layout, steps: [Step]) -> Layout {
       :pause => _ = tasks.sleep(1s)
       :overwrite(true) => put_file(workshop_with([(1, 30, 30)]))
       :overwrite(false) => Fs.files["a.json"] = copy "shopping list".bytes
-      :remove => io.remove("a.json")
+      :remove => _ = Fs.files.swap_remove("a.json")
+      :stumble(after) => Disk.failing_changes.push(after)
     }
   }
 
+  Disk.failing_changes.clear()
   Stdin.after(100ms, "q")
   model.layout.value
 }
@@ -163,7 +171,7 @@ test "whatever happens to the file, the layout is in it at the end, or else is p
   expect code == if is_saved { 0 } else { 1 }
   expect Stdout.out.contains(expected) == not is_saved
 
-  // The last thing that someone else did to the file stands.
+  // The last thing that someone else did to the file stands. If nobody did, the work is saved.
   match steps.last_where(step => step is :overwrite(_) | :remove) {
     :overwrite(true) => expect saved() == workshop_with([(1, 30, 30)])
     :overwrite(false) => expect Fs.files["a.json"] == "shopping list"
