@@ -78,8 +78,8 @@ fn add_piece(edit layout: Layout, saved: SavedPiece, number: Int) {
   if layout.pieces.last() != piece { fail off_roller }
 }
 
-// What a file held when this program last read or wrote it. If it's missing, `layout` is a new one.
-pub type Stored { pub readonly layout: Layout, snapshot: Snapshot }
+// A layout, and the contents of a file that has it. If the file is missing, `layout` is a new one.
+pub type Version { pub readonly layout: Layout, snapshot: Snapshot }
   claim if @snapshot.bytes is some(contents) { holds(contents, @layout) }
 
 // The contents were read as this layout, or were written for it.
@@ -87,35 +87,54 @@ spec fn holds(contents: [u8], layout: Layout) -> Bool {
   (decode(contents) returns found and found == layout) or encode(layout).bytes == contents
 }
 
+// These are Frozen because the interface copies its state for each key.
+pub type Stored {
+  // What the file held when this program last read or wrote it.
+  pub readonly known: Frozen<Version>,
+  // What a save that failed was writing. It may be in the file, but not safely on the disk.
+  attempt: Frozen<Version>? = none,
+}
+
 pub fn open(path: Path) -> Stored {
   snapshot = file_changes.snapshot(path)
   layout = if snapshot.bytes is some(contents) { decode(contents) } else { starter.new_layout() }
-  Stored { layout, snapshot }
+  Stored { known: Frozen.of(Version { layout, snapshot }) }
 }
 
-pub fn Stored.exists(self) -> Bool { @snapshot.bytes is not none }
+pub fn Stored.exists(self) -> Bool { @known.snapshot.bytes is not none }
 
-// Fails if something else has changed the file, or removed it.
-pub fn Stored.check(self, path: Path) {
-  claim never uses files except [io.stat, file_changes.snapshot]
+// Makes sure that the file has the layout. Fails if something else has changed or removed the file,
+// even if there's nothing new to write.
+pub fn Stored.save(edit self, path: Path, layout: Layout) {
+  claim never uses files except [io.stat, file_changes.snapshot, Snapshot.replace_if_unchanged]
+  claim before Snapshot.replace_if_unchanged(seen, to, written, _) {
+    to == path
+      and written == encode(layout).bytes
+      and (seen == (old self).known.snapshot
+        or ((old self).attempt is some(tried) and seen == tried.snapshot))
+  }
+
+  claim if succeeds { @known.layout == layout and @attempt is none }
+  claim if succeeds and layout != (old self).known.layout {
+    Snapshot.replace_if_unchanged returned _
+  }
 
   // A pipe can only be read once, and a second try could wait forever.
-  if io.stat(path)?.kind == :pipe { return }
-  if file_changes.snapshot(path).bytes != @snapshot.bytes { fail io.error(path, :changed) }
-}
-
-// Returns what the file holds afterwards. Fails if something else has changed it in the meantime.
-pub fn Stored.save(self, path: Path, layout: Layout) -> Stored {
-  claim never uses files except [Snapshot.replace_if_unchanged]
-  claim before Snapshot.replace_if_unchanged(seen, to, written, _) {
-    seen == @snapshot and to == path and written == encode(layout).bytes
+  if io.stat(path)?.kind != :pipe {
+    found = file_changes.snapshot(path)
+    if @attempt is some(tried) and found == tried.snapshot {
+      @known = tried
+    } else if found == @known.snapshot {
+      @attempt = none
+    } else {
+      fail io.error(path, :changed)
+    }
   }
 
-  claim if succeeds {
-    Snapshot.replace_if_unchanged returned _ and result.layout == layout
-  }
-
+  if layout == @known.layout and @attempt is none { return }
   contents = encode(layout).into_bytes()
-  @snapshot.replace_if_unchanged(path, contents)
-  Stored { layout, snapshot: Snapshot { bytes: contents } }
+  next = Frozen.of(Version { layout, snapshot: Snapshot { bytes: contents } })
+  @attempt = next
+  @known.snapshot.replace_if_unchanged(path, contents)
+  (@known, @attempt) = (next, none)
 }

@@ -47,15 +47,16 @@ test "a file that breaks a rule is refused, with the reason" {
 }
 
 test "a missing file opens as a new layout, and can be saved again and again" {
-  stored = open("a.json")
-  expect stored.layout == starter.new_layout() and not stored.exists()
-  _ = stored.save("a.json", workshop_with([(0, 20, 20)])).save("a.json", workshop())
-  expect open("a.json").layout == workshop()
+  var stored = open("a.json")
+  expect stored.known.layout == starter.new_layout() and not stored.exists()
+  stored.save("a.json", workshop_with([(0, 20, 20)]))
+  stored.save("a.json", workshop())
+  expect open("a.json").known.layout == workshop()
 }
 
 // Returns whether the save was made.
-fn try_saving(stored: Stored, layout: Layout) -> Bool {
-  _ = stored.save("a.json", layout) catch _ { return false }
+fn try_saving(take stored: Stored, layout: Layout) -> Bool {
+  stored.save("a.json", layout) catch _ { return false }
   true
 }
 
@@ -64,7 +65,7 @@ test "of two copies that save at once, one is refused and the other is kept" {
   layouts = [workshop_with([(0, 20, 20)]), workshop_with([(1, 50, 50)])]
   saved = tasks.map(layouts, layout => try_saving(stored, layout))
   expect saved.count(is_saved => is_saved) == 1
-  expect open("a.json").layout == layouts[if saved[0] { 0 } else { 1 }]
+  expect open("a.json").known.layout == layouts[if saved[0] { 0 } else { 1 }]
 }
 
 test "a power cut during a save leaves the old layout or the new one" {
@@ -73,6 +74,18 @@ test "a power cut during a save leaves the old layout or the new one" {
   Disk.power_loss_after = each(0..10)
   is_saved = try_saving(stored, workshop_with([(0, 20, 20)]))
   Disk.restart(each(0..4))
-  found = open("a.json").layout
+  found = open("a.json").known.layout
   expect found == workshop_with([(0, 20, 20)]) or (found == workshop() and not is_saved)
+}
+
+test "a save that follows a failed one survives a power cut, even with nothing new to write" {
+  io.save("a.json", encode(workshop()))
+  var stored = open("a.json")
+  layout = workshop_with([(0, 20, 20)])
+  Disk.failing_changes = [each(0..10)]
+  stored.save("a.json", layout) catch _ {}
+  Disk.failing_changes.clear()
+  stored.save("a.json", layout)
+  Disk.restart(each(0..4))
+  expect open("a.json").known.layout == layout
 }

@@ -14,11 +14,7 @@ import ./survey
 import ./view
 
 // A file is only ever written by a Stored, which has read it and found a layout in it.
-claim never uses files except [
-  file_changes.snapshot,
-  layout_file.Stored.check,
-  layout_file.Stored.save,
-]
+claim never uses files except [file_changes.snapshot, layout_file.Stored.save]
 
 // Lays out biscuit shapes on a cutting roller. FILE is saved as you work, and is made if it's
 // missing.
@@ -36,7 +32,7 @@ const time_to_stop = 5s
 
 type Failure { message: LogLine }
 
-type State { app: App, stored: Frozen<Stored> }
+type State { app: App, stored: Stored }
 
 fn open(path: Path) -> Stored {
   layout_file.open(path) catch e {
@@ -49,12 +45,7 @@ fn open(path: Path) -> Stored {
   }
 }
 
-// Even with nothing new to write, the file may no longer hold the layout.
-fn save(path: Path, edit state: State) {
-  layout = state.app.desk.layout.value
-  if layout == state.stored.layout { return state.stored.check(path) }
-  state.stored = Frozen.of(state.stored.save(path, layout))
-}
+fn save(path: Path, edit state: State) { state.stored.save(path, state.app.desk.layout.value) }
 
 // Work goes on after a failure, and the save is tried again.
 fn autosave(path: Path, edit state: State) {
@@ -65,7 +56,7 @@ fn autosave(path: Path, edit state: State) {
 
 fn edit_layout(path: Path) -> u8 {
   stored = open(path)
-  var state = State { app: App.new(stored.layout), stored: Frozen.of(stored) }
+  var state = State { app: App.new(stored.known.layout), stored }
   options = ui.Options { uses_mouse: false, uses_alt: false }
   (ending, received) = terminal.full_screen(time_to_stop, screen => with ScreenIo = screen.io() {
     ui.run(edit state, options, (edit draft, edit provider) => with ui.View = edit provider {
@@ -94,7 +85,11 @@ fn print_report(path: Path) -> u8 {
   claim if succeeds {
     last open(_) returned opened
       and result
-        == if survey.can_be_made(opened.layout.roller, opened.layout.cutters()) { 0 } else { 3 }
+        == if survey.can_be_made(opened.known.layout.roller, opened.known.layout.cutters()) {
+          0
+        } else {
+          3
+        }
   }
 
   stored = open(path)
@@ -102,8 +97,8 @@ fn print_report(path: Path) -> u8 {
     fail Failure { message: "can't read the layout: {io.error(path, :missing)}" }
   }
 
-  found = survey.of(stored.layout)
-  for line in report.lines(stored.layout, found) { Console.print(line) }
+  found = survey.of(stored.known.layout)
+  for line in report.lines(stored.known.layout, found) { Console.print(line) }
   if found.is_sound() { 0 } else { 3 }
 }
 
