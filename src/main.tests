@@ -44,6 +44,32 @@ test "a change is saved within a second, and so is its undoing" {
   expect main() == 0 and saved().pieces.is_empty()
 }
 
+// Handles the keys as one batch, in which each takes so long. As in `ui.run`, no timer fires until
+// the batch is over. Returns the time and the layout after each key, and what the file has then.
+fn type_ahead(keys: [(Char, Duration)]) -> List<(MonotonicTime, Layout, Layout)> {
+  put_file(workshop())
+  var state = State { app: App.new(workshop()), stored: open("a.json") }
+  var session = ui.Session.new((80, 24)), seen = List<(MonotonicTime, Layout, Layout)>()
+  for (key, time) in keys {
+    session.send_keys("{key}", uses_alt: false)
+    _ = tasks.sleep(time)
+    _ = session.render((edit provider) => with ui.View = edit provider {
+      view.show(edit state.app)
+      autosave("a.json", edit state)
+    })
+
+    seen.push((Clock.monotonic(), state.app.desk.layout.value, saved()))
+  }
+
+  seen
+}
+
+test "a piece is saved while a key that's held down is still being caught up with" {
+  run_as_written()
+  seen = type_ahead([('\r', 200ms)] + List.filled(10, ('j', 200ms)))
+  expect seen[10].2.pieces.size == 1
+}
+
 test "Ctrl-C isn't a success, but the work is saved" {
   run_as_written()
   put_file(workshop())
