@@ -70,6 +70,18 @@ test "a piece is saved while a key that's held down is still being caught up wit
   expect seen[10].2.pieces.size == 1
 }
 
+test "after any key, however slow, the file has a layout from the last second" (
+  strokes: List<(Small, Small)>,
+) {
+  run_as_written()
+  (start, keys) = (Clock.monotonic(), "\rjLxurfoRn?\x1b".char_list())
+  seen = type_ahead(strokes.first_items(12).map(((key, time)) => (keys[key], 130ms * time)))
+  history = [(start, workshop())] + seen.map(((time, layout, _)) => (time, layout))
+  for (now, _, in_file) in seen {
+    expect history.any(((time, layout)) => now - 1s <= time <= now and layout == in_file)
+  }
+}
+
 test "Ctrl-C isn't a success, but the work is saved" {
   run_as_written()
   put_file(workshop())
