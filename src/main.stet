@@ -32,7 +32,12 @@ const time_to_stop = 5s
 
 type Failure { message: LogLine }
 
-type State { app: App, stored: Stored }
+// `last_save` is when a save was last tried, or else when the file was opened.
+type State { app: App, stored: Stored, last_save: MonotonicTime }
+
+fn State.new(take stored: Stored) -> State {
+  State { app: App.new(stored.known.layout), stored, last_save: Clock.monotonic() }
+}
 
 fn open(path: Path) -> Stored {
   layout_file.open(path) catch e {
@@ -49,14 +54,16 @@ fn save(path: Path, edit state: State) { state.stored.save(path, state.app.desk.
 
 // Work goes on after a failure, and the save is tried again.
 fn autosave(path: Path, edit state: State) {
-  if not ui.every("save", save_interval) { return }
+  // The timer waits for all the keys that are queued, which can take long on a large roller.
+  is_late = Clock.monotonic() - state.last_save >= save_interval
+  if not ui.every("save", save_interval) and not is_late { return }
   state.app.save_error = none
   save(path, edit state) catch e { state.app.save_error = "{e}" }
+  state.last_save = Clock.monotonic()
 }
 
 fn edit_layout(path: Path) -> u8 {
-  stored = open(path)
-  var state = State { app: App.new(stored.known.layout), stored }
+  var state = State.new(open(path))
   options = ui.Options { uses_mouse: false, uses_alt: false }
   (ending, received) = terminal.full_screen(time_to_stop, screen => with ScreenIo = screen.io() {
     ui.run(edit state, options, (edit draft, edit provider) => with ui.View = edit provider {

@@ -48,7 +48,7 @@ test "a change is saved within a second, and so is its undoing" {
 // the batch is over. Returns the time and the layout after each key, and what the file has then.
 fn type_ahead(keys: [(Char, Duration)]) -> List<(MonotonicTime, Layout, Layout)> {
   put_file(workshop())
-  var state = State { app: App.new(workshop()), stored: open("a.json") }
+  var state = State.new(open("a.json"))
   var session = ui.Session.new((80, 24)), seen = List<(MonotonicTime, Layout, Layout)>()
   for (key, time) in keys {
     session.send_keys("{key}", uses_alt: false)
@@ -77,8 +77,10 @@ test "after any key, however slow, the file has a layout from the last second" (
   (start, keys) = (Clock.monotonic(), "\rjLxurfoRn?\x1b".char_list())
   seen = type_ahead(strokes.first_items(12).map(((key, time)) => (keys[key], 130ms * time)))
   history = [(start, workshop())] + seen.map(((time, layout, _)) => (time, layout))
-  for (now, _, in_file) in seen {
-    expect history.any(((time, layout)) => now - 1s <= time <= now and layout == in_file)
+  for index, (now, _, in_file) in seen {
+    // Only the changes of the last second may be missing.
+    oldest = history.find_last_where(((time, _)) => time <= now - 1s) else 0
+    expect history[oldest..index + 2].any(((_, layout)) => layout == in_file)
   }
 }
 
