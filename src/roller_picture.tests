@@ -1,5 +1,6 @@
 import ./layout { Layout, Piece }
 import ./samples { Small, block, drawn, named, scattered, workshop_with }
+import ./stamp { Stamp }
 
 fn picture(layout: Layout, size: (Int, Int), scale: Size) -> List<Text> {
   var frame = Frame.new(size)
@@ -51,6 +52,25 @@ test "only a piece that's too thin for the scale is drawn with dots" {
   layout.add_piece(Piece { shape: 0, x: 20, y: 100 })
   expect picture(layout, (60, 24), 7).count(line => line.contains("·")) == 5
   expect not picture(workshop_with([(0, 21, 21)]), (60, 24), 3).any(line => line.contains("·"))
+}
+
+// Returns a comb, such as a letter E, whose back and teeth are `stroke` thick.
+fn comb(teeth: Int, stroke: Int, apart: Int, width: Int) -> Stamp {
+  pitch = stroke + apart
+  Stamp.of_squares(width, teeth * pitch - apart, (x, y) => x < stroke or y % pitch < stroke)
+    else panic("it has a back")
+}
+
+// Returns whether a piece that's alone on the default roller shows, in a window that fits it all.
+fn is_seen(shape: Stamp, piece: Piece, scale: Size) -> Bool {
+  var layout = Layout.new(Roller { strand: 0 }, named("Only", shape))
+  layout.add_piece(piece) catch e { panic("{e.message}") }
+  sheet = picture(layout, (300 / scale + 3, 120 / scale + 4), scale)[1..].join("")
+  sheet.chars.any(glyph => glyph is not ' ' | '+' | '▸' | '◂')
+}
+
+test "a comb with thin teeth shows wherever it is, at the scale of an 80 by 24 window" {
+  expect is_seen(comb(5, 4, 5, 40), Piece { shape: 0, x: each(231..238), y: 39 }, 7)
 }
 
 // A character on the screen, and its place counted from the cursor's.
