@@ -1,5 +1,7 @@
+import random
 import ./layout { Layout, Piece }
 import ./samples { Small, block, drawn, named, scattered, workshop_with }
+import ./shape { Orientation }
 import ./stamp { Stamp }
 
 fn picture(layout: Layout, size: (Int, Int), scale: Size) -> List<Text> {
@@ -71,6 +73,19 @@ fn is_seen(shape: Stamp, piece: Piece, scale: Size) -> Bool {
 
 test "a comb with thin teeth shows wherever it is, at the scale of an 80 by 24 window" {
   expect is_seen(comb(5, 4, 5, 40), Piece { shape: 0, x: each(231..238), y: 39 }, 7)
+}
+
+test "no piece is left out of the picture, whatever its strokes, its place and the scale" (
+  seed: u64,
+) {
+  var rng = random.new(seed)
+  (scale, stroke) = (2 + rng.below(10), 1 + rng.below(9))
+  shape = comb(1 + rng.below(6), stroke, rng.below(6), stroke + rng.below(50))
+  orientation = Orientation { quarter_turns: rng.below(4) }
+
+  // It's kept clear of the cursor, which is in the middle.
+  piece = Piece { shape: 0, x: rng.below(80), y: rng.below(240), orientation }
+  expect is_seen(shape, piece, scale)
 }
 
 // A character on the screen, and its place counted from the cursor's.
