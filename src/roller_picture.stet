@@ -9,6 +9,7 @@ import ./cutter { Cutter }
 import ./desk { Desk }
 import ./dough { Fate }
 import ./roller { Roller }
+import ./stamp { Stamp }
 
 type Rgb = (u8, u8, u8)
 
@@ -172,7 +173,7 @@ fn draw_lanes(edit frame: Frame, indent: Int, roller: Roller, window: Window) {
 }
 
 // The piece that a character shows. `area` is how much of it is there. A fine piece is too thin to
-// fill a quarter at this scale, so it's shown by dots.
+// fill the quarters at this scale, so it's shown by dots.
 type Occupant { piece: Size, area: Size, is_fine: Bool }
 
 // Returns, for each character, the piece with the most in it. The held piece is always on top.
@@ -186,8 +187,7 @@ fn pieces_shown(desk: Desk, window: Window) -> List<Occupant?> {
 
   var pieces = List<Occupant?>.filled(window.columns * window.rows, none)
   for piece, cutter in desk.layout.cutters() {
-    stamp = cutter.stamp
-    is_fine = stamp.area() < 2 * window.scale * max(stamp.width, stamp.height())
+    is_fine = is_too_fine(cutter.stamp.value, window.scale)
     for place, area in areas_shown(cutter, roller, window, screen_rows) {
       is_hidden = pieces[place] is some(other)
         and desk.held != piece
@@ -197,6 +197,12 @@ fn pieces_shown(desk: Desk, window: Window) -> List<Occupant?> {
   }
 
   pieces
+}
+
+// A piece is fine if it's thin on the whole, or if no part of it is sure to fill a quarter.
+fn is_too_fine(cut: Stamp, scale: Size) -> Bool {
+  cut.area() < 2 * scale * max(cut.width, cut.height())
+    or not cut.holds_box(2 * scale.ceil_div(2) - 1, 2 * scale - 1)
 }
 
 // Returns how much of the cutter is in each character that it touches.

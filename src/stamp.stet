@@ -184,6 +184,20 @@ pub fn Stamp.covers(self, x: Int, y: Int) -> Bool {
   0 <= y < @rows.size and @rows[y].any(span => span.start <= x < span.end)
 }
 
+// Returns whether a box of this size fits somewhere inside the cut.
+pub fn Stamp.holds_box(self, width: Int, height: Int) -> Bool {
+  // For each column, how many of the latest rows are cut for `width` squares from there.
+  var depths = List.filled(@width, 0)
+  for row in @rows {
+    for x, edit depth in depths {
+      depth = if row.any(span => span.start <= x <= span.end - width) { depth + 1 } else { 0 }
+      if depth >= height { return true }
+    }
+  }
+
+  false
+}
+
 // These two go a square at a time, and say what `area` and `moment` mean.
 pub spec fn square_count(stamp: Stamp) -> Int {
   stamp.rows.sum(row => range_list(0, stamp.width).count(x => has(row, x)))

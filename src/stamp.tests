@@ -34,3 +34,10 @@ test "a picture that isn't a shape is refused" {
   expect Stamp.of_picture(["#".repeat(201)]) fails :too_large
   expect Stamp.of_picture(List.filled(201, Text("#"))) fails :too_large
 }
+
+test "a box fits where all of its squares are cut" {
+  ell = drawn("##.. ##.. #### ####")
+  expect ell.holds_box(2, 4) and ell.holds_box(4, 2)
+  expect not ell.holds_box(3, 3) and not ell.holds_box(5, 1) and not ell.holds_box(1, 5)
+  expect not drawn("### #.. ###").holds_box(2, 2)
+}
