@@ -4,7 +4,9 @@ import ./layout_file
 import ./production { Production }
 import ./report
 import ./roller { Roller }
-import ./samples { Small, alone, drawn, named, scattered, slotted_square, workshop, workshop_with }
+import ./samples {
+  Small, alone, block, drawn, named, scattered, slotted_square, workshop, workshop_with,
+}
 import ./survey
 
 // Types the keys, and returns the text on the screen.
@@ -166,6 +168,16 @@ test "p goes round the problems" {
   expect press(edit app, "p").contains("2 of 2") and (app.desk.x, app.desk.y) == (65, 45)
   expect press(edit app, "p").contains("1 of 2")
   expect press(edit app, "Xp").contains("no problem")
+}
+
+test "after p, a key acts on the piece that's named, even with another nested in its middle" {
+  var layout = workshop_with([(2, 11, 50)])
+  layout.add_shape(named("Dot", block(2, 2)))
+  layout.add_piece(Piece { shape: 3, x: 11, y: 50 })
+  var app = App.new(layout)
+  expect press(edit app, "p").contains("Frame is under 3 mm from the side")
+  _ = press(edit app, "x")
+  expect positions(app) == [(3, 11, 50)]
 }
 
 // Returns the character that's drawn in the cursor's colors.
