@@ -180,6 +180,17 @@ test "after p, a key acts on the piece that's named, even with another nested in
   expect positions(app) == [(3, 11, 50)]
 }
 
+test "in any layout, p makes the piece that it names the one that a key acts on" (seed: u64) {
+  var app = App.new(scattered(seed))
+  for problem in copy app.desk.survey.problems {
+    app.visit_problem()
+    expect app.desk.target() == match problem.trouble {
+      :overlap(piece) | :too_close(piece) | :near_side(piece) => piece
+      :loose_scrap(_) | :thin_strand(_) => app.desk.layout.piece_at(problem.x, problem.y)
+    }
+  }
+}
+
 // Returns the character that's drawn in the cursor's colors.
 fn under_cursor(frame: tui.Frame) -> Text {
   runs = frame.runs().flat_map(row => row)
