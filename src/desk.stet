@@ -119,7 +119,12 @@ pub fn Desk.visit_problem(edit self) -> Size {
   if @survey.problems.is_empty() { fail Miss.no_problem }
   next = if @visited_problem is some(index) { (index + 1) % @survey.problems.size } else { 0 }
   @put_down()
-  @point_at(@survey.problems[next].x, @survey.problems[next].y)
+  problem = @survey.problems[next]
+  @point_at(problem.x, problem.y)
+  if problem.trouble is :overlap(piece) | :too_close(piece) | :near_side(piece) {
+    @visited_piece = piece
+  }
+
   @visited_problem = next
   next
 }
