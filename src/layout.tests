@@ -1,4 +1,5 @@
 import ./samples { block, named, workshop, workshop_with }
+import ./stamp { Stamp }
 
 test "a piece wraps around the roller, and stops at its sides" (
   x: i16,
@@ -17,6 +18,13 @@ test "a piece is found on both sides of the wraparound, and through its hole" {
   expect layout.piece_at(10, 90) == 0 and layout.piece_at(29, 9) == 0
   expect layout.piece_at(30, 9) is none and layout.piece_at(29, 10) is none
   expect layout.piece_at(60, 50) == 1
+}
+
+test "a slanting piece that's longer than a turn is found where it runs into the next one" {
+  slant = Stamp.of_squares(130, 120, (x, y) => y <= x <= y + 10) else panic("it's drawn")
+  var layout = Layout.new(Roller { width: 220, circumference: 100 }, named("Slant", slant))
+  for x in [90, 120] { layout.add_piece(Piece { shape: 0, x, y: 60 }) }
+  expect layout.piece_at(140, 10) == 0
 }
 
 test "the roller can't shrink past a piece's side, but can shrink around" {
