@@ -1,4 +1,5 @@
-import ./samples { block, named, workshop, workshop_with }
+import ./mask
+import ./samples { block, named, scattered, workshop, workshop_with }
 import ./stamp { Stamp }
 
 test "a piece wraps around the roller, and stops at its sides" (
@@ -25,6 +26,19 @@ test "a slanting piece that's longer than a turn is found where it runs into the
   var layout = Layout.new(Roller { width: 220, circumference: 100 }, named("Slant", slant))
   for x in [90, 120] { layout.add_piece(Piece { shape: 0, x, y: 60 }) }
   expect layout.piece_at(140, 10) == 0
+}
+
+test "in any layout, the piece that's found on a square of product is one that cuts it" (
+  seed: u64,
+) {
+  layout = scattered(seed)
+  roller = layout.roller
+  uncut_by = layout.cutters().map(cutter => mask.scrap_of(roller, [cutter]).squares)
+  for square in 0..roller.width * roller.circumference {
+    if uncut_by.all(uncut => uncut[square]) { continue }
+    expect layout.piece_at(square % roller.width, square / roller.width) is some(found)
+      and not uncut_by[found][square]
+  }
 }
 
 test "the roller can't shrink past a piece's side, but can shrink around" {
