@@ -96,8 +96,10 @@ pub fn Layout.piece_at(self, x: Int, y: Int) -> Size? {
   var found = List<(Bool, Int, Size)>()
   for index, piece in @pieces {
     cutter = @cutter(piece)
-    row = @roller.wrap(y - cutter.top)
-    if cutter.left <= x < cutter.right() and row < cutter.stamp.height() {
+    if not cutter.left <= x < cutter.right() { continue }
+
+    // A piece that's longer than a turn passes the same row of the roller more than once.
+    for row in @roller.wrap(y - cutter.top)..cutter.stamp.height() by @roller.circumference {
       distance = (x - piece.x).pow(2) + (row - cutter.stamp.height() / 2).pow(2)
       found.push((not cutter.stamp.covers(x - cutter.left, row), distance, index))
     }
