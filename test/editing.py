@@ -1,6 +1,7 @@
 #!/usr/bin/env python3
 # Types into the built program on a terminal, for what only real files and real time can show.
 import json
+import math
 import os
 import pty
 import select
@@ -48,3 +49,23 @@ try:
 finally:
     writer.kill()
 os.remove("layout.json")
+
+
+# Fills a roller with one shape, 200 mm each way, at the largest clearance. `is_cut` is given a
+# square's place from the shape's middle. Returns the number of pieces.
+def fill(is_cut):
+    squares = range(-100, 100)
+    picture = ["".join("#" if is_cut(x, y) else "." for x in squares) for y in squares]
+    write_layout(picture, width=1000, circumference=1000, gap=20)
+    edit(b"fq")
+    with open("layout.json") as file:
+        return len(json.load(file)["pieces"])
+
+
+# A pizza base with docking holes.
+def docked(x, y):
+    distance = math.hypot(x + 0.5, y + 0.5)
+    return distance <= 100 and not (distance < 92 and x % 10 < 2 and y % 10 < 2)
+
+
+assert fill(docked) >= 16
