@@ -1,4 +1,4 @@
-import ./samples { Small, block, drawn, named, workshop, workshop_with }
+import ./samples { Doodle, Small, block, doodle, drawn, named, workshop, workshop_with }
 import ./starter
 import ./survey
 
@@ -54,4 +54,20 @@ test "filling keeps the spacing, and leaves no room for another" (
   full = filled(filled(layout, 0), 1)
   expect survey.of(full).misplaced_count() == 0
   expect fill(full, 1).is_empty()
+}
+
+test "a zone has just the places where the two stamps clash" (
+  a: Doodle,
+  b: Doodle,
+  room: Clearance,
+) {
+  (placed, next) = (doodle(a), doodle(b))
+  strips = Zone.new(placed, next, room).strips
+  for down in -room - 5..=room + 5 {
+    row = strips.filter(strip => strip.down == down)
+    for right in -room - 5..=room + 5 {
+      expect row.any(strip => strip.start <= right < strip.end)
+        == spacing.stamps_clash(placed, next, right, down, room)
+    }
+  }
 }

@@ -68,4 +68,16 @@ def docked(x, y):
     return distance <= 100 and not (distance < 92 and x % 10 < 2 and y % 10 < 2)
 
 
-assert fill(docked) >= 16
+def star(x, y):
+    return math.hypot(x, y) < 65 + 35 * math.cos(5 * math.atan2(y, x))
+
+
+# Outlines that are hollow, slanting or in many parts to a row. Any of them fits four by four.
+for is_cut in [
+    docked,
+    star,
+    lambda x, y: 80 < math.hypot(x + 0.5, y + 0.5) <= 100,
+    lambda x, y: abs(x - y) <= 5,
+    lambda x, y: x % 2 == 0 or y < -95,
+]:
+    assert fill(is_cut) >= 16
