@@ -34,7 +34,7 @@ that are likely to tear, and shows the yield, the mix per turn and the load on e
 ## Running it
 
     stet build -o tmp/cutter
-    tmp/cutter tmp/demo.json            # saved as you work, and made if it's missing
+    tmp/cutter tmp/demo.json            # saved as you work, and made at the first change
     tmp/cutter tmp/demo.json --report   # prints the figures, and exits with 3 if there are problems
 
 A new file has an empty roller and six shapes. For the screen above, press `6`, Enter and Space to
@@ -44,10 +44,11 @@ least 80 by 24 characters, and a larger window shows more detail.
 | Mark | Meaning |
 |-|-|
 | `▸ ◂` | The wraparound. The turns before and after are dimmed beyond it |
-| `▒`, pink | A piece that overlaps, or is under the gap from another cut or a side of the sheet |
+| `▒`, pink | A piece that overlaps, or is under the gap from another cut or a side of the sheet. Where it doesn't fill a character, it's only pink |
 | `×`, red | Scrap that's cut off from the web, and would stay behind |
 | `!`, yellow | A strand that's narrower than the strand width |
 | `?`, brown | Web that would stay behind if the strands tore |
+| `·` | A piece that's too thin to draw at this zoom |
 | `+`, cyan | The cursor. On a `×` or a `!`, it colors and underlines that mark and doesn't hide it |
 
 | Key | On the roller |
@@ -131,7 +132,8 @@ say that it never panics.
   behind, and otherwise a `!` exactly when one is a strand. The part of the sheet that's chosen for
   the window has the cursor in it, and a whole turn at the scale that's worked out to fit.
 - The program has one way to write a file. That asks the library to replace it only if it's still
-  missing, or still has the bytes that were read as a layout or were last saved.
+  missing, or still has the bytes that were read as a layout or that the program itself last wrote
+  or tried to write.
 
 ## What's only tested
 - Putting those characters in their places on the screen, which is checked for generated layouts,
@@ -139,8 +141,12 @@ say that it never panics.
 - The figures and the words in the panel and the report, and the exact number of ribbons beyond one
 - Slots with their own outline just in front of them, and that shallow slots and right angles aren't
   strands. The limits for notches were measured, at many headings and places on the grid
-- Drawing, sliding, filling and undo, and that a shape is one biscuit
-- That a saved layout reads back as it was, and what a power cut or a full disk leaves
+- That every piece shows in the picture, and which piece a key acts on
+- Drawing, sliding, filling and undo. That a shape has the squares of its drawing, or of its picture
+  in the file, and is one biscuit
+- That the layout on the screen is saved in time, or else printed, and that a change to the file by
+  something else is noticed
+- That a saved layout reads back as it was, and what a power cut or a failing disk leaves
 
 The survey and the strands are also tested against plain models, in src/survey.tests and
 src/strands.tests, in case a claim has the same mistake as the code.
