@@ -1,17 +1,10 @@
 # Notes
 
 ## Open questions
-1. Should shallow slots and sharp notches be warned of? At the default strand width, a slot 1 mm
-   wide and 3 mm deep, or 3 wide and 5 deep, gets "Web lifts off whole". So do about a fifth of 30
-   degree notches and over half of 35 degree ones, depending on how they lie. The alternative is a
-   stricter corner rule, which would also warn of more corners that are harmless.
-2. Should a web that's in separate ribbons be marked? Today only the verdict and the exit code say
+1. Should a web that's in separate ribbons be marked? Today only the verdict and the exit code say
    so, and `p` finds no problem to go to. The alternative is to mark all but the largest ribbon.
-3. Should `X` ask first, or the file keep a backup? Today `X` and then `q` lose every piece for good,
+2. Should `X` ask first, or the file keep a backup? Today `X` and then `q` lose every piece for good,
    since undo ends with the session.
-4. Should a layout that can't be saved go to a second file? Today it's printed at the end, so it's
-   lost if the terminal is closed. That would need leave to write beside FILE.
-5. Should Ctrl-C ask before it loses an unfinished drawing? Today it doesn't, though Esc does.
 
 ## Rules that must always hold
 1. Spacing is checked across the wraparound exactly as it is everywhere else, even between a piece
@@ -27,6 +20,7 @@
    any straight slot, along or across the roller, that's narrower than the strand width, at least
    5 mm deep, and at least twice as deep as it's wide.
 8. A layout opens as I left it, and a file that the program can't read is never overwritten.
+9. Redrawing or renaming a shape never changes how its pieces are turned or mirrored.
 
 ## Other rules
 - Shapes and positions are whole squares of 1 mm. Pieces turn by quarter turns and can be mirrored.
@@ -59,10 +53,10 @@
   doesn't always find the most that would fit.
 - The file is saved within a second of each change, or once the key that's then being handled is
   done, and at the end. If something else has changed or removed it, even with no change here, or it
-  can't be written, it's left alone, the title bar says so, and the layout is printed at the end. A
-  save that fails is tried again each second.
+  can't be written, it's left alone, the title bar says so, and the layout is printed at the end. It
+  goes to no second file. A save that fails is tried again each second.
 - After `p` or Tab goes to a piece, keys act on that piece until the cursor moves, even if another
   is under the cursor.
 - A piece that's too thin to draw at the current zoom is shown by dots.
-- A drawing is only saved once it's kept with Enter, so Ctrl-C loses one that's unfinished. Undo
-  doesn't reach back past the start of the session.
+- A drawing is only saved once it's kept with Enter, so Ctrl-C, which never asks, loses one that's
+  unfinished. Undo doesn't reach back past the start of the session.
