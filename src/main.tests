@@ -91,6 +91,13 @@ test "Ctrl-C isn't a success, but the work is saved" {
   expect main() == 130 and saved() == workshop_with([(0, 50, 50)])
 }
 
+test "a slip onto X loses no pieces, since q waits for the answer and Ctrl-C removes nothing" {
+  run_as_written()
+  Stdin.after(500ms, each("1fX", "1fXq"))
+  Stdin.after(3s, "\x03")
+  expect main() == 130 and saved().pieces.size == 36
+}
+
 test "the work is saved and the terminal is put back after SIGTERM" {
   run_as_written()  // If the signal were lost, the program would rightly keep running.
   put_file(workshop())

@@ -7,6 +7,7 @@ import ./roller { Roller }
 import ./samples {
   Small, alone, block, drawn, named, scattered, slotted_square, workshop, workshop_with,
 }
+import ./starter
 import ./survey
 
 // Types the keys, and returns the text on the screen.
@@ -310,6 +311,34 @@ test "D deletes the chosen shape, unless it has pieces" {
   var app = App.new(workshop_with([(0, 50, 50)]))
   expect press(edit app, "D").contains("Remove this shape's pieces first.")
   expect panel_rows(press(edit app, "3D")).has("█▸2 Bar 0")
+}
+
+test "X asks before it removes all the pieces, and one u brings them back" {
+  var app = App.new(starter.new_layout())
+  expect press(edit app, "X").contains("There are no pieces yet.") and app.screen is :roller
+  expect press(edit app, "1fX").contains("Remove all 36 pieces?")
+  expect press(edit app, "q").contains("Remove all 36 pieces?")
+  expect not press(edit app, "n").contains("Remove all") and positions(app).size == 36
+  expect not press(edit app, "Xy").contains("Remove all") and positions(app).is_empty()
+  _ = press(edit app, "u")
+  expect positions(app).size == 36
+  expect press(edit app, "u\rX").contains("Remove the 1 piece?")
+}
+
+fn shape_names(app: App) -> Text { app.desk.layout.shapes.map(shape => shape.name).join(" ") }
+
+test "D asks before it deletes a shape, unless it's refused" {
+  var app = App.new(starter.new_layout())
+  expect press(edit app, "3D").contains("Delete the shape Heart?")
+  expect not press(edit app, "\x1b").contains("Delete the shape")
+  expect shape_names(app) == "Round Finger Heart Star Wedge Ring"
+  _ = press(edit app, "Dy")
+  expect shape_names(app) == "Round Finger Star Wedge Ring"
+  expect press(edit app, "1\r D").contains("Remove this shape's pieces first.")
+  expect app.screen is :roller
+
+  app = App.new(Layout.new(Roller {}, named("Only", block(1, 1))))
+  expect press(edit app, "D").contains("needs at least one shape") and app.screen is :roller
 }
 
 type Keystroke = Int where 0 <= it < 40
