@@ -29,6 +29,10 @@ const help = """
 
 // This runs again after every key or timer, so change the state only inside a handler.
 pub fn show(edit app: App) {
+  // Whatever the screen, it takes a y to remove all the pieces or to delete a shape.
+  claim before layout.Layout.clear_pieces(_) { is_typed('y') returned true }
+  claim before layout.Layout.remove_shape(_, _) { is_typed('y') returned true }
+
   title_bar(app)
   ui.intercept_keys(_ => {
     app.notice.clear()

@@ -368,3 +368,43 @@ test "after any keys, on any screen, the survey is that of the layout and the la
 
   expect current.layout.value == start
 }
+
+fn pressed_in_turn(strokes: [Keystroke], take app: App) -> App {
+  for stroke in strokes.first_items(8) { _ = press(edit app, "{any_keys[stroke]}") }
+  app
+}
+
+// Returns the app as it would be after each key that its screen listens for.
+fn after_each_key(app: App) -> List<(tui.Key, App)> {
+  var outcomes = List<(tui.Key, App)>(), session = ui.Session.new((80, 24)), shown = copy app
+  _ = session.render((edit provider) => with ui.View = edit provider { show(edit shown) })
+  for event in session.active_events() {
+    :key(key, _) = event else continue
+    var next = copy app, fresh = ui.Session.new((80, 24))
+    fresh.send_event(event)
+    _ = fresh.render((edit provider) => with ui.View = edit provider { show(edit next) })
+    outcomes.push((key, next))
+  }
+
+  outcomes
+}
+
+test "on any screen, no key takes away a shape or more than one piece without a question" (
+  seed: u64,
+  strokes: List<Keystroke>,
+) {
+  var app = pressed_in_turn(strokes, App.new(scattered(seed)))
+  screen = press(edit app, "")
+  (shapes, pieces) = (app.desk.layout.shapes.size, app.desk.layout.pieces.size)
+  for (key, next) in after_each_key(app) {
+    // Undo and redo only go back over steps that were taken, and each reverses the other.
+    if key is :char('u') | :char('U') { continue }
+    if next.desk.layout.shapes.size < shapes {
+      expect key == :char('y') and screen.contains("Delete the shape")
+    }
+
+    if next.desk.layout.pieces.size < pieces - 1 {
+      expect key == :char('y') and screen.contains("Remove all {pieces} pieces?")
+    }
+  }
+}
