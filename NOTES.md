@@ -3,8 +3,9 @@
 ## Open questions
 1. Should a web that's in separate ribbons be marked? Today only the verdict and the exit code say
    so, and `p` finds no problem to go to. The alternative is to mark all but the largest ribbon.
-2. Should `X` ask first, or the file keep a backup? Today `X` and then `q` lose every piece for good,
-   since undo ends with the session.
+2. Should undo and redo ask too? Today they don't, so `u` straight after filling an empty roller
+   leaves no pieces, and `u` straight after keeping a new shape takes it away. `U` brings either
+   back, until the next change or the end of the session. The alternative is to ask at such steps.
 
 ## Rules that must always hold
 1. Spacing is checked across the wraparound exactly as it is everywhere else, even between a piece
@@ -21,6 +22,8 @@
    5 mm deep, and at least twice as deep as it's wide.
 8. A layout opens as I left it, and a file that the program can't read is never overwritten.
 9. Redrawing or renaming a shape never changes how its pieces are turned or mirrored.
+10. No single key removes all my pieces or deletes a shape. `x` removes one piece without asking,
+    even the last, and undo and redo go over my own steps without asking.
 
 ## Other rules
 - Shapes and positions are whole squares of 1 mm. Pieces turn by quarter turns and can be mirrored.
@@ -55,6 +58,9 @@
   done, and at the end. If something else has changed or removed it, even with no change here, or it
   can't be written, it's left alone, the title bar says so, and the layout is printed at the end. It
   goes to no second file. A save that fails is tried again each second.
+- While `X` or `D` is asking, `y` does it as one step of undo, and `n` or Esc leaves everything as it
+  was, even a piece that's held. Other keys do nothing, except that Ctrl-C ends the program. With no
+  pieces, or a shape that can't be deleted, they say so and don't ask.
 - After `p` or Tab goes to a piece, keys act on that piece until the cursor moves, even if another
   is under the cursor.
 - A piece that's too thin to draw at the current zoom is shown by dots.

@@ -56,10 +56,10 @@ least 80 by 24 characters, and a larger window shows more detail.
 | Arrows or `hjkl` | Move the cursor, or the piece that it holds, by 1 mm, or by 10 with Shift |
 | `1` to `9`, `[` `]` | Choose a shape |
 | Enter, Space | Place a piece and hold it; pick one up or put it down |
-| `r`, `m`, `x`, `X` | Turn, mirror or remove a piece; remove them all |
+| `r`, `m`, `x`, `X` | Turn, mirror or remove a piece; remove them all, after a `y` |
 | `w` `a` `s` `d` | Slide a piece up to the next one |
 | `f` | Fill the free space with the chosen shape |
-| `n`, `e`, `D` | Draw a new shape; edit or delete the chosen one |
+| `n`, `e`, `D` | Draw a new shape; edit the chosen one; delete it, after a `y` |
 | `o` | Set the roller's size, gap, strand width and lanes |
 | `p`, Tab, `R` | Go to the next problem, or the next piece; read the whole report |
 | `+` `-`, `u` `U`, `?`, `q` | Zoom; undo and redo; help; quit |

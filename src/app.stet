@@ -12,9 +12,12 @@ pub type Question = name | discard
 // `scale` is the millimetres to a column of the screen.
 pub data Drawing { draft: Draft, scale: Size = 1, question: Question? = none }
 
+pub type Removal = all_pieces | chosen_shape
+
 pub type Screen =
   | roller
   | drawing(Drawing)
+  | removing(Removal)                             // a question over the roller
   | settings(RollerForm)                          // a dialog over the roller
   | page(title: Text, lines: Frozen<List<Text>>)  // text to read, such as the report
 
@@ -37,6 +40,29 @@ pub fn App.visit_problem(edit self) {
   index = @desk.visit_problem()
   problems = @desk.survey.problems
   @notice = "{index + 1} of {problems.size}: {report.describe(@desk.layout.value, problems[index])}"
+}
+
+pub fn App.ask_to_clear(edit self) {
+  if @desk.layout.pieces.is_empty() { fail desk.Miss.no_pieces }
+  @screen = :removing(:all_pieces)
+}
+
+pub fn App.ask_to_delete_shape(edit self) {
+  @desk.layout.check_removable(@desk.chosen) catch refusal {
+    @desk.put_down()  // as when any other change to the shapes is refused
+    fail refusal
+  }
+
+  @screen = :removing(:chosen_shape)
+}
+
+pub fn App.remove(edit self, removal: Removal) {
+  match removal {
+    :all_pieces => @desk.clear()
+    :chosen_shape => @desk.remove_chosen_shape() catch _ { panic("it was checked before asking") }
+  }
+
+  @show_roller()
 }
 
 pub fn App.open_report(edit self) {

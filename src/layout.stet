@@ -133,9 +133,13 @@ pub fn Layout.set_shape(edit self, index: Size, take shape: Shape) {
   self = changed
 }
 
-pub fn Layout.remove_shape(edit self, index: Size) {
+pub fn Layout.check_removable(self, index: Size) {
   if @pieces.any(piece => piece.shape == index) { fail Refusal.shape_in_use }
   if @shapes.size == 1 { fail Refusal.last_shape }
+}
+
+pub fn Layout.remove_shape(edit self, index: Size) {
+  @check_removable(index)
   _ = @shapes.remove(index)
   for edit piece in @pieces {
     if piece.shape > index { piece.shape -= 1 }

@@ -1,7 +1,7 @@
 // The main screen, which shows the roller, and what each key does there.
 import extra/term_ui as ui
 import extra/tui { Style }
-import ./app { App }
+import ./app { App, Removal }
 import ./desk { Desk }
 import ./draft_view
 import ./keys { is_typed }
@@ -42,6 +42,10 @@ pub fn show(edit app: App) {
   match copy app.screen {
     :roller => roller_screen(edit app)
     :drawing(drawing) => draft_view.show(edit app, drawing)
+    :removing(removal) => {
+      roller_screen(edit app)
+      removal_dialog(edit app, removal)
+    }
     :settings(form) => {
       roller_screen(edit app)
       settings_dialog(edit app, form)
@@ -80,6 +84,8 @@ fn screen_keys(edit app: App) {
   if is_typed('p') { app.visit_problem() }
   if is_typed('n') { app.draw_new_shape() }
   if is_typed('e') { app.redraw_chosen_shape() }
+  if is_typed('X') { app.ask_to_clear() }
+  if is_typed('D') { app.ask_to_delete_shape() }
   if is_typed('o') { app.open_settings() }
   if is_typed('R') { app.open_report() }
   if is_typed('?') {
@@ -87,6 +93,23 @@ fn screen_keys(edit app: App) {
   }
 
   if is_typed('q') { ui.quit() }
+}
+
+fn removal_dialog(edit app: App, removal: Removal) {
+  count = app.desk.layout.pieces.size
+  question = match removal {
+    :all_pieces => if count == 1 { "Remove the 1 piece?" } else { "Remove all {count} pieces?" }
+    :chosen_shape => "Delete the shape {app.desk.layout.shapes[app.desk.chosen].name}?"
+  }
+
+  // The question isn't the title, which would cut a long name short.
+  ui.dialog("removal", "", () => {
+    ui.text(question, style: Style { bold: true })
+    ui.label("y yes   n no")
+    if is_typed('y') { app.remove(removal) }
+    if is_typed('n') or ui.is_pressed(:escape) { app.show_roller() }
+    _ = ui.is_pressed(:char('z'), mods: :ctrl)  // It would otherwise suspend the program.
+  })
 }
 
 fn settings_dialog(edit app: App, take form: RollerForm) {
@@ -148,8 +171,6 @@ fn piece_keys(edit current: Desk) {
   if is_typed('r') { current.turn() }
   if is_typed('m') { current.mirror() }
   if is_typed('x') or ui.is_pressed(:delete) { current.remove() }
-  if is_typed('X') { current.clear() }
-  if is_typed('D') { current.remove_chosen_shape() }
   if is_typed('u') { current.undo() }
   if is_typed('U') { current.redo() }
 

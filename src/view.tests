@@ -134,7 +134,7 @@ test "the checks follow each move" {
 
 test "a carry is undone as one step, and can be redone" {
   var app = App.new(workshop())
-  _ = press(edit app, "\rLLr  JJ X")
+  _ = press(edit app, "\rLLr  JJ Xy")
   expect positions(app).is_empty()
   _ = press(edit app, "u")
   expect positions(app) == [(0, 70, 70)]
@@ -168,7 +168,7 @@ test "p goes round the problems" {
   expect press(edit app, "p").contains("1 of 2: 100 mm² of scrap stays behind, at 15, 0")
   expect press(edit app, "p").contains("2 of 2") and (app.desk.x, app.desk.y) == (65, 45)
   expect press(edit app, "p").contains("1 of 2")
-  expect press(edit app, "Xp").contains("no problem")
+  expect press(edit app, "Xyp").contains("no problem")
 }
 
 test "after p, a key acts on the piece that's named, even with another nested in its middle" {
@@ -310,7 +310,7 @@ test "a drawing that isn't one biscuit stays open, and is discarded only after y
 test "D deletes the chosen shape, unless it has pieces" {
   var app = App.new(workshop_with([(0, 50, 50)]))
   expect press(edit app, "D").contains("Remove this shape's pieces first.")
-  expect panel_rows(press(edit app, "3D")).has("█▸2 Bar 0")
+  expect panel_rows(press(edit app, "3Dy")).has("█▸2 Bar 0")
 }
 
 test "X asks before it removes all the pieces, and one u brings them back" {
@@ -339,6 +339,36 @@ test "D asks before it deletes a shape, unless it's refused" {
 
   app = App.new(Layout.new(Roller {}, named("Only", block(1, 1))))
   expect press(edit app, "D").contains("needs at least one shape") and app.screen is :roller
+}
+
+test "a piece stays in the hand through n or Esc, and its carry is still one step" {
+  var app = App.new(workshop())
+  expect press(edit app, "\rL2{each("X", "D")}{each("n", "\x1b")}L").contains("70, 50 mm   holding")
+  _ = press(edit app, "u")
+  expect app.desk.layout.value == workshop()
+}
+
+test "y is a step of its own, even with a piece in the hand" {
+  var app = App.new(workshop())
+  _ = press(edit app, "\rL2{each("X", "D")}y")
+  expect app.desk.held is none and app.desk.layout.value != workshop_with([(0, 60, 50)])
+  _ = press(edit app, "u")
+  expect app.desk.layout.value == workshop_with([(0, 60, 50)])
+}
+
+test "while X or D is asking, any key but y, n and Esc does nothing" {
+  var app = App.new(workshop_with([(0, 50, 50)])), session = ui.Session.new((80, 24))
+  _ = press(edit app, "+ 2{each("X", "D")}")
+  asking = copy app
+  others = List.filled_by(95, code => "{Char(u8(32 + code))}").filter(key => key is not "y" | "n")
+  for key in others + ["\r", "\t", "\x7f", down, "\x1b[1;2C", "\x1b[3~", "\x1b[Z"] {
+    session.send_keys(key, uses_alt: false)
+    _ = session.render((edit provider) => with ui.View = edit provider { show(edit app) })
+    expect app == asking and not session.has_quit()
+  }
+
+  // Ctrl-Z only suspends the program if the view doesn't take it.
+  expect session.active_events().has(:key(:char('z'), :ctrl))
 }
 
 type Keystroke = Int where 0 <= it < 40
@@ -394,7 +424,7 @@ test "on any screen, no key takes away a shape or more than one piece without a 
   strokes: List<Keystroke>,
 ) {
   var app = pressed_in_turn(strokes, App.new(scattered(seed)))
-  screen = press(edit app, "")
+  screen = press(edit app, each("", "X", "D"))
   (shapes, pieces) = (app.desk.layout.shapes.size, app.desk.layout.pieces.size)
   for (key, next) in after_each_key(app) {
     // Undo and redo only go back over steps that were taken, and each reverses the other.
