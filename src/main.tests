@@ -5,7 +5,7 @@ import tasks
 import unix { FakeTerminal }
 import ./desk { Desk }
 import ./layout { Layout }
-import ./samples { Small, alone, slotted_square, workshop, workshop_with }
+import ./samples { Small, alone, bar_roller, slotted_square, workshop, workshop_with }
 
 with Env = FakeEnv { vars: Map(), arguments: ["a.json"] },
   Fs, Disk, FileInfo, FileControl = FakeDisk.new(),
@@ -273,4 +273,14 @@ test "--report exits with 3 for a slot, at every strand width above the slot's" 
 
   expect main() == code and Stdout.out.contains(verdict)
   expect Stdout.out.contains("Product             1,590 mm²")
+}
+
+test "--report lists a separate ribbon, and exits with 3" {
+  run_as_written()
+  Env.arguments = ["a.json", "--report"]
+  put_file(bar_roller([20]))
+  expect main() == 3
+  expect Stdout.out.ends_with(
+    "Web is in 2 ribbons\n  300 mm² of web runs as a separate ribbon, at 0, 0\n"
+  )
 }

@@ -1,7 +1,8 @@
 import ./layout { Piece }
 import ./roller { Roller }
 import ./samples {
-  alone, block, named, scattered, slotted_square, square_without, workshop, workshop_with,
+  alone, bar_roller, block, named, scattered, slotted_square, square_without, workshop,
+  workshop_with,
 }
 import ./shape { Orientation }
 
@@ -95,6 +96,14 @@ test "the verdict says what happens to the web" {
   expect around_block(10, 20) == ("Web is in 2 ribbons", false)
   expect around_block(20, 10) == ("No web continues", false)
   expect around_block(20, 20) == ("No scrap is left", true)
+}
+
+test "each ribbon is listed from left to right, but for the leftmost of the largest" {
+  expect report_on(bar_roller([15, 40])).lines().last_items(3) == [
+    "Web is in 3 ribbons",
+    "  200 mm² of web runs as a separate ribbon, at 0, 0",
+    "  300 mm² of web runs as a separate ribbon, at 45, 0",
+  ]
 }
 
 test "an empty roller is all web" {

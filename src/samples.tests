@@ -79,6 +79,17 @@ pub fn workshop_with(pieces: [(Size, Int, Int)]) -> Layout {
   layout
 }
 
+// Returns a roller, 60 mm wide and 20 around, with a Bar that goes all the way around at each x.
+pub fn bar_roller(places: [Int]) -> Layout {
+  roller = Roller { width: 60, circumference: 20, gap: 0, strand: 0, lanes: 1 }
+  var layout = Layout.new(roller, named("Bar", block(10, 20)))
+  for x in places {
+    layout.add_piece(Piece { shape: 0, x, y: 10 }) catch e { panic("{e.message}") }
+  }
+
+  layout
+}
+
 // Returns a 40 mm square with some of it cut away.
 pub fn square_without(is_cut_away: fn(Int, Int) -> Bool) -> Stamp {
   Stamp.of_squares(40, 40, (x, y) => not is_cut_away(x, y)) else panic("some of it is left")

@@ -5,7 +5,7 @@ import ./production { Production }
 import ./report
 import ./roller { Roller }
 import ./samples {
-  Small, alone, block, drawn, named, scattered, slotted_square, workshop, workshop_with,
+  Small, alone, bar_roller, block, drawn, named, scattered, slotted_square, workshop, workshop_with,
 }
 import ./starter
 import ./survey
@@ -169,6 +169,16 @@ test "p goes round the problems" {
   expect press(edit app, "p").contains("2 of 2") and (app.desk.x, app.desk.y) == (65, 45)
   expect press(edit app, "p").contains("1 of 2")
   expect press(edit app, "Xyp").contains("no problem")
+}
+
+test "p goes to a separate ribbon, which has no mark" {
+  var app = App.new(bar_roller([20]))
+  screen = press(edit app, "p")
+  expect screen.contains("1 of 1: 300 mm² of web runs as a separate ribbon, at 0, 0")
+  expect (app.desk.x, app.desk.y) == (0, 0)
+
+  // The title bar and the panel each have a × of their own.
+  expect not screen.replace("× Scraps", "").lines()[1..].any(line => line.contains("×"))
 }
 
 test "after p, a key acts on the piece that's named, even with another nested in its middle" {
