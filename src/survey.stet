@@ -86,6 +86,9 @@ pub fn of(layout: Layout) -> Survey {
 
   claim result.is_sound() == can_be_made(layout.roller, layout.cutters())
 
+  // Whatever is wrong with a layout, there's a problem to go to.
+  claim result.problems.is_empty() == can_be_made(layout.roller, layout.cutters())
+
   roller = layout.roller
   cutters = layout.cutters()
   is_crowded = spacing.find_crowded(cutters, roller.circumference, roller.gap)

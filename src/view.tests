@@ -181,6 +181,25 @@ test "p goes to a separate ribbon, which has no mark" {
   expect not screen.replace("× Scraps", "").lines()[1..].any(line => line.contains("×"))
 }
 
+test "whenever a layout isn't sound, the report lists a problem and p goes to it" (seed: u64) {
+  // With no gap or strand width, nothing else is likely to hide a fault in the web.
+  var layout = scattered(seed)
+  if each(false, true) {
+    layout.set_roller(Roller { ..layout.roller, gap: 0, strand: 0 })
+  }
+
+  var app = App.new(layout)
+  found = copy app.desk.survey.value
+  lines = report.lines(layout, found)
+  listed = lines[(lines.find(report.web_verdict(found)) else panic("there's a verdict")) + 1..]
+  expect listed.is_empty() == found.is_sound()
+  for index, line in listed {
+    _ = press(edit app, "p")
+    expect app.notice == "{index + 1} of {listed.size}: {line.trim()}"
+    expect line.ends_with(", at {app.desk.x}, {app.desk.y}")
+  }
+}
+
 test "after p, a key acts on the piece that's named, even with another nested in its middle" {
   var layout = workshop_with([(2, 11, 50)])
   layout.add_shape(named("Dot", block(2, 2)))
