@@ -1,9 +1,7 @@
 # Notes
 
 ## Open questions
-1. Should a web that's in separate ribbons be marked? Today only the verdict and the exit code say
-   so, and `p` finds no problem to go to. The alternative is to mark all but the largest ribbon.
-2. Should undo and redo ask too? Today they don't, so `u` straight after filling an empty roller
+1. Should undo and redo ask too? Today they don't, so `u` straight after filling an empty roller
    leaves no pieces, and `u` straight after keeping a new shape takes it away. `U` brings either
    back, until the next change or the end of the session. The alternative is to ask at such steps.
 
@@ -24,6 +22,7 @@
 9. Redrawing or renaming a shape never changes how its pieces are turned or mirrored.
 10. No single key removes all my pieces or deletes a shape. `x` removes one piece without asking,
     even the last, and undo and redo go over my own steps without asking.
+11. Whenever a layout isn't sound, the report lists a problem and `p` goes to it.
 
 ## Other rules
 - Shapes and positions are whole squares of 1 mm. Pieces turn by quarter turns and can be mirrored.
@@ -34,8 +33,10 @@
 - The sheet is as wide as the roller. Its sides don't wrap, and count as edges for the gap and for
   strands.
 - Scrap is joined by the sides of its squares. Scrap that only meets at a corner is cut off.
-- If the web runs in several separate ribbons, none of them is marked, but the layout is reported as
-  having a problem, since it doesn't lift off in one piece.
+- If the web runs in several separate ribbons, each but the largest is a problem. Its area is all of
+  its squares, strands included, and its place is its leftmost square in row 0. Of equally large
+  ones, the one whose place is furthest left counts as the largest. They're listed after all other
+  problems, from left to right. They aren't cut off, so they get no mark in the picture.
 - A right-angled corner is never a strand, and the six starting shapes have none of their own.
 - A straight slot, along or across the roller, that's narrower than the strand width is a strand if
   it's at least 3 mm deeper than it's wide. A shallower one isn't, and a slanting one may have to be

@@ -67,6 +67,9 @@ least 80 by 24 characters, and a larger window shows more detail.
 To draw, choose a box, an oval or a polygon with `b`, `o` or `p`, and set its corners with Space.
 `c` switches to cutting away, `m` makes the drawing symmetrical, `n` names it and Enter keeps it.
 
+If the web runs in separate ribbons, each but the largest is a problem that the report lists and `p`
+visits. Ribbons aren't cut off, so they have no mark.
+
 ## What counts as a strand
 Web that's narrower than the strand width is a strand if it lies between two separate cuts, or
 between a cut and a side of the sheet that it doesn't touch. Raising the strand width never takes a
@@ -100,6 +103,7 @@ say that it never panics.
 - A square is product exactly when a piece cuts it. A square of scrap is classed as left behind
   exactly when no path through scrap leads from it to the same square in another turn. Each separate
   scrap that stays behind is listed once, with its area.
+- Each separate ribbon of web is found once, with its whole area and its leftmost square in row 0.
 - Product, web and scrap left behind add up to the roller's whole surface, and each is the count of
   its own squares. The yield is product over surface, rounded down.
 
@@ -119,12 +123,14 @@ say that it never panics.
   behind.
 
 **The verdict**
-- The list of problems has each of those findings once, at its place, and nothing else.
+- The list of problems has each of those findings once, at its place, and nothing else. Ribbons come
+  last, from left to right, and leave out just the largest, or the leftmost of those that tie.
+- There's a problem in the list, and `p` has one to go to, exactly when the layout isn't sound.
 - A layout is called sound, and `--report` exits with 0, exactly when no piece breaks the spacing, no
   scrap stays behind, there's no strand, and the web isn't in separate ribbons. That's of the layout
   as it was read from the file.
 - The verdict is "Web lifts off whole" exactly when there's a web and the last three of those hold.
-  The other verdicts are only given when they're so, apart from the exact number of ribbons.
+  The other verdicts are only given when they're so.
 
 **The screen and the file**
 - The survey that the screen reads is always that of the current layout.
@@ -134,14 +140,18 @@ say that it never panics.
 - The program has one way to write a file. That asks the library to replace it only if it's still
   missing, or still has the bytes that were read as a layout or that the program itself last wrote
   or tried to write.
+- The commands that remove all the pieces and that delete a shape only ever run at a `y`.
 
 ## What's only tested
 - Putting those characters in their places on the screen, which is checked for generated layouts,
   zooms and windows. A window under 32 columns or 5 rows may have no room for the roller
-- The figures and the words in the panel and the report, and the exact number of ribbons beyond one
+- The figures and the words in the panel and the report, and that the cursor after `p` is at the
+  place that the report gives
 - Slots with their own outline just in front of them, and that shallow slots and right angles aren't
   strands. The limits for notches were measured, at many headings and places on the grid
 - That every piece shows in the picture, and which piece a key acts on
+- That `X` and `D` ask, what the keys do meanwhile, and that no other key but undo and redo takes
+  away a shape or more than one piece
 - Drawing, sliding, filling and undo. That a shape has the squares of its drawing, or of its picture
   in the file, and is one biscuit
 - That the layout on the screen is saved in time, or else printed, and that a change to the file by

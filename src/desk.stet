@@ -117,7 +117,10 @@ pub fn Desk.visit_piece(edit self, step: Int) {
 // Takes the cursor to the next problem, and returns its position in the survey.
 pub fn Desk.visit_problem(edit self) -> Size {
   claim fails == (old @survey).is_sound()
-  claim if succeeds { @survey.problems.get(result) is some(problem) and (@x, @y) == on_roller(@layout.roller, problem.x, problem.y) }
+  claim if succeeds {
+    @survey.problems.get(result) is some(problem)
+      and (@x, @y) == on_roller(@layout.roller, problem.x, problem.y)
+  }
 
   if @survey.problems.is_empty() { fail Miss.no_problem }
   next = if @visited_problem is some(index) { (index + 1) % @survey.problems.size } else { 0 }

@@ -21,8 +21,9 @@ pub data Dough {
   fates: List<Fate>,
   areas: Areas,
   loose_scraps: List<Region>,
-  // How many separate webs run along the sheet. The scrap lifts off in one piece if there's one.
-  ribbon_count: Size,
+  // The separate webs that run along the sheet, from left to right. The scrap lifts off in one
+  // piece if there's one.
+  ribbons: List<Region>,
   strands: List<Strand>,
   // If the strands tore, no web would continue.
   depends_on_strands: Bool,
@@ -36,6 +37,25 @@ spec fn lists_loose_scraps(listed: [Region], scrap: Mask) -> Bool {
     and every square, is_scrap in scrap.squares {
       listed.count(region => regions.is_joined(scrap, region.first, square))
         == if is_scrap and not regions.continues(scrap, square) { 1 } else { 0 }
+    }
+}
+
+// The ribbon has its whole area, and is at its leftmost square in row 0.
+spec fn is_ribbon_of(scrap: Mask, ribbon: Region) -> Bool {
+  regions.is_region_of(scrap, ribbon)
+    and ribbon.is_endless
+    and ribbon.first < scrap.width
+    and every x in 0..ribbon.first { not regions.is_joined(scrap, ribbon.first, x) }
+}
+
+// Each separate ribbon is listed once, from left to right.
+spec fn lists_ribbons(listed: [Region], scrap: Mask) -> Bool {
+  (every ribbon in listed { is_ribbon_of(scrap, ribbon) })
+    and regions.is_by_first_square(listed)
+    and every square in 0..scrap.squares.size {
+      if regions.continues(scrap, square) {
+        any ribbon in listed { regions.is_joined(scrap, ribbon.first, square) }
+      }
     }
 }
 
@@ -93,8 +113,9 @@ pub spec fn is_dough_of(found: Dough, scrap: Mask, strand_width: Int) -> Bool {
     and are_areas_of(found.areas, fates)
     and lists_loose_scraps(found.loose_scraps, scrap)
     and found.loose_scraps.is_empty() == not fates.has(:loose)
-    and (found.ribbon_count > 0) == has_web(scrap)
-    and (found.ribbon_count > 1) == is_in_ribbons(scrap)
+    and lists_ribbons(found.ribbons, scrap)
+    and (found.ribbons.size > 0) == has_web(scrap)
+    and (found.ribbons.size > 1) == is_in_ribbons(scrap)
     and lists_strands(found.strands, scrap, strand_width)
     and found.strands.is_empty() == not fates.has(:strand)
     and found.depends_on_strands == (fates.has(:strand) and not fates.has(:web))
@@ -147,7 +168,7 @@ pub fn examine(roller: Roller, cutters: [Cutter]) -> Dough {
     areas: measure(fates),
     fates,
     loose_scraps: parts.all.filter(part => not part.is_endless),
-    ribbon_count: parts.all.count(part => part.is_endless),
+    ribbons: parts.all.filter(part => part.is_endless),
     strands: weak.thin.all,
     depends_on_strands: not weak.thin.all.is_empty() and not weak.sound.squares.has(true),
   }
@@ -172,7 +193,7 @@ fn fates_of(scrap: Mask, web: Mask, weak: Weakness) -> List<Fate> {
 }
 
 pub fn Dough.is_whole(self) -> Bool {
-  @ribbon_count <= 1 and @loose_scraps.is_empty() and @strands.is_empty()
+  @ribbons.size <= 1 and @loose_scraps.is_empty() and @strands.is_empty()
 }
 
 // Raising the strand width never takes a warning away, and changes no product or loose scrap.

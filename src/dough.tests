@@ -37,9 +37,9 @@ test "a web can depend on its strands, be in ribbons, or be cut right through" {
   roller = Roller { width: 20, circumference: 20, strand: 3 }
   expect examine(roller, [at(block(16, 5), 2, 0)]).depends_on_strands
   expect not examine(roller, [at(block(15, 5), 2, 0)]).depends_on_strands
-  expect examine(roller, [at(block(4, 20), 8, 7)]).ribbon_count == 2
+  expect examine(roller, [at(block(4, 20), 8, 7)]).ribbons.size == 2
   severed = examine(roller, [at(block(20, 2), 0, 19)])
-  expect severed.ribbon_count == 0 and severed.areas == Areas { product: 40, web: 0, loose: 360 }
+  expect severed.ribbons.size == 0 and severed.areas == Areas { product: 40, web: 0, loose: 360 }
 }
 
 test "rolling the whole layout around changes no finding" (
@@ -55,7 +55,7 @@ test "rolling the whole layout around changes no finding" (
     examine(roller, cutters.map(cutter => Cutter { ..cutter, top: roller.wrap(cutter.top + rows) }))
   split = roller.wrap(-rows) * roller.width
   expect after.fates == before.fates[split..] + before.fates[..split]
-  expect after.areas == before.areas and after.ribbon_count == before.ribbon_count
+  expect after.areas == before.areas and after.ribbons.size == before.ribbons.size
   expect after.loose_scraps.size == before.loose_scraps.size
   expect after.strands.size == before.strands.size
   expect before.loose_scraps.sum(scrap => scrap.area) == before.areas.loose
@@ -88,5 +88,5 @@ test "raising the strand width only adds warnings, and changes nothing else" (
   expect before.strands.is_empty() or not after.strands.is_empty()
   expect after.depends_on_strands or not before.depends_on_strands
   expect after.areas == before.areas and after.loose_scraps == before.loose_scraps
-  expect after.ribbon_count == before.ribbon_count
+  expect after.ribbons.size == before.ribbons.size
 }

@@ -7,6 +7,7 @@ part proofs/regions
 
 import ./mask { Mask, Square }
 
+// `first` is the leftmost square in the region's top row. For an endless region, that's row 0.
 pub data Region { first: Square, area: Size, is_endless: Bool }
 
 pub const no_region = -1
@@ -134,6 +135,19 @@ pub spec fn are_regions_of(mask: Mask, found: Regions) -> Bool {
     }
 }
 
+// Each region's first square is its lowest, and the regions are in the order of those.
+pub spec fn are_in_order(found: Regions) -> Bool {
+  (every square, label in found.labels {
+    if 0 <= label < found.all.size { found.all[label].first <= square }
+  }) and is_by_first_square(found.all)
+}
+
+pub spec fn is_by_first_square(all: [Region]) -> Bool {
+  every later in 0..all.size {
+    every earlier in 0..later { all[earlier].first < all[later].first }
+  }
+}
+
 pub fn find(mask: Mask) -> Regions {
   claim result.labels.size == mask.squares.size
   claim every square, label in result.labels {
@@ -146,6 +160,7 @@ pub fn find(mask: Mask) -> Regions {
   }
 
   claim are_regions_of(mask, result)
+  claim are_in_order(result)
 
   var labels = List.filled(mask.squares.size, i32(no_region)), all = List<Region>()
   var turns = List.filled(mask.squares.size, i32(0))
@@ -162,8 +177,13 @@ pub fn find(mask: Mask) -> Regions {
       if label != no_region { leads(mask, all[label].first, each, turns[each]) }
     }
 
+    invariant is_by_first_square(all)
+    invariant every each, label in labels {
+      if label != no_region { all[label].first <= each }
+    }
+
     invariant every label, region in all {
-      region.first < labels.size
+      region.first < square
         and labels[region.first] == label
         and region.area == labelled(labels, label)
     }

@@ -22,8 +22,8 @@ pub fn area(square_mm: Int) -> Text { "{square_mm.with_commas()} mm²" }
 pub fn web_verdict(found: Survey) -> Text {
   dough = found.dough
   if dough.areas.web + dough.areas.loose == 0 { return "No scrap is left" }
-  if dough.ribbon_count == 0 { return "No web continues" }
-  if dough.ribbon_count > 1 { return "Web is in {dough.ribbon_count} ribbons" }
+  if dough.ribbons.size == 0 { return "No web continues" }
+  if dough.ribbons.size > 1 { return "Web is in {dough.ribbons.size} ribbons" }
   if dough.depends_on_strands { return "Web may tear right across" }
   if not dough.loose_scraps.is_empty() { return "Web leaves scrap behind" }
   if not dough.strands.is_empty() { return "Web may tear in places" }
@@ -39,7 +39,7 @@ pub proof fn the_verdict_is_true(found: Survey, scrap: Mask, strand_width: Clear
     == (dough.has_web(scrap) and dough.lifts_off_whole(scrap, strand_width))
   claim (verdict == "No scrap is left") == every fate in fates { fate == :product }
   claim if verdict == "No web continues" { fates.has(:loose) and not dough.has_web(scrap) }
-  claim (verdict == "Web is in {found.dough.ribbon_count} ribbons") == dough.is_in_ribbons(scrap)
+  claim (verdict == "Web is in {found.dough.ribbons.size} ribbons") == dough.is_in_ribbons(scrap)
   claim if verdict == "Web may tear right across" { fates.has(:strand) and not fates.has(:web) }
   claim if verdict == "Web leaves scrap behind" { fates.has(:loose) }
   claim if verdict == "Web may tear in places" { fates.has(:strand) and not fates.has(:loose) }
@@ -56,6 +56,7 @@ pub fn describe(layout: Layout, problem: Problem) -> Text {
       tenths = (width_squared * 100).isqrt()
       "A strand {tenths / 10}.{tenths % 10} mm wide may tear"
     }
+    :separate_ribbon(size) => "{area(size)} of web runs as a separate ribbon"
   }
 
   "{what}, at {problem.x}, {problem.y}"

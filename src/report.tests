@@ -71,6 +71,7 @@ test "the report has each of the survey's figures and problems" (seed: u64) {
       :near_side(_) => "under {layout.roller.gap} mm from the side"
       :loose_scrap(size) => "{size.with_commas()} mm² of scrap"
       :thin_strand(squared) => "{((F64(squared).sqrt() * 10.0).floor() / 10.0).to_fixed(1)} mm wide"
+      :separate_ribbon(size) => "{size.with_commas()} mm² of web"
     })
   }
 }
@@ -103,6 +104,16 @@ test "each ribbon is listed from left to right, but for the leftmost of the larg
     "Web is in 3 ribbons",
     "  200 mm² of web runs as a separate ribbon, at 0, 0",
     "  300 mm² of web runs as a separate ribbon, at 45, 0",
+  ]
+}
+
+test "a ribbon's area includes its strands, and it's listed after them" {
+  var layout = bar_roller([7])
+  layout.set_roller(Roller { ..layout.roller, strand: 4 })
+  expect report_on(layout).lines().last_items(3) == [
+    "Web is in 2 ribbons",
+    "  A strand 2.0 mm wide may tear, at 0, 0",
+    "  40 mm² of web runs as a separate ribbon, at 0, 0",
   ]
 }
 

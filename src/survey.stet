@@ -4,6 +4,7 @@ import ./dough { Dough }
 import ./layout { Layout }
 import ./mask
 import ./production { Production }
+import ./regions { Region }
 import ./roller { Length, Roller }
 import ./spacing
 
@@ -14,6 +15,7 @@ pub type Trouble =
   | near_side(Size)
   | loose_scrap(area: Size)
   | thin_strand(width_squared: Size)
+  | separate_ribbon(area: Size)
 
 pub data Problem { trouble: Trouble, x: Int, y: Int }
 
@@ -58,6 +60,13 @@ spec fn piece_problems(layout: Layout, cutters: [Cutter], count: Int) -> List<Pr
   range_list(0, count).flat_map(index => problems_with(layout, cutters, index))
 }
 
+// Another ribbon is larger, or is as large and further left.
+spec fn is_lesser(ribbon: Region, ribbons: [Region]) -> Bool {
+  any other in ribbons {
+    other.area > ribbon.area or (other.area == ribbon.area and other.first < ribbon.first)
+  }
+}
+
 pub fn of(layout: Layout) -> Survey {
   claim dough.is_dough_of(
     result.dough,
@@ -83,6 +92,9 @@ pub fn of(layout: Layout) -> Survey {
           layout.roller.width,
         )
       )
+      + result.dough.ribbons
+        .filter(ribbon => is_lesser(ribbon, result.dough.ribbons))
+        .map(ribbon => at_square(:separate_ribbon(ribbon.area), ribbon.first, layout.roller.width))
 
   claim result.is_sound() == can_be_made(layout.roller, layout.cutters())
 
@@ -122,7 +134,20 @@ pub fn of(layout: Layout) -> Survey {
     problems.push(at_square(:thin_strand(strand.width_squared), strand.narrowest, roller.width))
   }
 
+  for ribbon in all_but_largest(found.ribbons) {
+    problems.push(at_square(:separate_ribbon(ribbon.area), ribbon.first, roller.width))
+  }
+
   Survey { dough: found, production: production.of(layout), is_misplaced, problems }
+}
+
+fn all_but_largest(ribbons: [Region]) -> List<Region> {
+  proved require regions.is_by_first_square(ribbons)
+  claim result == ribbons.filter(ribbon => is_lesser(ribbon, ribbons))
+  claim result.is_empty() == (ribbons.size <= 1)
+
+  largest = ribbons.max_by(ribbon => (ribbon.area, -ribbon.first)) else return []
+  ribbons.filter(ribbon => ribbon.first != largest.first)
 }
 
 fn at_square(trouble: Trouble, square: Size, width: Length) -> Problem {
@@ -136,4 +161,4 @@ fn at_square(trouble: Trouble, square: Size, width: Length) -> Problem {
 pub fn Survey.misplaced_count(self) -> Size { @is_misplaced.count(is_misplaced => is_misplaced) }
 
 // Returns whether the layout can be made as it is, with its scrap lifting off whole.
-pub fn Survey.is_sound(self) -> Bool { @problems.is_empty() and @dough.ribbon_count <= 1 }
+pub fn Survey.is_sound(self) -> Bool { @problems.is_empty() }

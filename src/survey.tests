@@ -99,6 +99,18 @@ fn scraps_in(roller: Roller, is_scrap: [Bool]) -> List<Scrap> {
   scraps
 }
 
+fn ribbon_problems(roller: Roller, ribbons: [Scrap]) -> List<Problem> {
+  var found = ribbons.map(ribbon => {
+    x = ribbon.squares.filter(square => square < roller.width).min() else panic("it's in row 0")
+    (x, ribbon.squares.size)
+  })
+
+  found.sort()
+  most = found.map(((_, area)) => area).max()
+  if found.find_where(((_, area)) => area == most) is some(largest) { _ = found.remove(largest) }
+  found.map(((x, area)) => Problem { trouble: :separate_ribbon(area), x, y: 0 })
+}
+
 fn loads(count: Size, cuts: [List<Point>], place_of: fn(Size) -> Size) -> List<Load> {
   var all = List.filled(count, Load {})
   for index, points in cuts {
@@ -158,9 +170,10 @@ test "it agrees with a plain model" (seed: u64) {
     for square in scrap.squares { fates[square] = :web }
   }
 
+  problems.append(ribbon_problems(roller, scraps.filter(scrap => scrap.goes_on)))
   ribbon_count = scraps.count(scrap => scrap.goes_on)
   expect found.dough.fates == fates and found.problems == problems
-  expect found.dough.ribbon_count == ribbon_count
+  expect found.dough.ribbons.size == ribbon_count
   expect found.dough.depends_on_strands == (ribbon_count > 0 and not fates.has(:web))
   expect found.is_sound() == (problems.is_empty() and ribbon_count <= 1)
 }
@@ -172,12 +185,13 @@ test "the sample layouts have every kind of finding" {
   expect troubles.any(trouble => trouble is :overlap(_))
   expect troubles.any(trouble => trouble is :too_close(_))
   expect troubles.any(trouble => trouble is :near_side(_))
+  expect troubles.any(trouble => trouble is :separate_ribbon(_))
   for fate in Fate.all {
     expect surveys.count(found => found.dough.fates.has(fate)) >= 10
   }
 
   for ribbons in 0..=2 {
-    expect surveys.any(found => found.dough.ribbon_count == ribbons)
+    expect surveys.any(found => found.dough.ribbons.size == ribbons)
   }
 
   expect surveys.any(found => found.dough.depends_on_strands)

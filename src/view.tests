@@ -216,7 +216,9 @@ test "in any layout, p makes the piece that it names the one that a key acts on"
     app.visit_problem()
     expect app.desk.target() == match problem.trouble {
       :overlap(piece) | :too_close(piece) | :near_side(piece) => piece
-      :loose_scrap(_) | :thin_strand(_) => app.desk.layout.piece_at(problem.x, problem.y)
+      :loose_scrap(_) | :thin_strand(_) | :separate_ribbon(_) => {
+        app.desk.layout.piece_at(problem.x, problem.y)
+      }
     }
   }
 }

@@ -43,3 +43,11 @@ squares = [(x, y) for x in range(40, SIDE - 39, 60) for y in range(18, SIDE - 41
 code, lines = report(slotted, squares, gap=3, strand=20)
 assert code == 3 and "Web may tear in places" in lines, lines[-3:]
 assert sum(line.startswith("A strand 2.0 mm wide") for line in lines) == len(squares)
+
+# Lines 1 mm wide that go all the way around, which leave as many ribbons as there can be.
+strips = [(x, y) for x in range(1, SIDE, 2) for y in range(100, SIDE, 200)]
+code, lines = report(["#"] * 200, strips, gap=0, strand=0)
+assert code == 3 and lines[-1000] == "Web is in 1000 ribbons", lines[-3:]
+assert lines[-999:] == [
+    f"2,000 mm² of web runs as a separate ribbon, at {x}, 0" for x in range(2, SIDE, 2)
+]

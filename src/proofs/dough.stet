@@ -27,7 +27,17 @@ proof fn listed_once(scrap: Mask, all: [Region], square: Int, label: Int) {
 }
 
 proof fn endless_regions_are_ribbons(scrap: Mask, parts: regions.Regions) {
-  require regions.are_regions_of(scrap, parts)
-  claim (parts.all.count(part => part.is_endless) > 0) == has_web(scrap)
-  claim (parts.all.count(part => part.is_endless) > 1) == is_in_ribbons(scrap)
+  require regions.are_regions_of(scrap, parts), regions.are_in_order(parts)
+
+  spec ribbons = parts.all.filter(part => part.is_endless)
+  claim lists_ribbons(ribbons, scrap)
+  claim (ribbons.size > 0) == has_web(scrap)
+  claim (ribbons.size > 1) == is_in_ribbons(scrap)
+
+  prove ribbons.size == parts.all.count(part => part.is_endless)
+  prove every part in parts.all {
+    if part.is_endless { is_ribbon_of(scrap, part) }
+  } by {
+    regions.continuing_reaches_row_0(scrap, part.first)
+  }
 }

@@ -171,6 +171,48 @@ proof fn continuing_spreads(mask: Mask, a: Int, b: Int, turns: Int) {
   }
 }
 
+// A walk only gets into another turn by way of row 0.
+proof fn walks_off_row_0(mask: Mask, a: Int, b: Int, turns: Int, steps: Int, start: Int, way: Int) {
+  require every x in 0..mask.width { not is_joined(mask, start, x) }
+  require leads(mask, start, a, way), walks(mask, a, b, turns, steps)
+  claim turns == 0
+  decreases steps
+
+  if steps > 0 {
+    prove every direction: Direction {
+      if walks(
+        mask,
+        neighbour(mask, a, direction),
+        b,
+        turns - crossing(mask, a, direction),
+        steps - 1,
+      ) {
+        turns == 0
+      }
+    } by {
+      (next, crossed) = (neighbour(mask, a, direction), crossing(mask, a, direction))
+      one_step_more(mask, start, a, way, direction)
+      prove is_joined(mask, start, a) and is_joined(mask, start, next)
+      walks_off_row_0(mask, next, b, turns - crossed, steps - 1, start, way + crossed)
+    }
+  }
+}
+
+pub proof fn continuing_reaches_row_0(mask: Mask, square: Int) {
+  require continues(mask, square)
+  claim any x in 0..mask.width { is_joined(mask, square, x) }
+
+  if every x in 0..mask.width { not is_joined(mask, square, x) } {
+    prove every turns: Count {
+      every steps: Count {
+        if walks(mask, square, square, turns.value, steps.value) { turns.value == 0 }
+      }
+    } by {
+      walks_off_row_0(mask, square, square, turns.value, steps.value, square, turns.value)
+    }
+  }
+}
+
 spec fn is_finished(mask: Mask, labels: [i32], turns: [i32], all: [Region]) -> Bool {
   labels.size == mask.squares.size
     and turns.size == mask.squares.size
