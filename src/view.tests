@@ -358,6 +358,15 @@ test "X asks before it removes all the pieces, and one u brings them back" {
 
 fn shape_names(app: App) -> Text { app.desk.layout.shapes.map(shape => shape.name).join(" ") }
 
+test "Esc in the Name dialog puts back the name that it opened with" {
+  var app = App.new(starter.new_layout())
+  screen = press(edit app, "1ens\rnxyz\x1b")
+  expect panel_rows(screen)[1] == "Rounds" and app.screen is :drawing(_)
+  expect not screen.contains("Name") and not screen.contains("Discard")
+  _ = press(edit app, "\r")
+  expect shape_names(app) == "Rounds Finger Heart Star Wedge Ring"
+}
+
 test "D asks before it deletes a shape, unless it's refused" {
   var app = App.new(starter.new_layout())
   expect press(edit app, "3D").contains("Delete the shape Heart?")
