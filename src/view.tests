@@ -478,3 +478,28 @@ test "on any screen, no key takes away a shape or more than one piece without a 
     }
   }
 }
+
+test "Esc in any dialog puts everything back as it was, whatever was typed there" (
+  strokes: List<Small>,
+) {
+  // The keys that lead up to a dialog, and the one that opens it.
+  (lead, opener) = each(
+    ("\rL", "o"),
+    ("\rL", "X"),
+    ("\rL2", "D"),
+    ("e", "n"),
+    ("en{erase}Other\r", "n"),
+    ("n L", "n"),
+    ("em", "\x1b"),
+  )
+
+  var app = App.new(workshop_with([(0, 50, 50)]))
+  _ = press(edit app, lead)
+  start = copy app
+  _ = press(edit app, opener)
+  expect app.screen != start.screen
+
+  typing = ["x", "q", "m", "u", "7", " ", "é", "\t", "\x7f", "\x1b[D", down, erase]
+  _ = press(edit app, strokes.first_items(10).map(key => typing[key]).join("") + "\x1b")
+  expect app == start
+}
