@@ -65,5 +65,6 @@
 - After `p` or Tab goes to a piece, keys act on that piece until the cursor moves, even if another
   is under the cursor.
 - A piece that's too thin to draw at the current zoom is shown by dots.
+- Esc in the Name dialog puts back the name that the dialog opened with, and leaves the drawing open.
 - A drawing is only saved once it's kept with Enter, so Ctrl-C, which never asks, loses one that's
   unfinished. Undo doesn't reach back past the start of the session.

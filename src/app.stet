@@ -7,7 +7,7 @@ import ./roller_form { RollerForm }
 import ./shape
 import ./stamp
 
-pub type Question = name | discard
+pub type Question = name(opened_with: Text) | discard
 
 // `scale` is the millimetres to a column of the screen.
 pub data Drawing { draft: Draft, scale: Size = 1, question: Question? = none }

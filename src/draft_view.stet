@@ -47,12 +47,11 @@ pub fn show(edit app: App, take drawing: Drawing) {
     drawing.question = :discard
   }
 
-  match drawing.question {
+  match copy drawing.question {
     none => {}
-    :name => ui.dialog("name", "Name", width: :fixed(36), () => {
-      if ui.text_input("name", edit drawing.draft.name) or ui.is_pressed(:escape) {
-        drawing.question = none
-      }
+    :name(opened_with) => ui.dialog("name", "Name", width: :fixed(36), () => {
+      if ui.text_input("name", edit drawing.draft.name) { drawing.question = none }
+      if ui.is_pressed(:escape) { (drawing.draft.name, drawing.question) = (opened_with, none) }
     })
     :discard => {
       var is_discarded = false
@@ -72,7 +71,7 @@ pub fn show(edit app: App, take drawing: Drawing) {
 fn drawing_keys(edit drawing: Drawing) {
   if is_typed('+') or is_typed('=') { drawing.scale = max(drawing.scale - 1, 1) }
   if is_typed('-') { drawing.scale = min(drawing.scale + 1, max_scale) }
-  if is_typed('n') { drawing.question = :name }
+  if is_typed('n') { drawing.question = :name(drawing.draft.name) }
 
   edit current = drawing.draft
   if keys.movement() is some((right, down)) { current.move_by(right, down) }
