@@ -93,6 +93,8 @@ say that it never panics.
 **Pieces**
 - Every piece is between the sides of the sheet, after any change. It cuts its shape as drawn,
   mirrored and turned as it lies, with its middle at the piece's place.
+- Redrawing or renaming a shape never changes how a piece is turned or mirrored, or where it is
+  around the roller, and loses no piece.
 - A piece is flagged exactly when some square of its cut overlaps, or is under the gap from, another
   cut in any turn, including its own next cut, or is under the gap from a side. Rolling two cutters
   around together never changes whether they clash, so the wraparound is like anywhere else.

@@ -212,6 +212,8 @@ pub fn Desk.set_roller(edit self, roller: Roller) {
 
 // Replaces a shape or adds a new one, and chooses it.
 pub fn Desk.keep_shape(edit self, replaces: Size?, shape: Shape) {
+  claim layout.lie_as_before(@layout.pieces, old @layout.pieces)
+
   @put_down()
   @change((edit layout) => match replaces {
     some(index) => layout.set_shape(index, shape)

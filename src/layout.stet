@@ -124,8 +124,19 @@ pub fn Layout.add_shape(edit self, take shape: Shape) {
   @shapes.push(shape)
 }
 
+// Each piece has the shape, the turns, the mirroring and the place around the roller that it had.
+pub spec fn lie_as_before(pieces: [Piece], before: [Piece]) -> Bool {
+  pieces.size == before.size and every index, piece in pieces {
+    piece.shape == before[index].shape
+      and piece.orientation == before[index].orientation
+      and piece.y == before[index].y
+  }
+}
+
 // Every piece of the old shape takes the new one.
 pub fn Layout.set_shape(edit self, index: Size, take shape: Shape) {
+  claim lie_as_before(@pieces, old @pieces)
+
   if @find_shape(shape.name) is some(other) and other != index { fail Refusal.name_taken }
   var changed = Layout { roller: @roller, shapes: @shapes }
   changed.shapes[index] = shape

@@ -4,8 +4,9 @@ import system { FakeDisk, FakeEnv, FakeLog, FakeStdin, FakeStdout }
 import tasks
 import unix { FakeTerminal }
 import ./desk { Desk }
-import ./layout { Layout }
-import ./samples { Small, alone, bar_roller, slotted_square, workshop, workshop_with }
+import ./layout { Layout, Piece }
+import ./samples { Small, alone, bar_roller, ell_roller, slotted_square, workshop, workshop_with }
+import ./shape { Orientation }
 
 with Env = FakeEnv { vars: Map(), arguments: ["a.json"] },
   Fs, Disk, FileInfo, FileControl = FakeDisk.new(),
@@ -283,4 +284,15 @@ test "--report lists a separate ribbon, and exits with 3" {
   expect Stdout.out.ends_with(
     "Web is in 2 ribbons\n  300 mm² of web runs as a separate ribbon, at 0, 0\n"
   )
+}
+
+test "a shape that's renamed is saved with its mirrored piece still mirrored" {
+  run_as_written()
+  put_file(ell_roller())
+  Stdin.after(500ms, "1ens\r\rq")
+  expect main() == 0 and saved().shapes[0].name == "Ells"
+  expect saved().pieces == [
+    Piece { shape: 0, x: 25, y: 20 },
+    Piece { shape: 0, x: 75, y: 20, orientation: Orientation { is_mirrored: true } },
+  ]
 }

@@ -90,6 +90,23 @@ pub fn bar_roller(places: [Int]) -> Layout {
   layout
 }
 
+// Returns a roller with an Ell and a mirrored one on it. Its other shape is a Dot.
+pub fn ell_roller() -> Layout {
+  ell = Stamp.of_squares(30, 30, (x, y) => x < 10 or y >= 20) else panic("it has two arms")
+  roller = Roller { width: 100, circumference: 40, gap: 3, strand: 4, lanes: 1 }
+  var layout = Layout.new(roller, named("Ell", ell))
+  {
+    layout.add_shape(named("Dot", block(10, 10)))
+    for (x, is_mirrored) in [(25, false), (75, true)] {
+      layout.add_piece(Piece { shape: 0, x, y: 20, orientation: Orientation { is_mirrored } })
+    }
+  } catch e {
+    panic("{e.message}")
+  }
+
+  layout
+}
+
 // Returns a 40 mm square with some of it cut away.
 pub fn square_without(is_cut_away: fn(Int, Int) -> Bool) -> Stamp {
   Stamp.of_squares(40, 40, (x, y) => not is_cut_away(x, y)) else panic("some of it is left")
