@@ -296,3 +296,12 @@ test "a shape that's renamed is saved with its mirrored piece still mirrored" {
     Piece { shape: 0, x: 75, y: 20, orientation: Orientation { is_mirrored: true } },
   ]
 }
+
+test "f keeps clear of a mirrored piece, so --report finds no problem" {
+  run_as_written()
+  put_file(ell_roller())
+  Stdin.after(500ms, "2fq")
+  expect main() == 0 and saved().pieces.any(piece => piece.shape == 1)
+  Env.arguments = ["a.json", "--report"]
+  expect main() == 0 and Stdout.out.ends_with("Web lifts off whole\n")
+}

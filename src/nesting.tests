@@ -1,4 +1,4 @@
-import ./samples { Doodle, Small, block, doodle, drawn, named, workshop, workshop_with }
+import ./samples { Doodle, Small, block, doodle, drawn, named, scattered, workshop, workshop_with }
 import ./starter
 import ./survey
 
@@ -54,6 +54,28 @@ test "filling keeps the spacing, and leaves no room for another" (
   full = filled(filled(layout, 0), 1)
   expect survey.of(full).misplaced_count() == 0
   expect fill(full, 1).is_empty()
+}
+
+// Returns whether each piece that filling adds keeps the gap, by the survey's own check.
+fn fills_clear(layout: Layout, shape: Size) -> Bool {
+  not survey.of(filled(layout, shape)).is_misplaced[layout.pieces.size..].has(true)
+}
+
+test "filling keeps clear of two pieces of one shape, however each is turned or mirrored" {
+  roller = Roller { width: 24, circumference: 10, gap: 1, strand: 0 }
+  var layout = Layout.new(roller, named("Hook", drawn("#... #..# ####")))
+  layout.add_shape(named("Dot", block(1, 1)))
+  for x in [6, 16] {
+    orientation = Orientation { quarter_turns: each(0..4), is_mirrored: each(false, true) }
+    layout.add_piece(Piece { shape: 0, x, y: 0, orientation })
+  }
+
+  expect fills_clear(layout, 1) and fill(filled(layout, 1), 1).is_empty()
+}
+
+test "in any layout, filling keeps clear of every piece that's already there" (seed: u64) {
+  layout = scattered(seed)
+  for shape in 0..layout.shapes.size { expect fills_clear(layout, shape) }
 }
 
 test "a zone has just the places where the two stamps clash" (
