@@ -5,8 +5,10 @@ import ./production { Production }
 import ./report
 import ./roller { Roller }
 import ./samples {
-  Small, alone, bar_roller, block, drawn, named, scattered, slotted_square, workshop, workshop_with,
+  Small, alone, bar_roller, block, drawn, ell_roller, named, scattered, slotted_square, workshop,
+  workshop_with,
 }
+import ./sketch { Sketch }
 import ./starter
 import ./survey
 
@@ -336,6 +338,39 @@ test "a drawing that isn't one biscuit stays open, and is discarded only after y
   expect press(edit app, "n").contains("11 × 1 mm")
   _ = press(edit app, "\x1b")
   expect press(edit app, "y").contains("Yield") and app.desk.layout.value == workshop()
+}
+
+fn board(app: App) -> Sketch {
+  :drawing(drawing) = app.screen else panic("no drawing is open")
+  drawing.draft.board.value
+}
+
+test "Esc asks before it discards a change to a shape that's being redrawn" {
+  var app = App.new(ell_roller())
+  _ = press(edit app, "1em")
+  changed = board(app)
+  expect press(edit app, "\x1b").contains("Discard this drawing?")
+  screen = press(edit app, "n")
+  expect not screen.contains("Discard") and screen.contains("30 × 30 mm, 700 mm²")
+  expect board(app) == changed
+}
+
+test "Esc asks whenever a drawing has changed, whether its shape is new or not" (
+  strokes: List<Small>,
+) {
+  var app = App.new(ell_roller())
+  _ = press(edit app, each("n", "e"))
+  opened = board(app)
+  typing = [" ", " ", " L ", " J ", "H", "k", "b", "o", "p", "c", "m", "u"]
+  _ = press(edit app, strokes.first_items(8).map(key => typing[key]).join(""))
+  if board(app) == opened { return }
+
+  // The first Esc only drops a figure that has been started.
+  if app.screen is :drawing(drawing) and not drawing.draft.corners.is_empty() {
+    _ = press(edit app, "\x1b")
+  }
+
+  expect press(edit app, "\x1b").contains("Discard this drawing?")
 }
 
 test "D deletes the chosen shape, unless it has pieces" {
