@@ -4,6 +4,8 @@
 1. Should undo and redo ask too? Today they don't, so `u` straight after filling an empty roller
    leaves no pieces, and `u` straight after keeping a new shape takes it away. `U` brings either
    back, until the next change or the end of the session. The alternative is to ask at such steps.
+2. Should Esc ask before it leaves a drawing whose only change is its name? Today it asks only if
+   something was drawn, so a new name that isn't kept with Enter is dropped without a word.
 
 ## Rules that must always hold
 1. Spacing is checked across the wraparound exactly as it is everywhere else, even between a piece

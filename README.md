@@ -154,6 +154,7 @@ say that it never panics.
 - That every piece shows in the picture, and which piece a key acts on
 - That `X` and `D` ask, what the keys do meanwhile, and that no other key but undo and redo takes
   away a shape or more than one piece
+- That Esc in a dialog changes nothing, and that Esc asks before it discards what was drawn
 - Drawing, sliding, filling and undo. That a shape has the squares of its drawing, or of its picture
   in the file, and is one biscuit
 - That the layout on the screen is saved in time, or else printed, and that a change to the file by
