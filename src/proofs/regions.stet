@@ -192,7 +192,6 @@ proof fn walks_off_row_0(mask: Mask, a: Int, b: Int, turns: Int, steps: Int, sta
     } by {
       (next, crossed) = (neighbour(mask, a, direction), crossing(mask, a, direction))
       one_step_more(mask, start, a, way, direction)
-      prove is_joined(mask, start, a) and is_joined(mask, start, next)
       walks_off_row_0(mask, next, b, turns - crossed, steps - 1, start, way + crossed)
     }
   }
