@@ -1,11 +1,7 @@
 # Notes
 
 ## Open questions
-1. Should undo and redo ask too? Today they don't, so `u` straight after filling an empty roller
-   leaves no pieces, and `u` straight after keeping a new shape takes it away. `U` brings either
-   back, until the next change or the end of the session. The alternative is to ask at such steps.
-2. Should Esc ask before it leaves a drawing whose only change is its name? Today it asks only if
-   something was drawn, so a new name that isn't kept with Enter is dropped without a word.
+None.
 
 ## Rules that must always hold
 1. Spacing is checked across the wraparound exactly as it is everywhere else, even between a piece
@@ -25,6 +21,9 @@
 10. No single key removes all my pieces or deletes a shape. `x` removes one piece without asking,
     even the last, and undo and redo go over my own steps without asking.
 11. Whenever a layout isn't sound, the report lists a problem and `p` goes to it.
+12. `F` leaves my pieces where they are, and every piece that it adds belongs to a whole pack.
+13. Every piece is either in a pack or spare, and counts once.
+14. Filling never takes a lane over its limit, and every lane that's over it is reported.
 
 ## Other rules
 - Shapes and positions are whole squares of 1 mm. Pieces turn by quarter turns and can be mirrored.
@@ -50,6 +49,14 @@
   and the lanes. Dough under two pieces counts once in the yield.
 - The yield is rounded down to a tenth of a percent, and counts all of the scrap as waste.
 - A biscuit whose centre is exactly on the line between two lanes goes to the one on the right.
+- A lane limit is 0 to 40,000 cm², and 0 means none. A lane that's exactly at its limit isn't over
+  it. One that's over is a problem, whose place is the lane's left edge, rounded down, in row 0.
+  These are listed first, from left to right, and don't change the verdict on the web.
+- If the panel has no room for every lane, it lists those that are over the limit first.
+- A pack has 0 to 99 of each shape, and all zeros means no pack. A shape keeps its number when it's
+  redrawn or renamed, or another is deleted. Deleting a shape takes it out of the pack.
+- Packs per turn is the most whole packs that the pieces make up, and every other piece is spare.
+  Spares aren't problems. With no pack, the panel and the report say nothing of either.
 - A shape is one connected biscuit, which may have holes, and has a name of its own.
 - A roller is 1 to 2,000 mm each way, with 1 to 100 lanes. The gap and the strand width are 0 to
   20 mm, and a shape is at most 200 mm each way.
@@ -57,6 +64,11 @@
   the roller can't be narrowed past one. If the circumference shrinks, pieces beyond it wrap around.
 - Sliding and filling keep the gap or the strand width, whichever is more. Filling is quick, and
   doesn't always find the most that would fit.
+- `f` and `F` add nothing to a lane that the piece would leave over its limit, and still fill the
+  others. A lane can be overloaded by hand.
+- `F` may turn pieces but never mirrors them, and the same layout always gives the same result. If
+  it can't raise the number of packs it adds nothing, and a second `F` never finds more. Like `f`,
+  it puts down a held piece even when it adds nothing.
 - The file is saved within a second of each change, or once the key that's then being handled is
   done, and at the end. If something else has changed or removed it, even with no change here, or it
   can't be written, it's left alone, the title bar says so, and the layout is printed at the end. It
@@ -68,5 +80,6 @@
   is under the cursor.
 - A piece that's too thin to draw at the current zoom is shown by dots.
 - Esc in the Name dialog puts back the name that the dialog opened with, and leaves the drawing open.
+- Esc leaves a drawing without asking if only its name has changed.
 - A drawing is only saved once it's kept with Enter, so Ctrl-C, which never asks, loses one that's
   unfinished. Undo doesn't reach back past the start of the session.
