@@ -46,6 +46,13 @@ test "a file that breaks a rule is refused, with the reason" {
   expect refusal(`"x"`, `"colour":1,"x"`).contains("isn't known to this version")
 }
 
+test "a file from before lane limits has none, and one whose limit is out of range is refused" {
+  expect decode(small.bytes).roller.lane_limit == 0
+  expect refusal(`"width"`, `"lane_limit":40000,"width"`) == "accepted"
+  expect refusal(`"width"`, each(`"lane_limit":-1,"width"`, `"lane_limit":40001,"width"`))
+    .contains("roller.lane_limit")
+}
+
 test "a missing file opens as a new layout, and can be saved again and again" {
   var stored = open("a.json")
   expect stored.known.layout == starter.new_layout() and not stored.exists()

@@ -11,9 +11,13 @@ pub const max_length = 2000
 pub const max_clearance = 20
 pub const max_lanes = 100
 
+// This is in square centimetres, and is the whole surface of the largest roller.
+pub const max_lane_limit = 40_000
+
 pub type Length = Int where 1 <= it <= max_length
 pub type Clearance = Int where 0 <= it <= max_clearance
 pub type LaneCount = Int where 1 <= it <= max_lanes
+pub type LaneLimit = Int where 0 <= it <= max_lane_limit
 
 pub data Roller is Json {
   width: Length = 300,
@@ -23,6 +27,8 @@ pub data Roller is Json {
   // Scrap that's narrower than this is likely to tear.
   strand: Clearance = 4,
   lanes: LaneCount = 4,
+  // The most biscuit that a lane can take in one turn, in square centimetres. 0 means no limit.
+  lane_limit: LaneLimit = 0,
 }
 
 // Returns the row of the roller that cuts row `y` of the endless sheet.

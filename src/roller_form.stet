@@ -1,5 +1,5 @@
 // The roller's settings, while they're being typed.
-import ./roller { Roller, max_clearance, max_lanes, max_length }
+import ./roller { Roller, max_clearance, max_lane_limit, max_lanes, max_length }
 
 pub table Field | title: Str          | least: Int | most: Int {
   width         | "Width, mm"         | 1          | max_length
@@ -7,6 +7,7 @@ pub table Field | title: Str          | least: Int | most: Int {
   gap           | "Gap, mm"           | 0          | max_clearance
   strand        | "Strand width, mm"  | 0          | max_clearance
   lanes         | "Oven lanes"        | 1          | max_lanes
+  lane_limit    | "Lane limit, cm²"   | 0          | max_lane_limit
 }
 
 pub data OutOfRange { field: Field }
@@ -15,7 +16,14 @@ pub data OutOfRange { field: Field }
 pub data RollerForm { typed: List<Text> }
 
 pub fn RollerForm.of(roller: Roller) -> RollerForm {
-  values: List<Int> = [roller.width, roller.circumference, roller.gap, roller.strand, roller.lanes]
+  values: List<Int> = [
+    roller.width,
+    roller.circumference,
+    roller.gap,
+    roller.strand,
+    roller.lanes,
+    roller.lane_limit,
+  ]
   RollerForm { typed: values.map(value => "{value}") }
 }
 
@@ -26,6 +34,7 @@ pub fn RollerForm.roller(self) -> Roller {
     gap: @number(:gap),
     strand: @number(:strand),
     lanes: @number(:lanes),
+    lane_limit: @number(:lane_limit),
   }
 }
 

@@ -298,6 +298,18 @@ test "o changes the roller, and the checks follow" {
   expect press(edit app, "u").contains("Roller 100 × 100 mm")
 }
 
+// Returns the keys that set the lane limit.
+fn limit_keys(limit: Int) -> Text { "o{down.repeat(5)}{erase}{limit}\r" }
+
+test "the roller's last field is the lane limit, and a change to it can be undone" {
+  var app = App.new(workshop())
+  expect press(edit app, limit_keys(40_001)).contains("Lane limit, cm²: use 0 to 40000.")
+  _ = press(edit app, "\x1b{limit_keys(40_000)}")
+  expect app.desk.layout.roller == Roller { ..workshop().roller, lane_limit: 40_000 }
+  _ = press(edit app, "u")
+  expect app.desk.layout.value == workshop()
+}
+
 test "a slot keeps its warning when o raises the strand width" {
   var app = App.new(alone(slotted_square(), 3))
   before = press(edit app, "")
