@@ -92,11 +92,12 @@ fn print_report(path: Path) -> u8 {
   claim if succeeds {
     last open(_) returned opened
       and result
-        == if survey.can_be_made(opened.known.layout.roller, opened.known.layout.cutters()) {
-          0
-        } else {
-          3
-        }
+        == if survey.can_be_made(opened.known.layout.roller, opened.known.layout.cutters())
+            and survey.can_be_baked(opened.known.layout) {
+              0
+            } else {
+              3
+            }
   }
 
   stored = open(path)

@@ -5,7 +5,9 @@ import tasks
 import unix { FakeTerminal }
 import ./desk { Desk }
 import ./layout { Layout, Piece }
-import ./samples { Small, alone, bar_roller, ell_roller, slotted_square, workshop, workshop_with }
+import ./samples {
+  Small, alone, bar_roller, box_roller, ell_roller, slotted_square, workshop, workshop_with,
+}
 import ./shape { Orientation }
 
 with Env = FakeEnv { vars: Map(), arguments: ["a.json"] },
@@ -284,6 +286,16 @@ test "--report lists a separate ribbon, and exits with 3" {
   expect Stdout.out.ends_with(
     "Web is in 2 ribbons\n  300 mm² of web runs as a separate ribbon, at 0, 0\n"
   )
+}
+
+test "--report exits with 3 for a lane that's over the limit, and not for one that's at it" {
+  run_as_written()
+  Env.arguments = ["a.json", "--report"]
+  put_file(box_roller([86, 110, 134], 12))
+  expect main() == 0
+  put_file(box_roller([86, 110, 134], 8))
+  expect main() == 3
+  expect Stdout.out.ends_with("Web lifts off whole\n  Lane 2 is 400 mm² over its limit, at 74, 0\n")
 }
 
 test "a shape that's renamed is saved with its mirrored piece still mirrored" {

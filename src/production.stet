@@ -30,6 +30,16 @@ spec fn is_in_lane(layout: Layout, piece: Piece, lane: Int) -> Bool {
   holds_centre(layout.roller, lane, cut, piece.x - cut.width / 2)
 }
 
+// The area of those of the pieces that are in the lane.
+pub spec fn lane_area(layout: Layout, pieces: [Piece], lane: Int) -> Int {
+  pieces.sum(piece => if is_in_lane(layout, piece, lane) { area_of(layout, piece) } else { 0 })
+}
+
+pub spec fn is_over_limit(layout: Layout, lane: Int) -> Bool {
+  layout.roller.lane_limit != 0
+    and lane_area(layout, layout.pieces, lane) > 100 * layout.roller.lane_limit
+}
+
 // A load is the number and the area of just the pieces that have its shape, or are in its lane.
 pub spec fn is_mix_of(mix: [Load], layout: Layout, pieces: [Piece]) -> Bool {
   mix.size == layout.shapes.size and every shape, load in mix {
@@ -42,11 +52,7 @@ pub spec fn is_mix_of(mix: [Load], layout: Layout, pieces: [Piece]) -> Bool {
 pub spec fn are_lanes_of(lanes: [Load], layout: Layout, pieces: [Piece]) -> Bool {
   lanes.size == layout.roller.lanes and every lane, load in lanes {
     load.count == pieces.count(piece => is_in_lane(layout, piece, lane))
-      and load.area == pieces.sum(piece => if is_in_lane(layout, piece, lane) {
-        area_of(layout, piece)
-      } else {
-        0
-      })
+      and load.area == lane_area(layout, pieces, lane)
   }
 }
 

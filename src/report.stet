@@ -48,6 +48,7 @@ pub proof fn the_verdict_is_true(found: Survey, scrap: Mask, strand_width: Clear
 pub fn describe(layout: Layout, problem: Problem) -> Text {
   gap = layout.roller.gap
   what = match problem.trouble {
+    :overloaded_lane(lane, excess) => "Lane {lane + 1} is {area(excess)} over its limit"
     :overlap(piece) => "{name_of(layout, piece)} overlaps another cut"
     :too_close(piece) => "{name_of(layout, piece)} is under {gap} mm from another cut"
     :near_side(piece) => "{name_of(layout, piece)} is under {gap} mm from the side"
@@ -86,7 +87,8 @@ pub fn lines(layout: Layout, found: Survey) -> List<Text> {
     aligned(List.filled_by(mix.size, shape => load_row(layout.shapes[shape].name, mix[shape])))
   )
 
-  all.extend(["", "Oven lanes per turn"])
+  limit = if roller.most_lane_area() is some(most) { ", limit {area(most)}" } else { "" }
+  all.extend(["", "Oven lanes per turn{limit}"])
   lanes = found.production.lanes
   all.append(aligned(List.filled_by(lanes.size, lane => load_row("Lane {lane + 1}", lanes[lane]))))
 

@@ -1,8 +1,8 @@
 import ./layout { Piece }
 import ./roller { Roller }
 import ./samples {
-  alone, bar_roller, block, named, scattered, slotted_square, square_without, workshop,
-  workshop_with,
+  alone, assorted, bar_roller, block, box_roller, named, scattered, slotted_square, square_without,
+  workshop, workshop_with,
 }
 import ./shape { Orientation }
 
@@ -42,7 +42,7 @@ test "the report has the yield, the mix, the lanes and each problem" {
 }
 
 test "the report has each of the survey's figures and problems" (seed: u64) {
-  layout = scattered(seed)
+  layout = each(scattered(seed), assorted(seed))
   found = survey.of(layout)
   rows = lines(layout, found).map(line => line.words().list().join(" "))
   areas = found.dough.areas
@@ -66,6 +66,7 @@ test "the report has each of the survey's figures and problems" (seed: u64) {
   for index, problem in found.problems {
     expect listed[index].ends_with(", at {problem.x}, {problem.y}")
     expect listed[index].contains(match problem.trouble {
+      :overloaded_lane(lane, excess) => "Lane {lane + 1} is {excess.with_commas()} mm² over"
       :overlap(piece) => "{layout.shapes[layout.pieces[piece].shape].name} overlaps"
       :too_close(_) => "under {layout.roller.gap} mm from another cut"
       :near_side(_) => "under {layout.roller.gap} mm from the side"
@@ -114,6 +115,29 @@ test "a ribbon's area includes its strands, and it's listed after them" {
     "Web is in 2 ribbons",
     "  A strand 2.0 mm wide may tear, at 0, 0",
     "  40 mm² of web runs as a separate ribbon, at 0, 0",
+  ]
+}
+
+test "a lane is a problem once it's over the limit, and the web's verdict stays as it was" {
+  expect report_on(box_roller([86, 110, 134], 12)).ends_with("Web lifts off whole")
+  expect report_on(box_roller([86, 110, 134], 8)).lines().last_items(6) == [
+    "Oven lanes per turn, limit 800 mm²",
+    "  Lane 1  0      0 mm²",
+    "  Lane 2  3  1,200 mm²",
+    "",
+    "Web lifts off whole",
+    "  Lane 2 is 400 mm² over its limit, at 74, 0",
+  ]
+}
+
+test "overloaded lanes come first, from left to right, each at its left edge rounded down" {
+  var layout = box_roller([134, 62, 62])
+  layout.set_roller(Roller { ..layout.roller, lanes: 3, lane_limit: 3 })
+  expect report_on(layout).lines().last_items(4) == [
+    "  Lane 2 is 500 mm² over its limit, at 49, 0",
+    "  Lane 3 is 100 mm² over its limit, at 98, 0",
+    "  Plain overlaps another cut, at 62, 12",
+    "  Plain overlaps another cut, at 62, 12",
   ]
 }
 

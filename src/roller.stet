@@ -38,6 +38,17 @@ pub fn Roller.wrap(self, y: Int) -> Size {
   y.floor_mod(@circumference)
 }
 
+// Returns the lane limit in square millimetres, if there is one.
+pub fn Roller.most_lane_area(self) -> Size? {
+  if @lane_limit == 0 { none } else { @lane_limit * 100 }
+}
+
+// Returns how far a lane with this many square millimetres of biscuit is over the limit, if it is.
+pub fn Roller.overload(self, area: Size) -> Size? {
+  most = try @most_lane_area()
+  if area > most { area - most } else { none }
+}
+
 test "what leaves the top comes back at the bottom" {
   roller = Roller { circumference: 100 }
   expect [-1, 0, 99, 100, 250].map(y => roller.wrap(y)) == [99, 0, 99, 0, 50]

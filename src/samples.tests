@@ -3,7 +3,7 @@ import random
 import ./cutter { Coordinate, Cutter }
 import ./layout { Layout, Piece }
 import ./mask { Mask }
-import ./roller { Clearance, Length, Roller }
+import ./roller { Clearance, LaneLimit, Length, Roller }
 import ./shape { Orientation, Shape }
 import ./stamp { Side, Stamp }
 
@@ -90,6 +90,21 @@ pub fn bar_roller(places: [Int]) -> Layout {
   layout
 }
 
+// Returns a roller with room for six boxes in a row, in two lanes, and a Plain at each x. Its other
+// shape is Iced.
+pub fn box_roller(places: [Int], lane_limit: LaneLimit = 0) -> Layout {
+  roller = Roller { width: 148, circumference: 24, gap: 4, strand: 4, lanes: 2, lane_limit }
+  var layout = Layout.new(roller, named("Plain", block(20, 20)))
+  {
+    layout.add_shape(named("Iced", block(20, 20)))
+    for x in places { layout.add_piece(Piece { shape: 0, x, y: 12 }) }
+  } catch e {
+    panic("{e.message}")
+  }
+
+  layout
+}
+
 // Returns a roller with an Ell and a mirrored one on it. Its other shape is a Dot.
 pub fn ell_roller() -> Layout {
   ell = Stamp.of_squares(30, 30, (x, y) => x < 10 or y >= 20) else panic("it has two arms")
@@ -167,6 +182,30 @@ pub fn scattered(seed: u64) -> Layout {
     }
 
     layout.add_piece(piece) catch :too_wide {}
+  }
+
+  layout
+}
+
+// Makes a scattered layout that may have a lane limit. Its last shape is up to 1 cm², so that a few
+// pieces reach the limit.
+pub fn assorted(seed: u64) -> Layout {
+  var layout = scattered(seed), rng = random.new(~seed)
+  roller = Roller {
+    ..layout.roller,
+    lanes: 1 + rng.below(3),
+    lane_limit: [0, 1, 1, 2][rng.below(4)],
+  }
+
+  {
+    layout.set_roller(roller)
+    layout.add_shape(named("Slab", block(min(roller.width, 10), [5, 9, 10][rng.below(3)])))
+    for _ in 0..rng.below(3) {
+      (x, y) = (rng.below(roller.width), rng.below(roller.circumference))
+      layout.add_piece(Piece { shape: layout.shapes.size - 1, x, y })
+    }
+  } catch e {
+    panic("{e.message}")
   }
 
   layout

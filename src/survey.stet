@@ -3,13 +3,14 @@ import ./cutter { Cutter }
 import ./dough { Dough }
 import ./layout { Layout }
 import ./mask
-import ./production { Production }
+import ./production { Load, Production }
 import ./regions { Region }
 import ./roller { Length, Roller }
 import ./spacing
 
 // The ones about a piece hold its position in the layout.
 pub type Trouble =
+  | overloaded_lane(lane: Size, excess: Size)
   | overlap(Size)
   | too_close(Size)
   | near_side(Size)
@@ -37,6 +38,23 @@ spec fn breaks_spacing(roller: Roller, cutters: [Cutter], index: Int) -> Bool {
 pub spec fn can_be_made(roller: Roller, cutters: [Cutter]) -> Bool {
   dough.lifts_off_whole(mask.uncut(roller, cutters), roller.strand)
     and every index in 0..cutters.size { not breaks_spacing(roller, cutters, index) }
+}
+
+pub spec fn can_be_baked(layout: Layout) -> Bool {
+  every lane in 0..layout.roller.lanes { not production.is_over_limit(layout, lane) }
+}
+
+// The list has a problem for each of the first `count` lanes that's over the limit, in order.
+spec fn are_lane_problems(problems: [Problem], layout: Layout, count: Int) -> Bool {
+  roller = layout.roller
+  over = range_list(0, count).filter(lane => production.is_over_limit(layout, lane))
+  problems.size == over.size and every index, problem in problems {
+    problem.trouble is :overloaded_lane(lane, excess)
+      and lane == over[index]
+      and excess == production.lane_area(layout, layout.pieces, lane) - 100 * roller.lane_limit
+      and problem.x * roller.lanes <= lane * roller.width < (problem.x + 1) * roller.lanes
+      and problem.y == 0
+  }
 }
 
 spec fn problems_with(layout: Layout, cutters: [Cutter], index: Int) -> List<Problem> {
@@ -81,7 +99,8 @@ pub fn of(layout: Layout) -> Survey {
 
   // Each problem is listed once, at its place, and nothing else is.
   claim result.problems
-    == piece_problems(layout, layout.cutters(), layout.pieces.size)
+    == lane_problems(layout, result.production.lanes)
+      + piece_problems(layout, layout.cutters(), layout.pieces.size)
       + result.dough.loose_scraps.map(
         scrap => at_square(:loose_scrap(scrap.area), scrap.first, layout.roller.width)
       )
@@ -96,10 +115,11 @@ pub fn of(layout: Layout) -> Survey {
         .filter(ribbon => is_lesser(ribbon, result.dough.ribbons))
         .map(ribbon => at_square(:separate_ribbon(ribbon.area), ribbon.first, layout.roller.width))
 
-  claim result.is_sound() == can_be_made(layout.roller, layout.cutters())
+  claim result.is_sound() == (can_be_made(layout.roller, layout.cutters()) and can_be_baked(layout))
 
   // Whatever is wrong with a layout, there's a problem to go to.
-  claim result.problems.is_empty() == can_be_made(layout.roller, layout.cutters())
+  claim result.problems.is_empty()
+    == (can_be_made(layout.roller, layout.cutters()) and can_be_baked(layout))
 
   roller = layout.roller
   cutters = layout.cutters()
@@ -138,7 +158,27 @@ pub fn of(layout: Layout) -> Survey {
     problems.push(at_square(:separate_ribbon(ribbon.area), ribbon.first, roller.width))
   }
 
-  Survey { dough: found, production: production.of(layout), is_misplaced, problems }
+  made = production.of(layout)
+  problems = lane_problems(layout, made.lanes) + problems
+  Survey { dough: found, production: made, is_misplaced, problems }
+}
+
+fn lane_problems(layout: Layout, lanes: [Load]) -> List<Problem> {
+  proved require production.are_lanes_of(lanes, layout, layout.pieces)
+  claim are_lane_problems(result, layout, layout.roller.lanes)
+  claim result.is_empty() == can_be_baked(layout)
+
+  roller = layout.roller
+  var problems = List<Problem>()
+  for lane, load in lanes {
+    invariant are_lane_problems(problems, layout, lane)
+
+    excess = roller.overload(load.area) else continue
+    left_edge = lane * roller.width / roller.lanes
+    problems.push(Problem { trouble: :overloaded_lane(lane, excess), x: left_edge, y: 0 })
+  }
+
+  problems
 }
 
 fn all_but_largest(ribbons: [Region]) -> List<Region> {
@@ -160,5 +200,5 @@ fn at_square(trouble: Trouble, square: Size, width: Length) -> Problem {
 
 pub fn Survey.misplaced_count(self) -> Size { @is_misplaced.count(is_misplaced => is_misplaced) }
 
-// Returns whether the layout can be made as it is, with its scrap lifting off whole.
+// Returns whether the layout can be made and baked as it is, with its scrap lifting off whole.
 pub fn Survey.is_sound(self) -> Bool { @problems.is_empty() }

@@ -6,7 +6,7 @@ import ./layout { Piece }
 import ./mask { Mask }
 import ./production { Load }
 import ./roller { Roller }
-import ./samples { scattered }
+import ./samples { assorted, scattered }
 import ./strands
 
 type Point = (Int, Int)
@@ -121,8 +121,21 @@ fn loads(count: Size, cuts: [List<Point>], place_of: fn(Size) -> Size) -> List<L
   all
 }
 
+fn overloads(roller: Roller, lanes: [Load]) -> List<Problem> {
+  var problems = List<Problem>()
+  for lane, load in lanes {
+    excess = load.area - roller.lane_limit * 10 * 10
+    if roller.lane_limit == 0 or excess <= 0 { continue }
+    var x = 0
+    while (x + 1) * roller.lanes <= lane * roller.width { x += 1 }
+    problems.push(Problem { trouble: :overloaded_lane(lane, excess), x, y: 0 })
+  }
+
+  problems
+}
+
 test "it agrees with a plain model" (seed: u64) {
-  layout = scattered(seed)
+  layout = each(scattered(seed), assorted(seed))
   (roller, found) = (layout.roller, of(layout))
   cuts = layout.pieces.map(piece => cut_by(layout, piece))
 
@@ -136,7 +149,7 @@ test "it agrees with a plain model" (seed: u64) {
       .count(line => line * 2 * cuts[index].size <= middles * roller.lanes)
   })
 
-  var problems = spacing_problems(layout, cuts)
+  var problems = overloads(roller, found.production.lanes) + spacing_problems(layout, cuts)
   expect found.is_misplaced == List.filled_by(cuts.size, index => problems.any(problem => {
     problem.trouble is :overlap(piece) | :too_close(piece) | :near_side(piece) and piece == index
   }))
@@ -196,4 +209,10 @@ test "the sample layouts have every kind of finding" {
 
   expect surveys.any(found => found.dough.depends_on_strands)
   expect surveys.any(found => found.is_sound() and found.is_misplaced.size > 1)
+}
+
+test "the assorted layouts have overloaded lanes" {
+  surveys = List.filled_by(300, seed => of(assorted(u64(seed))))
+  troubles = surveys.flat_map(found => found.problems.map(problem => problem.trouble))
+  expect troubles.count(trouble => trouble is :overloaded_lane(_, _)) >= 10
 }

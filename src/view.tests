@@ -5,8 +5,8 @@ import ./production { Production }
 import ./report
 import ./roller { Roller }
 import ./samples {
-  Small, alone, bar_roller, block, drawn, ell_roller, named, scattered, slotted_square, workshop,
-  workshop_with,
+  Small, alone, assorted, bar_roller, block, box_roller, drawn, ell_roller, named, scattered,
+  slotted_square, workshop, workshop_with,
 }
 import ./sketch { Sketch }
 import ./starter
@@ -185,7 +185,7 @@ test "p goes to a separate ribbon, which has no mark" {
 
 test "whenever a layout isn't sound, the report lists a problem and p goes to it" (seed: u64) {
   // With no gap or strand width, nothing else is likely to hide a fault in the web.
-  var layout = scattered(seed)
+  var layout = each(scattered(seed), assorted(seed))
   if each(false, true) {
     layout.set_roller(Roller { ..layout.roller, gap: 0, strand: 0 })
   }
@@ -218,7 +218,7 @@ test "in any layout, p makes the piece that it names the one that a key acts on"
     app.visit_problem()
     expect app.desk.target() == match problem.trouble {
       :overlap(piece) | :too_close(piece) | :near_side(piece) => piece
-      :loose_scrap(_) | :thin_strand(_) | :separate_ribbon(_) => {
+      :overloaded_lane(_, _) | :loose_scrap(_) | :thin_strand(_) | :separate_ribbon(_) => {
         app.desk.layout.piece_at(problem.x, problem.y)
       }
     }
@@ -308,6 +308,14 @@ test "the roller's last field is the lane limit, and a change to it can be undon
   expect app.desk.layout.roller == Roller { ..workshop().roller, lane_limit: 40_000 }
   _ = press(edit app, "u")
   expect app.desk.layout.value == workshop()
+}
+
+test "p goes to the left edge of a lane that's over the limit" {
+  var app = App.new(box_roller([86, 110, 134]))
+  expect press(edit app, "{limit_keys(12)}p").contains("no problem")
+  screen = press(edit app, "{limit_keys(8)}p")
+  expect screen.contains("1 of 1: Lane 2 is 400 mm² over its limit, at 74, 0")
+  expect (app.desk.x, app.desk.y) == (74, 0)
 }
 
 test "a slot keeps its warning when o raises the strand width" {
