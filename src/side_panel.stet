@@ -10,6 +10,7 @@ const bar_width = 11
 
 const heading = Style { bold: true, color: :cyan }
 const muted = Style { dim: true }
+const overloaded = Style { bold: true, color: :red }
 
 type Row = List<Run>
 
@@ -24,12 +25,12 @@ fn rows(desk: Desk, height: Size) -> List<Row> {
 
   // The two lists share what's left, and either may use what the other doesn't need.
   room = height - all.size - 2
-  (mix, lanes) = (mix_rows(desk), lane_rows(desk))
-  mix_room = min(mix.size, max(room - lanes.size, room / 2))
+  mix = mix_rows(desk)
+  mix_room = min(mix.size, max(room - desk.layout.roller.lanes, room / 2))
   all.push(figure("Mix per turn", "{desk.layout.pieces.size}", heading))
   all.append(shortened(mix, mix_room))
   all.push(figure("Oven lanes", "cm²  count", heading))
-  all + shortened(lanes, room - mix_room)
+  all + lane_rows(desk, room - mix_room)
 }
 
 fn shortened(take list: List<Row>, room: Int) -> List<Row> {
@@ -86,13 +87,22 @@ fn mix_rows(desk: Desk) -> List<Row> {
   })
 }
 
-fn lane_rows(desk: Desk) -> List<Row> {
+fn lane_rows(desk: Desk, room: Int) -> List<Row> {
   lanes = desk.survey.production.lanes
   heaviest = lanes.map(load => load.area).max() else panic("there's a lane")
-  List.filled_by(lanes.size, lane => {
+  is_over = lanes.map(load => desk.layout.roller.overload(load.area) is not none)
+
+  // If some lanes have to be left out, those that are over the limit are the last to go.
+  var order = List.filled_by(lanes.size, lane => lane)
+  if lanes.size > room { order.sort_by(lane => not is_over[lane]) }
+
+  listed = order.map(lane => {
     load = lanes[lane]
+    (mark, style) = if is_over[lane] { ("▲", overloaded) } else { ("", Style {}) }
     filled = if heaviest == 0 { 0 } else { (load.area * bar_width).ceil_div(heaviest) }
-    title = "{"{lane + 1}".pad_end(3)}{"■".repeat(filled)}"
-    figure(title, "{(load.area + 50) / 100}{"{load.count}".pad_start(7)}")
+    title = "{"{lane + 1}{mark}".pad_end(3)}{"■".repeat(filled)}"
+    figure(title, "{(load.area + 50) / 100}{"{load.count}".pad_start(7)}", style)
   })
+
+  shortened(listed, room)
 }

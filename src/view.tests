@@ -318,6 +318,23 @@ test "p goes to the left edge of a lane that's over the limit" {
   expect (app.desk.x, app.desk.y) == (74, 0)
 }
 
+test "the panel marks just the lanes that are over the limit" {
+  var app = App.new(box_roller([14, 38, 86, 110, 134], 8))
+  screen = press(edit app, "")
+  expect screen.contains("1  ■■■■■■■■         8      2")
+  expect screen.contains("2▲ ■■■■■■■■■■■     12      3")
+  expect not press(edit app, limit_keys(each(0, 12))).contains("▲")
+}
+
+test "a lane that's over the limit shows in the panel, even if there's no room for every lane" {
+  var layout = box_roller([138])
+  layout.set_roller(Roller { ..layout.roller, lanes: 100, lane_limit: 3 })
+  var app = App.new(layout)
+  rows = panel_rows(press(edit app, ""))
+  expect rows[11..14] == ["Oven lanes cm² count", "94▲■■■■■■■■■■■ 4 1", "1 0 0"]
+  expect rows.has("… more in the report")
+}
+
 test "a slot keeps its warning when o raises the strand width" {
   var app = App.new(alone(slotted_square(), 3))
   before = press(edit app, "")
