@@ -1,5 +1,6 @@
 // Helps to nest pieces closely. Both helpers keep the gap and the strand width, whichever is more,
 // from other pieces and from the sides of the sheet.
+import ./batch { Batch }
 import ./cutter { Cutter }
 import ./layout { Layout, Piece }
 import ./roller { Clearance, Roller }
@@ -42,22 +43,25 @@ fn has_room(roller: Roller, cutter: Cutter, others: [Cutter]) -> Bool {
 }
 
 // Returns pieces of one shape for the space that's free. It puts each at the first place that has
-// room, and keeps the best of several ways to turn them and to go over the roller. That's a good
-// start, but it isn't always the most that could fit.
+// room, on the roller and in its lane, and keeps the best of several ways to turn them and to go
+// over the roller. That's a good start, but it isn't always the most that could fit.
 pub fn fill(layout: Layout, shape: Size) -> List<Piece> {
-  var best = List<Piece>()
+  claim batch.keeps_limit(layout, result)
+
+  start = Batch.new(layout)
+  var best = start
   for quarter_turns in 0..2 {
     upright = Pose.new(layout, shape, Orientation { quarter_turns })
     poses = [upright, Pose.new(layout, shape, upright.orientation.turned(2))]
     for count in 1..=2 {
       for is_by_rows in [true, false] {
-        pieces = pack(layout.roller, shape, poses[..count], is_by_rows)
-        if pieces.size > best.size { best = pieces }
+        nested = nest(start, shape, poses[..count], is_by_rows)
+        if nested.pieces.size > best.pieces.size { best = nested }
       }
     }
   }
 
-  best
+  best.pieces
 }
 
 // One orientation of the new shape. `has_room` says which squares its top left corner could be on.
@@ -85,11 +89,12 @@ fn Pose.new(layout: Layout, shape: Size, orientation: Orientation) -> Pose {
   Pose { orientation, stamp, has_room: free }
 }
 
-fn pack(roller: Roller, shape: Size, poses: [Pose], is_by_rows: Bool) -> List<Piece> {
+fn nest(take added: Batch, shape: Size, poses: [Pose], is_by_rows: Bool) -> Batch {
+  roller = added.layout.roller
   zones = poses.map(
     placed => poses.map(next => Zone.new(placed.stamp.value, next.stamp.value, clearance(roller)))
   )
-  var free = poses.map(pose => copy pose.has_room), pieces = List<Piece>()
+  var free = poses.map(pose => copy pose.has_room)
   (lines, places) = if is_by_rows {
     (roller.circumference, roller.width)
   } else {
@@ -99,15 +104,21 @@ fn pack(roller: Roller, shape: Size, poses: [Pose], is_by_rows: Bool) -> List<Pi
   for line in 0..lines {
     for place in 0..places {
       (left, top) = if is_by_rows { (place, line) } else { (line, place) }
-      chosen = free.find_where(squares => squares[top * roller.width + left]) else continue
-      for next, zone in zones[chosen] { zone.rule_out(roller, left, top, edit free[next]) }
-      pose = poses[chosen]
-      (x, y) = (left + pose.stamp.width / 2, roller.wrap(top + pose.stamp.height() / 2))
-      pieces.push(Piece { shape, x, y, orientation: pose.orientation })
+      while free.find_where(squares => squares[top * roller.width + left]) is some(chosen) {
+        pose = poses[chosen]
+        (x, y) = (left + pose.stamp.width / 2, roller.wrap(top + pose.stamp.height() / 2))
+        if added.try_add(Piece { shape, x, y, orientation: pose.orientation }) {
+          for next, zone in zones[chosen] { zone.rule_out(roller, left, top, edit free[next]) }
+          break
+        }
+
+        // Its lane is full, and it would be in the same lane anywhere in this column.
+        for row in 0..roller.circumference { free[chosen][row * roller.width + left] = false }
+      }
     }
   }
 
-  pieces
+  added
 }
 
 // A set of offsets. Each strip has those from `start` up to `end` to the right, in one row.

@@ -1,4 +1,7 @@
-import ./samples { Doodle, Small, block, doodle, drawn, named, scattered, workshop, workshop_with }
+import ./samples {
+  Doodle, Small, assorted, block, box_roller, doodle, drawn, named, scattered, workshop,
+  workshop_with,
+}
 import ./starter
 import ./survey
 
@@ -76,6 +79,37 @@ test "filling keeps clear of two pieces of one shape, however each is turned or 
 test "in any layout, filling keeps clear of every piece that's already there" (seed: u64) {
   layout = scattered(seed)
   for shape in 0..layout.shapes.size { expect fills_clear(layout, shape) }
+}
+
+test "filling passes over a lane that's full or overloaded, and fills the others" {
+  expect fill(box_roller([86, 110, 134], 8), 0).map(piece => piece.x) == [14, 38]
+  expect fill(box_roller([14, 38], 8), 0).map(piece => piece.x) == [74, 98]
+  expect fill(box_roller([], 3), 0).is_empty()
+}
+
+test "wedges fill every lane up to the limit" {
+  var layout = starter.new_layout()
+  lane_counts = survey.of(filled(layout, 4)).production.lanes.map(load => load.count)
+  expect lane_counts == [10, 11, 15, 6]
+  layout.set_roller(Roller { lane_limit: 90 })
+  expect survey.of(filled(layout, 4)).production.lanes.all(load => load.count == 8)
+}
+
+// Returns whether each lane that has gained a piece is within the limit.
+fn keeps_lanes(before: Layout, after: Layout) -> Bool {
+  (had, limit) = (survey.of(before).production.lanes, before.roller.lane_limit)
+  for lane, load in survey.of(after).production.lanes {
+    if limit > 0 and load != had[lane] and load.area > limit * 100 { return false }
+  }
+
+  true
+}
+
+test "in any layout, filling leaves no lane that it adds to over the limit" (seed: u64) {
+  layout = assorted(seed)
+  for shape in 0..layout.shapes.size {
+    expect keeps_lanes(layout, filled(layout, shape)) and fills_clear(layout, shape)
+  }
 }
 
 test "a zone has just the places where the two stamps clash" (

@@ -24,7 +24,7 @@ spec fn holds_centre(roller: Roller, lane: Int, cut: Stamp, left: Int) -> Bool {
   lane * (weight * roller.width) <= moment * roller.lanes < (lane + 1) * (weight * roller.width)
 }
 
-spec fn is_in_lane(layout: Layout, piece: Piece, lane: Int) -> Bool {
+pub spec fn is_in_lane(layout: Layout, piece: Piece, lane: Int) -> Bool {
   if piece.shape >= layout.shapes.size { return false }
   cut = layout.shapes[piece.shape].stamp(piece.orientation).value
   holds_centre(layout.roller, lane, cut, piece.x - cut.width / 2)
@@ -91,7 +91,7 @@ pub fn of(layout: Layout) -> Production {
 fn Load.with_biscuit(self, area: Size) -> Load { Load { count: @count + 1, area: @area + area } }
 
 // Returns the lane that holds the biscuit's centre of area. On a line, that's the one to the right.
-fn lane_of(roller: Roller, cutter: Cutter) -> Size {
+pub fn lane_of(roller: Roller, cutter: Cutter) -> Size {
   claim every lane in 0..roller.lanes {
     holds_centre(roller, lane, cutter.stamp.value, cutter.left) == (lane == result)
   }

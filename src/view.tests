@@ -316,6 +316,10 @@ test "p goes to the left edge of a lane that's over the limit" {
   screen = press(edit app, "{limit_keys(8)}p")
   expect screen.contains("1 of 1: Lane 2 is 400 mm² over its limit, at 74, 0")
   expect (app.desk.x, app.desk.y) == (74, 0)
+
+  // The other lane can still be filled.
+  _ = press(edit app, "1f")
+  expect positions(app)[3..].map(((shape, x, _)) => (shape, x)) == [(0, 14), (0, 38)]
 }
 
 test "the panel marks just the lanes that are over the limit" {
