@@ -1,4 +1,5 @@
-// What the technician designs: a roller, the shapes for it, and the pieces placed on it.
+// What the technician designs: a roller, the shapes for it, the pieces placed on it, and the pack
+// that they're sold in.
 //
 // Pieces may overlap or be too close while they're being arranged, but each is always wholly
 // between the sides of the sheet.
@@ -10,11 +11,18 @@ import ./shape { Orientation, Shape }
 // it stays in place when it's turned or redrawn.
 pub data Piece { shape: Size, x: Int, y: Int, orientation: Orientation = Orientation {} }
 
+pub const max_per_pack = 99
+
+pub type PerPack = Int where 0 <= it <= max_per_pack
+
 pub type Layout {
   pub readonly roller: Roller,
   pub readonly shapes: List<Shape>,
   pub readonly pieces: List<Piece> = [],
+  // How many of each shape go in one pack. All zeros means that there's no pack.
+  pub readonly pack: List<PerPack>,
 } where not shapes.is_empty()
+  claim @pack.size == @shapes.size
   claim every piece in @pieces { is_on_roller(@roller, @shapes, piece) }
   // A file gives each piece's shape by its name.
   claim every later in 0..@shapes.size {
@@ -48,7 +56,7 @@ pub table Refusal | message: LogLine {
 }
 
 pub fn Layout.new(roller: Roller, take first_shape: Shape) -> Layout {
-  Layout { roller, shapes: [first_shape] }
+  Layout { roller, shapes: [first_shape], pack: [0] }
 }
 
 pub fn Layout.cutter(self, piece: Piece) -> Cutter {
@@ -122,6 +130,7 @@ pub fn Layout.find_shape(self, name: Str) -> Size? {
 pub fn Layout.add_shape(edit self, take shape: Shape) {
   if @find_shape(shape.name) is not none { fail Refusal.name_taken }
   @shapes.push(shape)
+  @pack.push(0)
 }
 
 // Each piece has the shape, the turns, the mirroring and the place around the roller that it had.
@@ -136,9 +145,10 @@ pub spec fn lie_as_before(pieces: [Piece], before: [Piece]) -> Bool {
 // Every piece of the old shape takes the new one.
 pub fn Layout.set_shape(edit self, index: Size, take shape: Shape) {
   claim lie_as_before(@pieces, old @pieces)
+  claim @pack == old @pack
 
   if @find_shape(shape.name) is some(other) and other != index { fail Refusal.name_taken }
-  var changed = Layout { roller: @roller, shapes: @shapes }
+  var changed = Layout { roller: @roller, shapes: @shapes, pack: @pack }
   changed.shapes[index] = shape
   for piece in @pieces { changed.add_piece(piece) }
   self = changed
@@ -150,9 +160,24 @@ pub fn Layout.check_removable(self, index: Size) {
 }
 
 pub fn Layout.remove_shape(edit self, index: Size) {
+  // The other shapes keep their numbers in the pack.
+  claim if succeeds {
+    @shapes == (old @shapes)[..index] + (old @shapes)[index + 1..]
+      and @pack == (old @pack)[..index] + (old @pack)[index + 1..]
+  }
+
   @check_removable(index)
   _ = @shapes.remove(index)
+  _ = @pack.remove(index)
   for edit piece in @pieces {
     if piece.shape > index { piece.shape -= 1 }
   }
+}
+
+pub fn Layout.has_pack(self) -> Bool { @pack.any(count => count > 0) }
+
+pub fn Layout.set_pack(edit self, take pack: List<PerPack>) {
+  require pack.size == @shapes.size
+
+  @pack = pack
 }

@@ -1,5 +1,5 @@
 import ./mask
-import ./samples { block, named, scattered, workshop, workshop_with }
+import ./samples { block, named, scattered, with_pack, workshop, workshop_with }
 import ./stamp { Stamp }
 
 test "a piece wraps around the roller, and stops at its sides" (
@@ -67,4 +67,16 @@ test "removing a shape leaves the other pieces as they were" {
   expect layout.cutters() == before
   layout.clear_pieces()
   expect layout.remove_shape(0) fails :last_shape
+}
+
+test "a shape keeps its number in the pack as shapes are redrawn, added and removed" {
+  var layout = with_pack(workshop(), [1, 2, 3])
+  layout.set_shape(2, named("Love", block(5, 5)))
+  layout.add_shape(named("Dot", block(1, 1)))
+  expect layout.pack == [1, 2, 3, 0]
+  layout.remove_shape(1)
+  expect layout.pack == [1, 3, 0] and layout.has_pack()
+  layout.remove_shape(0)
+  layout.remove_shape(0)
+  expect not layout.has_pack()
 }

@@ -2,14 +2,14 @@
 import file_changes { Snapshot }
 import io
 import json { Json }
-import ./layout { Layout, Piece }
+import ./layout { Layout, PerPack, Piece }
 import ./roller { Roller }
 import ./shape { Orientation, QuarterTurns, Shape }
 import ./stamp { Stamp }
 import ./starter
 
 data SavedLayout { roller: Roller, shapes: List<SavedShape>, pieces: List<SavedPiece> }
-data SavedShape { name: Text, picture: List<Text> }
+data SavedShape { name: Text, per_pack: PerPack = 0, picture: List<Text> }
 
 data SavedPiece {
   shape: Text,
@@ -26,9 +26,10 @@ pub data Invalid { reason: LogLine }
 pub fn encode(layout: Layout) -> Text {
   saved = SavedLayout {
     roller: layout.roller,
-    shapes: layout.shapes.map(shape => SavedShape {
-      name: shape.name,
-      picture: shape.stamp().picture(),
+    shapes: List.filled_by(layout.shapes.size, shape => SavedShape {
+      name: layout.shapes[shape].name,
+      per_pack: layout.pack[shape],
+      picture: layout.shapes[shape].stamp().picture(),
     }),
     pieces: layout.pieces.map(piece => SavedPiece {
       shape: layout.shapes[piece.shape].name,
@@ -53,6 +54,7 @@ pub fn decode(contents: [u8]) -> Layout {
     }
   }
 
+  layout.set_pack(saved.shapes.map(shape => shape.per_pack))
   for index, piece in saved.pieces { add_piece(edit layout, piece, index + 1) }
   layout
 }

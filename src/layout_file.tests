@@ -1,7 +1,7 @@
 import io
 import system { FakeDisk, FakeLog }
 import tasks
-import ./samples { block, scattered, workshop, workshop_with }
+import ./samples { assorted, block, scattered, workshop, workshop_with }
 
 with Fs, Disk, FileInfo, FileControl = FakeDisk.new(), Log = FakeLog.new()
 
@@ -18,7 +18,7 @@ test "any roller, shapes and names read back, and so do pieces after the roller 
   roller: Roller,
   name: Text,
 ) {
-  var layout = scattered(seed)
+  var layout = each(scattered(seed), assorted(seed))
   layout.add_shape(Shape.new(name, block(200, 1))) catch _ {}
   expect decode(encode(layout).bytes) == layout
   layout.set_roller(roller) catch _ {}
@@ -51,6 +51,13 @@ test "a file from before lane limits has none, and one whose limit is out of ran
   expect refusal(`"width"`, `"lane_limit":40000,"width"`) == "accepted"
   expect refusal(`"width"`, each(`"lane_limit":-1,"width"`, `"lane_limit":40001,"width"`))
     .contains("roller.lane_limit")
+}
+
+test "a file from before packs has none, and one whose pack is out of range is refused" {
+  expect decode(small.bytes).pack == [0]
+  expect refusal(`"name"`, `"per_pack":99,"name"`) == "accepted"
+  expect refusal(`"name"`, each(`"per_pack":-1,"name"`, `"per_pack":100,"name"`))
+    .contains("per_pack")
 }
 
 test "a missing file opens as a new layout, and can be saved again and again" {

@@ -1,7 +1,7 @@
 // Small shapes for the tests of several modules.
 import random
 import ./cutter { Coordinate, Cutter }
-import ./layout { Layout, Piece }
+import ./layout { Layout, PerPack, Piece }
 import ./mask { Mask }
 import ./roller { Clearance, LaneLimit, Length, Roller }
 import ./shape { Orientation, Shape }
@@ -187,8 +187,8 @@ pub fn scattered(seed: u64) -> Layout {
   layout
 }
 
-// Makes a scattered layout that may have a lane limit. Its last shape is up to 1 cm², so that a few
-// pieces reach the limit.
+// Makes a scattered layout that may have a lane limit and a pack. Its last shape is up to 1 cm², so
+// that a few pieces reach the limit.
 pub fn assorted(seed: u64) -> Layout {
   var layout = scattered(seed), rng = random.new(~seed)
   roller = Roller {
@@ -208,5 +208,11 @@ pub fn assorted(seed: u64) -> Layout {
     panic("{e.message}")
   }
 
+  layout.set_pack(List.filled_by(layout.shapes.size, _ => [0, 0, 1, 1, 2, 3][rng.below(6)]))
+  layout
+}
+
+pub fn with_pack(take layout: Layout, pack: List<PerPack>) -> Layout {
+  layout.set_pack(pack)
   layout
 }
