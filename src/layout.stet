@@ -174,8 +174,6 @@ pub fn Layout.remove_shape(edit self, index: Size) {
   }
 }
 
-pub fn Layout.has_pack(self) -> Bool { @pack.any(count => count > 0) }
-
 pub fn Layout.set_pack(edit self, take pack: List<PerPack>) {
   require pack.size == @shapes.size
 

@@ -75,8 +75,8 @@ test "a shape keeps its number in the pack as shapes are redrawn, added and remo
   layout.add_shape(named("Dot", block(1, 1)))
   expect layout.pack == [1, 2, 3, 0]
   layout.remove_shape(1)
-  expect layout.pack == [1, 3, 0] and layout.has_pack()
+  expect layout.pack == [1, 3, 0]
   layout.remove_shape(0)
   layout.remove_shape(0)
-  expect not layout.has_pack()
+  expect layout.pack == [0]
 }

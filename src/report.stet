@@ -3,6 +3,7 @@ import unicode
 import ./dough
 import ./layout { Layout }
 import ./mask { Mask }
+import ./packs { Packs }
 import ./production { Load }
 import ./roller { Clearance }
 import ./survey { Problem, Survey }
@@ -87,6 +88,8 @@ pub fn lines(layout: Layout, found: Survey) -> List<Text> {
     aligned(List.filled_by(mix.size, shape => load_row(layout.shapes[shape].name, mix[shape])))
   )
 
+  if found.packs is some(packs) { all.append(pack_lines(layout, packs, mix)) }
+
   limit = if roller.most_lane_area() is some(most) { ", limit {area(most)}" } else { "" }
   all.extend(["", "Oven lanes per turn{limit}"])
   lanes = found.production.lanes
@@ -95,6 +98,18 @@ pub fn lines(layout: Layout, found: Survey) -> List<Text> {
   all.extend(["", web_verdict(found)])
   for problem in found.problems { all.push("  {describe(layout, problem)}") }
   all
+}
+
+fn pack_lines(layout: Layout, packs: Packs, mix: [Load]) -> List<Text> {
+  var rows = List<List<Text>>()
+  for shape, per_pack in layout.pack {
+    if per_pack == 0 and mix[shape].count == 0 { continue }
+    rows.push([layout.shapes[shape].name, "{per_pack} a pack", "{packs.spare[shape]} spare"])
+  }
+
+  (whole, spare) = (packs.whole.with_commas(), packs.spare.sum().with_commas())
+  heading: List<Text> = ["", "Packs per turn: {whole}, with {spare} spare"]
+  heading + aligned(rows)
 }
 
 fn load_row(title: Str, load: Load) -> List<Text> { [title, "{load.count}", area(load.area)] }

@@ -2,7 +2,7 @@ import ./layout { Piece }
 import ./roller { Roller }
 import ./samples {
   alone, assorted, bar_roller, block, box_roller, named, scattered, slotted_square, square_without,
-  workshop, workshop_with,
+  with_pack, workshop, workshop_with,
 }
 import ./shape { Orientation }
 
@@ -138,6 +138,26 @@ test "overloaded lanes come first, from left to right, each at its left edge rou
     "  Lane 3 is 100 mm² over its limit, at 98, 0",
     "  Plain overlaps another cut, at 62, 12",
     "  Plain overlaps another cut, at 62, 12",
+  ]
+}
+
+test "the packs follow the mix, with a row for each shape that's in the pack or has pieces" {
+  layout = workshop_with([(0, 20, 20), (0, 50, 20), (0, 80, 20), (2, 50, 60)])
+  expect report_on(with_pack(layout, [2, 0, 0])).lines()[12..19] == [
+    "  Frame   1    300 mm²",
+    "",
+    "Packs per turn: 1, with 2 spare",
+    "  Square  2 a pack  1 spare",
+    "  Frame   0 a pack  1 spare",
+    "",
+    "Oven lanes per turn",
+  ]
+
+  expect report_on(with_pack(layout, [1, 12, 1])).lines()[14..18] == [
+    "Packs per turn: 0, with 4 spare",
+    "  Square   1 a pack  3 spare",
+    "  Bar     12 a pack  0 spare",
+    "  Frame    1 a pack  1 spare",
   ]
 }
 

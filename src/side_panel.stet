@@ -1,4 +1,4 @@
-// The figures beside the roller: the yield, the checks, the mix and the lanes.
+// The figures beside the roller: the yield, the checks, the mix, the packs and the lanes.
 import extra/term_ui as ui
 import extra/tui { Run, Style }
 import ./desk { Desk }
@@ -22,13 +22,15 @@ pub fn show(desk: Desk) {
 
 fn rows(desk: Desk, height: Size) -> List<Row> {
   var all = yield_rows(desk) + check_rows(desk)
+  totals = pack_rows(desk)
 
   // The two lists share what's left, and either may use what the other doesn't need.
-  room = height - all.size - 2
+  room = height - all.size - totals.size - 2
   mix = mix_rows(desk)
   mix_room = min(mix.size, max(room - desk.layout.roller.lanes, room / 2))
   all.push(figure("Mix per turn", "{desk.layout.pieces.size}", heading))
   all.append(shortened(mix, mix_room))
+  all.append(totals)
   all.push(figure("Oven lanes", "cm²  count", heading))
   all + lane_rows(desk, room - mix_room)
 }
@@ -85,6 +87,14 @@ fn mix_rows(desk: Desk) -> List<Row> {
     [swatch]
       + figure(title, "{share}{"{count}".pad_start(7)}", Style { bold: is_chosen }, width - 1)
   })
+}
+
+fn pack_rows(desk: Desk) -> List<Row> {
+  packs = desk.survey.packs else return []
+  [
+    figure("Packs per turn", "{packs.whole}", heading),
+    figure("Spare pieces", "{packs.spare.sum()}"),
+  ]
 }
 
 fn lane_rows(desk: Desk, room: Int) -> List<Row> {

@@ -3,6 +3,7 @@ import ./cutter { Cutter }
 import ./dough { Dough }
 import ./layout { Layout }
 import ./mask
+import ./packs { Packs }
 import ./production { Load, Production }
 import ./regions { Region }
 import ./roller { Length, Roller }
@@ -24,6 +25,7 @@ pub data Problem { trouble: Trouble, x: Int, y: Int }
 pub data Survey {
   dough: Dough,
   production: Production,
+  packs: Packs?,
   is_misplaced: List<Bool>,
   problems: List<Problem>,
 }
@@ -92,6 +94,7 @@ pub fn of(layout: Layout) -> Survey {
     layout.roller.strand,
   )
   claim result.production == production.of(layout)
+  claim result.packs == packs.of(layout)
   claim result.is_misplaced.size == layout.pieces.size
   claim every index, is_misplaced in result.is_misplaced {
     is_misplaced == breaks_spacing(layout.roller, layout.cutters(), index)
@@ -160,7 +163,7 @@ pub fn of(layout: Layout) -> Survey {
 
   made = production.of(layout)
   problems = lane_problems(layout, made.lanes) + problems
-  Survey { dough: found, production: made, is_misplaced, problems }
+  Survey { dough: found, production: made, packs: packs.of(layout), is_misplaced, problems }
 }
 
 fn lane_problems(layout: Layout, lanes: [Load]) -> List<Problem> {

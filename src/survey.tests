@@ -134,6 +134,23 @@ fn overloads(roller: Roller, lanes: [Load]) -> List<Problem> {
   problems
 }
 
+// Boxes the pieces up a pack at a time, until something runs out.
+fn boxed_up(layout: Layout) -> Packs? {
+  if layout.pack.sum() == 0 { return none }
+  var left = layout.pieces.map(piece => piece.shape), whole = 0
+  loop {
+    spare: List<Size> =
+      List.filled_by(layout.shapes.size, shape => left.count(each => each == shape))
+    for shape, per_pack in layout.pack {
+      for _ in 0..per_pack {
+        _ = left.remove(left.find(shape) else return Packs { whole, spare })
+      }
+    }
+
+    whole += 1
+  }
+}
+
 test "it agrees with a plain model" (seed: u64) {
   layout = each(scattered(seed), assorted(seed))
   (roller, found) = (layout.roller, of(layout))
@@ -148,6 +165,8 @@ test "it agrees with a plain model" (seed: u64) {
       .filled_by(roller.lanes - 1, lane => (lane + 1) * roller.width)
       .count(line => line * 2 * cuts[index].size <= middles * roller.lanes)
   })
+
+  expect found.packs == boxed_up(layout)
 
   var problems = overloads(roller, found.production.lanes) + spacing_problems(layout, cuts)
   expect found.is_misplaced == List.filled_by(cuts.size, index => problems.any(problem => {
@@ -211,8 +230,11 @@ test "the sample layouts have every kind of finding" {
   expect surveys.any(found => found.is_sound() and found.is_misplaced.size > 1)
 }
 
-test "the assorted layouts have overloaded lanes" {
+test "the assorted layouts have overloaded lanes, and whole packs with spares" {
   surveys = List.filled_by(300, seed => of(assorted(u64(seed))))
   troubles = surveys.flat_map(found => found.problems.map(problem => problem.trouble))
   expect troubles.count(trouble => trouble is :overloaded_lane(_, _)) >= 10
+  expect surveys.count(
+    found => found.packs is some(made) and made.whole > 0 and made.spare.sum() > 0
+  ) >= 10
 }

@@ -6,7 +6,7 @@ import ./report
 import ./roller { Roller }
 import ./samples {
   Small, alone, assorted, bar_roller, block, box_roller, drawn, ell_roller, named, scattered,
-  slotted_square, workshop, workshop_with,
+  slotted_square, with_pack, workshop, workshop_with,
 }
 import ./sketch { Sketch }
 import ./starter
@@ -102,6 +102,14 @@ test "the panel's verdict is green exactly when the scrap lifts off whole, or th
   [run] = frame.runs()[4].filter(run => run.text == verdict) else panic("it isn't shown")
   is_good = verdict is "Web lifts off whole" | "No scrap is left"
   expect run.style.color == if is_good { :green } else { :red }
+}
+
+test "with a pack, the panel has the packs and the spares, and still has room for four lanes" {
+  var app = App.new(with_pack(starter.new_layout(), [5, 0, 0, 0, 0, 0]))
+  rows = panel_rows(press(edit app, "f"))
+  expect rows[14..18]
+    == ["█ 6 Ring 0", "Packs per turn 7", "Spare pieces 1", "Oven lanes cm² count"]
+  expect rows[21].starts_with("4 ■")
 }
 
 test "a short screen says that its lists go on" {
