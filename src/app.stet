@@ -2,6 +2,7 @@
 import ./desk { Desk }
 import ./draft { Draft }
 import ./layout { Layout }
+import ./pack_form { PackForm }
 import ./report
 import ./roller_form { RollerForm }
 import ./shape
@@ -19,6 +20,7 @@ pub type Screen =
   | drawing(Drawing)
   | removing(Removal)                             // a question over the roller
   | settings(RollerForm)                          // a dialog over the roller
+  | pack(PackForm)                                // another dialog
   | page(title: Text, lines: Frozen<List<Text>>)  // text to read, such as the report
 
 pub data App {
@@ -82,6 +84,19 @@ pub fn App.apply_settings(edit self, form: RollerForm) {
     return
   }
 
+  @show_roller()
+}
+
+pub fn App.open_pack(edit self) { @screen = :pack(PackForm.of(@desk.layout.pack)) }
+
+// The dialog stays open if a number is refused.
+pub fn App.apply_pack(edit self, form: PackForm) {
+  pack = form.pack() catch bad {
+    @notice = "{@desk.layout.shapes[bad.shape].name}: use 0 to {layout.max_per_pack}."
+    return
+  }
+
+  @desk.set_pack(pack)
   @show_roller()
 }
 

@@ -1,5 +1,5 @@
 // The layout that's being worked on, with its survey, the cursor and the history of changes.
-import ./layout { Layout, Piece }
+import ./layout { Layout, PerPack, Piece }
 import ./nesting
 import ./roller { Roller }
 import ./shape { Orientation, Shape }
@@ -208,6 +208,11 @@ pub fn Desk.clear(edit self) {
 pub fn Desk.set_roller(edit self, roller: Roller) {
   @put_down()
   @change((edit layout) => layout.set_roller(roller))
+}
+
+pub fn Desk.set_pack(edit self, pack: List<PerPack>) {
+  @put_down()
+  @change((edit layout) => layout.set_pack(pack))
 }
 
 // Replaces a shape or adds a new one, and chooses it.

@@ -6,6 +6,7 @@ import ./desk { Desk }
 import ./draft_view
 import ./keys { is_typed }
 import ./layout
+import ./pack_form { PackForm }
 import ./roller_form { RollerForm }
 import ./roller_picture
 import ./side_panel
@@ -50,6 +51,10 @@ pub fn show(edit app: App) {
       roller_screen(edit app)
       settings_dialog(edit app, form)
     }
+    :pack(form) => {
+      roller_screen(edit app)
+      pack_dialog(edit app, form)
+    }
     :page(title, lines) => page_screen(edit app, title, lines.value)
   }
 }
@@ -87,6 +92,7 @@ fn screen_keys(edit app: App) {
   if is_typed('X') { app.ask_to_clear() }
   if is_typed('D') { app.ask_to_delete_shape() }
   if is_typed('o') { app.open_settings() }
+  if is_typed('P') { app.open_pack() }
   if is_typed('R') { app.open_report() }
   if is_typed('?') {
     app.screen = :page("Help", Frozen.of(help.lines().map(line => "{line}")))
@@ -113,22 +119,41 @@ fn removal_dialog(edit app: App, removal: Removal) {
 }
 
 fn settings_dialog(edit app: App, take form: RollerForm) {
-  var is_submitted = false, is_canceled = false
-  ui.dialog("settings", "Roller", width: :fixed(44), () => {
-    for field in roller_form.Field.all {
-      ui.row(gap: 1, () => {
-        ui.label(field.title, width: :fixed(19))
-        if ui.text_input(field.name, edit form.typed[Int(field)]) { is_submitted = true }
-      })
-    }
+  titles = roller_form.Field.all.map(field => "{field.title}")
+  answer = form_dialog("Roller", titles, edit form.typed, app.notice)
+  app.screen = if answer is :canceled { :roller } else { :settings(form) }
+  if answer is :submitted { app.apply_settings(form) }
+}
 
-    ui.text(app.notice, style: Style { color: :yellow })
+fn pack_dialog(edit app: App, take form: PackForm) {
+  names = app.desk.layout.shapes.map(shape => shape.name)
+  answer = form_dialog("Pack", names, edit form.typed, app.notice)
+  app.screen = if answer is :canceled { :roller } else { :pack(form) }
+  if answer is :submitted { app.apply_pack(form) }
+}
+
+type Answer = submitted | canceled
+
+// Shows a field for each of the titles. Returns none until Enter or Esc is pressed.
+fn form_dialog(heading: Str, titles: [Text], edit typed: [Text], notice: Str) -> Answer? {
+  var answer: Answer? = none
+  ui.dialog(heading, heading, width: :fixed(44), () => {
+    // The fields scroll by themselves, so that the notice stays in sight however many there are.
+    ui.scroll("fields", takes_focus: false, height: :fit, () => {
+      for index, title in titles {
+        ui.row(gap: 1, () => {
+          ui.label(title, width: :fixed(19))
+          if ui.text_input("{index}", edit typed[index]) { answer = :submitted }
+        })
+      }
+    })
+
+    ui.text(notice, style: Style { color: :yellow })
     ui.label("↑↓ field  Enter apply  Esc cancel", style: Style { dim: true })
-    is_canceled = ui.is_pressed(:escape)
+    if ui.is_pressed(:escape) { answer = :canceled }
   })
 
-  app.screen = if is_canceled { :roller } else { :settings(form) }
-  if is_submitted { app.apply_settings(form) }
+  answer
 }
 
 fn page_screen(edit app: App, title: Str, lines: [Text]) {

@@ -347,6 +347,47 @@ test "a lane that's over the limit shows in the panel, even if there's no room f
   expect rows.has("… more in the report")
 }
 
+// Returns the keys that give the first shapes these numbers in the pack.
+fn pack_keys(pack: [Int]) -> Text { "P{pack.map(count => "{erase}{count}").join(down)}\r" }
+
+// Returns the report's heading for the packs, and the rows under it.
+fn pack_report(app: App) -> List<Text> {
+  lines = report.lines(app.desk.layout.value, app.desk.survey.value)
+  start = lines.find_where(line => line.starts_with("Packs per turn")) else return []
+  count = lines[start..].find("") else panic("the lanes follow")
+  lines[start..start + count].map(line => line.words().list().join(" "))
+}
+
+test "P refuses 100, and a shape keeps its number through a deletion and a new name" {
+  var app = App.new(starter.new_layout())
+  expect press(edit app, pack_keys([0, 0, 100])).contains("Heart: use 0 to 99.")
+  expect app.screen is :pack(_)
+  expect not press(edit app, "\x1b").contains("Packs") and pack_report(app).is_empty()
+  _ = press(edit app, "{pack_keys([0, 0, 3, 1])}2Dy2en{erase}Love\r\r")
+  expect pack_report(app)
+    == ["Packs per turn: 0, with 0 spare", "Love 3 a pack 0 spare", "Star 1 a pack 0 spare"]
+}
+
+test "a change to the pack is a step of its own, even with a piece in the hand" {
+  var app = App.new(workshop())
+  _ = press(edit app, "\r{pack_keys([1, 2])}")
+  expect app.desk.layout.pack == [1, 2, 0] and app.desk.held is none
+  _ = press(edit app, "P\ru")
+  expect app.desk.layout.value == workshop_with([(0, 50, 50)])
+}
+
+test "P reaches the last of many shapes, and its refusal is in sight" {
+  var layout = workshop()
+  for number in 4..=40 { layout.add_shape(named("Shape {number}", block(1, 1))) }
+  var app = App.new(layout)
+  screen = press(edit app, "P{down.repeat(39)}{erase}100\r", (80, each(24, 12, 60)))
+  rows = screen.lines().map(line => line.words().list().join(" "))
+  expect rows.any(row => row.contains("Shape 40 100"))
+    and screen.contains("│ Shape 40: use 0 to 99.")
+  _ = press(edit app, "\x1bP{down.repeat(39)}7\r")
+  expect app.desk.layout.pack[39] == 7 and app.desk.layout.pack.sum() == 7
+}
+
 test "a slot keeps its warning when o raises the strand width" {
   var app = App.new(alone(slotted_square(), 3))
   before = press(edit app, "")
@@ -495,8 +536,8 @@ test "while X or D is asking, any key but y, n and Esc does nothing" {
   expect session.active_events().has(:key(:char('z'), :ctrl))
 }
 
-type Keystroke = Int where 0 <= it < 40
-const any_keys = "\r\r\r \t\x1bhjklHJKLwasdrmxXuUf12[]neDobpcy+-R?".char_list()
+type Keystroke = Int where 0 <= it < 41
+const any_keys = "\r\r\r \t\x1bhjklHJKLwasdrmxXuUf12[]neDobpcy+-R?P".char_list()
 
 test "after any keys, on any screen, the survey is that of the layout and the layout can be saved" (
   strokes: List<Keystroke>,
@@ -569,6 +610,7 @@ test "Esc in any dialog puts everything back as it was, whatever was typed there
   // The keys that lead up to a dialog, and the one that opens it.
   (lead, opener) = each(
     ("\rL", "o"),
+    ("\rL", "P"),
     ("\rL", "X"),
     ("\rL2", "D"),
     ("e", "n"),
