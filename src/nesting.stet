@@ -48,26 +48,40 @@ fn has_room(roller: Roller, cutter: Cutter, others: [Cutter]) -> Bool {
 pub fn fill(layout: Layout, shape: Size) -> List<Piece> {
   claim batch.keeps_limit(layout, result)
 
-  start = Batch.new(layout)
-  var best = start
+  add_pieces(Batch.new(layout), shape, none, [:by_rows, :by_columns]).pieces
+}
+
+// How to go over the roller in search of room.
+pub type Sweep = by_rows | by_columns
+
+// Adds as many pieces of the shape as it finds room for, or stops at the `quota` if there is one.
+// Of the ways that reach that, it keeps the one that leaves the most of the roller untouched.
+pub fn add_pieces(start: Batch, shape: Size, quota: Size?, sweeps: [Sweep]) -> Batch {
+  var best = Nest { added: start, lines_left: 0 }
   for quarter_turns in 0..2 {
-    upright = Pose.new(layout, shape, Orientation { quarter_turns })
-    poses = [upright, Pose.new(layout, shape, upright.orientation.turned(2))]
+    upright = Pose.new(start, shape, Orientation { quarter_turns })
+    poses = [upright, Pose.new(start, shape, upright.orientation.turned(2))]
     for count in 1..=2 {
-      for is_by_rows in [true, false] {
-        nested = nest(start, shape, poses[..count], is_by_rows)
-        if nested.pieces.size > best.pieces.size { best = nested }
+      for sweep in sweeps {
+        tried = nest(start, shape, quota, poses[..count], sweep)
+        if tried.score() > best.score() { best = tried }
       }
     }
   }
 
-  best.pieces
+  best.added
 }
+
+// If the quota was reached, `lines_left` is how many rows or columns lie beyond the last piece.
+type Nest { added: Batch, lines_left: Int }
+
+fn Nest.score(self) -> (Size, Int) { (@added.pieces.size, @lines_left) }
 
 // One orientation of the new shape. `has_room` says which squares its top left corner could be on.
 type Pose { orientation: Orientation, stamp: Frozen<Stamp>, has_room: List<Bool> }
 
-fn Pose.new(layout: Layout, shape: Size, orientation: Orientation) -> Pose {
+fn Pose.new(added: Batch, shape: Size, orientation: Orientation) -> Pose {
+  layout = added.layout.value
   (roller, room) = (layout.roller, clearance(layout.roller))
   stamp = layout.shapes[shape].stamp(orientation)
   alone = Cutter { stamp, left: 0, top: 0 }
@@ -77,7 +91,7 @@ fn Pose.new(layout: Layout, shape: Size, orientation: Orientation) -> Pose {
   })
 
   var zones = Map<(Size, Orientation), Zone>()
-  for piece in layout.pieces {
+  for piece in layout.pieces + added.pieces {
     cutter = layout.cutter(piece)
     zone = zones.get_or_insert_by(
       (piece.shape, piece.orientation),
@@ -89,12 +103,12 @@ fn Pose.new(layout: Layout, shape: Size, orientation: Orientation) -> Pose {
   Pose { orientation, stamp, has_room: free }
 }
 
-fn nest(take added: Batch, shape: Size, poses: [Pose], is_by_rows: Bool) -> Batch {
-  roller = added.layout.roller
+fn nest(start: Batch, shape: Size, quota: Size?, poses: [Pose], sweep: Sweep) -> Nest {
+  (roller, is_by_rows) = (start.layout.roller, sweep == :by_rows)
   zones = poses.map(
     placed => poses.map(next => Zone.new(placed.stamp.value, next.stamp.value, clearance(roller)))
   )
-  var free = poses.map(pose => copy pose.has_room)
+  var free = poses.map(pose => copy pose.has_room), added = copy start
   (lines, places) = if is_by_rows {
     (roller.circumference, roller.width)
   } else {
@@ -108,6 +122,11 @@ fn nest(take added: Batch, shape: Size, poses: [Pose], is_by_rows: Bool) -> Batc
         pose = poses[chosen]
         (x, y) = (left + pose.stamp.width / 2, roller.wrap(top + pose.stamp.height() / 2))
         if added.try_add(Piece { shape, x, y, orientation: pose.orientation }) {
+          if added.pieces.size - start.pieces.size == quota {
+            depth = if is_by_rows { pose.stamp.height() } else { pose.stamp.width }
+            return Nest { added, lines_left: lines - line - depth }
+          }
+
           for next, zone in zones[chosen] { zone.rule_out(roller, left, top, edit free[next]) }
           break
         }
@@ -118,7 +137,7 @@ fn nest(take added: Batch, shape: Size, poses: [Pose], is_by_rows: Bool) -> Batc
     }
   }
 
-  added
+  Nest { added, lines_left: 0 }
 }
 
 // A set of offsets. Each strip has those from `start` up to `end` to the right, in one row.
