@@ -43,3 +43,8 @@ pub fn Batch.try_add(edit self, piece: Piece) -> Bool {
   @pieces.push(piece)
   true
 }
+
+// Returns how many pieces of the shape there will be, counting those that the layout has.
+pub fn Batch.total(self, shape: Size) -> Size {
+  @layout.pieces.count(piece => piece.shape == shape) + @pieces.count(piece => piece.shape == shape)
+}
