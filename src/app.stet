@@ -44,6 +44,12 @@ pub fn App.visit_problem(edit self) {
   @notice = "{index + 1} of {problems.size}: {report.describe(@desk.layout.value, problems[index])}"
 }
 
+pub fn App.fill_packs(edit self) {
+  added = @desk.fill_packs().with_noun("piece", "pieces")
+  packs = @desk.survey.packs else panic("it was filled with packs")
+  @notice = "Added {added}, making {packs.whole.with_noun("pack", "packs")} per turn."
+}
+
 pub fn App.ask_to_clear(edit self) {
   if @desk.layout.pieces.is_empty() { fail desk.Miss.no_pieces }
   @screen = :removing(:all_pieces)

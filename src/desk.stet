@@ -1,6 +1,7 @@
 // The layout that's being worked on, with its survey, the cursor and the history of changes.
 import ./layout { Layout, PerPack, Piece }
 import ./nesting
+import ./pack_fill
 import ./roller { Roller }
 import ./shape { Orientation, Shape }
 import ./survey { Survey }
@@ -33,6 +34,8 @@ pub table Miss | message: LogLine {
   no_piece     | "There's no piece at the cursor."
   no_stop      | "There's no place for it to stop that way."
   no_room      | "There's no room for another of those."
+  no_pack      | "Set up a pack first, with P."
+  no_pack_room | "There's no room for another pack."
   no_pieces    | "There are no pieces yet."
   no_problem   | "There's no problem to go to."
   no_undo      | "There's nothing to undo."
@@ -192,6 +195,16 @@ pub fn Desk.fill(edit self) {
   pieces = nesting.fill(@layout.value, @chosen)
   if pieces.is_empty() { fail Miss.no_room }
   @change((edit layout) => for piece in pieces { layout.add_piece(piece) })
+}
+
+// Fills the free space with whole packs, and returns how many pieces that took.
+pub fn Desk.fill_packs(edit self) -> Size {
+  @put_down()
+  if @survey.packs is none { fail Miss.no_pack }
+  pieces = pack_fill.fill(@layout.value)
+  if pieces.is_empty() { fail Miss.no_pack_room }
+  @change((edit layout) => for piece in pieces { layout.add_piece(piece) })
+  pieces.size
 }
 
 pub fn Desk.remove(edit self) {

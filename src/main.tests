@@ -317,3 +317,12 @@ test "f keeps clear of a mirrored piece, so --report finds no problem" {
   Env.arguments = ["a.json", "--report"]
   expect main() == 0 and Stdout.out.ends_with("Web lifts off whole\n")
 }
+
+test "a pack and the pieces that F made of it are saved, and --report finds no problem" {
+  run_as_written()
+  down = "\x1b[B"
+  Stdin.after(500ms, "P2{down}{down}1{down}1\rFuUq")
+  expect main() == 0 and saved().pack == [2, 0, 1, 1, 0, 0] and saved().pieces.size == 32
+  Env.arguments = ["a.json", "--report"]
+  expect main() == 0 and Stdout.out.contains("Packs per turn: 8, with 0 spare")
+}

@@ -17,7 +17,7 @@ pub fn fill(layout: Layout) -> List<Piece> {
   had = packs.of(layout) else return []
   var best = Filled { added: Batch.new(layout), whole: had.whole }
   loop {
-    start = best
+    start = copy best
     for order in orders(layout) {
       for sweep in Sweep.all {
         if most_packs(start.added, best.whole, order, sweep) is some(better) { best = better }

@@ -22,8 +22,13 @@ const help = """
   Space         pick up, or put down           R      read the whole report
   r  m          turn, mirror                   u  U   undo, redo
   w a s d       slide up to the next piece     x  X   remove one, remove all
-  f             fill the free space            o      set up the roller
+  f  F          fill with a shape, with packs  o  P   set the roller, the pack
   n  e  D       new, edit, delete a shape      q      quit
+
+  P sets how many of each shape go in a pack. F adds just the pieces that make
+  more whole packs, and counts those you have. Any piece in no pack is spare.
+  The last field of o is the lane limit, or 0 for none. A lane that's over it
+  is a problem, marked ▲ in the panel, and f and F never take a lane over it.
 
   Every change is saved as you work, and a drawing is saved when you keep it.
   """
@@ -87,6 +92,7 @@ fn roller_screen(edit app: App) {
 
 fn screen_keys(edit app: App) {
   if is_typed('p') { app.visit_problem() }
+  if is_typed('F') { app.fill_packs() }
   if is_typed('n') { app.draw_new_shape() }
   if is_typed('e') { app.redraw_chosen_shape() }
   if is_typed('X') { app.ask_to_clear() }

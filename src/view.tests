@@ -388,6 +388,51 @@ test "P reaches the last of many shapes, and its refusal is in sight" {
   expect app.desk.layout.pack[39] == 7 and app.desk.layout.pack.sum() == 7
 }
 
+test "F needs a pack, and is one step of undo that leaves the pack set" {
+  var app = App.new(starter.new_layout())
+  expect press(edit app, "F").contains("Set up a pack first, with P.")
+  expect press(edit app, "{pack_keys([2, 0, 1, 1])}F").contains("Added 32 pieces, making 8 packs")
+  full = copy app.desk.layout.value
+  _ = press(edit app, "u")
+  expect positions(app).is_empty() and app.desk.layout.pack == [2, 0, 1, 1, 0, 0]
+  _ = press(edit app, "UuF")
+  expect app.desk.layout.value == full
+  screen = press(edit app, "u{limit_keys(90)}F")
+  expect screen.contains("Added 28 pieces, making 7 packs per turn.")
+}
+
+test "F completes the packs that were begun by hand, and says when there's no room for more" {
+  var app = App.new(with_pack(box_roller([14, 38, 62]), [2, 1]))
+  expect pack_report(app)[0] == "Packs per turn: 0, with 3 spare" and app.desk.survey.is_sound()
+  expect press(edit app, "F").contains("Added 3 pieces, making 2 packs per turn.")
+  expect app.desk.survey.production.mix.map(load => load.count) == [4, 2]
+  expect press(edit app, "F").contains("There's no room for another pack.")
+
+  app = App.new(with_pack(box_roller([14, 38, 62, 86]), [1, 3]))
+  expect press(edit app, "F").contains("There's no room for another pack.")
+  expect press(edit app, "{pack_keys([1, 1])}F").contains("Added 2 pieces")
+  expect pack_report(app)
+    == ["Packs per turn: 2, with 2 spare", "Plain 1 a pack 2 spare", "Iced 1 a pack 0 spare"]
+
+  app = App.new(with_pack(box_roller([14, 38, 62, 86, 110]), [5, 1]))
+  expect press(edit app, "F").contains("Added 1 piece, making 1 pack per turn.")
+}
+
+test "F puts down a held piece, whether or not it adds any, and isn't part of its carry" {
+  var app = App.new(with_pack(workshop(), each([0, 0, 0], [1, 1, 0], [99, 0, 0])))
+  _ = press(edit app, "\rLF")
+  expect app.desk.held is none and positions(app)[0] == (0, 60, 50)
+  if positions(app).size > 1 { _ = press(edit app, "u") }
+  expect positions(app) == [(0, 60, 50)]
+}
+
+test "the help explains packs and the lane limit, and fits the screen" {
+  var app = App.new(workshop())
+  screen = press(edit app, "?")
+  expect screen.contains("go in a pack") and screen.contains("lane limit")
+  expect help.lines().all(line => screen.contains(line))
+}
+
 test "a slot keeps its warning when o raises the strand width" {
   var app = App.new(alone(slotted_square(), 3))
   before = press(edit app, "")
@@ -536,15 +581,15 @@ test "while X or D is asking, any key but y, n and Esc does nothing" {
   expect session.active_events().has(:key(:char('z'), :ctrl))
 }
 
-type Keystroke = Int where 0 <= it < 41
-const any_keys = "\r\r\r \t\x1bhjklHJKLwasdrmxXuUf12[]neDobpcy+-R?P".char_list()
+type Keystroke = Int where 0 <= it < 42
+const any_keys = "\r\r\r \t\x1bhjklHJKLwasdrmxXuUf12[]neDobpcy+-R?PF".char_list()
 
 test "after any keys, on any screen, the survey is that of the layout and the layout can be saved" (
   strokes: List<Keystroke>,
   columns: u8,
   rows: u8,
 ) {
-  var start = workshop_with([(2, 20, 0)])
+  var start = with_pack(workshop_with([(2, 20, 0)]), each([0, 0, 0], [1, 0, 1]))
   start.set_roller(Roller { width: 50, circumference: 36 })
   var app = App.new(start), session = ui.Session.new((columns / 2, rows / 8))
   for stroke in strokes.first_items(30) {
