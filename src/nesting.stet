@@ -3,6 +3,7 @@
 import ./batch { Batch }
 import ./cutter { Cutter }
 import ./layout { Layout, Piece }
+import ./places { Places }
 import ./roller { Clearance, Roller }
 import ./shape { Orientation }
 import ./spacing
@@ -78,7 +79,7 @@ type Nest { added: Batch, lines_left: Int }
 fn Nest.score(self) -> (Size, Int) { (@added.pieces.size, @lines_left) }
 
 // One orientation of the new shape. `has_room` says which squares its top left corner could be on.
-type Pose { orientation: Orientation, stamp: Frozen<Stamp>, has_room: List<Bool> }
+type Pose { orientation: Orientation, stamp: Frozen<Stamp>, has_room: Places }
 
 fn Pose.new(added: Batch, shape: Size, orientation: Orientation) -> Pose {
   layout = added.layout.value
@@ -86,9 +87,8 @@ fn Pose.new(added: Batch, shape: Size, orientation: Orientation) -> Pose {
   stamp = layout.shapes[shape].stamp(orientation)
   alone = Cutter { stamp, left: 0, top: 0 }
   fits_around = not spacing.cutters_clash(alone, alone, true, roller.circumference, room)
-  var free = List.filled_by(roller.width * roller.circumference, square => {
-    fits_around and room <= square % roller.width <= roller.width - stamp.width - room
-  })
+  end = if fits_around { roller.width - stamp.width - room + 1 } else { 0 }
+  var free = Places.in_columns(roller, room, end)
 
   var zones = Map<(Size, Orientation), Zone>()
   for piece in layout.pieces + added.pieces {
@@ -109,35 +109,47 @@ fn nest(start: Batch, shape: Size, quota: Size?, poses: [Pose], sweep: Sweep) ->
     placed => poses.map(next => Zone.new(placed.stamp.value, next.stamp.value, clearance(roller)))
   )
   var free = poses.map(pose => copy pose.has_room), added = copy start
-  (lines, places) = if is_by_rows {
-    (roller.circumference, roller.width)
-  } else {
-    (roller.width, roller.circumference)
-  }
-
+  lines = if is_by_rows { roller.circumference } else { roller.width }
   for line in 0..lines {
-    for place in 0..places {
+    var from: Size = 0
+    while next_place(free, sweep, line, from) is some((place, chosen)) {
       (left, top) = if is_by_rows { (place, line) } else { (line, place) }
-      while free.find_where(squares => squares[top * roller.width + left]) is some(chosen) {
-        pose = poses[chosen]
-        (x, y) = (left + pose.stamp.width / 2, roller.wrap(top + pose.stamp.height() / 2))
-        if added.try_add(Piece { shape, x, y, orientation: pose.orientation }) {
-          if added.pieces.size - start.pieces.size == quota {
-            depth = if is_by_rows { pose.stamp.height() } else { pose.stamp.width }
-            return Nest { added, lines_left: lines - line - depth }
-          }
-
-          for next, zone in zones[chosen] { zone.rule_out(roller, left, top, edit free[next]) }
-          break
-        }
-
+      pose = poses[chosen]
+      (x, y) = (left + pose.stamp.width / 2, roller.wrap(top + pose.stamp.height() / 2))
+      if not added.try_add(Piece { shape, x, y, orientation: pose.orientation }) {
         // Its lane is full, and it would be in the same lane anywhere in this column.
-        for row in 0..roller.circumference { free[chosen][row * roller.width + left] = false }
+        free[chosen].remove_column(left)
+        continue
       }
+
+      if added.pieces.size - start.pieces.size == quota {
+        depth = if is_by_rows { pose.stamp.height() } else { pose.stamp.width }
+        return Nest { added, lines_left: lines - line - depth }
+      }
+
+      for next, zone in zones[chosen] { zone.rule_out(roller, left, top, edit free[next]) }
+      from = place + 1
     }
   }
 
   Nest { added, lines_left: 0 }
+}
+
+// Returns the next place in the line that has room for any pose, and the first pose that fits it.
+fn next_place(free: [Places], sweep: Sweep, line: Size, from: Size) -> (Size, Size)? {
+  var first: (Size, Size)? = none
+  for pose, places in free {
+    found = match sweep {
+      :by_rows => places.next_in_row(line, from)
+      :by_columns => places.next_in_column(line, from)
+    }
+
+    place = found else continue
+    if first is some((earlier, _)) and earlier <= place { continue }
+    first = (place, pose)
+  }
+
+  first
 }
 
 // A set of offsets. Each strip has those from `start` up to `end` to the right, in one row.
@@ -228,11 +240,8 @@ fn Zone.plus(self, other: Zone) -> Zone {
   Zone { strips }
 }
 
-fn Zone.rule_out(self, roller: Roller, left: Int, top: Int, edit free: [Bool]) {
+fn Zone.rule_out(self, roller: Roller, left: Int, top: Int, edit free: Places) {
   for strip in @strips {
-    row = roller.wrap(top + strip.down) * roller.width
-    for x in max(left + strip.start, 0)..min(left + strip.end, roller.width) {
-      free[row + x] = false
-    }
+    free.remove(roller.wrap(top + strip.down), left + strip.start, left + strip.end)
   }
 }
