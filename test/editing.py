@@ -4,6 +4,7 @@ import json
 import math
 import os
 import pty
+import re
 import select
 import subprocess
 import termios
@@ -81,3 +82,26 @@ for is_cut in [
     lambda x, y: x % 2 == 0 or y < -95,
 ]:
     assert fill(is_cut) >= 16
+
+
+# Sets up an empty roller with the starting shapes and the assortment, and presses F. Returns how
+# long that took, from the start of the program to its end, and the packs that the report finds.
+def fill_with_packs(width, circumference, lanes, lane_limit):
+    down, erase = "\x1b[B", "\x15"
+    roller = down.join(f"{erase}{number}" for number in [width, circumference, 3, 4, lanes, lane_limit])
+    os.remove("layout.json")
+    edit(f"o{roller}\rP2{down}{down}1{down}1\rq".encode())
+    start = time.monotonic()
+    edit(b"Fq", seconds=60)
+    seconds = time.monotonic() - start
+    command = [os.environ["PROGRAM"], "layout.json", "--report"]
+    report = subprocess.run(command, capture_output=True, encoding="utf-8", timeout=60, check=True)
+    return seconds, int(re.search(r"Packs per turn: (\d+), with 0 spare", report.stdout)[1])
+
+
+seconds, packs = fill_with_packs(1000, 800, lanes=18, lane_limit=0)
+assert packs >= 100 and seconds < 3, (packs, seconds)
+
+# On the largest roller, each of these lanes can take at least 15 biscuits, and a pack has 4.
+_, packs = fill_with_packs(2000, 2000, lanes=100, lane_limit=200)
+assert packs >= 375, packs
