@@ -3,6 +3,7 @@
 import ./batch { Batch }
 import ./cutter { Cutter }
 import ./layout { Layout, Piece }
+import ./packs { count_of }
 import ./places { Places }
 import ./roller { Clearance, Roller }
 import ./shape { Orientation }
@@ -47,7 +48,7 @@ fn has_room(roller: Roller, cutter: Cutter, others: [Cutter]) -> Bool {
 // room, on the roller and in its lane, and keeps the best of several ways to turn them and to go
 // over the roller. That's a good start, but it isn't always the most that could fit.
 pub fn fill(layout: Layout, shape: Size) -> List<Piece> {
-  claim batch.keeps_limit(layout, result)
+  claim batch.can_be_added(layout, result)
 
   add_pieces(Batch.new(layout), shape, none, [:by_rows, :by_columns]).pieces
 }
@@ -55,15 +56,36 @@ pub fn fill(layout: Layout, shape: Size) -> List<Piece> {
 // How to go over the roller in search of room.
 pub type Sweep = by_rows | by_columns
 
+pub type Quota = Int where it > 0
+
+// `after` is `before` with some more pieces of just this shape, and no more than the quota.
+pub spec fn adds_only(before: Batch, after: Batch, shape: Int, quota: Quota?) -> Bool {
+  extra = after.pieces.size - before.pieces.size
+  identical(after.layout, before.layout)
+    and 0 <= extra <= (quota else extra)
+    and every other in 0..before.layout.shapes.size {
+      count_of(after.pieces, other)
+        == count_of(before.pieces, other) + if other == shape { extra } else { 0 }
+    }
+}
+
 // Adds as many pieces of the shape as it finds room for, or stops at the `quota` if there is one.
 // Of the ways that reach that, it keeps the one that leaves the most of the roller untouched.
-pub fn add_pieces(start: Batch, shape: Size, quota: Size?, sweeps: [Sweep]) -> Batch {
+pub fn add_pieces(start: Batch, shape: Size, quota: Quota?, sweeps: [Sweep]) -> Batch {
+  claim adds_only(start, result, shape, quota)
+
   var best = Nest { added: start, lines_left: 0 }
   for quarter_turns in 0..2 {
+    invariant adds_only(start, best.added, shape, quota)
+
     upright = Pose.new(start, shape, Orientation { quarter_turns })
     poses = [upright, Pose.new(start, shape, upright.orientation.turned(2))]
-    for count in 1..=2 {
+    for count in [1, 2] {
+      invariant adds_only(start, best.added, shape, quota)
+
       for sweep in sweeps {
+        invariant adds_only(start, best.added, shape, quota)
+
         tried = nest(start, shape, quota, poses[..count], sweep)
         if tried.score() > best.score() { best = tried }
       }
@@ -103,7 +125,9 @@ fn Pose.new(added: Batch, shape: Size, orientation: Orientation) -> Pose {
   Pose { orientation, stamp, has_room: free }
 }
 
-fn nest(start: Batch, shape: Size, quota: Size?, poses: [Pose], sweep: Sweep) -> Nest {
+fn nest(start: Batch, shape: Size, quota: Quota?, poses: [Pose], sweep: Sweep) -> Nest {
+  claim adds_only(start, result.added, shape, quota)
+
   (roller, is_by_rows) = (start.layout.roller, sweep == :by_rows)
   zones = poses.map(
     placed => poses.map(next => Zone.new(placed.stamp.value, next.stamp.value, clearance(roller)))
@@ -111,8 +135,14 @@ fn nest(start: Batch, shape: Size, quota: Size?, poses: [Pose], sweep: Sweep) ->
   var free = poses.map(pose => copy pose.has_room), added = copy start
   lines = if is_by_rows { roller.circumference } else { roller.width }
   for line in 0..lines {
+    invariant adds_only(start, added, shape, quota)
+      and added.pieces.size - start.pieces.size != quota
+
     var from: Size = 0
     while next_place(free, sweep, line, from) is some((place, chosen)) {
+      invariant adds_only(start, added, shape, quota)
+        and added.pieces.size - start.pieces.size != quota
+
       (left, top) = if is_by_rows { (place, line) } else { (line, place) }
       pose = poses[chosen]
       (x, y) = (left + pose.stamp.width / 2, roller.wrap(top + pose.stamp.height() / 2))

@@ -14,13 +14,24 @@ pub spec fn complete(layout: Layout, added: [Piece], count: Int) -> Bool {
 // Returns the pieces that raise the number of packs as far as it finds room for. It goes on from
 // its best answer until that gains nothing, so a second fill never finds more.
 pub fn fill(layout: Layout) -> List<Piece> {
+  claim batch.can_be_added(layout, result)
+  claim result.is_empty() or any count: Size {
+    complete(layout, result, count) and not packs.make_up(layout.pieces, layout.pack, count)
+  }
+
   had = packs.of(layout) else return []
   var best = Filled { added: Batch.new(layout), whole: had.whole }
   loop {
+    invariant is_filled(best, layout) and best.whole >= had.whole
+
     start = copy best
     for order in orders(layout) {
+      invariant is_filled(best, layout) and best.whole >= start.whole
+
       for sweep in Sweep.all {
-        if most_packs(start.added, best.whole, order, sweep) is some(better) { best = better }
+        invariant is_filled(best, layout) and best.whole >= start.whole
+
+        if most_packs(start, best.whole, order, sweep) is some(better) { best = better }
       }
     }
 
@@ -31,9 +42,20 @@ pub fn fill(layout: Layout) -> List<Piece> {
 // With the added pieces, the layout has `whole` packs.
 type Filled { added: Batch, whole: Size }
 
+spec fn is_filled(filled: Filled, layout: Layout) -> Bool {
+  identical(filled.added.layout.value, layout)
+    and complete(layout, filled.added.pieces, filled.whole)
+}
+
+spec fn has_every_shape(order: [Size], layout: Layout) -> Bool {
+  every shape, per_pack in layout.pack { per_pack == 0 or order.has(shape) }
+}
+
 // Returns the orders in which to try the shapes. Large or long ones are the hardest to find room
 // for, and the others can go in the spaces that they leave.
 fn orders(layout: Layout) -> List<List<Size>> {
+  claim every order in result { has_every_shape(order, layout) }
+
   shapes: List<Size> =
     List.filled_by(layout.shapes.size, shape => Size(shape)).filter(shape => layout.pack[shape] > 0)
   stamps = layout.shapes.map(shape => shape.stamp())
@@ -44,10 +66,16 @@ fn orders(layout: Layout) -> List<List<Size>> {
 
 // Returns the most packs that it finds room for, if that's more than `to_beat`. It tries one more
 // first, since that usually settles it, and then halves the range.
-fn most_packs(start: Batch, to_beat: Size, order: [Size], sweep: Sweep) -> Filled? {
+fn most_packs(start: Filled, to_beat: Size, order: [Size], sweep: Sweep) -> Filled? {
+  spec layout = start.added.layout.value
+  proved require is_filled(start, layout), has_every_shape(order, layout), start.whole <= to_beat
+  claim if result is some(found) { is_filled(found, layout) and found.whole > to_beat }
+
   var best = try top_up(start, to_beat + 1, order, sweep)
-  var too_many = ceiling(start, order) + 1
+  var too_many = ceiling(start.added, order) + 1
   while best.whole + 1 < too_many {
+    invariant is_filled(best, layout) and best.whole > to_beat
+
     goal = (best.whole + too_many) / 2
     if top_up(start, goal, order, sweep) is some(better) { best = better } else { too_many = goal }
   }
@@ -68,13 +96,21 @@ fn ceiling(start: Batch, shapes: [Size]) -> Size {
 
 // Adds what's lacking for `goal` packs, a shape at a time. Returns none if it finds no room for a
 // piece.
-fn top_up(start: Batch, goal: Size, order: [Size], sweep: Sweep) -> Filled? {
-  var added = copy start
-  for shape in order {
+fn top_up(start: Filled, goal: Size, order: [Size], sweep: Sweep) -> Filled? {
+  spec layout = start.added.layout.value
+  proved require is_filled(start, layout), has_every_shape(order, layout), start.whole <= goal
+  claim if result is some(found) { is_filled(found, layout) and found.whole == goal }
+
+  var added = copy start.added
+  for index, shape in order {
+    invariant is_under_way(added, layout, goal, order[..index])
+
     wanted = goal * added.layout.pack[shape]
 
     // One go turns its pieces only two ways, so another may find room for the rest.
     while added.total(shape) < wanted {
+      invariant is_under_way(added, layout, goal, order[..index])
+
       more = nesting.add_pieces(added, shape, wanted - added.total(shape), [sweep])
       if more.pieces.size == added.pieces.size { return none }
       added = more
@@ -82,4 +118,13 @@ fn top_up(start: Batch, goal: Size, order: [Size], sweep: Sweep) -> Filled? {
   }
 
   Filled { added, whole: goal }
+}
+
+// No shape has been given more than it lacks for `goal` packs, and those that are `done` lack none.
+spec fn is_under_way(added: Batch, layout: Layout, goal: Int, done: [Size]) -> Bool {
+  identical(added.layout.value, layout) and every shape, per_pack in layout.pack {
+    lacking = max(goal * per_pack - count_of(layout.pieces, shape), 0)
+    count_of(added.pieces, shape) <= lacking
+      and if done.has(shape) { count_of(added.pieces, shape) == lacking }
+  }
 }

@@ -33,18 +33,35 @@ pub fn of(layout: Layout) -> Packs? {
   }
 
   var counts = List.filled(layout.shapes.size, Size(0))
-  for piece in layout.pieces { counts[piece.shape] += 1 }
+  for index, piece in layout.pieces {
+    invariant counts.size == layout.shapes.size and counts.sum() == index
+    invariant every shape, count in counts { count == count_of(layout.pieces[..index], shape) }
+
+    counts[piece.shape] += 1
+  }
 
   var fewest: Size? = none
   for shape, per_pack in layout.pack {
+    invariant (fewest is none) == every done in 0..shape { layout.pack[done] == 0 }
+    invariant if fewest is some(count) {
+      (every done in 0..shape { count * layout.pack[done] <= counts[done] })
+        and any done in 0..shape { (count + 1) * layout.pack[done] > counts[done] }
+    }
+
     if per_pack == 0 { continue }
     enough_for = counts[shape] / per_pack
     fewest = min(fewest else enough_for, enough_for)
   }
 
   whole = try fewest
-  Packs {
-    whole,
-    spare: List.filled_by(counts.size, shape => counts[shape] - whole * layout.pack[shape]),
+  var spare = List<Size>()
+  for shape, count in counts {
+    invariant spare.size == shape
+    invariant every done, left in spare { whole * layout.pack[done] + left == counts[done] }
+    invariant whole * layout.pack[..shape].sum() + spare.sum() == counts[..shape].sum()
+
+    spare.push(count - whole * layout.pack[shape])
   }
+
+  Packs { whole, spare }
 }
