@@ -1,7 +1,10 @@
 // The layout that's being worked on, with its survey, the cursor and the history of changes.
+import ./batch
 import ./layout { Layout, PerPack, Piece }
 import ./nesting
 import ./pack_fill
+import ./packs
+import ./production
 import ./roller { Roller }
 import ./shape { Orientation, Shape }
 import ./survey { Survey }
@@ -191,20 +194,56 @@ pub fn Desk.slide(edit self, right: Int, down: Int) {
 
 // Fills the free space with the chosen shape.
 pub fn Desk.fill(edit self) {
+  claim is_filled_safely(old @layout.value, @layout.value)
+
   @put_down()
   pieces = nesting.fill(@layout.value, @chosen)
   if pieces.is_empty() { fail Miss.no_room }
-  @change((edit layout) => for piece in pieces { layout.add_piece(piece) })
+  @add_pieces(pieces)
 }
 
 // Fills the free space with whole packs, and returns how many pieces that took.
 pub fn Desk.fill_packs(edit self) -> Size {
+  claim is_filled_safely(old @layout.value, @layout.value)
+  claim if fails { identical(@layout, old @layout) }
+
+  // It makes more packs, and a shape that it adds to has no spare.
+  spec kept = (old @layout).pieces.size
+  claim if succeeds {
+    @layout.pieces.size == kept + result
+      and packs.of(old @layout.value) is some(had)
+      and packs.of(@layout.value) is some(made)
+      and made.whole > had.whole
+      and every piece in @layout.pieces[kept..] { made.spare[piece.shape] == 0 }
+  }
+
   @put_down()
   if @survey.packs is none { fail Miss.no_pack }
   pieces = pack_fill.fill(@layout.value)
   if pieces.is_empty() { fail Miss.no_pack_room }
-  @change((edit layout) => for piece in pieces { layout.add_piece(piece) })
+  spec before = @layout.value
+  @add_pieces(pieces)
+  proof pack_fill.leaves_no_spare(before, @layout.value, pieces)
   pieces.size
+}
+
+// The pieces that were there are as they were, and a lane that's over the limit has gained nothing.
+spec fn is_filled_safely(before: Layout, after: Layout) -> Bool {
+  if after.pieces.size < before.pieces.size { return false }
+  added = after.pieces[before.pieces.size..]
+  layout.has_gained(before, after, added) and every lane in 0..after.roller.lanes {
+    if production.is_over_limit(after, lane) {
+      not added.any(piece => production.is_in_lane(after, piece, lane))
+    }
+  }
+}
+
+fn Desk.add_pieces(edit self, pieces: [Piece]) {
+  proved require batch.can_be_added(@layout.value, pieces), not pieces.is_empty()
+  claim layout.has_gained(old @layout.value, @layout.value, pieces)
+  claim is_filled_safely(old @layout.value, @layout.value)
+
+  @change((edit layout) => layout.add_pieces(pieces))
 }
 
 pub fn Desk.remove(edit self) {

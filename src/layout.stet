@@ -92,6 +92,21 @@ pub fn Layout.fitted(self, piece: Piece) -> Piece {
 
 pub fn Layout.add_piece(edit self, piece: Piece) { @pieces.push(@fitted(piece)) }
 
+// `after` is `before` with the added pieces at the end, and nothing else has changed.
+pub spec fn has_gained(before: Layout, after: Layout, added: [Piece]) -> Bool {
+  after.pieces == before.pieces + added
+    and after.roller == before.roller
+    and identical(after.shapes, before.shapes)
+    and after.pack == before.pack
+}
+
+pub fn Layout.add_pieces(edit self, added: [Piece]) {
+  proved require every piece in added { is_on_roller(@roller, @shapes, piece) }
+  claim has_gained(old self, self, added)
+
+  @pieces.extend(added)
+}
+
 pub fn Layout.set_piece(edit self, index: Size, piece: Piece) { @pieces[index] = @fitted(piece) }
 
 pub fn Layout.remove_piece(edit self, index: Size) { _ = @pieces.remove(index) }

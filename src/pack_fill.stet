@@ -39,6 +39,15 @@ pub fn fill(layout: Layout) -> List<Piece> {
   }
 }
 
+// If the added pieces just complete some packs, then a shape that was added has no spare.
+pub proof fn leaves_no_spare(before: Layout, after: Layout, added: [Piece]) {
+  require layout.has_gained(before, after, added)
+  require any count: Size { complete(before, added, count) }
+  claim if packs.of(after) is some(made) {
+    every shape, spare in made.spare { count_of(added, shape) == 0 or spare == 0 }
+  }
+}
+
 // With the added pieces, the layout has `whole` packs.
 type Filled { added: Batch, whole: Size }
 
