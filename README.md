@@ -3,6 +3,7 @@ A full-screen terminal program for laying out biscuit shapes on a cutting roller
 shapes and nest them on the unrolled surface, where anything that leaves the top comes back at the
 bottom. After each key it marks pieces that are too close, scraps that would stay behind and strands
 that are likely to tear, and shows the yield, the mix per turn and the load on each oven lane.
+It can fill the roller with whole assorted packs, within a limit on each lane's load.
 
 ```text
  Roller 300 × 240 mm   gap 3 mm   strand 4 mm
@@ -48,6 +49,7 @@ least 80 by 24 characters, and a larger window shows more detail.
 | `×`, red | Scrap that's cut off from the web, and would stay behind |
 | `!`, yellow | A strand that's narrower than the strand width |
 | `?`, brown | Web that would stay behind if the strands tore |
+| `▲`, red | In the panel, a lane that's over the lane limit |
 | `·` | A piece that's too thin to draw at this zoom |
 | `+`, cyan | The cursor. On a `×` or a `!`, it colors and underlines that mark and doesn't hide it |
 
@@ -58,9 +60,10 @@ least 80 by 24 characters, and a larger window shows more detail.
 | Enter, Space | Place a piece and hold it; pick one up or put it down |
 | `r`, `m`, `x`, `X` | Turn, mirror or remove a piece; remove them all, after a `y` |
 | `w` `a` `s` `d` | Slide a piece up to the next one |
-| `f` | Fill the free space with the chosen shape |
+| `f`, `F` | Fill the free space with the chosen shape, or with whole packs |
 | `n`, `e`, `D` | Draw a new shape; edit the chosen one; delete it, after a `y` |
-| `o` | Set the roller's size, gap, strand width and lanes |
+| `o` | Set the roller's size, gap, strand width, lanes and lane limit |
+| `P` | Set how many of each shape go in a pack |
 | `p`, Tab, `R` | Go to the next problem, or the next piece; read the whole report |
 | `+` `-`, `u` `U`, `?`, `q` | Zoom; undo and redo; help; quit |
 
@@ -69,6 +72,27 @@ To draw, choose a box, an oval or a polygon with `b`, `o` or `p`, and set its co
 
 If the web runs in separate ribbons, each but the largest is a problem that the report lists and `p`
 visits. Ribbons aren't cut off, so they have no mark.
+
+## Packs and the lane limit
+`P` gives each shape a number from 0 to 99, which is how many go in one pack. All zeros means no
+pack. The panel and the report then show the packs per turn, which is the most whole packs that the
+pieces make up, and how many pieces are spare. Spares aren't problems.
+
+`F` adds pieces to make as many whole packs as it can find room for. Your own pieces stay where they
+are and count toward the packs, and it never adds a spare. It keeps the same clearance as `f`, and
+may turn pieces but never mirrors them. It may not find the most that would fit, but the same layout
+always gives the same result. On a new roller, a pack of 2 Round, 1 Heart and 1 Star fits 8 times.
+`F` takes under a second for that pack on a roller of 1,000 by 800 mm, and about 15 seconds on the
+largest roller with 40 shapes in the pack, or with a quarter of a million pieces.
+
+The last field of `o` is the lane limit, from 0 to 40,000 cm², where 0 means no limit. `f` and `F`
+never add a piece that leaves its lane over it, and still fill the other lanes. You can overload a
+lane by hand. It's then marked `▲` in the panel, and is a problem that the report lists first and
+`p` visits. The verdict on the web doesn't change.
+
+The pack and the limit are saved with the layout, and `u` undoes a change to either. Older files
+open with neither, and a file with either out of range is refused. Earlier versions of the program
+refuse a file that this one has saved.
 
 ## What counts as a strand
 Web that's narrower than the strand width is a strand if it lies between two separate cuts, or
@@ -101,6 +125,16 @@ say that it never panics.
 - Each piece counts once in the mix, under its own shape, and once in the lanes, in the one that
   holds its centre of area. A shape's or a lane's area is the number of squares that its pieces cut.
 
+**Packs and filling**
+- Packs per turn is the most whole packs that the pieces make up. Every piece is in one of them or
+  is spare, and counts once.
+- `f` and `F` leave the pieces that were there as they were. After either, no lane that gained a
+  piece is over the limit.
+- If `F` adds anything, there are more packs than before, and no shape that it added has a spare.
+  That it finds room when there is some is only tested.
+- Redrawing or renaming a shape leaves the pack as it was, and deleting one leaves the other shapes
+  their numbers.
+
 **Scrap**
 - A square is product exactly when a piece cuts it. A square of scrap is classed as left behind
   exactly when no path through scrap leads from it to the same square in another turn. Each separate
@@ -125,12 +159,14 @@ say that it never panics.
   behind.
 
 **The verdict**
-- The list of problems has each of those findings once, at its place, and nothing else. Ribbons come
-  last, from left to right, and leave out just the largest, or the leftmost of those that tie.
+- The list of problems starts with each lane that's over the limit, from left to right, with its
+  excess and its left edge. It then has each flagged piece, scrap left behind, strand and ribbon, at
+  its place, and nothing else. No finding is listed twice. Ribbons come last, from left to right,
+  and leave out just the largest, or the leftmost of those that tie.
 - There's a problem in the list, and `p` has one to go to, exactly when the layout isn't sound.
-- A layout is called sound, and `--report` exits with 0, exactly when no piece breaks the spacing, no
-  scrap stays behind, there's no strand, and the web isn't in separate ribbons. That's of the layout
-  as it was read from the file.
+- A layout is called sound, and `--report` exits with 0, exactly when no lane is over the limit, no
+  piece breaks the spacing, no scrap stays behind, there's no strand, and the web isn't in separate
+  ribbons. That's of the layout as it was read from the file.
 - The verdict is "Web lifts off whole" exactly when there's a web and the last three of those hold.
   The other verdicts are only given when they're so.
 
@@ -155,8 +191,11 @@ say that it never panics.
 - That `X` and `D` ask, what the keys do meanwhile, and that no other key but undo and redo takes
   away a shape or more than one piece
 - That Esc in a dialog changes nothing, and that Esc asks before it discards what was drawn
-- Drawing, sliding, filling and undo. That a shape has the squares of its drawing, or of its picture
-  in the file, and is one biscuit
+- Drawing, sliding and undo. That a shape has the squares of its drawing, or of its picture in the
+  file, and is one biscuit
+- That filling keeps its clearance, how much it finds room for and how fast, that `F` mirrors
+  nothing, and that a second `F` finds no more
+- The dialogs for the roller and the pack, and the panel's mark on a lane that's over the limit
 - That the layout on the screen is saved in time, or else printed, and that a change to the file by
   something else is noticed
 - That a saved layout reads back as it was, and what a power cut or a failing disk leaves

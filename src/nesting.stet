@@ -1,4 +1,4 @@
-// Helps to nest pieces closely. Both helpers keep the gap and the strand width, whichever is more,
+// Helps to nest pieces closely. Sliding and filling keep the gap and the strand width, whichever is more,
 // from other pieces and from the sides of the sheet.
 import ./batch { Batch }
 import ./cutter { Cutter }

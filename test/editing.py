@@ -102,6 +102,6 @@ def fill_with_packs(width, circumference, lanes, lane_limit):
 seconds, packs = fill_with_packs(1000, 800, lanes=18, lane_limit=0)
 assert packs >= 100 and seconds < 3, (packs, seconds)
 
-# On the largest roller, each of these lanes can take at least 15 biscuits, and a pack has 4.
+# On the largest roller, this limit lets a lane take 15 or more biscuits, and a pack has 4.
 _, packs = fill_with_packs(2000, 2000, lanes=100, lane_limit=200)
 assert packs >= 375, packs
