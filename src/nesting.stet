@@ -1,5 +1,5 @@
-// Helps to nest pieces closely. Sliding and filling keep the gap and the strand width, whichever is more,
-// from other pieces and from the sides of the sheet.
+// Helps to nest pieces closely. Sliding and filling keep the gap and the strand width, whichever is
+// more, from other pieces and from the sides of the sheet.
 import ./batch { Batch }
 import ./cutter { Cutter }
 import ./layout { Layout, Piece }

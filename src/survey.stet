@@ -129,11 +129,16 @@ pub fn of(layout: Layout) -> Survey {
   is_crowded = spacing.find_crowded(cutters, roller.circumference, roller.gap)
   is_overlapped = spacing.find_crowded(cutters, roller.circumference, 0)
 
-  var problems = List<Problem>(), is_misplaced = List<Bool>()
+  made = production.of(layout)
+  overloads = lane_problems(layout, made.lanes)
+
+  var problems = copy overloads, is_misplaced = List<Bool>()
   for index, piece in layout.pieces {
-    invariant problems == piece_problems(layout, cutters, index) and is_misplaced.size == index
+    invariant problems == overloads + piece_problems(layout, cutters, index)
+      and is_misplaced.size == index
     invariant problems.is_empty()
-      == every done in 0..index { not breaks_spacing(roller, cutters, done) }
+      == (overloads.is_empty()
+        and every done in 0..index { not breaks_spacing(roller, cutters, done) })
 
     proof spacing.overlapping_is_crowded(cutters, index, roller.circumference, roller.gap)
     is_near_side = cutters[index].margin(roller) < roller.gap
@@ -161,8 +166,6 @@ pub fn of(layout: Layout) -> Survey {
     problems.push(at_square(:separate_ribbon(ribbon.area), ribbon.first, roller.width))
   }
 
-  made = production.of(layout)
-  problems = lane_problems(layout, made.lanes) + problems
   Survey { dough: found, production: made, packs: packs.of(layout), is_misplaced, problems }
 }
 
