@@ -76,16 +76,10 @@ pub fn add_pieces(start: Batch, shape: Size, quota: Quota?, sweeps: [Sweep]) -> 
 
   var best = Nest { added: start, lines_left: 0 }
   for quarter_turns in 0..2 {
-    invariant adds_only(start, best.added, shape, quota)
-
     upright = Pose.new(start, shape, Orientation { quarter_turns })
     poses = [upright, Pose.new(start, shape, upright.orientation.turned(2))]
     for count in [1, 2] {
-      invariant adds_only(start, best.added, shape, quota)
-
       for sweep in sweeps {
-        invariant adds_only(start, best.added, shape, quota)
-
         tried = nest(start, shape, quota, poses[..count], sweep)
         if tried.score() > best.score() { best = tried }
       }
@@ -140,9 +134,6 @@ fn nest(start: Batch, shape: Size, quota: Quota?, poses: [Pose], sweep: Sweep) -
 
     var from: Size = 0
     while next_place(free, sweep, line, from) is some((place, chosen)) {
-      invariant adds_only(start, added, shape, quota)
-        and added.pieces.size - start.pieces.size != quota
-
       (left, top) = if is_by_rows { (place, line) } else { (line, place) }
       pose = poses[chosen]
       (x, y) = (left + pose.stamp.width / 2, roller.wrap(top + pose.stamp.height() / 2))

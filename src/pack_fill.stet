@@ -26,11 +26,7 @@ pub fn fill(layout: Layout) -> List<Piece> {
 
     start = copy best
     for order in orders(layout) {
-      invariant is_filled(best, layout) and best.whole >= start.whole
-
       for sweep in Sweep.all {
-        invariant is_filled(best, layout) and best.whole >= start.whole
-
         if most_packs(start, best.whole, order, sweep) is some(better) { best = better }
       }
     }
@@ -83,8 +79,6 @@ fn most_packs(start: Filled, to_beat: Size, order: [Size], sweep: Sweep) -> Fill
   var best = try top_up(start, to_beat + 1, order, sweep)
   var too_many = ceiling(start.added, order) + 1
   while best.whole + 1 < too_many {
-    invariant is_filled(best, layout) and best.whole > to_beat
-
     goal = (best.whole + too_many) / 2
     if top_up(start, goal, order, sweep) is some(better) { best = better } else { too_many = goal }
   }
@@ -112,6 +106,7 @@ fn top_up(start: Filled, goal: Size, order: [Size], sweep: Sweep) -> Filled? {
 
   var added = copy start.added
   for index, shape in order {
+    // The shapes so far have just what they lacked, and no other has more than it lacks.
     invariant is_under_way(added, layout, goal, order[..index])
 
     wanted = goal * added.layout.pack[shape]

@@ -46,10 +46,10 @@ pub spec fn can_be_baked(layout: Layout) -> Bool {
   every lane in 0..layout.roller.lanes { not production.is_over_limit(layout, lane) }
 }
 
-// The list has a problem for each of the first `count` lanes that's over the limit, in order.
-spec fn are_lane_problems(problems: [Problem], layout: Layout, count: Int) -> Bool {
+// The list has a problem for each lane that's over the limit, from left to right, and no other.
+spec fn are_lane_problems(problems: [Problem], layout: Layout) -> Bool {
   roller = layout.roller
-  over = range_list(0, count).filter(lane => production.is_over_limit(layout, lane))
+  over = range_list(0, roller.lanes).filter(lane => production.is_over_limit(layout, lane))
   problems.size == over.size and every index, problem in problems {
     problem.trouble is :overloaded_lane(lane, excess)
       and lane == over[index]
@@ -171,14 +171,12 @@ pub fn of(layout: Layout) -> Survey {
 
 fn lane_problems(layout: Layout, lanes: [Load]) -> List<Problem> {
   proved require production.are_lanes_of(lanes, layout, layout.pieces)
-  claim are_lane_problems(result, layout, layout.roller.lanes)
+  claim are_lane_problems(result, layout)
   claim result.is_empty() == can_be_baked(layout)
 
   roller = layout.roller
   var problems = List<Problem>()
   for lane, load in lanes {
-    invariant are_lane_problems(problems, layout, lane)
-
     excess = roller.overload(load.area) else continue
     left_edge = lane * roller.width / roller.lanes
     problems.push(Problem { trouble: :overloaded_lane(lane, excess), x: left_edge, y: 0 })
