@@ -83,7 +83,8 @@ are and count toward the packs, and it never adds a spare. It keeps the same cle
 may turn pieces but never mirrors them. It may not find the most that would fit, but the same layout
 always gives the same result. On a new roller, a pack of 2 Round, 1 Heart and 1 Star fits 8 times.
 `F` takes under a second for that pack on a roller of 1,000 by 800 mm, and about 15 seconds on the
-largest roller with 40 shapes in the pack, or with a quarter of a million pieces.
+largest roller with 40 shapes in the pack, or with a quarter of a million pieces. A 200 mm comb
+of 1 mm teeth, with no gap or strand width, takes `f` 20 seconds and `F` 3 minutes.
 
 The last field of `o` is the lane limit, from 0 to 40,000 cm², where 0 means no limit. `f` and `F`
 never add a piece that leaves its lane over it, and still fill the other lanes. You can overload a
