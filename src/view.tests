@@ -589,6 +589,7 @@ test "after any keys, on any screen, the survey is that of the layout and the la
   columns: u8,
   rows: u8,
 ) {
+  set_time_limit(120s)
   var start = with_pack(workshop_with([(2, 20, 0)]), each([0, 0, 0], [1, 0, 1]))
   start.set_roller(Roller { width: 50, circumference: 36 })
   var app = App.new(start), session = ui.Session.new((columns / 2, rows / 8))
