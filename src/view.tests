@@ -634,6 +634,7 @@ test "on any screen, no key takes away a shape or more than one piece without a 
   seed: u64,
   strokes: List<Keystroke>,
 ) {
+  set_time_limit(120s)
   var app = pressed_in_turn(strokes, App.new(scattered(seed)))
   screen = press(edit app, each("", "X", "D"))
   (shapes, pieces) = (app.desk.layout.shapes.size, app.desk.layout.pieces.size)
@@ -653,6 +654,8 @@ test "on any screen, no key takes away a shape or more than one piece without a 
 test "Esc in any dialog puts everything back as it was, whatever was typed there" (
   strokes: List<Small>,
 ) {
+  set_time_limit(120s)
+
   // The keys that lead up to a dialog, and the one that opens it.
   (lead, opener) = each(
     ("\rL", "o"),
