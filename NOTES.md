@@ -1,7 +1,9 @@
 # Notes
 
 ## Open questions
-None.
+- Should `T` ask when every piece is spare? If the pieces make no whole pack, trimming takes them
+  all, and rule 10 says that no single key does that. So there `T` asks first, as `X` does, even for
+  one piece. For it to go ahead without asking, rule 10 would need an exception.
 
 ## Rules that must always hold
 1. Spacing is checked across the wraparound exactly as it is everywhere else, even between a piece
@@ -24,6 +26,8 @@ None.
 12. `F` leaves my pieces where they are, and every piece that it adds belongs to a whole pack.
 13. Every piece is either in a pack or spare, and counts once.
 14. Filling never takes a lane over its limit, and every lane that's over it is reported.
+15. Trimming never changes the number of packs per turn.
+16. A piece that stays after trimming is where it was, and is turned and mirrored as it was.
 
 ## Other rules
 - Shapes and positions are whole squares of 1 mm. Pieces turn by quarter turns and can be mirrored.
@@ -69,13 +73,17 @@ None.
 - `F` may turn pieces but never mirrors them, and the same layout always gives the same result. If
   it can't raise the number of packs it adds nothing, and a second `F` never finds more. Like `f`,
   it puts down a held piece even when it adds nothing.
+- `T` removes as many of each shape as are spare, newest first, as one step of undo. The newest come
+  last in the file, and moving, turning or mirroring a piece doesn't make it newer. The rest keep
+  their order, and the cursor stays. With no pack or no spares, it says so and makes no step.
+- `T` puts down a held piece first, even if it then removes nothing, or asks and is told no.
 - The file is saved within a second of each change, or once the key that's then being handled is
   done, and at the end. If something else has changed or removed it, even with no change here, or it
   can't be written, it's left alone, the title bar says so, and the layout is printed at the end. It
   goes to no second file. A save that fails is tried again each second.
-- While `X` or `D` is asking, `y` does it as one step of undo, and `n` or Esc leaves everything as it
-  was, even a piece that's held. Other keys do nothing, except that Ctrl-C ends the program. With no
-  pieces, or a shape that can't be deleted, they say so and don't ask.
+- While `X`, `D` or `T` is asking, `y` does it as one step of undo, and `n` or Esc leaves everything
+  as it was, even a piece that's held. Other keys do nothing, except that Ctrl-C ends the program.
+  With no pieces, or a shape that can't be deleted, they say so and don't ask.
 - After `p` or Tab goes to a piece, keys act on that piece until the cursor moves, even if another
   is under the cursor.
 - A piece that's too thin to draw at the current zoom is shown by dots.
