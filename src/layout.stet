@@ -111,6 +111,18 @@ pub fn Layout.set_piece(edit self, index: Size, piece: Piece) { @pieces[index] =
 
 pub fn Layout.remove_piece(edit self, index: Size) { _ = @pieces.remove(index) }
 
+// `counts` says how many of each shape to remove. The newest pieces are those that come last.
+pub fn Layout.remove_newest(edit self, counts: [Size]) {
+  require counts.size == @shapes.size
+
+  var to_remove = copy counts, kept = List<Piece>()
+  for piece in reverse @pieces {
+    if to_remove[piece.shape] > 0 { to_remove[piece.shape] -= 1 } else { kept.push(piece) }
+  }
+
+  @pieces = kept.reversed()
+}
+
 pub fn Layout.clear_pieces(edit self) { @pieces.clear() }
 
 // Returns the piece that cuts this square, or else one whose bounds hold it, such as a ring around

@@ -1,5 +1,5 @@
 import ./mask
-import ./samples { block, named, scattered, with_pack, workshop, workshop_with }
+import ./samples { Small, block, named, scattered, with_pack, workshop, workshop_with }
 import ./stamp { Stamp }
 
 test "a piece wraps around the roller, and stops at its sides" (
@@ -79,4 +79,28 @@ test "a shape keeps its number in the pack as shapes are redrawn, added and remo
   layout.remove_shape(0)
   layout.remove_shape(0)
   expect layout.pack == [0]
+}
+
+test "the newest of each shape are removed, wherever they lie, and the rest keep their order" {
+  var layout = workshop_with([(0, 80, 10), (1, 50, 30), (0, 20, 10), (2, 20, 70), (0, 50, 10)])
+  layout.remove_newest([1, 1, 0])
+  expect layout == workshop_with([(0, 80, 10), (0, 20, 10), (2, 20, 70)])
+}
+
+test "in any layout, removing the newest is like removing each shape's last piece in turn" (
+  seed: u64,
+  drawn: [Small; 3],
+) {
+  var layout = scattered(seed), model = copy layout
+  counts = List.filled_by(layout.shapes.size, shape => Size(drawn[shape] / 2))
+  for shape, count in counts {
+    for _ in 0..count {
+      if model.pieces.find_last_where(piece => piece.shape == shape) is some(last) {
+        model.remove_piece(last)
+      }
+    }
+  }
+
+  layout.remove_newest(counts)
+  expect layout == model
 }
