@@ -13,7 +13,7 @@ pub type Question = name(opened_with: Text) | discard
 // `scale` is the millimetres to a column of the screen.
 pub data Drawing { draft: Draft, scale: Size = 1, question: Question? = none }
 
-pub type Removal = all_pieces | chosen_shape
+pub type Removal = all_pieces | all_as_spares | chosen_shape
 
 pub type Screen =
   | roller
@@ -50,6 +50,22 @@ pub fn App.fill_packs(edit self) {
   @notice = "Added {added}, making {packs.whole.with_noun("pack", "packs")} per turn."
 }
 
+// If every piece is spare, this asks first.
+pub fn App.trim(edit self) {
+  removed = @desk.trim() catch :all_spare {
+    @screen = :removing(:all_as_spares)
+    return
+  }
+
+  @announce_trim(removed)
+}
+
+fn App.announce_trim(edit self, count: Size) {
+  removed = count.with_noun("spare piece", "spare pieces")
+  packs = @desk.survey.packs else panic("it was trimmed to packs")
+  @notice = "Removed {removed}, leaving {packs.whole.with_noun("pack", "packs")} per turn."
+}
+
 pub fn App.ask_to_clear(edit self) {
   if @desk.layout.pieces.is_empty() { fail desk.Miss.no_pieces }
   @screen = :removing(:all_pieces)
@@ -67,6 +83,11 @@ pub fn App.ask_to_delete_shape(edit self) {
 pub fn App.remove(edit self, removal: Removal) {
   match removal {
     :all_pieces => @desk.clear()
+    :all_as_spares => {
+      count = @desk.layout.pieces.size
+      @desk.clear()
+      @announce_trim(count)
+    }
     :chosen_shape => @desk.remove_chosen_shape() catch _ { panic("it was checked before asking") }
   }
 

@@ -39,6 +39,8 @@ pub table Miss | message: LogLine {
   no_room      | "There's no room for another of those."
   no_pack      | "Set up a pack first, with P."
   no_pack_room | "There's no room for another pack."
+  no_spares    | "There are no spare pieces."
+  all_spare    | "With no whole pack, every piece is spare."
   no_pieces    | "There are no pieces yet."
   no_problem   | "There's no problem to go to."
   no_undo      | "There's nothing to undo."
@@ -244,6 +246,18 @@ fn Desk.add_pieces(edit self, pieces: [Piece]) {
   claim is_filled_safely(old @layout.value, @layout.value)
 
   @change((edit layout) => layout.add_pieces(pieces))
+}
+
+// Removes the spare pieces, and returns how many there were. It won't remove every piece, since no
+// single key may do that.
+pub fn Desk.trim(edit self) -> Size {
+  @put_down()
+  had = copy @survey.packs else fail Miss.no_pack
+  count = had.spare.sum()
+  if count == 0 { fail Miss.no_spares }
+  if had.whole == 0 { fail Miss.all_spare }
+  @change((edit layout) => layout.remove_newest(had.spare))
+  count
 }
 
 pub fn Desk.remove(edit self) {

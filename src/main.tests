@@ -6,7 +6,8 @@ import unix { FakeTerminal }
 import ./desk { Desk }
 import ./layout { Layout, Piece }
 import ./samples {
-  Small, alone, bar_roller, box_roller, ell_roller, slotted_square, workshop, workshop_with,
+  Small, alone, bar_roller, box_roller, boxes, ell_roller, iced, plain, slotted_square, workshop,
+  workshop_with,
 }
 import ./shape { Orientation }
 
@@ -325,4 +326,25 @@ test "a pack and the pieces that F made of it are saved, and --report finds no p
   expect main() == 0 and saved().pack == [2, 0, 1, 1, 0, 0] and saved().pieces.size == 32
   Env.arguments = ["a.json", "--report"]
   expect main() == 0 and Stdout.out.contains("Packs per turn: 8, with 0 spare")
+}
+
+test "the pieces that T leaves are saved in their order" {
+  run_as_written()
+  put_file(boxes([2, 1], [(plain, 86), (plain, 14), (plain, 62), (iced, 38)]))
+  Stdin.after(500ms, "T")
+  Stdin.after(1s, "q")
+  expect main() == 0 and saved() == boxes([2, 1], [(plain, 86), (plain, 14), (iced, 38)])
+  expect Stdout.out.contains("Removed 1 spare piece, leaving 1 pack per turn.")
+}
+
+test "--report finds no problem once T has taken the spares out of an overloaded lane" {
+  run_as_written()
+  put_file(boxes([1, 1], [(iced, 14), (plain, 86), (plain, 110), (plain, 134)], 8))
+  Env.arguments = ["a.json", "--report"]
+  expect main() == 3
+  Env.arguments = ["a.json"]
+  Stdin.after(500ms, "Tq")
+  expect main() == 0
+  Env.arguments = ["a.json", "--report"]
+  expect main() == 0
 }

@@ -105,6 +105,20 @@ pub fn box_roller(places: [Int], lane_limit: LaneLimit = 0) -> Layout {
   layout
 }
 
+// The box roller's shapes.
+pub const plain = 0
+pub const iced = 1
+
+// Returns the box roller with a pack, and with a piece for each shape and x, oldest first.
+pub fn boxes(pack: List<PerPack>, pieces: [(Size, Int)], lane_limit: LaneLimit = 0) -> Layout {
+  var layout = with_pack(box_roller([], lane_limit), pack)
+  for (shape, x) in pieces {
+    layout.add_piece(Piece { shape, x, y: 12 }) catch e { panic("{e.message}") }
+  }
+
+  layout
+}
+
 // Returns a roller with an Ell and a mirrored one on it. Its other shape is a Dot.
 pub fn ell_roller() -> Layout {
   ell = Stamp.of_squares(30, 30, (x, y) => x < 10 or y >= 20) else panic("it has two arms")

@@ -23,7 +23,8 @@ const help = """
   r  m          turn, mirror                   u  U   undo, redo
   w a s d       slide up to the next piece     x  X   remove one, remove all
   f  F          fill with a shape, with packs  o  P   set the roller, the pack
-  n  e  D       new, edit, delete a shape      q      quit
+  T             trim away the spare pieces     q      quit
+  n  e  D       new, edit, delete a shape
 
   P sets how many of each shape go in a pack. F adds just the pieces that make
   more whole packs, and counts those you have. Any piece in no pack is spare.
@@ -93,6 +94,7 @@ fn roller_screen(edit app: App) {
 fn screen_keys(edit app: App) {
   if is_typed('p') { app.visit_problem() }
   if is_typed('F') { app.fill_packs() }
+  if is_typed('T') { app.trim() }
   if is_typed('n') { app.draw_new_shape() }
   if is_typed('e') { app.redraw_chosen_shape() }
   if is_typed('X') { app.ask_to_clear() }
@@ -110,12 +112,15 @@ fn screen_keys(edit app: App) {
 fn removal_dialog(edit app: App, removal: Removal) {
   count = app.desk.layout.pieces.size
   question = match removal {
-    :all_pieces => if count == 1 { "Remove the 1 piece?" } else { "Remove all {count} pieces?" }
+    :all_pieces | :all_as_spares => {
+      if count == 1 { "Remove the 1 piece?" } else { "Remove all {count} pieces?" }
+    }
     :chosen_shape => "Delete the shape {app.desk.layout.shapes[app.desk.chosen].name}?"
   }
 
   // The question isn't the title, which would cut a long name short.
   ui.dialog("removal", "", () => {
+    if removal is :all_as_spares { ui.text("{desk.Miss.all_spare.message}") }
     ui.text(question, style: Style { bold: true })
     ui.label("y yes   n no")
     if is_typed('y') { app.remove(removal) }

@@ -5,8 +5,8 @@ import ./production { Production }
 import ./report
 import ./roller { Roller }
 import ./samples {
-  Small, alone, assorted, bar_roller, block, box_roller, drawn, ell_roller, named, scattered,
-  slotted_square, with_pack, workshop, workshop_with,
+  Small, alone, assorted, bar_roller, block, box_roller, boxes, drawn, ell_roller, iced, named,
+  plain, scattered, slotted_square, with_pack, workshop, workshop_with,
 }
 import ./sketch { Sketch }
 import ./starter
@@ -426,10 +426,108 @@ test "F puts down a held piece, whether or not it adds any, and isn't part of it
   expect positions(app) == [(0, 60, 50)]
 }
 
+test "T removes the newest spares as one step, and a second T makes no step" {
+  start =
+    boxes([1, 1], [(plain, 14), (plain, 38), (plain, 62), (plain, 86), (iced, 110), (iced, 134)])
+  var app = App.new(start)
+  expect press(edit app, "T").contains("Removed 2 spare pieces, leaving 2 packs per turn.")
+  expect app.desk.layout.value
+    == boxes([1, 1], [(plain, 14), (plain, 38), (iced, 110), (iced, 134)])
+  expect pack_report(app)[0] == "Packs per turn: 2, with 0 spare"
+  expect press(edit app, "T").contains("There are no spare pieces.")
+  _ = press(edit app, "u")
+  expect app.desk.layout.value == start
+}
+
+test "T removes the pieces of a shape that's outside the pack, but not the shape" {
+  var app = App.new(boxes([2, 0], [(iced, 14), (plain, 38), (plain, 62), (plain, 86), (iced, 110)]))
+  expect press(edit app, "T").contains("Removed 3 spare pieces, leaving 1 pack per turn.")
+  expect app.desk.layout.value == boxes([2, 0], [(plain, 38), (plain, 62)])
+  expect shape_names(app) == "Plain Iced"
+}
+
+test "T needs a pack" {
+  var app = App.new(box_roller([14, 38]))
+  expect press(edit app, "T").contains("Set up a pack first, with P.")
+  expect app.desk.layout.value == box_roller([14, 38])
+  expect press(edit app, "u").contains("There's nothing to undo.")
+}
+
+test "T finds no spares on an empty roller, and leaves a step there to be redone" {
+  var app = App.new(boxes([1, 1], []))
+  expect press(edit app, "\ruT").contains("There are no spare pieces.")
+  _ = press(edit app, "U")
+  expect app.desk.layout.value == boxes([1, 1], [(plain, 74)])
+}
+
+test "a piece that's carried is no newer, and T puts it down and isn't part of its carry" {
+  var app = App.new(boxes([1, 1], [(plain, 14), (plain, 38), (iced, 62)]))
+  expect press(edit app, "\t {"L".repeat(12)}").contains("134, 12 mm   holding Plain")
+  _ = press(edit app, "T")
+  expect app.desk.layout.value == boxes([1, 1], [(plain, 134), (iced, 62)])
+  expect app.desk.held is none and (app.desk.x, app.desk.y) == (134, 12)
+  _ = press(edit app, "u")
+  expect app.desk.layout.value == boxes([1, 1], [(plain, 134), (plain, 38), (iced, 62)])
+}
+
+test "a piece that's turned and mirrored is no newer, and stays so" {
+  var app = App.new(boxes([1, 1], [(plain, 14), (plain, 38), (iced, 62)]))
+  _ = press(edit app, "\trm")
+  pieces = copy app.desk.layout.pieces
+  _ = press(edit app, "T")
+  expect app.desk.layout.pieces == [pieces[0], pieces[2]] and pieces[0].orientation.is_mirrored
+}
+
+test "T puts down a held piece, whether it then removes that one or none" {
+  (pack, left) = each(([0, 0], 3), ([2, 1], 3), ([1, 1], 2))
+  var app = App.new(boxes([pack[0], pack[1]], [(plain, 14), (iced, 38)]))
+  _ = press(edit app, "\rLT")
+  expect app.desk.held is none and app.desk.layout.pieces.size == left
+  expect (app.desk.x, app.desk.y) == (84, 12)
+  expect app.desk.target() == if left == 3 { 2 } else { none }
+}
+
+test "T can clear a lane's mark" {
+  var app = App.new(boxes([1, 1], [(iced, 14), (plain, 86), (plain, 110), (plain, 134)], 8))
+  expect press(edit app, "").contains("2▲")
+  expect not press(edit app, "T").contains("▲")
+  expect app.desk.layout.value == boxes([1, 1], [(iced, 14), (plain, 86)], 8)
+}
+
+test "T trims a full roller to a new assortment" {
+  var app = App.new(starter.new_layout())
+  expect press(edit app, "{pack_keys([2, 0, 1, 1])}F").contains("making 8 packs")
+  screen = press(edit app, "{pack_keys([3, 0, 0, 1])}T")
+  expect screen.contains("Removed 12 spare pieces, leaving 5 packs per turn.")
+  expect app.desk.survey.production.mix.map(load => load.count) == [15, 0, 0, 5, 0, 0]
+}
+
+test "T asks before it removes all the pieces, and one u brings them back" {
+  start = boxes([2, 1], [(plain, 14), (plain, 38), (plain, 62)])
+  var app = App.new(start)
+  screen = press(edit app, "T")
+  expect screen.contains("every piece is spare.") and screen.contains("Remove all 3 pieces?")
+  expect not press(edit app, each("n", "\x1b")).contains("Remove all")
+  expect press(edit app, "u").contains("nothing to undo") and app.desk.layout.value == start
+  expect press(edit app, "Ty").contains("Removed 3 spare pieces, leaving 0 packs per turn.")
+  expect app.desk.layout.value == boxes([2, 1], [])
+  _ = press(edit app, "u")
+  expect app.desk.layout.value == start
+}
+
+test "T asks about an only piece too, which it has put down" {
+  var app = App.new(boxes([2, 1], []))
+  expect press(edit app, "\rLT").contains("Remove the 1 piece?") and app.desk.held is none
+  expect press(edit app, "y").contains("Removed 1 spare piece, leaving 0 packs per turn.")
+  _ = press(edit app, "u")
+  expect app.desk.layout.value == boxes([2, 1], [(plain, 84)])
+}
+
 test "the help explains packs and the lane limit, and fits the screen" {
   var app = App.new(workshop())
   screen = press(edit app, "?")
   expect screen.contains("go in a pack") and screen.contains("lane limit")
+  expect screen.contains("T             trim away the spare pieces")
   expect help.lines().all(line => screen.contains(line))
 }
 
@@ -566,9 +664,10 @@ test "y is a step of its own, even with a piece in the hand" {
   expect app.desk.layout.value == workshop_with([(0, 60, 50)])
 }
 
-test "while X or D is asking, any key but y, n and Esc does nothing" {
-  var app = App.new(workshop_with([(0, 50, 50)])), session = ui.Session.new((80, 24))
-  _ = press(edit app, "+ 2{each("X", "D")}")
+test "while X, D or T is asking, any key but y, n and Esc does nothing" {
+  var app = App.new(with_pack(workshop_with([(0, 50, 50)]), [2, 0, 0]))
+  var session = ui.Session.new((80, 24))
+  _ = press(edit app, "+ 2{each("X", "D", "T")}")
   asking = copy app
   others = List.filled_by(95, code => "{Char(u8(32 + code))}").filter(key => key is not "y" | "n")
   for key in others + ["\r", "\t", "\x7f", down, "\x1b[1;2C", "\x1b[3~", "\x1b[Z"] {
