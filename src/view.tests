@@ -523,6 +523,52 @@ test "T asks about an only piece too, which it has put down" {
   expect app.desk.layout.value == boxes([2, 1], [(plain, 84)])
 }
 
+// Does by hand what T is for: reads each shape's spares from the report, and removes its last
+// pieces.
+fn trimmed_by_hand(app: App) -> Layout {
+  var layout = copy app.desk.layout.value
+  for row in pack_report(app) {
+    [name, _, "a", "pack", spare, "spare"] = row.words().list() else continue
+    shape = layout.find_shape(name) else panic("the report names a shape")
+    for _ in 0..(spare.to_int() else panic("it's a count")) {
+      layout.remove_piece(
+        layout.pieces.find_last_where(piece => piece.shape == shape) else panic("it has one")
+      )
+    }
+  }
+
+  layout
+}
+
+test "in any layout, T removes what the report calls spare, and asks just if that's everything" (
+  seed: u64,
+) {
+  var app = App.new(assorted(seed))
+  _ = press(edit app, each("", "f", "\t L"))
+  (start, expected) = (copy app.desk, trimmed_by_hand(app))
+  is_changed = expected != start.layout.value
+  is_asking = press(edit app, "T").contains("y yes")
+  expect is_asking == (is_changed and expected.pieces.is_empty())
+  if is_asking {
+    expect app.desk.layout.value == start.layout.value
+    _ = press(edit app, "y")
+  }
+
+  expect app.desk.layout.value == expected
+    and app.desk.survey.packs?.whole == start.survey.packs?.whole
+  expect app.desk.held is none and (app.desk.x, app.desk.y) == (start.x, start.y)
+  if is_changed {
+    _ = press(edit app, "u")
+    expect app.desk.layout.value == start.layout.value
+  }
+}
+
+// The test above is only as good as its layouts.
+test "many of the assorted layouts have both packs and spares" {
+  found = List.filled_by(200, seed => survey.of(assorted(u64(seed))).packs)
+  expect found.count(packs => packs is some(had) and had.whole > 0 and had.spare.sum() > 0) >= 20
+}
+
 test "the help explains packs and the lane limit, and fits the screen" {
   var app = App.new(workshop())
   screen = press(edit app, "?")
@@ -680,8 +726,8 @@ test "while X, D or T is asking, any key but y, n and Esc does nothing" {
   expect session.active_events().has(:key(:char('z'), :ctrl))
 }
 
-type Keystroke = Int where 0 <= it < 42
-const any_keys = "\r\r\r \t\x1bhjklHJKLwasdrmxXuUf12[]neDobpcy+-R?PF".char_list()
+type Keystroke = Int where 0 <= it < any_keys.size
+const any_keys = "\r\r\r \t\x1bhjklHJKLwasdrmxXuUf12[]neDobpcy+-R?PFT".char_list()
 
 test "after any keys, on any screen, the survey is that of the layout and the layout can be saved" (
   strokes: List<Keystroke>,
@@ -729,13 +775,13 @@ fn after_each_key(app: App) -> List<(tui.Key, App)> {
   outcomes
 }
 
-test "on any screen, no key takes away a shape or more than one piece without a question" (
+test "on any screen, it takes a question to lose a shape, or several pieces unless T trims them" (
   seed: u64,
   strokes: List<Keystroke>,
 ) {
   set_time_limit(120s)
-  var app = pressed_in_turn(strokes, App.new(scattered(seed)))
-  screen = press(edit app, each("", "X", "D"))
+  var app = pressed_in_turn(strokes, App.new(each(scattered(seed), assorted(seed))))
+  screen = press(edit app, each("", "X", "D", "T"))
   (shapes, pieces) = (app.desk.layout.shapes.size, app.desk.layout.pieces.size)
   for (key, next) in after_each_key(app) {
     // Undo and redo only go back over steps that were taken, and each reverses the other.
@@ -744,7 +790,10 @@ test "on any screen, no key takes away a shape or more than one piece without a 
       expect key == :char('y') and screen.contains("Delete the shape")
     }
 
-    if next.desk.layout.pieces.size < pieces - 1 {
+    left = next.desk.layout.pieces.size
+    if key is :char('T') and left < pieces {
+      expect left > 0 and next.desk.survey.packs?.whole == app.desk.survey.packs?.whole
+    } else if left < pieces - 1 {
       expect key == :char('y') and screen.contains("Remove all {pieces} pieces?")
     }
   }
