@@ -105,3 +105,19 @@ assert packs >= 100 and seconds < 3, (packs, seconds)
 # On the largest roller, this limit lets a lane take 15 or more biscuits, and a pack has 4.
 _, packs = fill_with_packs(2000, 2000, lanes=100, lane_limit=200)
 assert packs >= 375, packs
+
+# A quarter of a million dots on the largest roller, of two shapes in turn. Half of one are spare.
+places = [(x, y) for x in range(3, 1997, 4) for y in range(0, 2000, 4)]
+dots = [("AB"[index % 2], x, y) for index, (x, y) in enumerate(places)]
+layout = {
+    "roller": {"width": 2000, "circumference": 2000, "gap": 3, "strand": 3},
+    "shapes": [{"name": name, "picture": ["#"], "per_pack": count} for name, count in [("A", 2), ("B", 1)]],
+    "pieces": [{"shape": shape, "x": x, "y": y} for shape, x, y in dots],
+}
+with open("layout.json", "w") as file:
+    json.dump(layout, file)
+edit(b"Tq", seconds=60)
+with open("layout.json") as file:
+    left = [(piece["shape"], piece["x"], piece["y"]) for piece in json.load(file)["pieces"]]
+half = len(dots) // 2
+assert left == dots[:half] + [dot for dot in dots[half:] if dot[0] == "A"], len(left)
