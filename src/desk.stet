@@ -251,13 +251,42 @@ fn Desk.add_pieces(edit self, pieces: [Piece]) {
 // Removes the spare pieces, and returns how many there were. It won't remove every piece, since no
 // single key may do that.
 pub fn Desk.trim(edit self) -> Size {
+  spec before = (old @layout).value
+  claim succeeds == (packs.of(before) is some(had) and had.whole > 0 and had.spare.sum() > 0)
+  claim if fails { identical(@layout, old @layout) }
+  claim if succeeds {
+    packs.of(before) is some(had)
+      and layout.has_lost(before, @layout.value, had.spare)
+      and result == before.pieces.size - @layout.pieces.size
+  }
+
+  // It leaves as many packs as there were, and no spare.
+  claim packs.of(@layout.value)?.whole == packs.of(before)?.whole
+  claim if succeeds {
+    packs.of(@layout.value) is some(left) and every spare in left.spare { spare == 0 }
+  }
+
+  // No piece is moved, turned or mirrored, and some always stay.
+  claim every piece in @layout.pieces { before.pieces.has(piece) }
+  claim @layout.pieces.is_empty() == before.pieces.is_empty()
+  claim @held is none and (@x, @y) == (old @x, old @y)
+
   @put_down()
-  had = copy @survey.packs else fail Miss.no_pack
+  had = packs.of(@layout.value) else fail Miss.no_pack
   count = had.spare.sum()
   if count == 0 { fail Miss.no_spares }
   if had.whole == 0 { fail Miss.all_spare }
-  @change((edit layout) => layout.remove_newest(had.spare))
+  @remove_newest(had.spare)
+  proof packs.trimming_leaves_the_packs(before, @layout.value, had)
   count
+}
+
+fn Desk.remove_newest(edit self, counts: [Size]) {
+  require counts.size == @layout.shapes.size, @held is none
+  claim layout.has_lost(old @layout.value, @layout.value, counts)
+  claim @held is none and (@x, @y) == (old @x, old @y)
+
+  @change((edit layout) => layout.remove_newest(counts))
 }
 
 pub fn Desk.remove(edit self) {

@@ -4,6 +4,7 @@
 // Pieces may overlap or be too close while they're being arranged, but each is always wholly
 // between the sides of the sheet.
 import ./cutter { Cutter }
+import ./packs { count_of }
 import ./roller { Roller }
 import ./shape { Orientation, Shape }
 
@@ -111,12 +112,40 @@ pub fn Layout.set_piece(edit self, index: Size, piece: Piece) { @pieces[index] =
 
 pub fn Layout.remove_piece(edit self, index: Size) { _ = @pieces.remove(index) }
 
+// A piece stays if at least `counts[shape]` pieces of its shape come after it.
+pub spec fn without_newest(pieces: [Piece], counts: [Size]) -> [Piece] {
+  claim every piece in result { pieces.has(piece) }
+  claim every shape, count in counts {
+    count_of(result, shape) == max(count_of(pieces, shape) - count, 0)
+  }
+
+  oldest = pieces.first() else return []
+  rest = without_newest(pieces[1..], counts)
+  is_removed =
+    counts.get(oldest.shape) is some(count) and count_of(pieces[1..], oldest.shape) < count
+  if is_removed { rest } else { [oldest] + rest }
+}
+
+// `after` is `before` without so many of each shape's newest pieces, and nothing else has changed.
+pub spec fn has_lost(before: Layout, after: Layout, counts: [Size]) -> Bool {
+  after.pieces == without_newest(before.pieces, counts)
+    and after.roller == before.roller
+    and identical(after.shapes, before.shapes)
+    and after.pack == before.pack
+}
+
 // `counts` says how many of each shape to remove. The newest pieces are those that come last.
 pub fn Layout.remove_newest(edit self, counts: [Size]) {
   require counts.size == @shapes.size
+  claim has_lost(old self, self, counts)
 
   var to_remove = copy counts, kept = List<Piece>()
-  for piece in reverse @pieces {
+  for index, piece in reverse @pieces {
+    invariant kept.reversed() == without_newest(@pieces[index..], counts)
+    invariant to_remove.size == counts.size and every shape, left in to_remove {
+      left == max(counts[shape] - count_of(@pieces[index..], shape), 0)
+    }
+
     if to_remove[piece.shape] > 0 { to_remove[piece.shape] -= 1 } else { kept.push(piece) }
   }
 

@@ -65,3 +65,18 @@ pub fn of(layout: Layout) -> Packs? {
 
   Packs { whole, spare }
 }
+
+// Without its spares, a layout has as many packs as before, and nothing else.
+pub proof fn trimming_leaves_the_packs(before: Layout, after: Layout, had: Packs) {
+  require of(before) == had, layout.has_lost(before, after, had.spare)
+  claim if of(after) is some(left) {
+    left.whole == had.whole and every spare in left.spare { spare == 0 }
+  }
+
+  claim after.pieces.size == before.pieces.size - had.spare.sum()
+  claim after.pieces.is_empty() == (had.whole == 0)
+
+  prove every shape, per_pack in after.pack {
+    count_of(after.pieces, shape) == had.whole * per_pack
+  }
+}
