@@ -72,8 +72,6 @@ pub fn of(layout: Layout) -> Production {
   var mix = List.filled(layout.shapes.size, Load {})
   var lanes = List.filled(layout.roller.lanes, Load {})
   for index, piece in layout.pieces {
-    invariant mix.sum(load => load.count) == index and lanes.sum(load => load.count) == index
-
     // The loads are those of the pieces so far.
     invariant is_mix_of(mix, layout, layout.pieces[..index])
     invariant are_lanes_of(lanes, layout, layout.pieces[..index])

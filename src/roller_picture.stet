@@ -304,6 +304,7 @@ fn count_fates(desk: Desk, left: Int, top: Int, width: Size, height: Size) -> [I
   roller = desk.layout.roller
   var counts = [0; 5]
   for y in top..top + height {
+    // A fate has been counted exactly when the rows so far have it.
     invariant every fate: Fate {
       counts[Int(fate)] >= 0
         and (counts[Int(fate)] > 0) == has_fate(desk, fate, left, top, width, y - top)

@@ -452,8 +452,6 @@ fn Corner.follow_edge(edit self, sheet: Sheet, start: Int, steps: Size) {
       }
 
       for way, offset in sheet.around {
-        invariant is_spreading(self, before, sheet, start, step)
-
         invariant every each in 0..way {
           is_met(self, sheet, before.places[index] + sheet.around[each])
         }
