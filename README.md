@@ -61,6 +61,7 @@ least 80 by 24 characters, and a larger window shows more detail.
 | `r`, `m`, `x`, `X` | Turn, mirror or remove a piece; remove them all, after a `y` |
 | `w` `a` `s` `d` | Slide a piece up to the next one |
 | `f`, `F` | Fill the free space with the chosen shape, or with whole packs |
+| `T` | Trim away the spare pieces |
 | `n`, `e`, `D` | Draw a new shape; edit the chosen one; delete it, after a `y` |
 | `o` | Set the roller's size, gap, strand width, lanes and lane limit |
 | `P` | Set how many of each shape go in a pack |
@@ -85,6 +86,11 @@ always gives the same result. On a new roller, a pack of 2 Round, 1 Heart and 1 
 `F` takes under a second for that pack on a roller of 1,000 by 800 mm, and about 15 seconds on the
 largest roller with 40 shapes in the pack, or with a quarter of a million pieces. A 200 mm comb
 of 1 mm teeth, with no gap or strand width, takes `f` 20 seconds and `F` 3 minutes.
+
+`T` removes the spare pieces, as one step of undo. Of each shape it takes as many as the report calls
+spare, which is all of a shape that's outside the pack. The newest go: those that were placed or
+filled last, however they've been moved or turned since. If the pieces make no whole pack, they're
+all spare, so `T` asks for a `y` before it removes them, as `X` does.
 
 The last field of `o` is the lane limit, from 0 to 40,000 cm², where 0 means no limit. `f` and `F`
 never add a piece that leaves its lane over it, and still fill the other lanes. You can overload a
@@ -126,13 +132,18 @@ say that it never panics.
 - Each piece counts once in the mix, under its own shape, and once in the lanes, in the one that
   holds its centre of area. A shape's or a lane's area is the number of squares that its pieces cut.
 
-**Packs and filling**
+**Packs, filling and trimming**
 - Packs per turn is the most whole packs that the pieces make up. Every piece is in one of them or
   is spare, and counts once.
 - `f` and `F` leave the pieces that were there as they were. After either, no lane that gained a
   piece is over the limit.
 - If `F` adds anything, there are more packs than before, and no shape that it added has a spare.
   That it finds room when there is some is only tested.
+- When there's a whole pack, `T` removes just each shape's spares, from the end of the list of
+  pieces. That leaves as many packs as before, and no spare. The pieces that stay keep their order,
+  places, turns and mirroring, and the shapes, the pack, the roller and the cursor don't change.
+- With no whole pack, `T` by itself removes nothing, so it never takes all the pieces. Its question
+  then, and what `y` does there, are only tested.
 - Redrawing or renaming a shape leaves the pack as it was, and deleting one leaves the other shapes
   their numbers.
 
@@ -189,8 +200,9 @@ say that it never panics.
 - Slots with their own outline just in front of them, and that shallow slots and right angles aren't
   strands. The limits for notches were measured, at many headings and places on the grid
 - That every piece shows in the picture, and which piece a key acts on
-- That `X` and `D` ask, what the keys do meanwhile, and that no other key but undo and redo takes
-  away a shape or more than one piece
+- That `X`, `D` and `T` ask, what the keys do meanwhile, and that no other key but undo and redo
+  takes away a shape or more than one piece
+- That new pieces go at the end of the list, and keep their place in it when they're moved or turned
 - That Esc in a dialog changes nothing, and that Esc asks before it discards what was drawn
 - Drawing, sliding and undo. That a shape has the squares of its drawing, or of its picture in the
   file, and is one biscuit
