@@ -119,18 +119,20 @@ its width plus 3 mm. A diagonal step on the grid counts as 1 mm. That gives thes
 
 ## What's proved
 These hold for any layout on any roller. They're about the answers that the program gives, and don't
-say that it never panics.
+say that it never panics. Where a rule names a key, the proof is of that key's command. That the key
+runs that command is only tested.
 
 **Pieces**
 - Every piece is between the sides of the sheet, after any change. It cuts its shape as drawn,
   mirrored and turned as it lies, with its middle at the piece's place.
 - Redrawing or renaming a shape never changes how a piece is turned or mirrored, or where it is
   around the roller, and loses no piece.
-- A piece is flagged exactly when some square of its cut overlaps, or is under the gap from, another
-  cut in any turn, including its own next cut, or is under the gap from a side. Rolling two cutters
-  around together never changes whether they clash, so the wraparound is like anywhere else.
+- A piece is flagged as too close exactly when it overlaps another cut, or is under the gap from
+  another cut or a side. Cuts from every turn count, including its own next one. Rolling two pieces
+  around together never changes whether they're too close, so the wraparound is like anywhere else.
 - Each piece counts once in the mix, under its own shape, and once in the lanes, in the one that
-  holds its centre of area. A shape's or a lane's area is the number of squares that its pieces cut.
+  holds its centre of area. A shape's or a lane's area is the sum of its pieces' whole areas, even
+  where they overlap.
 
 **Packs, filling and trimming**
 - Packs per turn is the most whole packs that the pieces make up. Every piece is in one of them or
@@ -156,10 +158,10 @@ say that it never panics.
   its own squares. The yield is product over surface, rounded down.
 
 **Strands**
-- A square is a strand exactly when it's on a straight line across the web, or beside one of its
-  diagonal steps, that's under the strand width and isn't let off as a corner, as described above. It
-  hangs exactly when it would stay behind if the strands tore. Each strand is listed once, with its
-  least width.
+- A strand is where a straight line across the web is shorter than the strand width, unless the line
+  only cuts across a corner, as described above. Just the squares along such lines count as strands.
+  Each strand is listed once, with its least width.
+- Other web counts as held only by strands exactly when it would stay behind if they tore.
 - Wherever two separate cuts, or a cut and a side, are under the strand width apart, there's a strand
   between them. Separate means that they don't touch, even by way of other cuts, a side or scrap that
   stays behind.
@@ -175,21 +177,24 @@ say that it never panics.
   excess and its left edge. It then has each flagged piece, scrap left behind, strand and ribbon, at
   its place, and nothing else. No finding is listed twice. Ribbons come last, from left to right,
   and leave out just the largest, or the leftmost of those that tie.
+- A layout is sound exactly when no lane is over the limit, no piece is too close, no scrap stays
+  behind, there's no strand, and the web isn't in separate ribbons.
 - There's a problem in the list, and `p` has one to go to, exactly when the layout isn't sound.
-- A layout is called sound, and `--report` exits with 0, exactly when no lane is over the limit, no
-  piece breaks the spacing, no scrap stays behind, there's no strand, and the web isn't in separate
-  ribbons. That's of the layout as it was read from the file.
-- The verdict is "Web lifts off whole" exactly when there's a web and the last three of those hold.
-  The other verdicts are only given when they're so.
+- Once `--report` has read a layout from the file, it exits with 0 if that's sound, and 3 if not.
+- The verdict is "Web lifts off whole" exactly when there's one web, with no strand and no scrap left
+  behind. Pieces may still be too close, or a lane over its limit. The other verdicts are only given
+  when they're true.
 
 **The screen and the file**
-- The survey that the screen reads is always that of the current layout.
+- The findings that the screen is drawn from are always those of the current layout.
 - At any zoom, the character for a patch of the sheet is a `×` exactly when a square in it stays
-  behind, and otherwise a `!` exactly when one is a strand. The part of the sheet that's chosen for
-  the window has the cursor in it, and a whole turn at the scale that's worked out to fit.
-- The program has one way to write a file. That asks the library to replace it only if it's still
-  missing, or still has the bytes that were read as a layout or that the program itself last wrote
-  or tried to write.
+  behind, and otherwise a `!` exactly when one is a strand. The picture's other marks, such as pink,
+  `▒` and `?`, aren't proved.
+- The part of the sheet that's chosen for the window has the cursor in it. Zoomed right out, it has a
+  whole turn.
+- A save only goes ahead if the file is still missing, or still holds the layout that the program
+  read, or last wrote or tried to write. That's checked just before each write, so another program's
+  change in that instant could be lost.
 - The commands that remove all the pieces and that delete a shape only ever run at a `y`.
 
 ## What's only tested
@@ -213,5 +218,5 @@ say that it never panics.
   something else is noticed
 - That a saved layout reads back as it was, and what a power cut or a failing disk leaves
 
-The survey and the strands are also tested against plain models, in src/survey.tests and
+The findings, including the strands, are also tested against plain models, in src/survey.tests and
 src/strands.tests, in case a claim has the same mistake as the code.
