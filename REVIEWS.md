@@ -56,3 +56,64 @@ One small bug was found. No figure, mark or verdict was wrong for the layout tha
 - Names with accents, wide characters, joiners and quotes, and one of 300 characters.
 
 A file without write permission wasn't really tried, since the review ran as root.
+
+## 2027-01-09, at 8896952
+This second review looked where the first didn't: drawing, sliding, the dialogs, the picture, and
+which piece a key acts on. It found two small bugs. No figure or verdict was wrong, and no saved work
+was lost.
+
+### Bug: on a large roller, pieces that are too close may have no mark in the picture
+- **Input.** Open a new file in a window of 80 by 24. With `o`, set the roller to 1,000 by 800 mm with
+  a gap of 6. Draw a 20 mm disc: `n`, Space, 19 mm right and 19 down, Space, Enter. Press `f`, and
+  then Tab, Space, `l` and Space, which moves one disc 1 mm towards its neighbour. Move the cursor away.
+- **Right answer.** Something pink at 185, 130. README.md says that pieces that are too close are
+  marked after each key, and that one that doesn't fill a character is "only pink". NOTES.md says
+  that a piece that breaks the spacing is marked.
+- **What it did.** The panel said "Pieces too close 2", but the picture had nothing pink and no `▒`,
+  even after `p` or after opening the file again. The marks showed after zooming in. The panel, `p`
+  and the report were right.
+- It's common once biscuits are about the size of a character. At the default gap, with one piece of
+  a full roller nudged, nothing was pink in 37 of 38 faulty layouts of 20 mm discs on that roller.
+  With the starting shapes and a gap of 4, it was 19 of 59 on the largest roller, and none of 111 on
+  the default roller and on 1,000 by 800.
+- Where the pieces are also under the strand width apart, the strand's `!` still shows the place.
+
+### Bug: after `p` or Tab, an undo makes the keys act on another piece
+- **Input.** In a new file, press Enter and Space, and then `3`, Enter and Space, which puts a Heart
+  on a Round. Press `p` twice, to go to the Heart. Press `r` to turn it, `u` to undo that, and `x`.
+- **Right answer.** The Heart goes. NOTES.md says that after `p` or Tab, keys act on that piece until
+  the cursor moves, even if another is under the cursor. The cursor never moved.
+- **What it did.** It removed the Round, and kept the Heart. Without the `u`, it removes the Heart.
+  The same happened after Tab, and with a change to the gap or the pack in place of `r` and `u`.
+- The status line did change to "on Round" before the `x`, and `u` can take the removal back.
+
+### For the owner to decide
+1. **A piece that's just been put down may not be the one that `x` removes.** Place a Round, carry a
+   Heart onto it, and press Space and `x`. The Round goes, as the status line warns. NOTES.md only
+   has a rule for `p` and Tab.
+2. **Esc drops an unfinished polygon without asking, and `u` doesn't bring it back,** however many
+   corners it had. README.md says that Esc asks before it discards what was drawn.
+3. **Alt with a letter closes a dialog, and then runs that letter.** Alt-F, which moves by a word in a
+   shell, cancels `o` and fills the roller. That's saved like any other change.
+4. **A long path hides why a save failed.** With a path of 77 characters in a window of 80 columns,
+   the title bar has "Not saved:" and the path, but not the reason. That's only shown on quitting.
+5. **Saving breaks a hard link.** The file's other name keeps the old layout, and nothing says so.
+
+### What was tried, and was right
+- 390 drawings typed into the built program, against a separate model: boxes, ovals, polygons that
+  cross themselves, cutting away, `m`, undo and the edges of the board. Those that were empty or in
+  parts were refused.
+- 400 sessions of 30 slides, moves, turns and mirrorings, and then undo, redo and `X`, against a
+  separate model. Some had rollers shorter than a piece, and all the keys were typed ahead.
+- The six starting shapes, each way round at every strand width, had no strand of their own. 200
+  empty rollers filled with all but the Ring, by `f` or `F`, were all sound.
+- Notches of 10 to 20 and 50 to 90 degrees, drawn with the program's own tools at 28 headings, kept
+  README.md's limits. The exception was at 10 degrees near a diagonal, where the polygon's outline
+  closes the notch to a row of pinholes, so that there's no notch in the shape.
+- On the largest roller, with up to 39,800 pieces, a slide took under a second, a carry under 0.3
+  seconds a step, and a strand width of 20 or a mistyped circumference under 4 seconds.
+- A save that fails part way, a file that's moved away and back, a name of 255 characters, and
+  SIGTERM, SIGINT and SIGQUIT just after a change. Piping the report into the program. Pastes, odd
+  numbers in `o`, 14 shapes, and a window of 30 by 10.
+
+A file without write permission is still untried, since this review ran as root too.
