@@ -1,9 +1,7 @@
 # Notes
 
 ## Open questions
-- Should `T` ask when every piece is spare? If the pieces make no whole pack, trimming takes them
-  all, and rule 10 says that no single key does that. So there `T` asks first, as `X` does, even for
-  one piece. For it to go ahead without asking, rule 10 would need an exception.
+None.
 
 ## Rules that must always hold
 1. Spacing is checked across the wraparound exactly as it is everywhere else, even between a piece
@@ -76,6 +74,7 @@
 - `T` removes as many of each shape as are spare, newest first, as one step of undo. The newest come
   last in the file, and moving, turning or mirroring a piece doesn't make it newer. The rest keep
   their order, and the cursor stays. With no pack or no spares, it says so and makes no step.
+- If the pieces make no whole pack, they're all spare, so by rule 10 `T` asks first, even for one.
 - `T` puts down a held piece first, even if it then removes nothing, or asks and is told no.
 - The file is saved within a second of each change, or once the key that's then being handled is
   done, and at the end. If something else has changed or removed it, even with no change here, or it
