@@ -240,6 +240,52 @@ fn under_cursor(frame: tui.Frame) -> Text {
   cursor.map(run => run.text).join("")
 }
 
+// Returns the column and row of each character in the roller's picture that's pink and undimmed.
+fn pink_places(edit app: App) -> List<(Int, Int)> {
+  var places = List<(Int, Int)>(), session = ui.Session.new((80, 24))
+  frame = session.render((edit provider) => with ui.View = edit provider { show(edit app) })
+  for row, runs in frame.runs() {
+    var column = 0
+    for run in runs {
+      for glyph in run.text.chars {
+        is_pink = glyph != ' ' and run.style.color == roller_picture.misplaced_style.color
+        if is_pink and column < 52 { places.push((column, row)) }
+        column += 1
+      }
+    }
+  }
+
+  places
+}
+
+test "discs that are too close are pink, even where they're smaller than a character" {
+  var app = App.new(starter.new_layout())
+  _ = press(edit app, "o{erase}1000{down}{erase}800{down}{erase}6\r")
+  screen = press(edit app, "n LLhJJk \rf\t l {"L".repeat(30)}")
+  expect panel_rows(screen).has("▒ Pieces too close 2")
+  expect app.desk.survey.problems.map(problem => (problem.x, problem.y)) == [(185, 130), (210, 130)]
+
+  // A character is 23 by 46 mm. The discs share column 11, and each has one more beside it.
+  pink = pink_places(edit app)
+  expect pink.any(((column, _)) => column is 10 | 11)
+  expect pink.any(((column, _)) => column is 11 | 12)
+  expect pink.all(((column, row)) => column is 10..=12 and row is 5 | 6)
+  _ = press(edit app, "u")
+  expect pink_places(edit app).is_empty()
+}
+
+test "small boxes that are too close across the wraparound are each pink in this turn" {
+  roller = Roller { width: 2000, circumference: 2000, gap: 6, strand: 4 }
+  var layout = Layout.new(roller, named("Large", block(100, 100)))
+  layout.add_shape(named("Small", block(6, 6)))
+  for (shape, y) in [(0, 64), (1, 5), (1, 1994)] { layout.add_piece(Piece { shape, x: 500, y }) }
+  var app = App.new(layout)
+  expect app.desk.survey.is_misplaced == [false, true, true]
+
+  // A character is 56 by 112 mm, and this turn is in rows 3 to 20.
+  expect pink_places(edit app) == [(15, 3), (15, 20)]
+}
+
 test "p brings each scrap's mark into sight, at any zoom and in any window that shows the roller" (
   seed: u64,
   columns: u8,
