@@ -89,7 +89,7 @@ test "no piece is left out of the picture, whatever its strokes, its place and t
 }
 
 // A character on the screen, and its place counted from the cursor's.
-data Seen { glyph: Char, right: Int, down: Int }
+data Seen { glyph: Char, style: Style, right: Int, down: Int }
 
 // Returns the characters that show the sheet, which are those below the lanes with a background.
 fn seen_in(frame: Frame) -> List<Seen> {
@@ -100,7 +100,10 @@ fn seen_in(frame: Frame) -> List<Seen> {
       for glyph in run.text.chars {
         background = run.style.background
         if background == cursor_style.background { cursors.push((column, row)) }
-        if row > 0 and background != :usual { seen.push(Seen { glyph, right: column, down: row }) }
+        if row > 0 and background != :usual {
+          seen.push(Seen { glyph, style: run.style, right: column, down: row })
+        }
+
         column += 1
       }
     }
@@ -150,6 +153,74 @@ test "at any zoom and size, a character is marked exactly when it holds loose sc
 
   // Zoomed out, no square of the roller is left off the screen.
   if scale == whole { expect shown.size == desk.survey.dough.fates.size }
+}
+
+// Returns, for each turn of the sheet in which the character has some of the piece, its number.
+// This turn is 0.
+fn turns_with(desk: Desk, piece: Size, seen: Seen, scale: Size) -> List<Int> {
+  (cutter, around) = (desk.layout.cutters()[piece], desk.layout.roller.circumference)
+  left = (desk.x / scale + seen.right) * scale
+  top = (desk.y / (2 * scale) + seen.down) * 2 * scale
+  var turns = List<Int>()
+  for y in top..top + 2 * scale {
+    for row in (y - cutter.top).floor_mod(around)..cutter.stamp.height() by around {
+      for x in max(left, cutter.left)..min(left + scale, cutter.right()) {
+        if cutter.stamp.covers(x - cutter.left, row) { turns.push_unique(y.floor_div(around)) }
+      }
+    }
+  }
+
+  turns
+}
+
+fn Seen.is_in(self, color: Rgb) -> Bool {
+  @glyph != ' ' and [true, false].any(is_bright => @style.color == shaded(color, is_bright))
+}
+
+test "at any zoom, a piece that's too close is pink unless it's covered, and nothing else is" (
+  seed: u64,
+  columns: u8,
+  rows: u8,
+  zoom: Small,
+  cursor: (i8, i8),
+) {
+  // With no strand width, fewer characters are covered.
+  var layout = scattered(seed)
+  if each(false, true) { layout.set_roller(Roller { ..layout.roller, strand: 0 }) }
+  var desk = Desk.new(layout), frame = Frame.new((3 + columns % 20, 2 + rows % 12))
+  if each(false, true) {
+    desk.place() catch :too_wide {}
+  }
+
+  desk.move_by(cursor.0, cursor.1)
+  scale = 1 + zoom
+  draw(edit frame, desk, scale)
+
+  seen = seen_in(frame)
+  misplaced = List
+    .filled_by(desk.layout.pieces.size, piece => piece)
+    .filter(piece => desk.survey.is_misplaced[piece])
+  for pink in seen.filter(each => each.is_in(misplaced_color)) {
+    expect misplaced.any(piece => not turns_with(desk, piece, pink, scale).is_empty())
+  }
+
+  for piece in misplaced {
+    color = piece_color(desk, piece)
+    uncovered = seen.filter(each => {
+      is_held = desk.held is some(held) and held != piece and each.is_in(piece_color(desk, held))
+      not is_held and each.glyph is not '×' | '!' and (each.right, each.down) != (0, 0)
+    })
+
+    // A held piece is a paler pink, and may share its character with another.
+    in_view = uncovered.filter(each => not turns_with(desk, piece, each, scale).is_empty())
+    expect in_view.is_empty()
+      or in_view.any(each => each.is_in(color) or each.is_in(misplaced_color))
+
+    in_this_turn = in_view.filter(each => turns_with(desk, piece, each, scale).has(0))
+    undimmed = [shaded(color, true), shaded(misplaced_color, true)]
+    expect in_this_turn.is_empty()
+      or in_this_turn.any(each => each.glyph != ' ' and undimmed.has(each.style.color))
+  }
 }
 
 test "the cursor doesn't hide a scrap's only mark, or a strand's" {
