@@ -26,6 +26,8 @@ None.
 14. Filling never takes a lane over its limit, and every lane that's over it is reported.
 15. Trimming never changes the number of packs per turn.
 16. A piece that stays after trimming is where it was, and is turned and mirrored as it was.
+17. A piece that's too close is pink at every zoom, unless another warning, the cursor or a held
+    piece covers it.
 
 ## Other rules
 - Shapes and positions are whole squares of 1 mm. Pieces turn by quarter turns and can be mirrored.
@@ -86,6 +88,9 @@ None.
 - After `p` or Tab goes to a piece, keys act on that piece until the cursor moves, even if another
   is under the cursor.
 - A piece that's too thin to draw at the current zoom is shown by dots.
+- A piece that's too close has an undimmed pink character where it lies in this turn, even if it
+  shares that with other pieces, and even in place of a `?`. If it's only in sight in another turn,
+  it has a pink one there.
 - Esc in the Name dialog puts back the name that the dialog opened with, and leaves the drawing open.
 - Esc leaves a drawing without asking if only its name has changed.
 - A drawing is only saved once it's kept with Enter, so Ctrl-C, which never asks, loses one that's

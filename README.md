@@ -45,12 +45,12 @@ least 80 by 24 characters, and a larger window shows more detail.
 | Mark | Meaning |
 |-|-|
 | `▸ ◂` | The wraparound. The turns before and after are dimmed beyond it |
-| `▒`, pink | A piece that overlaps, or is under the gap from another cut or a side of the sheet. Where it doesn't fill a character, it's only pink |
+| `▒`, pink | A piece that overlaps, or is under the gap from another cut or a side of the sheet. Where it doesn't fill a character, it's only pink. At any zoom it has at least one pink character, unless `×`, `!`, the cursor or a held piece covers them all |
 | `×`, red | Scrap that's cut off from the web, and would stay behind |
 | `!`, yellow | A strand that's narrower than the strand width |
 | `?`, brown | Web that would stay behind if the strands tore |
 | `▲`, red | In the panel, a lane that's over the lane limit |
-| `·` | A piece that's too thin to draw at this zoom |
+| `·` | A piece that's too thin or too small to draw at this zoom |
 | `+`, cyan | The cursor. On a `×` or a `!`, it colors and underlines that mark and doesn't hide it |
 
 | Key | On the roller |
@@ -204,7 +204,8 @@ runs that command is only tested.
   place that the report gives
 - Slots with their own outline just in front of them, and that shallow slots and right angles aren't
   strands. The limits for notches were measured, at many headings and places on the grid
-- That every piece shows in the picture, and which piece a key acts on
+- That every piece shows in the picture, and that one that's too close is pink at every zoom
+- Which piece a key acts on
 - That `X`, `D` and `T` ask, what the keys do meanwhile, and that no other key but undo and redo
   takes away a shape or more than one piece
 - That new pieces go at the end of the list, and keep their place in it when they're moved or turned

@@ -1,7 +1,8 @@
 // Draws the unrolled surface, with the turns before and after it dimmed above and below.
 //
 // A character is `scale` millimetres wide and twice as tall, and shows four quarters. Whatever the
-// scale, one square of loose scrap or of strand is enough to mark its whole character.
+// scale, one square of loose scrap or of strand is enough to mark its whole character, and a piece
+// that's too close makes at least one character pink.
 part proofs/roller_picture
 
 import extra/tui { Color, Frame, Style }
@@ -113,6 +114,23 @@ fn Window.new(desk: Desk, frame_columns: Size, frame_rows: Size, scale: Size) ->
   window
 }
 
+// Returns the top left square of a character, on the sheet. Places are counted along the rows.
+fn Window.corner(self, place: Size) -> (Int, Int) {
+  ((@left + place % @columns) * @scale, (@top + place / @columns) * 2 * @scale)
+}
+
+// Returns, for each row of the roller, the rows of the window that show it, if `is_wanted` takes
+// that row of the sheet. A small roller is shown several times over.
+fn Window.screen_rows(self, roller: Roller, is_wanted: fn(Int) -> Bool) -> List<List<Size>> {
+  var screen_rows = List.filled(roller.circumference, List<Size>())
+  for down in 0..@rows * 2 * @scale {
+    y = @top * 2 * @scale + down
+    if is_wanted(y) { screen_rows[roller.wrap(y)].push(down / (2 * @scale)) }
+  }
+
+  screen_rows
+}
+
 pub fn draw(edit frame: Frame, desk: Desk, scale: Size) {
   if frame.columns < 3 or frame.rows < 2 { return }
   (roller, window) = (desk.layout.roller, Window.new(desk, frame.columns, frame.rows, scale))
@@ -120,15 +138,19 @@ pub fn draw(edit frame: Frame, desk: Desk, scale: Size) {
   indent = (frame.columns - columns) / 2
   draw_lanes(edit frame, indent, roller, window)
   pieces = pieces_shown(desk, window)
+  var characters = List.filled_by(rows * columns, place => {
+    (x, y) = window.corner(place)
+    character(desk, x, y, scale, pieces[place])
+  })
+
+  mark_misplaced(edit characters, desk, window, pieces)
   for row in 0..rows {
-    y = (window.top + row) * 2 * scale
     for column in 0..columns {
-      x = (window.left + column) * scale
-      (glyph, style) = character(desk, x, y, scale, pieces[row * columns + column])
+      (glyph, style) = characters[row * columns + column]
       frame.put(indent + column, row + 1, glyph, style)
     }
 
-    if roller.wrap(-y) < 2 * scale {
+    if roller.wrap(-(window.top + row) * 2 * scale) < 2 * scale {
       frame.put(indent - 1, row + 1, "▸", Style { color: :cyan })
       frame.put(indent + columns, row + 1, "◂", Style { color: :cyan })
     }
@@ -178,13 +200,8 @@ type Occupant { piece: Size, area: Size, is_fine: Bool }
 
 // Returns, for each character, the piece with the most in it. The held piece is always on top.
 fn pieces_shown(desk: Desk, window: Window) -> List<Occupant?> {
-  // A small roller is shown several times over.
   roller = desk.layout.roller
-  var screen_rows = List.filled(roller.circumference, List<Size>())
-  for y in 0..window.rows * 2 * window.scale {
-    screen_rows[roller.wrap(window.top * 2 * window.scale + y)].push(y / (2 * window.scale))
-  }
-
+  screen_rows = window.screen_rows(roller, _ => true)
   var pieces = List<Occupant?>.filled(window.columns * window.rows, none)
   for piece, cutter in desk.layout.cutters() {
     is_fine = is_too_fine(cutter.stamp.value, window.scale)
@@ -197,6 +214,54 @@ fn pieces_shown(desk: Desk, window: Window) -> List<Occupant?> {
   }
 
   pieces
+}
+
+// A small piece may fill no quarter, or lose every character to a larger one. So each piece that's
+// too close is given the character that has the most of it, of those that aren't covered. That's in
+// this turn if it can be.
+fn mark_misplaced(
+  edit characters: [(Str, Style)],
+  desk: Desk,
+  window: Window,
+  pieces: [Occupant?],
+) {
+  (roller, scale) = (desk.layout.roller, window.scale)
+  cursor = (desk.x / scale * scale, desk.y / (2 * scale) * 2 * scale)
+  is_covered = List.filled_by(characters.size, place => {
+    characters[place].0 is "×" | "!" or window.corner(place) == cursor
+  })
+
+  shows_held = List.filled_by(characters.size, place => {
+    pieces[place] is some(shown)
+      and desk.held == shown.piece
+      and characters[place].0 is not " " | "?"
+  })
+
+  this_turn_then_any = [
+    window.screen_rows(roller, y => 0 <= y < roller.circumference),
+    window.screen_rows(roller, _ => true),
+  ]
+
+  for piece, is_misplaced in desk.survey.is_misplaced {
+    if not is_misplaced { continue }
+    cutter = desk.layout.cutter(desk.layout.pieces[piece])
+    for screen_rows in this_turn_then_any {
+      var areas = areas_shown(cutter, roller, window, screen_rows)
+      areas.retain((at, _) => not is_covered[at] and (desk.held == piece or not shows_held[at]))
+      place = areas.keys().max_by(at => areas[at]) else continue
+      color = if shows_held[place] { piece_color(desk, piece) } else { misplaced_color }
+      is_this_turn = 0 <= window.corner(place).1 < roller.circumference
+      (glyph, style) = characters[place]
+      characters[place] = (marked(glyph), Style { ..style, color: shaded(color, is_this_turn) })
+      break
+    }
+  }
+}
+
+table marked(glyph: Str) -> Str {
+  " " or "?" => "·"
+  "█"        => "▒"
+  else       => glyph
 }
 
 // A piece is fine if it's thin on the whole, or if no part of it is sure to fill a quarter.
