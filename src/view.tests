@@ -233,6 +233,29 @@ test "in any layout, p makes the piece that it names the one that a key acts on"
   }
 }
 
+test "the keys stay on a Heart that's on a Round, through changes that leave it there" {
+  var app = App.new(starter.new_layout())
+  _ = press(edit app, each("\r 3\r pp", "\r 3\r \t\t", "\r LL3\rHH "))
+  changes = ["", "ru", "ruU", "o{down}{down}{erase}5\r", pack_keys([1]), "1fu", "1ens\r\r", "6Dy"]
+  expect press(edit app, each(changes) + "1").contains("150, 120 mm   on Heart")
+  _ = press(edit app, "x")
+  expect positions(app) == [(0, 150, 120)]
+}
+
+test "the keys stay on a piece when undo brings back one that comes before it" {
+  var app = App.new(starter.new_layout())
+  _ = press(edit app, "\r LLLLLL\r 3\r HHHHHHx")
+  expect press(edit app, "ppu").contains("210, 120 mm   on Heart")
+  _ = press(edit app, "x")
+  expect positions(app) == [(0, 150, 120), (0, 210, 120)]
+}
+
+test "the keys go by what's under the cursor once it moves, or the piece has gone or left it" {
+  var app = App.new(starter.new_layout())
+  expect press(edit app, "\r LL3\r  HH ").contains("150, 120 mm   on Heart")
+  expect press(edit app, each("lh", "x", "xu", "u", "uU")).contains("150, 120 mm   on Round")
+}
+
 // Returns the character that's drawn in the cursor's colors.
 fn under_cursor(frame: tui.Frame) -> Text {
   runs = frame.runs().flat_map(row => row)
