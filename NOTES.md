@@ -28,6 +28,8 @@ None.
 16. A piece that stays after trimming is where it was, and is turned and mirrored as it was.
 17. A piece that's too close is pink at every zoom, unless another warning, the cursor or a held
     piece covers it.
+18. Keys act on the piece that I last went to or put down, for as long as it and the cursor stay
+    together.
 
 ## Other rules
 - Shapes and positions are whole squares of 1 mm. Pieces turn by quarter turns and can be mirrored.
@@ -85,8 +87,9 @@ None.
 - While `X`, `D` or `T` is asking, `y` does it as one step of undo, and `n` or Esc leaves everything
   as it was, even a piece that's held. Other keys do nothing, except that Ctrl-C ends the program.
   With no pieces, or a shape that can't be deleted, they say so and don't ask.
-- After `p` or Tab goes to a piece, keys act on that piece until the cursor moves, even if another
-  is under the cursor.
+- A piece that `p` or Tab went to, or that was put down, keeps the keys and the status line until the
+  cursor moves, or the piece is gone or has left the cursor. It has left once it neither cuts the
+  cursor's square nor has its middle there, and it doesn't get the keys back by returning.
 - A piece that's too thin to draw at the current zoom is shown by dots.
 - A piece that's too close has an undimmed pink character where it lies in this turn, even if it
   shares that with other pieces, and even in place of a `?`. If it's only in sight in another turn,

@@ -68,6 +68,9 @@ least 80 by 24 characters, and a larger window shows more detail.
 | `p`, Tab, `R` | Go to the next problem, or the next piece; read the whole report |
 | `+` `-`, `u` `U`, `?`, `q` | Zoom; undo and redo; help; quit |
 
+Where pieces overlap, the keys stay on the one that `p` or Tab went to, or that you put down, until
+you move the cursor, or that piece is gone or has left the cursor. The status line names it.
+
 To draw, choose a box, an oval or a polygon with `b`, `o` or `p`, and set its corners with Space.
 `c` switches to cutting away, `m` makes the drawing symmetrical, `n` names it and Enter keeps it.
 
@@ -205,7 +208,7 @@ runs that command is only tested.
 - Slots with their own outline just in front of them, and that shallow slots and right angles aren't
   strands. The limits for notches were measured, at many headings and places on the grid
 - That every piece shows in the picture, and that one that's too close is pink at every zoom
-- Which piece a key acts on
+- Which piece a key acts on, which is checked against a model for generated sessions
 - That `X`, `D` and `T` ask, what the keys do meanwhile, and that no other key but undo and redo
   takes away a shape or more than one piece
 - That new pieces go at the end of the list, and keep their place in it when they're moved or turned

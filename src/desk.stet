@@ -9,6 +9,10 @@ import ./roller { Roller }
 import ./shape { Orientation, Shape }
 import ./survey { Survey }
 
+// A layout that undo or redo leads to. `removed` has the pieces that the change took out, by their
+// positions before it, in order. New pieces go at the end, so nothing else shifts a position.
+type Step { layout: Frozen<Layout>, removed: Frozen<List<Size>> }
+
 // These are Frozen because the interface copies its state for each key.
 pub type Desk {
   pub readonly layout: Frozen<Layout>,
@@ -20,12 +24,13 @@ pub type Desk {
   // The shape and orientation of the next piece to be placed.
   pub readonly chosen: Size = 0,
   orientation: Orientation = Orientation {},
-  // The last piece and the last problem that the cursor was taken to. The piece stays the target
-  // until the cursor moves, so that one can be reached under another.
+  // The last piece that was gone to or held. It stays the target for as long as it and the cursor
+  // stay together, so that one can be reached under another.
   visited_piece: Size? = none,
+  // The last problem that the cursor was taken to.
   visited_problem: Size? = none,
-  past: List<Frozen<Layout>> = [],
-  future: List<Frozen<Layout>> = [],
+  past: List<Step> = [],
+  future: List<Step> = [],
   // All that happens to a piece while it's held is undone as one step.
   is_step_open: Bool = false,
 }
@@ -52,11 +57,12 @@ pub fn Desk.new(take layout: Layout) -> Desk {
   Desk { survey: Frozen.of(survey.of(layout)), layout: Frozen.of(layout), x, y }
 }
 
-// Every change to the layout comes through here, so the survey is never out of date.
-fn Desk.show(edit self, take layout: Frozen<Layout>) {
+// Every change to the layout comes through here, so the survey is never out of date. `visited` is
+// the visited piece's position in this layout.
+fn Desk.show(edit self, take layout: Frozen<Layout>, visited: Size?) {
   @survey = Frozen.of(survey.of(layout.value))
   @layout = layout
-  (@visited_piece, @visited_problem) = (none, none)
+  @visited_problem = none
   @chosen = min(@chosen, @layout.shapes.size - 1)
   (x, y) = if @held is some(index) {
     (@layout.pieces[index].x, @layout.pieces[index].y)
@@ -65,40 +71,70 @@ fn Desk.show(edit self, take layout: Frozen<Layout>) {
   }
 
   (@x, @y) = on_roller(@layout.roller, x, y)
+  @visited_piece = if visited is some(index) and @layout.is_at(index, @x, @y) {
+    index
+  } else {
+    none
+  }
 }
 
 fn Desk.point_at(edit self, x: Int, y: Int) {
-  @visited_piece = none
-  (@x, @y) = on_roller(@layout.roller, x, y)
+  place = on_roller(@layout.roller, x, y)
+  if place != (@x, @y) { @visited_piece = none }
+  (@x, @y) = place
 }
 
 fn on_roller(roller: Roller, x: Int, y: Int) -> (Int, Int) {
   (x.clamp(0, roller.width - 1), roller.wrap(y))
 }
 
-// Makes a change that can be undone. If it fails, the layout stays as it was.
+// Makes a change that can be undone, and removes no piece. If it fails, the layout stays as it was.
 fn Desk.change<E>(edit self, apply: fn(edit Layout) fails E) {
   var changed = copy @layout.value
   apply(edit changed)
+  @step_to(changed, [])
+}
+
+fn Desk.step_to(edit self, take changed: Layout, take removed: List<Size>) {
   if changed == @layout.value { return }
-  if not @is_step_open { @past.push(@layout) }
+  visited = @visited_without(removed)
+  if not @is_step_open {
+    @past.push(Step { layout: @layout, removed: Frozen.of(removed) })
+  }
+
   @is_step_open = @held is not none
   @future.clear()
-  @show(Frozen.of(changed))
+  @show(Frozen.of(changed), visited)
 }
 
 pub fn Desk.undo(edit self) {
   earlier = @past.pop() else fail Miss.no_undo
   @put_down()
-  @future.push(@layout)
-  @show(earlier)
+  @future.push(Step { ..earlier, layout: @layout })
+  @show(earlier.layout, @visited_with(earlier.removed.value))
 }
 
 pub fn Desk.redo(edit self) {
   later = @future.pop() else fail Miss.no_redo
   @put_down()
-  @past.push(@layout)
-  @show(later)
+  @past.push(Step { ..later, layout: @layout })
+  @show(later.layout, @visited_without(later.removed.value))
+}
+
+// Returns the visited piece's position once these are removed, unless it's one of them.
+fn Desk.visited_without(self, removed: [Size]) -> Size? {
+  index = try @visited_piece
+  if removed.has(index) { none } else { index - removed.count(gone => gone < index) }
+}
+
+// Returns the visited piece's position once these are put back.
+fn Desk.visited_with(self, removed: [Size]) -> Size? {
+  var index = try @visited_piece
+  for back in removed {
+    if back <= index { index += 1 }
+  }
+
+  index
 }
 
 pub fn Desk.move_by(edit self, right: Int, down: Int) {
@@ -135,8 +171,9 @@ pub fn Desk.visit_problem(edit self) -> Size {
   @put_down()
   problem = @survey.problems[next]
   @point_at(problem.x, problem.y)
-  if problem.trouble is :overlap(piece) | :too_close(piece) | :near_side(piece) {
-    @visited_piece = piece
+  @visited_piece = match problem.trouble {
+    :overlap(piece) | :too_close(piece) | :near_side(piece) => piece
+    else => none
   }
 
   @visited_problem = next
@@ -286,18 +323,24 @@ fn Desk.remove_newest(edit self, counts: [Size]) {
   claim layout.has_lost(old @layout.value, @layout.value, counts)
   claim @held is none and (@x, @y) == (old @x, old @y)
 
-  @change((edit layout) => layout.remove_newest(counts))
+  var changed = copy @layout.value
+  removed = changed.remove_newest(counts)
+  @step_to(changed, removed)
 }
 
 pub fn Desk.remove(edit self) {
   index = @target() else fail Miss.no_piece
   @put_down()
-  @change((edit layout) => layout.remove_piece(index))
+  var changed = copy @layout.value
+  changed.remove_piece(index)
+  @step_to(changed, [index])
 }
 
 pub fn Desk.clear(edit self) {
   @put_down()
-  @change((edit layout) => layout.clear_pieces())
+  var changed = copy @layout.value
+  changed.clear_pieces()
+  @step_to(changed, List.filled_by(@layout.pieces.size, index => index))
 }
 
 pub fn Desk.set_roller(edit self, roller: Roller) {

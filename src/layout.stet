@@ -135,24 +135,42 @@ pub spec fn has_lost(before: Layout, after: Layout, counts: [Size]) -> Bool {
 }
 
 // `counts` says how many of each shape to remove. The newest pieces are those that come last.
-pub fn Layout.remove_newest(edit self, counts: [Size]) {
+// Returns the positions that they had, in order.
+pub fn Layout.remove_newest(edit self, counts: [Size]) -> List<Size> {
   require counts.size == @shapes.size
   claim has_lost(old self, self, counts)
 
-  var to_remove = copy counts, kept = List<Piece>()
+  var to_remove = copy counts, kept = List<Piece>(), removed = List<Size>()
   for index, piece in reverse @pieces {
     invariant kept.reversed() == without_newest(@pieces[index..], counts)
     invariant to_remove.size == counts.size and every shape, left in to_remove {
       left == max(counts[shape] - count_of(@pieces[index..], shape), 0)
     }
 
-    if to_remove[piece.shape] > 0 { to_remove[piece.shape] -= 1 } else { kept.push(piece) }
+    if to_remove[piece.shape] > 0 {
+      to_remove[piece.shape] -= 1
+      removed.push(index)
+    } else {
+      kept.push(piece)
+    }
   }
 
   @pieces = kept.reversed()
+  removed.reversed()
 }
 
 pub fn Layout.clear_pieces(edit self) { @pieces.clear() }
+
+// Returns whether there's such a piece, and it cuts this square or has its middle there.
+pub fn Layout.is_at(self, index: Size, x: Int, y: Int) -> Bool {
+  piece = @pieces.get(index) else return false
+  cutter = @cutter(piece)
+  for row in @roller.wrap(y - cutter.top)..cutter.stamp.height() by @roller.circumference {
+    if cutter.stamp.covers(x - cutter.left, row) { return true }
+  }
+
+  (piece.x, piece.y) == (x, y)
+}
 
 // Returns the piece that cuts this square, or else one whose bounds hold it, such as a ring around
 // it. Of several, it's the one whose middle is nearest.

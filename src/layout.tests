@@ -83,7 +83,7 @@ test "a shape keeps its number in the pack as shapes are redrawn, added and remo
 
 test "the newest of each shape are removed, wherever they lie, and the rest keep their order" {
   var layout = workshop_with([(0, 80, 10), (1, 50, 30), (0, 20, 10), (2, 20, 70), (0, 50, 10)])
-  layout.remove_newest([1, 1, 0])
+  _ = layout.remove_newest([1, 1, 0])
   expect layout == workshop_with([(0, 80, 10), (0, 20, 10), (2, 20, 70)])
 }
 
@@ -101,6 +101,6 @@ test "in any layout, removing the newest is like removing each shape's last piec
     }
   }
 
-  layout.remove_newest(counts)
+  _ = layout.remove_newest(counts)
   expect layout == model
 }

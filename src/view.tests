@@ -250,6 +250,11 @@ test "the keys stay on a piece when undo brings back one that comes before it" {
   expect positions(app) == [(0, 150, 120), (0, 210, 120)]
 }
 
+test "the keys stay on a piece when T, or its undo or redo, shifts it in the list" {
+  var app = App.new(boxes([1, 1], [(plain, 86), (plain, 14), (iced, 86)]))
+  expect press(edit app, "\t\t\t{each("T", "Tu", "TuU")}1").contains("86, 12 mm   on Iced")
+}
+
 test "the keys go by what's under the cursor once it moves, or the piece has gone or left it" {
   var app = App.new(starter.new_layout())
   expect press(edit app, "\r LL3\r  HH ").contains("150, 120 mm   on Heart")
