@@ -95,6 +95,48 @@ test "Ctrl-C isn't a success, but the work is saved" {
   expect main() == 130 and saved() == workshop_with([(0, 50, 50)])
 }
 
+const ctrl_z = "\x1a"
+
+fn suspensions() -> Size {
+  Terminal.set_input_mode.calls.count(call => call.args.mode is :stopped)
+}
+
+// Types each batch of keys while main runs, with Ctrl-Z straight after it, and then ends main. It's
+// all over before the first timed save.
+fn suspend_after_each(batches: [Str]) {
+  var model = App.new(workshop()), session = ui.Session.new((80, 24))
+  for keys in batches {
+    session.send_keys(keys)
+    _ = session.render((edit provider) => with ui.View = edit provider { view.show(edit model) })
+    before = suspensions()
+    Stdin.after(1ms, "{keys}{ctrl_z}")
+    _ = tasks.sleep(50ms)
+    expect suspensions() - before == if model.screen is :removing(_) { 0 } else { 1 }
+    if suspensions() > before { expect saved() == model.desk.layout.value }
+  }
+
+  Stdin.after(1ms, "\x03")
+}
+
+test "on any screen, when Ctrl-Z gives the shell back, the file has the layout" (
+  strokes: List<Small>,
+) {
+  run_as_written()
+  put_file(workshop())
+  typing = ["\r", "\rL", "r", "x", "u", "f", "X", "y", "\rn", "\ro", "\rP1", "\rR"]
+  batches = strokes.first_items(10).map(key => typing[key])
+  (code, _) = tasks.all(() => main(), () => suspend_after_each(batches))
+  expect code == 130
+}
+
+test "if the save at Ctrl-Z fails, it still suspends, and the title bar then says so" {
+  run_as_written()
+  Fs.free_bytes = 0
+  Stdin.after(100ms, "\r{ctrl_z}")
+  Stdin.after(200ms, "\x03")
+  expect main() == 1 and suspensions() == 1 and Stdout.out.contains("Not saved")
+}
+
 test "a slip onto X loses no pieces, since q waits for the answer and Ctrl-C removes nothing" {
   run_as_written()
   Stdin.after(500ms, each("1fX", "1fXq"))
