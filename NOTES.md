@@ -30,6 +30,8 @@ None.
     piece covers it.
 18. Keys act on the piece that I last went to or put down, for as long as it and the cursor stay
     together.
+19. When Ctrl-Z gives me the shell, the file holds the layout that was on the screen, unless it
+    can't be saved.
 
 ## Other rules
 - Shapes and positions are whole squares of 1 mm. Pieces turn by quarter turns and can be mirrored.
@@ -84,6 +86,8 @@ None.
   done, and at the end. If something else has changed or removed it, even with no change here, or it
   can't be written, it's left alone, the title bar says so, and the layout is printed at the end. It
   goes to no second file. A save that fails is tried again each second.
+- Ctrl-Z saves and then suspends, even if the save fails, which the title bar then says. As at `q`, a
+  new file isn't made if nothing has changed.
 - While `X`, `D` or `T` is asking, `y` does it as one step of undo, and `n` or Esc leaves everything
   as it was, even a piece that's held. Other keys do nothing, except that Ctrl-C ends the program.
   With no pieces, or a shape that can't be deleted, they say so and don't ask.

@@ -67,6 +67,7 @@ least 80 by 24 characters, and a larger window shows more detail.
 | `P` | Set how many of each shape go in a pack |
 | `p`, Tab, `R` | Go to the next problem, or the next piece; read the whole report |
 | `+` `-`, `u` `U`, `?`, `q` | Zoom; undo and redo; help; quit |
+| Ctrl-Z | Save, and go to the shell until `fg`. If the save fails, the title bar then says so |
 
 Where pieces overlap, the keys stay on the one that `p` or Tab went to, or that you put down, until
 you move the cursor, or that piece is gone or has left the cursor. The status line names it.
@@ -218,8 +219,8 @@ runs that command is only tested.
 - That filling keeps its clearance, how much it finds room for and how fast, that `F` mirrors
   nothing, and that a second `F` finds no more
 - The dialogs for the roller and the pack, and the panel's mark on a lane that's over the limit
-- That the layout on the screen is saved in time, or else printed, and that a change to the file by
-  something else is noticed
+- That the layout on the screen is saved in time and before Ctrl-Z suspends, or else printed at the
+  end, and that a change to the file by something else is noticed
 - That a saved layout reads back as it was, and what a power cut or a failing disk leaves
 
 The findings, including the strands, are also tested against plain models, in src/survey.tests and

@@ -53,13 +53,22 @@ fn open(path: Path) -> Stored {
 fn save(path: Path, edit state: State) { state.stored.save(path, state.app.desk.layout.value) }
 
 // Work goes on after a failure, and the save is tried again.
-fn autosave(path: Path, edit state: State) {
-  // The timer waits for all the keys that are queued, which can take long on a large roller.
-  is_late = Clock.monotonic() - state.last_save >= save_interval
-  if not ui.every("save", save_interval) and not is_late { return }
+fn try_saving(path: Path, edit state: State) {
   state.app.save_error = none
   save(path, edit state) catch e { state.app.save_error = "{e}" }
   state.last_save = Clock.monotonic()
+}
+
+fn autosave(path: Path, edit state: State) {
+  // Ctrl-Z is passed on, and then suspends the program unless the screen takes it.
+  ui.intercept_keys(event => {
+    if event is :key(:char('z'), :ctrl) { try_saving(path, edit state) }
+    false
+  })
+
+  // The timer waits for all the keys that are queued, which can take long on a large roller.
+  is_late = Clock.monotonic() - state.last_save >= save_interval
+  if ui.every("save", save_interval) or is_late { try_saving(path, edit state) }
 }
 
 fn edit_layout(path: Path) -> u8 {

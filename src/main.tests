@@ -101,21 +101,21 @@ fn suspensions() -> Size {
   Terminal.set_input_mode.calls.count(call => call.args.mode is :stopped)
 }
 
-// Types each batch of keys while main runs, with Ctrl-Z straight after it, and then ends main. It's
-// all over before the first timed save.
-fn suspend_after_each(batches: [Str]) {
+// Each round has a batch of keys that ends in Ctrl-Z, a look at the file, and fg. Ten rounds are
+// over before the first timed save.
+const round = 90ms
+
+fn check_each_round(batches: [Str]) {
   var model = App.new(workshop()), session = ui.Session.new((80, 24))
   for keys in batches {
     session.send_keys(keys)
     _ = session.render((edit provider) => with ui.View = edit provider { view.show(edit model) })
     before = suspensions()
-    Stdin.after(1ms, "{keys}{ctrl_z}")
-    _ = tasks.sleep(50ms)
+    _ = tasks.sleep(round / 2)
     expect suspensions() - before == if model.screen is :removing(_) { 0 } else { 1 }
     if suspensions() > before { expect saved() == model.desk.layout.value }
+    _ = tasks.sleep(round / 2)
   }
-
-  Stdin.after(1ms, "\x03")
 }
 
 test "on any screen, when Ctrl-Z gives the shell back, the file has the layout" (
@@ -125,7 +125,13 @@ test "on any screen, when Ctrl-Z gives the shell back, the file has the layout" 
   put_file(workshop())
   typing = ["\r", "\rL", "r", "x", "u", "f", "X", "y", "\rn", "\ro", "\rP1", "\rR"]
   batches = strokes.first_items(10).map(key => typing[key])
-  (code, _) = tasks.all(() => main(), () => suspend_after_each(batches))
+  for index, keys in batches {
+    Stdin.after(round * index + 20ms, "{keys}{ctrl_z}")
+    Signals.after(round * index + 70ms, :cont)
+  }
+
+  Stdin.after(round * batches.size + 20ms, "\x03")
+  (code, _) = tasks.all(() => main(), () => check_each_round(batches))
   expect code == 130
 }
 
@@ -133,6 +139,7 @@ test "if the save at Ctrl-Z fails, it still suspends, and the title bar then say
   run_as_written()
   Fs.free_bytes = 0
   Stdin.after(100ms, "\r{ctrl_z}")
+  Signals.after(150ms, :cont)
   Stdin.after(200ms, "\x03")
   expect main() == 1 and suspensions() == 1 and Stdout.out.contains("Not saved")
 }
