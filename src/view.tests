@@ -726,6 +726,28 @@ test "Esc asks whenever a drawing has changed, whether its shape is new or not" 
   expect press(edit app, "\x1b").contains("Discard this drawing?")
 }
 
+test "Esc and o ask before they discard a polygon, which can then be finished" {
+  var app = App.new(starter.new_layout())
+  expect press(edit app, "np LL JJ \x1b").contains("Discard this polygon?")
+  expect not press(edit app, "n").contains("Discard")
+  expect press(edit app, "o").contains("Discard this polygon?")
+  expect not press(edit app, "\x1b").contains("Discard")
+  expect press(edit app, "HH \r").contains("21 × 21 mm, 441 mm²")
+}
+
+test "y then drops the polygon, or starts a box or an oval from its first corner" {
+  var app = App.new(starter.new_layout())
+  (key, progress) = each(
+    ("\x1b", "Space starts the polygon"),
+    ("b", "Space ends the box at 21 × 21 mm"),
+    ("o", "Space ends the oval at 21 × 21 mm"),
+  )
+
+  expect press(edit app, "np LL JJ {key}").contains("Discard this polygon?")
+  screen = press(edit app, "y")
+  expect screen.contains(progress) and not screen.contains("Discard")
+}
+
 test "D deletes the chosen shape, unless it has pieces" {
   var app = App.new(workshop_with([(0, 50, 50)]))
   expect press(edit app, "D").contains("Remove this shape's pieces first.")
