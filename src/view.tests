@@ -1,4 +1,5 @@
 // A Session runs the view with no terminal.
+import ./draft { Draft }
 import ./layout { Layout, Piece }
 import ./layout_file
 import ./production { Production }
@@ -891,6 +892,38 @@ test "on any screen, it takes a question to lose a shape, or several pieces unle
       expect left > 0 and next.desk.survey.packs?.whole == app.desk.survey.packs?.whole
     } else if left < pieces - 1 {
       expect key == :char('y') and screen.contains("Remove all {pieces} pieces?")
+    }
+  }
+}
+
+fn draft_in(app: App) -> Draft? {
+  :drawing(drawing) = app.screen else return none
+  drawing.draft
+}
+
+test "no key loses two corners or more without a question, and nothing asks about fewer" (
+  strokes: List<Small>,
+) {
+  set_time_limit(120s)
+  var app = App.new(workshop())
+  typing = ["L ", "J ", "h ", "k ", "Hj ", "lK ", "L", "p", "c", "m", "u", "\r"]
+  _ = press(
+    edit app,
+    each("np", "ep", "n") + strokes.first_items(6).map(key => typing[key]).join(""),
+  )
+  started = draft_in(app) else return
+  for (key, next) in after_each_key(app) {
+    var asked = copy next
+    is_asking = press(edit asked, "").contains("Discard this polygon?")
+    expect is_asking == (started.corners.size >= 2 and key is :escape | :char('b') | :char('o'))
+    if is_asking { expect draft_in(next) == started }
+
+    // Corners that have been painted as a figure aren't lost, and u takes back just one.
+    if started.corners.size >= 2 {
+      left = draft_in(next) else panic("{key} closed the drawing")
+      is_painted = key is :enter | :char(' ') and left.has_changes()
+      kept = started.corners.size - if key is :char('u') { 1 } else { 0 }
+      expect is_painted or left.corners.first_items(kept) == started.corners[..kept]
     }
   }
 }
