@@ -89,8 +89,8 @@ None.
 - Ctrl-Z saves and then suspends, even if the save fails, which the title bar then says. As at `q`, a
   new file isn't made if nothing has changed.
 - While `X`, `D` or `T` is asking, `y` does it as one step of undo, and `n` or Esc leaves everything
-  as it was, even a piece that's held. Other keys do nothing, except that Ctrl-C ends the program.
-  With no pieces, or a shape that can't be deleted, they say so and don't ask.
+  as it was, even a piece that's held. Other keys do nothing, even Ctrl-Z, except that Ctrl-C ends the
+  program. With no pieces, or a shape that can't be deleted, they say so and don't ask.
 - A piece that `p` or Tab went to, or that was put down, keeps the keys and the status line until the
   cursor moves, or the piece is gone or has left the cursor. It has left once it neither cuts the
   cursor's square nor has its middle there, and it doesn't get the keys back by returning.
@@ -99,6 +99,9 @@ None.
   shares that with other pieces, and even in place of a `?`. If it's only in sight in another turn,
   it has a pink one there.
 - Esc in the Name dialog puts back the name that the dialog opened with, and leaves the drawing open.
+- With two or more corners of a polygon set, Esc, `b` and `o` ask first. After `y`, Esc drops the
+  corners, and `b` and `o` keep the first. `n` or Esc changes nothing. Other keys do nothing, even
+  Ctrl-Z, except that Ctrl-C ends the program.
 - Esc leaves a drawing without asking if only its name has changed.
 - A drawing is only saved once it's kept with Enter, so Ctrl-C, which never asks, loses one that's
   unfinished. Undo doesn't reach back past the start of the session.

@@ -74,6 +74,7 @@ you move the cursor, or that piece is gone or has left the cursor. The status li
 
 To draw, choose a box, an oval or a polygon with `b`, `o` or `p`, and set its corners with Space.
 `c` switches to cutting away, `m` makes the drawing symmetrical, `n` names it and Enter keeps it.
+Once a polygon has two corners, Esc, `b` and `o` ask for a `y` before they discard it.
 
 If the web runs in separate ribbons, each but the largest is a problem that the report lists and `p`
 visits. Ribbons aren't cut off, so they have no mark.
@@ -213,7 +214,8 @@ runs that command is only tested.
 - That `X`, `D` and `T` ask, what the keys do meanwhile, and that no other key but undo and redo
   takes away a shape or more than one piece
 - That new pieces go at the end of the list, and keep their place in it when they're moved or turned
-- That Esc in a dialog changes nothing, and that Esc asks before it discards what was drawn
+- That Esc in a dialog changes nothing, that Esc asks before it discards what was drawn, and that Esc,
+  `b` and `o` ask before they discard a polygon
 - Drawing, sliding and undo. That a shape has the squares of its drawing, or of its picture in the
   file, and is one biscuit
 - That filling keeps its clearance, how much it finds room for and how fast, that `F` mirrors

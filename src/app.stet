@@ -1,6 +1,6 @@
 // The state of the interface.
 import ./desk { Desk }
-import ./draft { Draft }
+import ./draft { Draft, Tool }
 import ./layout { Layout }
 import ./pack_form { PackForm }
 import ./report
@@ -8,7 +8,10 @@ import ./roller_form { RollerForm }
 import ./shape
 import ./stamp
 
-pub type Question = name(opened_with: Text) | discard
+pub type Question =
+  | name(opened_with: Text)
+  | discard
+  | discard_polygon(next: Tool?)  // the tool that's to take over from it, if any
 
 // `scale` is the millimetres to a column of the screen.
 pub data Drawing { draft: Draft, scale: Size = 1, question: Question? = none }

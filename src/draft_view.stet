@@ -2,7 +2,7 @@
 import extra/term_ui as ui
 import extra/tui { Color, Frame, Style }
 import ./app { App, Drawing }
-import ./draft { Draft }
+import ./draft { Draft, Tool }
 import ./keys { is_typed }
 import ./report
 import ./sketch { Sketch, board_size }
@@ -39,7 +39,7 @@ pub fn show(edit app: App, take drawing: Drawing) {
   is_escaped = ui.is_pressed(:escape)
   if not drawing.draft.corners.is_empty() {
     if is_entered { drawing.draft.finish_figure() }
-    if is_escaped { drawing.draft.drop_figure() }
+    if is_escaped { ask_or_abandon(edit drawing, none) }
   } else if is_entered {
     return app.keep(drawing.draft)
   } else if is_escaped {
@@ -63,21 +63,49 @@ pub fn show(edit app: App, take drawing: Drawing) {
 
       if is_discarded { return app.show_roller() }
     }
+    :discard_polygon(next) => polygon_dialog(edit drawing, next)
   }
 
   app.screen = :drawing(drawing)
+}
+
+fn polygon_dialog(edit drawing: Drawing, next: Tool?) {
+  ui.dialog("polygon", "Discard this polygon?", width: :fixed(36), () => {
+    ui.label("y discard   n keep drawing")
+    if is_typed('y') {
+      abandon(edit drawing.draft, next)
+      drawing.question = none
+    }
+
+    if is_typed('n') or ui.is_pressed(:escape) { drawing.question = none }
+    keys.ignore_ctrl_z()
+  })
+}
+
+// Only a polygon has two corners or more, and undo wouldn't bring them back.
+fn ask_or_abandon(edit drawing: Drawing, next: Tool?) {
+  if drawing.draft.corners.size >= 2 {
+    drawing.question = :discard_polygon(next)
+  } else {
+    abandon(edit drawing.draft, next)
+  }
+}
+
+// Drops the figure that has been started. If another tool takes over, that keeps the first corner.
+fn abandon(edit current: Draft, next: Tool?) {
+  if next is some(tool) { current.choose(tool) } else { current.drop_figure() }
 }
 
 fn drawing_keys(edit drawing: Drawing) {
   if is_typed('+') or is_typed('=') { drawing.scale = max(drawing.scale - 1, 1) }
   if is_typed('-') { drawing.scale = min(drawing.scale + 1, max_scale) }
   if is_typed('n') { drawing.question = :name(drawing.draft.name) }
+  if is_typed('b') { ask_or_abandon(edit drawing, :box) }
+  if is_typed('o') { ask_or_abandon(edit drawing, :oval) }
 
   edit current = drawing.draft
   if keys.movement() is some((right, down)) { current.move_by(right, down) }
   if is_typed(' ') { current.set_corner() }
-  if is_typed('b') { current.choose(:box) }
-  if is_typed('o') { current.choose(:oval) }
   if is_typed('p') { current.choose(:polygon) }
   if is_typed('c') { current.is_cutting = not current.is_cutting }
   if is_typed('m') { current.reflect() }

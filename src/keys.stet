@@ -28,3 +28,6 @@ pub fn movement() -> (Int, Int)? {
 }
 
 pub fn is_typed(char: Char) -> Bool { ui.is_pressed(:char(char)) }
+
+// Takes Ctrl-Z, which would otherwise suspend the program.
+pub fn ignore_ctrl_z() { _ = ui.is_pressed(:char('z'), mods: :ctrl) }

@@ -125,7 +125,7 @@ fn removal_dialog(edit app: App, removal: Removal) {
     ui.label("y yes   n no")
     if is_typed('y') { app.remove(removal) }
     if is_typed('n') or ui.is_pressed(:escape) { app.show_roller() }
-    _ = ui.is_pressed(:char('z'), mods: :ctrl)  // It would otherwise suspend the program.
+    keys.ignore_ctrl_z()
   })
 }
 

@@ -719,9 +719,9 @@ test "Esc asks whenever a drawing has changed, whether its shape is new or not" 
   _ = press(edit app, strokes.first_items(8).map(key => typing[key]).join(""))
   if board(app) == opened { return }
 
-  // The first Esc only drops a figure that has been started.
+  // The first Esc only drops a figure that has been started, and may ask about that.
   if app.screen is :drawing(drawing) and not drawing.draft.corners.is_empty() {
-    _ = press(edit app, "\x1b")
+    if press(edit app, "\x1b").contains("Discard this polygon?") { _ = press(edit app, "y") }
   }
 
   expect press(edit app, "\x1b").contains("Discard this drawing?")
@@ -807,10 +807,10 @@ test "y is a step of its own, even with a piece in the hand" {
   expect app.desk.layout.value == workshop_with([(0, 60, 50)])
 }
 
-test "while X, D or T is asking, any key but y, n and Esc does nothing" {
+test "while X, D, T or a polygon is asking, any key but y, n and Esc does nothing" {
   var app = App.new(with_pack(workshop_with([(0, 50, 50)]), [2, 0, 0]))
   var session = ui.Session.new((80, 24))
-  _ = press(edit app, "+ 2{each("X", "D", "T")}")
+  _ = press(edit app, "+ 2{each("X", "D", "T", "np L b", "np L \x1b")}")
   asking = copy app
   others = List.filled_by(95, code => "{Char(u8(32 + code))}").filter(key => key is not "y" | "n")
   for key in others + ["\r", "\t", "\x7f", down, "\x1b[1;2C", "\x1b[3~", "\x1b[Z"] {
@@ -943,6 +943,7 @@ test "Esc in any dialog puts everything back as it was, whatever was typed there
     ("en{erase}Other\r", "n"),
     ("n L", "n"),
     ("em", "\x1b"),
+    ("np L J", "o"),
   )
 
   var app = App.new(workshop_with([(0, 50, 50)]))
