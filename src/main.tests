@@ -3,8 +3,10 @@ import sockets { FakeSignals }
 import system { FakeDisk, FakeEnv, FakeLog, FakeStdin, FakeStdout }
 import tasks
 import unix { FakeTerminal }
+import extra/tui
 import ./desk { Desk }
 import ./layout { Layout, Piece }
+import ./roller { Roller }
 import ./samples {
   Small, alone, bar_roller, box_roller, boxes, ell_roller, iced, plain, slotted_square, workshop,
   workshop_with,
@@ -142,6 +144,42 @@ test "if the save at Ctrl-Z fails, it still suspends, and the title bar then say
   Signals.after(150ms, :cont)
   Stdin.after(200ms, "\x03")
   expect main() == 1 and suspensions() == 1 and Stdout.out.contains("Not saved")
+}
+
+fn screen_text() -> Text {
+  var pane = tui.Pane.new(80, 24, 0)
+  _ = pane.push(Stdout.out)
+  pane.frame(0).text()
+}
+
+// Runs main, and types the keys with a pause after each batch, and then `last`, which has to end
+// it. Returns the screen after each batch.
+fn screens_after(batches: [Str], last: Str) -> List<Text> {
+  for index, keys in batches { Stdin.after(200ms * index + 50ms, keys) }
+  Stdin.after(200ms * batches.size + 50ms, last)
+  (_, screens) = tasks.all(
+    () => main(),
+    () => batches.map(_ => {
+      _ = tasks.sleep(200ms)
+      screen_text()
+    }),
+  )
+
+  screens
+}
+
+const escape = "\x1b"
+
+// A terminal sends Alt with a key as Esc and then that key.
+fn alt(key: Str) -> Text { escape + key }
+
+test "Alt with a letter doesn't close a dialog, answer it or change the layout" {
+  run_as_written()
+  in_settings = alt("f") + alt("d") + alt("x")
+  screens = screens_after(["\r o", in_settings, escape, "X", alt("y"), "n", alt("x")], "q")
+  expect screens[1].contains("Circumference") and not screens[2].contains("Circumference")
+  expect screens[4].contains("Remove the 1 piece?") and not screens[5].contains("Remove the")
+  expect saved().roller == Roller {} and saved().pieces == [Piece { shape: 0, x: 150, y: 120 }]
 }
 
 test "a slip onto X loses no pieces, since q waits for the answer and Ctrl-C removes nothing" {
