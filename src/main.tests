@@ -8,8 +8,8 @@ import ./desk { Desk }
 import ./layout { Layout, Piece }
 import ./roller { Roller }
 import ./samples {
-  Small, alone, bar_roller, box_roller, boxes, ell_roller, iced, plain, slotted_square, workshop,
-  workshop_with,
+  Small, alone, bar_roller, box_roller, boxes, ell_roller, iced, plain, slotted_square, with_pack,
+  workshop, workshop_with,
 }
 import ./shape { Orientation }
 
@@ -180,6 +180,37 @@ test "Alt with a letter doesn't close a dialog, answer it or change the layout" 
   expect screens[1].contains("Circumference") and not screens[2].contains("Circumference")
   expect screens[4].contains("Remove the 1 piece?") and not screens[5].contains("Remove the")
   expect saved().roller == Roller {} and saved().pieces == [Piece { shape: 0, x: 150, y: 120 }]
+}
+
+// Leaves out what's between the sides of a dialog, since Alt may edit a field.
+fn outside_dialogs(screen: Str) -> List<Text> {
+  screen.lines().map(line => {
+    parts = line.split_text("│").list()
+    if parts.size == 3 { "{parts[0]}│{parts[2]}" } else { "{line}" }
+  })
+}
+
+test "on any screen, no key with Alt changes the layout, the drawing or which dialog is open" {
+  run_as_written()
+  set_time_limit(120s)
+  start = with_pack(workshop_with([(0, 50, 50)]), [2, 0, 0])
+  put_file(start)
+  lead = each([
+    "", " ", "o", "P", "X", "2D", "T", "R", "?", "e", "en", "em\x1b", "e L", "ep L ", "ep L o",
+  ])
+
+  // Terminals have two ways to send Alt with a key such as an arrow.
+  codes = ["1;3A", "1;3B", "1;3C", "1;3D", "1;4A", "1;3H", "1;3F", "3;3~", "5;3~", "6;3~"]
+  others = ["é", "\x1b[A", "\x1b[B", "\x1b[3~", "\x1b[Z", "\x1bOC"]
+  keys = List.filled_by(128, code => alt("{Char(u8(code))}"))
+    + others.map(key => alt(key))
+    + codes.map(code => "\x1b[{code}")
+  screens = screens_after([lead] + keys.map(key => key[..]), "\x03")
+  for index, key in keys {
+    expect (key, outside_dialogs(screens[index + 1])) == (key, outside_dialogs(screens[0]))
+  }
+
+  expect saved() == start and suspensions() == 0
 }
 
 test "a slip onto X loses no pieces, since q waits for the answer and Ctrl-C removes nothing" {
