@@ -76,6 +76,11 @@ To draw, choose a box, an oval or a polygon with `b`, `o` or `p`, and set its co
 `c` switches to cutting away, `m` makes the drawing symmetrical, `n` names it and Enter keeps it.
 Once a polygon has two corners, Esc, `b` and `o` ask for a `y` before they discard it.
 
+Alt with a key does nothing, except that in a field it may move in the text or edit it. A terminal
+sends it as Esc and then the key, so Esc with another key within 50 ms is taken as Alt, and neither
+acts. That also goes for Esc and the next key if you type both while the program is busy, as in a
+long fill.
+
 If the web runs in separate ribbons, each but the largest is a problem that the report lists and `p`
 visits. Ribbons aren't cut off, so they have no mark.
 
@@ -216,6 +221,7 @@ runs that command is only tested.
 - That new pieces go at the end of the list, and keep their place in it when they're moved or turned
 - That Esc in a dialog changes nothing, that Esc asks before it discards what was drawn, and that Esc,
   `b` and `o` ask before they discard a polygon
+- That Alt with a key leaves the dialogs, the layout and the drawing alone
 - Drawing, sliding and undo. That a shape has the squares of its drawing, or of its picture in the
   file, and is one biscuit
 - That filling keeps its clearance, how much it finds room for and how fast, that `F` mirrors

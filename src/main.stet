@@ -8,6 +8,7 @@ import screen_io { ScreenIo }
 import terminal
 import extra/term_ui as ui
 import ./app { App }
+import ./keys
 import ./layout_file { Stored }
 import ./report
 import ./survey
@@ -71,14 +72,30 @@ fn autosave(path: Path, edit state: State) {
   if ui.every("save", save_interval) or is_late { try_saving(path, edit state) }
 }
 
+// The terminal, except that Alt-Esc isn't passed on.
+type WithoutAltEscape {}
+
+WithoutAltEscape is ScreenIo {
+  forward size, palette, is_full_screen, hold, release, draw, write, wait_for_resize, suspend
+
+  fn read(self, max_bytes: Size) -> ScreenIo.read {
+    match ScreenIo.read(max_bytes) {
+      :bytes(typed) => :bytes(keys.without_alt_escape(typed))
+      other => other
+    }
+  }
+}
+
 fn edit_layout(path: Path) -> u8 {
   var state = State.new(open(path))
-  options = ui.Options { uses_mouse: false, uses_alt: false }
+  options = ui.Options { uses_mouse: false }
   (ending, received) = terminal.full_screen(time_to_stop, screen => with ScreenIo = screen.io() {
-    ui.run(edit state, options, (edit draft, edit provider) => with ui.View = edit provider {
-      view.show(edit draft.app)
-      autosave(path, edit draft)
-    })
+    with ScreenIo = WithoutAltEscape {} {
+      ui.run(edit state, options, (edit draft, edit provider) => with ui.View = edit provider {
+        view.show(edit draft.app)
+        autosave(path, edit draft)
+      })
+    }
   }) catch e {
     fail Failure { message: "can't use the terminal: {e}" }
   }

@@ -57,7 +57,7 @@ fn type_ahead(keys: [(Char, Duration)]) -> List<(MonotonicTime, Layout, Layout)>
   var state = State.new(open("a.json"))
   var session = ui.Session.new((80, 24)), seen = List<(MonotonicTime, Layout, Layout)>()
   for (key, time) in keys {
-    session.send_keys("{key}", uses_alt: false)
+    session.send_keys("{key}")
     _ = tasks.sleep(time)
     _ = session.render((edit provider) => with ui.View = edit provider {
       view.show(edit state.app)
@@ -195,8 +195,10 @@ test "on any screen, no key with Alt changes the layout, the drawing or which di
   set_time_limit(120s)
   start = with_pack(workshop_with([(0, 50, 50)]), [2, 0, 0])
   put_file(start)
+
+  // The name is erased, since Alt may edit it and it's shown outside its dialog too.
   lead = each([
-    "", " ", "o", "P", "X", "2D", "T", "R", "?", "e", "en", "em\x1b", "e L", "ep L ", "ep L o",
+    "", " ", "o", "P", "X", "2D", "T", "R", "?", "e", "en\x15", "em\x1b", "e L", "ep L ", "ep L o",
   ])
 
   // Terminals have two ways to send Alt with a key such as an arrow.

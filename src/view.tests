@@ -16,7 +16,7 @@ import ./survey
 // Types the keys, and returns the text on the screen.
 fn press(edit app: App, typed: Str, size: (Int, Int) = (80, 24)) -> Text {
   var session = ui.Session.new(size)
-  session.send_keys(typed, uses_alt: false)
+  session.send_keys(typed)
   frame = session.render((edit provider) => with ui.View = edit provider { show(edit app) })
   frame.text()
 }
@@ -323,12 +323,12 @@ test "p brings each scrap's mark into sight, at any zoom and in any window that 
 ) {
   var app = App.new(scattered(seed)), session = ui.Session.new((32 + columns / 4, 5 + rows / 8))
   for key in "+".repeat(zoom / 2).chars {
-    session.send_keys("{key}", uses_alt: false)
+    session.send_keys("{key}")
     _ = session.render((edit provider) => with ui.View = edit provider { show(edit app) })
   }
 
   for problem in copy app.desk.survey.problems {
-    session.send_keys("p", uses_alt: false)
+    session.send_keys("p")
     frame = session.render((edit provider) => with ui.View = edit provider { show(edit app) })
     if problem.trouble is :loose_scrap(_) { expect under_cursor(frame) == "×" }
     if problem.trouble is :thin_strand(_) { expect under_cursor(frame) is "×" | "!" }
@@ -387,7 +387,8 @@ fn limit_keys(limit: Int) -> Text { "o{down.repeat(5)}{erase}{limit}\r" }
 test "the roller's last field is the lane limit, and a change to it can be undone" {
   var app = App.new(workshop())
   expect press(edit app, limit_keys(40_001)).contains("Lane limit, cm²: use 0 to 40000.")
-  _ = press(edit app, "\x1b{limit_keys(40_000)}")
+  _ = press(edit app, "\x1b")
+  _ = press(edit app, limit_keys(40_000))
   expect app.desk.layout.roller == Roller { ..workshop().roller, lane_limit: 40_000 }
   _ = press(edit app, "u")
   expect app.desk.layout.value == workshop()
@@ -459,7 +460,8 @@ test "P reaches the last of many shapes, and its refusal is in sight" {
   rows = screen.lines().map(line => line.words().list().join(" "))
   expect rows.any(row => row.contains("Shape 40 100"))
     and screen.contains("│ Shape 40: use 0 to 99.")
-  _ = press(edit app, "\x1bP{down.repeat(39)}7\r")
+  _ = press(edit app, "\x1b")
+  _ = press(edit app, "P{down.repeat(39)}7\r")
   expect app.desk.layout.pack[39] == 7 and app.desk.layout.pack.sum() == 7
 }
 
@@ -794,7 +796,8 @@ test "D asks before it deletes a shape, unless it's refused" {
 
 test "a piece stays in the hand through n or Esc, and its carry is still one step" {
   var app = App.new(workshop())
-  expect press(edit app, "\rL2{each("X", "D")}{each("n", "\x1b")}L").contains("70, 50 mm   holding")
+  _ = press(edit app, "\rL2{each("X", "D")}{each("n", "\x1b")}")
+  expect press(edit app, "L").contains("70, 50 mm   holding")
   _ = press(edit app, "u")
   expect app.desk.layout.value == workshop()
 }
@@ -814,7 +817,7 @@ test "while X, D, T or a polygon is asking, any key but y, n and Esc does nothin
   asking = copy app
   others = List.filled_by(95, code => "{Char(u8(32 + code))}").filter(key => key is not "y" | "n")
   for key in others + ["\r", "\t", "\x7f", down, "\x1b[1;2C", "\x1b[3~", "\x1b[Z"] {
-    session.send_keys(key, uses_alt: false)
+    session.send_keys(key)
     _ = session.render((edit provider) => with ui.View = edit provider { show(edit app) })
     expect app == asking and not session.has_quit()
   }
@@ -836,7 +839,7 @@ test "after any keys, on any screen, the survey is that of the layout and the la
   start.set_roller(Roller { width: 50, circumference: 36 })
   var app = App.new(start), session = ui.Session.new((columns / 2, rows / 8))
   for stroke in strokes.first_items(30) {
-    session.send_keys("{any_keys[stroke]}", uses_alt: false)
+    session.send_keys("{any_keys[stroke]}")
     _ = session.render((edit provider) => with ui.View = edit provider { show(edit app) })
   }
 
