@@ -259,6 +259,21 @@ test "a file that isn't a layout is left alone" {
   expect Fs.files["a.json"] == "shopping list"
 }
 
+test "a mistyped key in the file is named, and the file is left alone" {
+  run_as_written()
+  if each(false, true) { Env.arguments = ["a.json", "--report"] }
+  var layout = workshop_with([(0, 20, 20)])
+  layout.add_piece(Piece { shape: 1, x: 60, y: 60, orientation: Orientation { is_mirrored: true } })
+  (right, wrong, place) = each(
+    (`"width"`, `"widht"`, "roller.widht"),
+    (`"mirrored": true`, `"mirored": true`, "pieces[1].mirored"),
+  )
+
+  mistyped = layout_file.encode(layout).replace(right, wrong).into_bytes()
+  Fs.files["a.json"] = mistyped
+  expect main() == 1 and has_logged(place) and Fs.files["a.json"] == mistyped
+}
+
 test "a file that something else changes meanwhile is left alone, and the layout is printed" {
   run_as_written()
   if each(true, false) { put_file(workshop()) }
