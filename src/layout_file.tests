@@ -46,6 +46,37 @@ test "a file that breaks a rule is refused, with the reason" {
   expect refusal(`"x"`, `"colour":1,"x"`).contains("isn't known to this version")
 }
 
+// Returns the path of each key below the node, in the order that they're written.
+fn key_paths(node: json.Node, path: Str) -> List<Text> {
+  var paths = List<Text>()
+  match node.value() {
+    :object(members) => for member in members {
+      inner = if path.is_empty() { "{member.name}" } else { "{path}.{member.name}" }
+      paths += [inner] + key_paths(member.value, inner)
+    }
+    :list(items) => for index, item in items.list() { paths += key_paths(item, "{path}[{index}]") }
+    else => {}
+  }
+
+  paths
+}
+
+test "any key that's mistyped, at any depth, is refused by its name and place" (seed: u64) {
+  written = encode(scattered(seed))
+  (parts, paths) =
+    (written.split_text(`":`).list(), key_paths(json.parse(written.bytes).root(), ""))
+  slip = each("z", " 2", "é")
+  for index, path in paths {
+    mistyped = parts[..index + 1].join(`":`) + slip + `":` + parts[index + 1..].join(`":`)
+    expect decode(mistyped.bytes) fails Invalid { .. }
+    _ = decode(mistyped.bytes) catch e {
+      reason = "{e.reason}"
+      expect reason.contains("{path}{slip}")
+      expect reason.contains("mistyped") and reason.contains("newer version")
+    }
+  }
+}
+
 test "a file from before lane limits has none, and one whose limit is out of range is refused" {
   expect decode(small.bytes).roller.lane_limit == 0
   expect refusal(`"width"`, `"lane_limit":40000,"width"`) == "accepted"
