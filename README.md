@@ -111,6 +111,9 @@ The pack and the limit are saved with the layout, and `u` undoes a change to eit
 open with neither, and a file with either out of range is refused. Earlier versions of the program
 refuse a file that this one has saved.
 
+A file with a key that the program doesn't know is refused, and left alone. The message gives the key
+and its place, such as `pieces[1].mirored`, counting from 0.
+
 ## What counts as a strand
 Web that's narrower than the strand width is a strand if it lies between two separate cuts, or
 between a cut and a side of the sheet that it doesn't touch. Raising the strand width never takes a
@@ -229,7 +232,8 @@ runs that command is only tested.
 - The dialogs for the roller and the pack, and the panel's mark on a lane that's over the limit
 - That the layout on the screen is saved in time and before Ctrl-Z suspends, or else printed at the
   end, and that a change to the file by something else is noticed
-- That a saved layout reads back as it was, and what a power cut or a failing disk leaves
+- That a saved layout reads back as it was, that an unknown key in it is named, and what a power cut
+  or a failing disk leaves
 
 The findings, including the strands, are also tested against plain models, in src/survey.tests and
 src/strands.tests, in case a claim has the same mistake as the code.

@@ -44,7 +44,7 @@ pub fn encode(layout: Layout) -> Text {
 }
 
 pub fn decode(contents: [u8]) -> Layout {
-  saved = json.decode_saved<SavedLayout>(contents) catch e { fail Invalid { reason: "{e}" } }
+  saved = json.decode_saved<SavedLayout>(contents) catch e { fail Invalid { reason: explain(e) } }
   first = saved.shapes.first() else fail Invalid { reason: "it has no shapes" }
   var layout = Layout.new(saved.roller, decode_shape(first))
   for shape in saved.shapes[1..] {
@@ -57,6 +57,13 @@ pub fn decode(contents: [u8]) -> Layout {
   layout.set_pack(saved.shapes.map(shape => shape.per_pack))
   for index, piece in saved.pieces { add_piece(edit layout, piece, index + 1) }
   layout
+}
+
+// The library's own message is meant for a log, so it hides a key that it doesn't know. Only its
+// wording tells that error from the others.
+fn explain(problem: json.Error) -> LogLine {
+  if not "{problem.reason}".starts_with("isn't known") { return "{problem}" }
+  "the key {problem.path} isn't known to this version. It may be mistyped, or come from a newer version"
 }
 
 fn decode_shape(saved: SavedShape) -> Shape {
