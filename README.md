@@ -76,10 +76,10 @@ To draw, choose a box, an oval or a polygon with `b`, `o` or `p`, and set its co
 `c` switches to cutting away, `m` makes the drawing symmetrical, `n` names it and Enter keeps it.
 Once a polygon has two corners, Esc, `b` and `o` ask for a `y` before they discard it.
 
-Alt with a key does nothing, except that in a field it may move in the text or edit it. A terminal
-sends it as Esc and then the key, so Esc with another key within 50 ms is taken as Alt, and neither
-acts. That also goes for Esc and the next key if you type both while the program is busy, as in a
-long fill.
+Alt with a key never opens, closes or answers a dialog, or acts on the layout or a drawing. In a
+field it may move in the text or edit it. A terminal sends it as Esc and then the key, so Esc with
+another key within 50 ms is taken as Alt. So are Esc and the next key if you type both while the
+program is busy, as in a long fill.
 
 If the web runs in separate ribbons, each but the largest is a problem that the report lists and `p`
 visits. Ribbons aren't cut off, so they have no mark.
