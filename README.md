@@ -130,6 +130,15 @@ its width plus 3 mm. A diagonal step on the grid counts as 1 mm. That gives thes
 | Any other notch under 50 degrees, or a slanting slot | Not always. It depends on its depth, the strand width and how it lies on the 1 mm grid. At the default width, some notches of 25 or 30 degrees are missed, most of 35, and nearly all of 40 |
 | A notch of 50 degrees or more, or a right-angled corner | Never |
 
+## Limits
+- Only its owner can read a new file, though an existing one keeps its permissions. Saving breaks a
+  hard link, so the file's other name keeps the old layout.
+- `P` and the panel cut long names short, so two shapes can look the same there.
+- A long path can hide why a save failed, since they share the title bar. A layout that's "Not saved"
+  is printed when you quit, but is lost if the terminal is closed.
+- `F` can't be stopped once it has started.
+- A 200 mm piece among tens of thousands of tiny ones makes each change take seconds, or longer.
+
 ## What's proved
 These hold for any layout on any roller. They're about the answers that the program gives, and don't
 say that it never panics. Where a rule names a key, the proof is of that key's command. That the key
