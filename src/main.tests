@@ -5,12 +5,14 @@ import tasks
 import unix { FakeTerminal }
 import extra/tui
 import ./desk { Desk }
+import ./keyboard { alt, ctrl_c, ctrl_z, delete, down, erase, escape, shift_tab, up_arrow }
 import ./layout { Layout, Piece }
 import ./roller { Roller }
 import ./samples {
   Small, alone, bar_roller, box_roller, boxes, ell_roller, iced, plain, slotted_square, with_pack,
   workshop, workshop_with,
 }
+import ./screens { type_in }
 import ./shape { Orientation }
 
 with Env = FakeEnv { vars: Map(), arguments: ["a.json"] },
@@ -59,6 +61,8 @@ fn type_ahead(keys: [(Char, Duration)]) -> List<(MonotonicTime, Layout, Layout)>
   for (key, time) in keys {
     session.send_keys("{key}")
     _ = tasks.sleep(time)
+
+    // This can't go through `type_in`, since autosave has to be inside the same `with`.
     _ = session.render((edit provider) => with ui.View = edit provider {
       view.show(edit state.app)
       autosave("a.json", edit state)
@@ -80,7 +84,7 @@ test "after any key, however slow, the file has a layout from the last second" (
   strokes: List<(Small, Small)>,
 ) {
   run_as_written()
-  (start, keys) = (Clock.monotonic(), "\rjLxurfoRn?\x1b".char_list())
+  (start, keys) = (Clock.monotonic(), "\rjLxurfoRn?{escape}".char_list())
   seen = type_ahead(strokes.first_items(12).map(((key, time)) => (keys[key], 130ms * time)))
   history = [(start, workshop())] + seen.map(((time, layout, _)) => (time, layout))
   for index, (now, _, in_file) in seen {
@@ -93,11 +97,9 @@ test "after any key, however slow, the file has a layout from the last second" (
 test "Ctrl-C isn't a success, but the work is saved" {
   run_as_written()
   put_file(workshop())
-  Stdin.after(1500ms, "\r\x03")
+  Stdin.after(1500ms, "\r{ctrl_c}")
   expect main() == 130 and saved() == workshop_with([(0, 50, 50)])
 }
-
-const ctrl_z = "\x1a"
 
 fn suspensions() -> Size {
   Terminal.set_input_mode.calls.count(call => call.args.mode is :stopped)
@@ -110,8 +112,7 @@ const round = 90ms
 fn check_each_round(batches: [Str]) {
   var model = App.new(workshop()), session = ui.Session.new((80, 24))
   for keys in batches {
-    session.send_keys(keys)
-    _ = session.render((edit provider) => with ui.View = edit provider { view.show(edit model) })
+    _ = type_in(edit session, edit model, keys)
     before = suspensions()
     _ = tasks.sleep(round / 2)
     expect suspensions() - before == if model.screen is :removing(_) { 0 } else { 1 }
@@ -132,7 +133,7 @@ test "on any screen, when Ctrl-Z gives the shell back, the file has the layout" 
     Signals.after(round * index + 70ms, :cont)
   }
 
-  Stdin.after(round * batches.size + 20ms, "\x03")
+  Stdin.after(round * batches.size + 20ms, ctrl_c)
   (code, _) = tasks.all(() => main(), () => check_each_round(batches))
   expect code == 130
 }
@@ -142,7 +143,7 @@ test "if the save at Ctrl-Z fails, it still suspends, and the title bar then say
   Fs.free_bytes = 0
   Stdin.after(100ms, "\r{ctrl_z}")
   Signals.after(150ms, :cont)
-  Stdin.after(200ms, "\x03")
+  Stdin.after(200ms, ctrl_c)
   expect main() == 1 and suspensions() == 1 and Stdout.out.contains("Not saved")
 }
 
@@ -167,11 +168,6 @@ fn screens_after(batches: [Str], last: Str) -> List<Text> {
 
   screens
 }
-
-const escape = "\x1b"
-
-// A terminal sends Alt with a key as Esc and then that key.
-fn alt(key: Str) -> Text { escape + key }
 
 test "Alt with a letter doesn't close a dialog, answer it or change the layout" {
   run_as_written()
@@ -198,16 +194,30 @@ test "on any screen, no key with Alt changes the layout, the drawing or which di
 
   // The name is erased, since Alt may edit it and it's shown outside its dialog too.
   lead = each([
-    "", " ", "o", "P", "X", "2D", "T", "R", "?", "e", "en\x15", "em\x1b", "e L", "ep L ", "ep L o",
+    "",
+    " ",
+    "o",
+    "P",
+    "X",
+    "2D",
+    "T",
+    "R",
+    "?",
+    "e",
+    "en{erase}",
+    "em{escape}",
+    "e L",
+    "ep L ",
+    "ep L o",
   ])
 
   // Terminals have two ways to send Alt with a key such as an arrow.
   codes = ["1;3A", "1;3B", "1;3C", "1;3D", "1;4A", "1;3H", "1;3F", "3;3~", "5;3~", "6;3~"]
-  others = ["é", "\x1b[A", "\x1b[B", "\x1b[3~", "\x1b[Z", "\x1bOC"]
+  others = ["é", up_arrow, down, delete, shift_tab, "\x1bOC"]
   keys = List.filled_by(128, code => alt("{Char(u8(code))}"))
     + others.map(key => alt(key))
     + codes.map(code => "\x1b[{code}")
-  screens = screens_after([lead] + keys.map(key => key[..]), "\x03")
+  screens = screens_after([lead] + keys.map(key => key[..]), ctrl_c)
   for index, key in keys {
     expect (key, outside_dialogs(screens[index + 1])) == (key, outside_dialogs(screens[0]))
   }
@@ -218,7 +228,7 @@ test "on any screen, no key with Alt changes the layout, the drawing or which di
 test "a slip onto X loses no pieces, since q waits for the answer and Ctrl-C removes nothing" {
   run_as_written()
   Stdin.after(500ms, each("1fX", "1fXq"))
-  Stdin.after(3s, "\x03")
+  Stdin.after(3s, ctrl_c)
   expect main() == 130 and saved().pieces.size == 36
 }
 
@@ -456,7 +466,6 @@ test "f keeps clear of a mirrored piece, so --report finds no problem" {
 
 test "a pack and the pieces that F made of it are saved, and --report finds no problem" {
   run_as_written()
-  down = "\x1b[B"
   Stdin.after(500ms, "P2{down}{down}1{down}1\rFuUq")
   expect main() == 0 and saved().pack == [2, 0, 1, 1, 0, 0] and saved().pieces.size == 32
   Env.arguments = ["a.json", "--report"]

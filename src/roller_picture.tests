@@ -1,6 +1,7 @@
 import random
 import ./layout { Layout, Piece }
 import ./samples { Small, block, drawn, named, scattered, workshop_with }
+import ./screens { characters_in, cursor_in }
 import ./shape { Orientation }
 import ./stamp { Stamp }
 
@@ -93,24 +94,15 @@ data Seen { glyph: Char, style: Style, right: Int, down: Int }
 
 // Returns the characters that show the sheet, which are those below the lanes with a background.
 fn seen_in(frame: Frame) -> List<Seen> {
-  var seen = List<Seen>(), cursors = List<(Int, Int)>()
-  for row, runs in frame.runs() {
-    var column = 0
-    for run in runs {
-      for glyph in run.text.chars {
-        background = run.style.background
-        if background == cursor_style.background { cursors.push((column, row)) }
-        if row > 0 and background != :usual {
-          seen.push(Seen { glyph, style: run.style, right: column, down: row })
-        }
-
-        column += 1
-      }
-    }
-  }
-
-  [(column, row)] = cursors else panic("there should be one cursor")
-  seen.map(each => Seen { ..each, right: each.right - column, down: each.down - row })
+  cursor = cursor_in(frame)
+  characters_in(frame)
+    .filter(each => each.row > 0 and each.style.background != :usual)
+    .map(each => Seen {
+      glyph: each.glyph,
+      style: each.style,
+      right: each.column - cursor.column,
+      down: each.row - cursor.row,
+    })
 }
 
 // Returns the roller's squares that a character stands for, given that the cursor's holds the

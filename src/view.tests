@@ -1,5 +1,8 @@
-// A Session runs the view with no terminal.
 import ./draft { Draft }
+import ./keyboard {
+  backspace, delete, down, end, erase, escape, left_arrow, limit_keys, pack_keys, shift_right,
+  shift_tab,
+}
 import ./layout { Layout, Piece }
 import ./layout_file
 import ./production { Production }
@@ -9,21 +12,17 @@ import ./samples {
   Small, alone, assorted, bar_roller, block, box_roller, boxes, drawn, ell_roller, iced, named,
   plain, scattered, slotted_square, with_pack, workshop, workshop_with,
 }
+import ./screens {
+  after_each_key, characters_in, cursor_in, frame_after, panel_column, panel_rows, positions, press,
+  shape_names, type_in,
+}
 import ./sketch { Sketch }
 import ./starter
 import ./survey
 
-// Types the keys, and returns the text on the screen.
-fn press(edit app: App, typed: Str, size: (Int, Int) = (80, 24)) -> Text {
-  var session = ui.Session.new(size)
-  session.send_keys(typed)
-  frame = session.render((edit provider) => with ui.View = edit provider { show(edit app) })
-  frame.text()
-}
-
 test "the cursor wraps around the roller, and stops at its sides" {
   var app = App.new(workshop())
-  _ = press(edit app, "KKKKKk\x1b[1;2C\x1b[D")
+  _ = press(edit app, "KKKKKk{shift_right}{left_arrow}")
   expect (app.desk.x, app.desk.y) == (59, 99)
   _ = press(edit app, "LLLLLj")
   expect (app.desk.x, app.desk.y) == (99, 0)
@@ -34,18 +33,6 @@ test "zooming goes in to a millimetre a column, and back out to the whole roller
   whole = press(edit app, "")
   expect press(edit app, "+++++").contains("█".repeat(20)) and app.scale == 1
   expect press(edit app, "--") == whole
-}
-
-// Returns the rows of the side panel, with single spaces between their words.
-fn panel_rows(screen: Str) -> List<Text> {
-  screen.lines().map(line => {
-    var row = ""
-    for column, char in line.char_list() {
-      if column >= 52 { row.push_char(char) }
-    }
-
-    row.words().list().join(" ")
-  })
 }
 
 test "the panel has the yield, the checks, the mix and the lanes" {
@@ -97,8 +84,8 @@ test "each figure in the panel is the survey's" (seed: u64) {
 test "the panel's verdict is green exactly when the scrap lifts off whole, or there's none" (
   seed: u64,
 ) {
-  var app = App.new(scattered(seed)), session = ui.Session.new((80, 24))
-  frame = session.render((edit provider) => with ui.View = edit provider { show(edit app) })
+  var app = App.new(scattered(seed))
+  frame = frame_after(edit app, "")
   verdict = report.web_verdict(app.desk.survey.value)
   [run] = frame.runs()[4].filter(run => run.text == verdict) else panic("it isn't shown")
   is_good = verdict is "Web lifts off whole" | "No scrap is left"
@@ -116,10 +103,6 @@ test "with a pack, the panel has the packs and the spares, and still has room fo
 test "a short screen says that its lists go on" {
   var app = App.new(workshop())
   expect press(edit app, "", (80, 16)).contains("… more in the report")
-}
-
-fn positions(app: App) -> List<(Int, Int, Int)> {
-  app.desk.layout.pieces.map(piece => (piece.shape, piece.x, piece.y))
 }
 
 test "a piece is placed, carried over the wraparound and put down" {
@@ -262,29 +245,12 @@ test "the keys go by what's under the cursor once it moves, or the piece has gon
   expect press(edit app, each("lh", "x", "xu", "u", "uU")).contains("150, 120 mm   on Round")
 }
 
-// Returns the character that's drawn in the cursor's colors.
-fn under_cursor(frame: tui.Frame) -> Text {
-  runs = frame.runs().flat_map(row => row)
-  cursor = runs.filter(run => run.style.background == roller_picture.cursor_style.background)
-  cursor.map(run => run.text).join("")
-}
-
 // Returns the column and row of each character in the roller's picture that's pink and undimmed.
 fn pink_places(edit app: App) -> List<(Int, Int)> {
-  var places = List<(Int, Int)>(), session = ui.Session.new((80, 24))
-  frame = session.render((edit provider) => with ui.View = edit provider { show(edit app) })
-  for row, runs in frame.runs() {
-    var column = 0
-    for run in runs {
-      for glyph in run.text.chars {
-        is_pink = glyph != ' ' and run.style.color == roller_picture.misplaced_style.color
-        if is_pink and column < 52 { places.push((column, row)) }
-        column += 1
-      }
-    }
-  }
-
-  places
+  characters_in(frame_after(edit app, ""))
+    .filter(each => each.glyph != ' ' and each.style.color == roller_picture.misplaced_style.color)
+    .filter(each => each.column < panel_column)
+    .map(each => (each.column, each.row))
 }
 
 test "discs that are too close are pink, even where they're smaller than a character" {
@@ -322,16 +288,12 @@ test "p brings each scrap's mark into sight, at any zoom and in any window that 
   zoom: Small,
 ) {
   var app = App.new(scattered(seed)), session = ui.Session.new((32 + columns / 4, 5 + rows / 8))
-  for key in "+".repeat(zoom / 2).chars {
-    session.send_keys("{key}")
-    _ = session.render((edit provider) => with ui.View = edit provider { show(edit app) })
-  }
+  for key in "+".repeat(zoom / 2).chars { _ = type_in(edit session, edit app, "{key}") }
 
   for problem in copy app.desk.survey.problems {
-    session.send_keys("p")
-    frame = session.render((edit provider) => with ui.View = edit provider { show(edit app) })
-    if problem.trouble is :loose_scrap(_) { expect under_cursor(frame) == "×" }
-    if problem.trouble is :thin_strand(_) { expect under_cursor(frame) is "×" | "!" }
+    frame = type_in(edit session, edit app, "p")
+    if problem.trouble is :loose_scrap(_) { expect cursor_in(frame).glyph == '×' }
+    if problem.trouble is :thin_strand(_) { expect cursor_in(frame).glyph is '×' | '!' }
   }
 }
 
@@ -359,19 +321,16 @@ test "Tab goes round the pieces, even those that lie on top of each other" {
   var app = App.new(workshop_with([(0, 20, 0), (0, 20, 0), (1, 70, 50)]))
   expect press(edit app, "\t").contains("20, 0 mm   on Square")
   expect press(edit app, "\t\t").contains("70, 50 mm   on Bar")
-  expect press(edit app, "\t\x1b[Z").contains("on Bar")
+  expect press(edit app, "\t{shift_tab}").contains("on Bar")
 }
 
 test "the report and the help are pages that scroll, and leave the layout alone" {
   var app = App.new(workshop_with([(2, 50, 50)]))
   expect press(edit app, "Rx").contains("Whole surface")
-  expect press(edit app, "\x1b[F").contains("scrap stays behind")
+  expect press(edit app, end).contains("scrap stays behind")
   expect press(edit app, "q?").contains("Every change is saved")
-  expect press(edit app, "\x1b").contains("on Frame")
+  expect press(edit app, escape).contains("on Frame")
 }
-
-const down = "\x1b[B"
-const erase = "\x15"  // Ctrl-U
 
 test "o changes the roller, and the checks follow" {
   var app = App.new(workshop_with([(1, 50, 50)]))
@@ -381,13 +340,10 @@ test "o changes the roller, and the checks follow" {
   expect press(edit app, "u").contains("Roller 100 × 100 mm")
 }
 
-// Returns the keys that set the lane limit.
-fn limit_keys(limit: Int) -> Text { "o{down.repeat(5)}{erase}{limit}\r" }
-
 test "the roller's last field is the lane limit, and a change to it can be undone" {
   var app = App.new(workshop())
   expect press(edit app, limit_keys(40_001)).contains("Lane limit, cm²: use 0 to 40000.")
-  _ = press(edit app, "\x1b")
+  _ = press(edit app, escape)
   _ = press(edit app, limit_keys(40_000))
   expect app.desk.layout.roller == Roller { ..workshop().roller, lane_limit: 40_000 }
   _ = press(edit app, "u")
@@ -423,9 +379,6 @@ test "a lane that's over the limit shows in the panel, even if there's no room f
   expect rows.has("… more in the report")
 }
 
-// Returns the keys that give the first shapes these numbers in the pack.
-fn pack_keys(pack: [Int]) -> Text { "P{pack.map(count => "{erase}{count}").join(down)}\r" }
-
 // Returns the report's heading for the packs, and the rows under it.
 fn pack_report(app: App) -> List<Text> {
   lines = report.lines(app.desk.layout.value, app.desk.survey.value)
@@ -438,7 +391,7 @@ test "P refuses 100, and a shape keeps its number through a deletion and a new n
   var app = App.new(starter.new_layout())
   expect press(edit app, pack_keys([0, 0, 100])).contains("Heart: use 0 to 99.")
   expect app.screen is :pack(_)
-  expect not press(edit app, "\x1b").contains("Packs") and pack_report(app).is_empty()
+  expect not press(edit app, escape).contains("Packs") and pack_report(app).is_empty()
   _ = press(edit app, "{pack_keys([0, 0, 3, 1])}2Dy2en{erase}Love\r\r")
   expect pack_report(app)
     == ["Packs per turn: 0, with 0 spare", "Love 3 a pack 0 spare", "Star 1 a pack 0 spare"]
@@ -460,7 +413,7 @@ test "P reaches the last of many shapes, and its refusal is in sight" {
   rows = screen.lines().map(line => line.words().list().join(" "))
   expect rows.any(row => row.contains("Shape 40 100"))
     and screen.contains("│ Shape 40: use 0 to 99.")
-  _ = press(edit app, "\x1b")
+  _ = press(edit app, escape)
   _ = press(edit app, "P{down.repeat(39)}7\r")
   expect app.desk.layout.pack[39] == 7 and app.desk.layout.pack.sum() == 7
 }
@@ -584,7 +537,7 @@ test "T asks before it removes all the pieces, and one u brings them back" {
   var app = App.new(start)
   screen = press(edit app, "T")
   expect screen.contains("every piece is spare.") and screen.contains("Remove all 3 pieces?")
-  expect not press(edit app, each("n", "\x1b")).contains("Remove all")
+  expect not press(edit app, each("n", escape)).contains("Remove all")
   expect press(edit app, "u").contains("nothing to undo") and app.desk.layout.value == start
   expect press(edit app, "Ty").contains("Removed 3 spare pieces, leaving 0 packs per turn.")
   expect app.desk.layout.value == boxes([2, 1], [])
@@ -668,7 +621,7 @@ test "settings that are refused or canceled change nothing" {
   var app = App.new(workshop_with([(0, 50, 50)]))
   expect press(edit app, "o{erase}0\r").contains("Width, mm: use 1 to 2000.")
   expect press(edit app, "{erase}59\r").contains("beyond the side")
-  expect not press(edit app, "\x1b").contains("Circumference")
+  expect not press(edit app, escape).contains("Circumference")
   expect app.desk.layout.value == workshop_with([(0, 50, 50)])
 }
 
@@ -690,9 +643,9 @@ test "a drawing that isn't one biscuit stays open, and is discarded only after y
   var app = App.new(workshop())
   expect press(edit app, "n\r").contains("The shape has nothing in it.")
   expect press(edit app, "  L  \r").contains("is in separate parts")
-  expect press(edit app, "\x1b").contains("Discard this drawing?")
+  expect press(edit app, escape).contains("Discard this drawing?")
   expect press(edit app, "n").contains("11 × 1 mm")
-  _ = press(edit app, "\x1b")
+  _ = press(edit app, escape)
   expect press(edit app, "y").contains("Yield") and app.desk.layout.value == workshop()
 }
 
@@ -705,7 +658,7 @@ test "Esc asks before it discards a change to a shape that's being redrawn" {
   var app = App.new(ell_roller())
   _ = press(edit app, "1em")
   changed = board(app)
-  expect press(edit app, "\x1b").contains("Discard this drawing?")
+  expect press(edit app, escape).contains("Discard this drawing?")
   screen = press(edit app, "n")
   expect not screen.contains("Discard") and screen.contains("30 × 30 mm, 700 mm²")
   expect board(app) == changed
@@ -723,25 +676,25 @@ test "Esc asks whenever a drawing has changed, whether its shape is new or not" 
 
   // The first Esc only drops a figure that has been started, and may ask about that.
   if app.screen is :drawing(drawing) and not drawing.draft.corners.is_empty() {
-    if press(edit app, "\x1b").contains("Discard this polygon?") { _ = press(edit app, "y") }
+    if press(edit app, escape).contains("Discard this polygon?") { _ = press(edit app, "y") }
   }
 
-  expect press(edit app, "\x1b").contains("Discard this drawing?")
+  expect press(edit app, escape).contains("Discard this drawing?")
 }
 
 test "Esc and o ask before they discard a polygon, which can then be finished" {
   var app = App.new(starter.new_layout())
-  expect press(edit app, "np LL JJ \x1b").contains("Discard this polygon?")
+  expect press(edit app, "np LL JJ {escape}").contains("Discard this polygon?")
   expect not press(edit app, "n").contains("Discard")
   expect press(edit app, "o").contains("Discard this polygon?")
-  expect not press(edit app, "\x1b").contains("Discard")
+  expect not press(edit app, escape).contains("Discard")
   expect press(edit app, "HH \r").contains("21 × 21 mm, 441 mm²")
 }
 
 test "y then drops the polygon, or starts a box or an oval from its first corner" {
   var app = App.new(starter.new_layout())
   (key, progress) = each(
-    ("\x1b", "Space starts the polygon"),
+    (escape, "Space starts the polygon"),
     ("b", "Space ends the box at 21 × 21 mm"),
     ("o", "Space ends the oval at 21 × 21 mm"),
   )
@@ -769,11 +722,9 @@ test "X asks before it removes all the pieces, and one u brings them back" {
   expect press(edit app, "u\rX").contains("Remove the 1 piece?")
 }
 
-fn shape_names(app: App) -> Text { app.desk.layout.shapes.map(shape => shape.name).join(" ") }
-
 test "Esc in the Name dialog puts back the name that it opened with" {
   var app = App.new(starter.new_layout())
-  screen = press(edit app, "1ens\rnxyz\x1b")
+  screen = press(edit app, "1ens\rnxyz{escape}")
   expect panel_rows(screen)[1] == "Rounds" and app.screen is :drawing(_)
   expect not screen.contains("Name") and not screen.contains("Discard")
   _ = press(edit app, "\r")
@@ -783,7 +734,7 @@ test "Esc in the Name dialog puts back the name that it opened with" {
 test "D asks before it deletes a shape, unless it's refused" {
   var app = App.new(starter.new_layout())
   expect press(edit app, "3D").contains("Delete the shape Heart?")
-  expect not press(edit app, "\x1b").contains("Delete the shape")
+  expect not press(edit app, escape).contains("Delete the shape")
   expect shape_names(app) == "Round Finger Heart Star Wedge Ring"
   _ = press(edit app, "Dy")
   expect shape_names(app) == "Round Finger Star Wedge Ring"
@@ -796,7 +747,7 @@ test "D asks before it deletes a shape, unless it's refused" {
 
 test "a piece stays in the hand through n or Esc, and its carry is still one step" {
   var app = App.new(workshop())
-  _ = press(edit app, "\rL2{each("X", "D")}{each("n", "\x1b")}")
+  _ = press(edit app, "\rL2{each("X", "D")}{each("n", escape)}")
   expect press(edit app, "L").contains("70, 50 mm   holding")
   _ = press(edit app, "u")
   expect app.desk.layout.value == workshop()
@@ -813,12 +764,11 @@ test "y is a step of its own, even with a piece in the hand" {
 test "while X, D, T or a polygon is asking, any key but y, n and Esc does nothing" {
   var app = App.new(with_pack(workshop_with([(0, 50, 50)]), [2, 0, 0]))
   var session = ui.Session.new((80, 24))
-  _ = press(edit app, "+ 2{each("X", "D", "T", "np L b", "np L \x1b")}")
+  _ = press(edit app, "+ 2{each("X", "D", "T", "np L b", "np L {escape}")}")
   asking = copy app
   others = List.filled_by(95, code => "{Char(u8(32 + code))}").filter(key => key is not "y" | "n")
-  for key in others + ["\r", "\t", "\x7f", down, "\x1b[1;2C", "\x1b[3~", "\x1b[Z"] {
-    session.send_keys(key)
-    _ = session.render((edit provider) => with ui.View = edit provider { show(edit app) })
+  for key in others + ["\r", "\t", backspace, down, shift_right, delete, shift_tab] {
+    _ = type_in(edit session, edit app, key)
     expect app == asking and not session.has_quit()
   }
 
@@ -827,7 +777,7 @@ test "while X, D, T or a polygon is asking, any key but y, n and Esc does nothin
 }
 
 type Keystroke = Int where 0 <= it < any_keys.size
-const any_keys = "\r\r\r \t\x1bhjklHJKLwasdrmxXuUf12[]neDobpcy+-R?PFT".char_list()
+const any_keys = "\r\r\r \t{escape}hjklHJKLwasdrmxXuUf12[]neDobpcy+-R?PFT".char_list()
 
 test "after any keys, on any screen, the survey is that of the layout and the layout can be saved" (
   strokes: List<Keystroke>,
@@ -839,8 +789,7 @@ test "after any keys, on any screen, the survey is that of the layout and the la
   start.set_roller(Roller { width: 50, circumference: 36 })
   var app = App.new(start), session = ui.Session.new((columns / 2, rows / 8))
   for stroke in strokes.first_items(30) {
-    session.send_keys("{any_keys[stroke]}")
-    _ = session.render((edit provider) => with ui.View = edit provider { show(edit app) })
+    _ = type_in(edit session, edit app, "{any_keys[stroke]}")
   }
 
   final = app.desk.layout.value
@@ -858,21 +807,6 @@ test "after any keys, on any screen, the survey is that of the layout and the la
 fn pressed_in_turn(strokes: [Keystroke], take app: App) -> App {
   for stroke in strokes.first_items(8) { _ = press(edit app, "{any_keys[stroke]}") }
   app
-}
-
-// Returns the app as it would be after each key that its screen listens for.
-fn after_each_key(app: App) -> List<(tui.Key, App)> {
-  var outcomes = List<(tui.Key, App)>(), session = ui.Session.new((80, 24)), shown = copy app
-  _ = session.render((edit provider) => with ui.View = edit provider { show(edit shown) })
-  for event in session.active_events() {
-    :key(key, _) = event else continue
-    var next = copy app, fresh = ui.Session.new((80, 24))
-    fresh.send_event(event)
-    _ = fresh.render((edit provider) => with ui.View = edit provider { show(edit next) })
-    outcomes.push((key, next))
-  }
-
-  outcomes
 }
 
 test "on any screen, it takes a question to lose a shape, or several pieces unless T trims them" (
@@ -945,7 +879,7 @@ test "Esc in any dialog puts everything back as it was, whatever was typed there
     ("e", "n"),
     ("en{erase}Other\r", "n"),
     ("n L", "n"),
-    ("em", "\x1b"),
+    ("em", escape),
     ("np L J", "o"),
   )
 
@@ -955,7 +889,7 @@ test "Esc in any dialog puts everything back as it was, whatever was typed there
   _ = press(edit app, opener)
   expect app.screen != start.screen
 
-  typing = ["x", "q", "m", "u", "7", " ", "é", "\t", "\x7f", "\x1b[D", down, erase]
-  _ = press(edit app, strokes.first_items(10).map(key => typing[key]).join("") + "\x1b")
+  typing = ["x", "q", "m", "u", "7", " ", "é", "\t", backspace, left_arrow, down, erase]
+  _ = press(edit app, strokes.first_items(10).map(key => typing[key]).join("") + escape)
   expect app == start
 }
