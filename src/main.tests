@@ -9,7 +9,7 @@ import ./keyboard { alt, ctrl_c, ctrl_z, delete, down, erase, escape, shift_tab,
 import ./layout { Layout, Piece }
 import ./roller { Roller }
 import ./samples {
-  Small, alone, bar_roller, box_roller, boxes, ell_roller, iced, plain, slotted_square, with_pack,
+  Small, alone, bar_roller, box_roller, ell_roller, iced, plain, slotted_square, with_pack,
   workshop, workshop_with,
 }
 import ./screens { type_in }
@@ -437,9 +437,9 @@ test "--report lists a separate ribbon, and exits with 3" {
 test "--report exits with 3 for a lane that's over the limit, and not for one that's at it" {
   run_as_written()
   Env.arguments = ["a.json", "--report"]
-  put_file(box_roller([86, 110, 134], 12))
+  put_file(box_roller(plain([86, 110, 134]), lane_limit: 12))
   expect main() == 0
-  put_file(box_roller([86, 110, 134], 8))
+  put_file(box_roller(plain([86, 110, 134]), lane_limit: 8))
   expect main() == 3
   expect Stdout.out.ends_with("Web lifts off whole\n  Lane 2 is 400 mm² over its limit, at 74, 0\n")
 }
@@ -474,16 +474,16 @@ test "a pack and the pieces that F made of it are saved, and --report finds no p
 
 test "the pieces that T leaves are saved in their order" {
   run_as_written()
-  put_file(boxes([2, 1], [(plain, 86), (plain, 14), (plain, 62), (iced, 38)]))
+  put_file(box_roller(plain([86, 14, 62]) + iced([38]), pack: [2, 1]))
   Stdin.after(500ms, "T")
   Stdin.after(1s, "q")
-  expect main() == 0 and saved() == boxes([2, 1], [(plain, 86), (plain, 14), (iced, 38)])
+  expect main() == 0 and saved() == box_roller(plain([86, 14]) + iced([38]), pack: [2, 1])
   expect Stdout.out.contains("Removed 1 spare piece, leaving 1 pack per turn.")
 }
 
 test "--report finds no problem once T has taken the spares out of an overloaded lane" {
   run_as_written()
-  put_file(boxes([1, 1], [(iced, 14), (plain, 86), (plain, 110), (plain, 134)], 8))
+  put_file(box_roller(iced([14]) + plain([86, 110, 134]), pack: [1, 1], lane_limit: 8))
   Env.arguments = ["a.json", "--report"]
   expect main() == 3
   Env.arguments = ["a.json"]

@@ -1,6 +1,6 @@
 import ./samples {
-  Doodle, Small, assorted, block, box_roller, doodle, drawn, named, scattered, workshop,
-  workshop_with,
+  Doodle, Small, assorted, block, box_roller, doodle, drawn, named, plain, scattered, with_pieces,
+  workshop, workshop_with,
 }
 import ./starter
 import ./survey
@@ -24,13 +24,7 @@ test "a piece with nothing in its way stays put" {
   expect slid(workshop_with([(0, 50, 50)]), 0, 1) is none
 }
 
-fn filled(take layout: Layout, shape: Size) -> Layout {
-  for piece in fill(layout, shape) {
-    layout.add_piece(piece) catch e { panic("{e.message}") }
-  }
-
-  layout
-}
+fn filled_with(layout: Layout, shape: Size) -> Layout { with_pieces(layout, fill(layout, shape)) }
 
 test "squares fill a grid" { expect fill(workshop(), 0).size == 16 }
 
@@ -41,7 +35,7 @@ test "a shape is turned if only that fits, and left out if nothing does" {
 }
 
 test "each starting shape fills the roller with no spacing fault or strand" {
-  found = survey.of(filled(starter.new_layout(), each(0..6)))
+  found = survey.of(filled_with(starter.new_layout(), each(0..6)))
   expect found.misplaced_count() == 0 and found.dough.strands.is_empty()
   expect found.dough.areas.product > 300 * 240 * 2 / 5
 }
@@ -54,14 +48,14 @@ test "filling keeps the spacing, and leaves no room for another" (
   roller = Roller { width: 8 + across * 2, circumference: 1 + around * 2, gap: room / 3, strand: 0 }
   var layout = Layout.new(roller, named("Hook", drawn("#... #..# ####")))
   layout.add_shape(named("Dot", block(1, 1)))
-  full = filled(filled(layout, 0), 1)
+  full = filled_with(filled_with(layout, 0), 1)
   expect survey.of(full).misplaced_count() == 0
   expect fill(full, 1).is_empty()
 }
 
 // Returns whether each piece that filling adds keeps the gap, by the survey's own check.
 fn fills_clear(layout: Layout, shape: Size) -> Bool {
-  not survey.of(filled(layout, shape)).is_misplaced[layout.pieces.size..].has(true)
+  not survey.of(filled_with(layout, shape)).is_misplaced[layout.pieces.size..].has(true)
 }
 
 test "filling keeps clear of two pieces of one shape, however each is turned or mirrored" {
@@ -73,7 +67,7 @@ test "filling keeps clear of two pieces of one shape, however each is turned or 
     layout.add_piece(Piece { shape: 0, x, y: 0, orientation })
   }
 
-  expect fills_clear(layout, 1) and fill(filled(layout, 1), 1).is_empty()
+  expect fills_clear(layout, 1) and fill(filled_with(layout, 1), 1).is_empty()
 }
 
 test "in any layout, filling keeps clear of every piece that's already there" (seed: u64) {
@@ -82,17 +76,17 @@ test "in any layout, filling keeps clear of every piece that's already there" (s
 }
 
 test "filling passes over a lane that's full or overloaded, and fills the others" {
-  expect fill(box_roller([86, 110, 134], 8), 0).map(piece => piece.x) == [14, 38]
-  expect fill(box_roller([14, 38], 8), 0).map(piece => piece.x) == [74, 98]
-  expect fill(box_roller([], 3), 0).is_empty()
+  expect fill(box_roller(plain([86, 110, 134]), lane_limit: 8), 0).map(piece => piece.x) == [14, 38]
+  expect fill(box_roller(plain([14, 38]), lane_limit: 8), 0).map(piece => piece.x) == [74, 98]
+  expect fill(box_roller([], lane_limit: 3), 0).is_empty()
 }
 
 test "wedges fill every lane up to the limit" {
   var layout = starter.new_layout()
-  lane_counts = survey.of(filled(layout, 4)).production.lanes.map(load => load.count)
+  lane_counts = survey.of(filled_with(layout, 4)).production.lanes.map(load => load.count)
   expect lane_counts == [10, 11, 15, 6]
   layout.set_roller(Roller { lane_limit: 90 })
-  expect survey.of(filled(layout, 4)).production.lanes.all(load => load.count == 8)
+  expect survey.of(filled_with(layout, 4)).production.lanes.all(load => load.count == 8)
 }
 
 // Returns whether each lane that has gained a piece is within the limit.
@@ -108,7 +102,7 @@ fn keeps_lanes(before: Layout, after: Layout) -> Bool {
 test "in any layout, filling leaves no lane that it adds to over the limit" (seed: u64) {
   layout = assorted(seed)
   for shape in 0..layout.shapes.size {
-    expect keeps_lanes(layout, filled(layout, shape)) and fills_clear(layout, shape)
+    expect keeps_lanes(layout, filled_with(layout, shape)) and fills_clear(layout, shape)
   }
 }
 

@@ -1,15 +1,9 @@
 import ./roller { Roller }
-import ./samples { assorted, block, box_roller, named, with_pack }
+import ./samples { assorted, block, box_roller, named, plain, with_pack, with_pieces }
 import ./starter
 import ./survey
 
-fn filled(take layout: Layout) -> Layout {
-  for piece in fill(layout) {
-    layout.add_piece(piece) catch e { panic("{e.message}") }
-  }
-
-  layout
-}
+fn filled_with_packs(layout: Layout) -> Layout { with_pieces(layout, fill(layout)) }
 
 // Returns the number of packs and of spares.
 fn totals(layout: Layout) -> (Int, Int) {
@@ -24,32 +18,32 @@ fn assortment(roller: Roller) -> Layout {
 }
 
 test "a new roller takes at least eight of the assortment" {
-  full = filled(assortment(Roller {}))
+  full = filled_with_packs(assortment(Roller {}))
   expect totals(full).0 >= 8 and totals(full).1 == 0 and survey.of(full).is_sound()
 }
 
 test "with a lane limit of 90 cm², it takes seven" {
-  full = filled(assortment(Roller { lane_limit: 90 }))
+  full = filled_with_packs(assortment(Roller { lane_limit: 90 }))
   found = survey.of(full)
   expect totals(full) == (7, 0) and found.is_sound()
   expect found.production.lanes.all(load => load.area <= 9000)
 }
 
 test "pieces that are already there count toward the packs, and spares stay spare" {
-  expect fill(with_pack(box_roller([14, 38, 62]), [2, 1])).map(piece => piece.shape) == [0, 1, 1]
-  expect fill(with_pack(box_roller([14, 38, 62, 86]), [1, 1])).map(piece => piece.shape) == [1, 1]
+  expect fill(box_roller(plain([14, 38, 62]), pack: [2, 1])).map(piece => piece.shape) == [0, 1, 1]
+  expect fill(box_roller(plain([14, 38, 62, 86]), pack: [1, 1])).map(piece => piece.shape) == [1, 1]
 }
 
 test "it adds nothing if there's only room for part of a pack" {
-  expect fill(with_pack(box_roller([14, 38, 62, 86]), [1, 3])).is_empty()
+  expect fill(box_roller(plain([14, 38, 62, 86]), pack: [1, 3])).is_empty()
 }
 
 test "a lane limit cuts the packs down" {
-  expect totals(filled(with_pack(box_roller([]), [1, 1]))) == (3, 0)
-  limited = filled(with_pack(box_roller([], 8), [1, 1]))
+  expect totals(filled_with_packs(box_roller([], pack: [1, 1]))) == (3, 0)
+  limited = filled_with_packs(box_roller([], pack: [1, 1], lane_limit: 8))
   expect totals(limited) == (2, 0)
   expect survey.of(limited).production.lanes.map(load => load.count) == [2, 2]
-  expect fill(with_pack(box_roller([], 3), [1, 1])).is_empty()
+  expect fill(box_roller([], pack: [1, 1], lane_limit: 3)).is_empty()
 }
 
 test "a pack of one shape makes at least as many as f does" {
@@ -72,14 +66,14 @@ test "a long thin shape gets the only space that fits it, before a larger one ca
   layout.add_shape(named("Box", block(4, 4)))
   layout.add_shape(named("Stick", block(12, 1)))
   layout.add_piece(Piece { shape: 0, x: 12, y: 2 })
-  expect totals(filled(with_pack(layout, [0, 1, 1]))) == (1, 1)
+  expect totals(filled_with_packs(with_pack(layout, [0, 1, 1]))) == (1, 1)
 }
 
 test "in any layout, it adds only whole packs, clear of everything and within the limit" (
   seed: u64,
 ) {
   layout = assorted(seed)
-  (added, full) = (fill(layout), filled(layout))
+  (added, full) = (fill(layout), filled_with_packs(layout))
   (before, after) = (survey.of(layout), survey.of(full))
   (some(had), some(made)) = (before.packs, after.packs) else {
     expect added.is_empty()

@@ -1,8 +1,8 @@
 import ./layout { Piece }
 import ./roller { Roller }
 import ./samples {
-  alone, assorted, bar_roller, block, box_roller, named, scattered, slotted_square, square_without,
-  with_pack, workshop, workshop_with,
+  alone, assorted, bar_roller, block, box_roller, named, plain, scattered, slotted_square,
+  square_without, with_pack, workshop, workshop_with,
 }
 import ./shape { Orientation }
 
@@ -119,8 +119,9 @@ test "a ribbon's area includes its strands, and it's listed after them" {
 }
 
 test "a lane is a problem once it's over the limit, and the web's verdict stays as it was" {
-  expect report_on(box_roller([86, 110, 134], 12)).ends_with("Web lifts off whole")
-  expect report_on(box_roller([86, 110, 134], 8)).lines().last_items(6) == [
+  expect report_on(box_roller(plain([86, 110, 134]), lane_limit: 12))
+    .ends_with("Web lifts off whole")
+  expect report_on(box_roller(plain([86, 110, 134]), lane_limit: 8)).lines().last_items(6) == [
     "Oven lanes per turn, limit 800 mm²",
     "  Lane 1  0      0 mm²",
     "  Lane 2  3  1,200 mm²",
@@ -131,7 +132,7 @@ test "a lane is a problem once it's over the limit, and the web's verdict stays 
 }
 
 test "overloaded lanes come first, from left to right, each at its left edge rounded down" {
-  var layout = box_roller([134, 62, 62])
+  var layout = box_roller(plain([134, 62, 62]))
   layout.set_roller(Roller { ..layout.roller, lanes: 3, lane_limit: 3 })
   expect report_on(layout).lines().last_items(4) == [
     "  Lane 2 is 500 mm² over its limit, at 49, 0",

@@ -71,53 +71,31 @@ pub fn workshop() -> Layout {
 
 // Returns the workshop with a piece for each shape, x and y.
 pub fn workshop_with(pieces: [(Size, Int, Int)]) -> Layout {
-  var layout = workshop()
-  for (shape, x, y) in pieces {
-    layout.add_piece(Piece { shape, x, y }) catch e { panic("{e.message}") }
-  }
-
-  layout
+  with_pieces(workshop(), pieces.map(((shape, x, y)) => Piece { shape, x, y }))
 }
 
 // Returns a roller, 60 mm wide and 20 around, with a Bar that goes all the way around at each x.
 pub fn bar_roller(places: [Int]) -> Layout {
   roller = Roller { width: 60, circumference: 20, gap: 0, strand: 0, lanes: 1 }
-  var layout = Layout.new(roller, named("Bar", block(10, 20)))
-  for x in places {
-    layout.add_piece(Piece { shape: 0, x, y: 10 }) catch e { panic("{e.message}") }
-  }
-
-  layout
+  bars = places.map(x => Piece { shape: 0, x, y: 10 })
+  with_pieces(Layout.new(roller, named("Bar", block(10, 20))), bars)
 }
 
-// Returns a roller with room for six boxes in a row, in two lanes, and a Plain at each x. Its other
-// shape is Iced.
-pub fn box_roller(places: [Int], lane_limit: LaneLimit = 0) -> Layout {
+// Returns a roller with room for six boxes in a row, in two lanes. Its shapes are Plain and Iced.
+pub fn box_roller(
+  pieces: [Piece],
+  pack: List<PerPack> = [0, 0],
+  lane_limit: LaneLimit = 0,
+) -> Layout {
   roller = Roller { width: 148, circumference: 24, gap: 4, strand: 4, lanes: 2, lane_limit }
   var layout = Layout.new(roller, named("Plain", block(20, 20)))
-  {
-    layout.add_shape(named("Iced", block(20, 20)))
-    for x in places { layout.add_piece(Piece { shape: 0, x, y: 12 }) }
-  } catch e {
-    panic("{e.message}")
-  }
-
-  layout
+  layout.add_shape(named("Iced", block(20, 20))) catch e { panic("{e.message}") }
+  with_pieces(with_pack(layout, pack), pieces)
 }
 
-// The box roller's shapes.
-pub const plain = 0
-pub const iced = 1
-
-// Returns the box roller with a pack, and with a piece for each shape and x, oldest first.
-pub fn boxes(pack: List<PerPack>, pieces: [(Size, Int)], lane_limit: LaneLimit = 0) -> Layout {
-  var layout = with_pack(box_roller([], lane_limit), pack)
-  for (shape, x) in pieces {
-    layout.add_piece(Piece { shape, x, y: 12 }) catch e { panic("{e.message}") }
-  }
-
-  layout
-}
+// These two return a piece for the box roller at each x.
+pub fn plain(places: [Int]) -> List<Piece> { places.map(x => Piece { shape: 0, x, y: 12 }) }
+pub fn iced(places: [Int]) -> List<Piece> { places.map(x => Piece { shape: 1, x, y: 12 }) }
 
 // Returns a roller with an Ell and a mirrored one on it. Its other shape is a Dot.
 pub fn ell_roller() -> Layout {
@@ -150,9 +128,8 @@ pub fn alone(
   strand: Clearance,
   piece: Piece = Piece { shape: 0, x: 60, y: 60 },
 ) -> Layout {
-  var layout = Layout.new(Roller { width: 120, circumference: 120, strand }, named("Only", stamp))
-  layout.add_piece(piece) catch e { panic("{e.message}") }
-  layout
+  roller = Roller { width: 120, circumference: 120, strand }
+  with_pieces(Layout.new(roller, named("Only", stamp)), [piece])
 }
 
 // Draws one biscuit by wandering over a small board, which often leaves holes, slots and necks.
@@ -228,5 +205,13 @@ pub fn assorted(seed: u64) -> Layout {
 
 pub fn with_pack(take layout: Layout, pack: List<PerPack>) -> Layout {
   layout.set_pack(pack)
+  layout
+}
+
+pub fn with_pieces(take layout: Layout, pieces: [Piece]) -> Layout {
+  for piece in pieces {
+    layout.add_piece(piece) catch e { panic("{e.message}") }
+  }
+
   layout
 }

@@ -9,8 +9,8 @@ import ./production { Production }
 import ./report
 import ./roller { Roller }
 import ./samples {
-  Small, alone, assorted, bar_roller, block, box_roller, boxes, drawn, ell_roller, iced, named,
-  plain, scattered, slotted_square, with_pack, workshop, workshop_with,
+  Small, alone, assorted, bar_roller, block, box_roller, drawn, ell_roller, iced, named, plain,
+  scattered, slotted_square, with_pack, workshop, workshop_with,
 }
 import ./screens {
   after_each_key, characters_in, cursor_in, frame_after, panel_column, panel_rows, positions, press,
@@ -235,7 +235,7 @@ test "the keys stay on a piece when undo brings back one that comes before it" {
 }
 
 test "the keys stay on a piece when T, or its undo or redo, shifts it in the list" {
-  var app = App.new(boxes([1, 1], [(plain, 86), (plain, 14), (iced, 86)]))
+  var app = App.new(box_roller(plain([86, 14]) + iced([86]), pack: [1, 1]))
   expect press(edit app, "\t\t\t{each("T", "Tu", "TuU")}1").contains("86, 12 mm   on Iced")
 }
 
@@ -351,7 +351,7 @@ test "the roller's last field is the lane limit, and a change to it can be undon
 }
 
 test "p goes to the left edge of a lane that's over the limit" {
-  var app = App.new(box_roller([86, 110, 134]))
+  var app = App.new(box_roller(plain([86, 110, 134])))
   expect press(edit app, "{limit_keys(12)}p").contains("no problem")
   screen = press(edit app, "{limit_keys(8)}p")
   expect screen.contains("1 of 1: Lane 2 is 400 mm² over its limit, at 74, 0")
@@ -363,7 +363,7 @@ test "p goes to the left edge of a lane that's over the limit" {
 }
 
 test "the panel marks just the lanes that are over the limit" {
-  var app = App.new(box_roller([14, 38, 86, 110, 134], 8))
+  var app = App.new(box_roller(plain([14, 38, 86, 110, 134]), lane_limit: 8))
   screen = press(edit app, "")
   expect screen.contains("1  ■■■■■■■■         8      2")
   expect screen.contains("2▲ ■■■■■■■■■■■     12      3")
@@ -371,7 +371,7 @@ test "the panel marks just the lanes that are over the limit" {
 }
 
 test "a lane that's over the limit shows in the panel, even if there's no room for every lane" {
-  var layout = box_roller([138])
+  var layout = box_roller(plain([138]))
   layout.set_roller(Roller { ..layout.roller, lanes: 100, lane_limit: 3 })
   var app = App.new(layout)
   rows = panel_rows(press(edit app, ""))
@@ -432,19 +432,19 @@ test "F needs a pack, and is one step of undo that leaves the pack set" {
 }
 
 test "F completes the packs that were begun by hand, and says when there's no room for more" {
-  var app = App.new(with_pack(box_roller([14, 38, 62]), [2, 1]))
+  var app = App.new(box_roller(plain([14, 38, 62]), pack: [2, 1]))
   expect pack_report(app)[0] == "Packs per turn: 0, with 3 spare" and app.desk.survey.is_sound()
   expect press(edit app, "F").contains("Added 3 pieces, making 2 packs per turn.")
   expect app.desk.survey.production.mix.map(load => load.count) == [4, 2]
   expect press(edit app, "F").contains("There's no room for another pack.")
 
-  app = App.new(with_pack(box_roller([14, 38, 62, 86]), [1, 3]))
+  app = App.new(box_roller(plain([14, 38, 62, 86]), pack: [1, 3]))
   expect press(edit app, "F").contains("There's no room for another pack.")
   expect press(edit app, "{pack_keys([1, 1])}F").contains("Added 2 pieces")
   expect pack_report(app)
     == ["Packs per turn: 2, with 2 spare", "Plain 1 a pack 2 spare", "Iced 1 a pack 0 spare"]
 
-  app = App.new(with_pack(box_roller([14, 38, 62, 86, 110]), [5, 1]))
+  app = App.new(box_roller(plain([14, 38, 62, 86, 110]), pack: [5, 1]))
   expect press(edit app, "F").contains("Added 1 piece, making 1 pack per turn.")
 }
 
@@ -457,12 +457,10 @@ test "F puts down a held piece, whether or not it adds any, and isn't part of it
 }
 
 test "T removes the newest spares as one step, and a second T makes no step" {
-  start =
-    boxes([1, 1], [(plain, 14), (plain, 38), (plain, 62), (plain, 86), (iced, 110), (iced, 134)])
+  start = box_roller(plain([14, 38, 62, 86]) + iced([110, 134]), pack: [1, 1])
   var app = App.new(start)
   expect press(edit app, "T").contains("Removed 2 spare pieces, leaving 2 packs per turn.")
-  expect app.desk.layout.value
-    == boxes([1, 1], [(plain, 14), (plain, 38), (iced, 110), (iced, 134)])
+  expect app.desk.layout.value == box_roller(plain([14, 38]) + iced([110, 134]), pack: [1, 1])
   expect pack_report(app)[0] == "Packs per turn: 2, with 0 spare"
   expect press(edit app, "T").contains("There are no spare pieces.")
   _ = press(edit app, "u")
@@ -470,38 +468,38 @@ test "T removes the newest spares as one step, and a second T makes no step" {
 }
 
 test "T removes the pieces of a shape that's outside the pack, but not the shape" {
-  var app = App.new(boxes([2, 0], [(iced, 14), (plain, 38), (plain, 62), (plain, 86), (iced, 110)]))
+  var app = App.new(box_roller(iced([14]) + plain([38, 62, 86]) + iced([110]), pack: [2, 0]))
   expect press(edit app, "T").contains("Removed 3 spare pieces, leaving 1 pack per turn.")
-  expect app.desk.layout.value == boxes([2, 0], [(plain, 38), (plain, 62)])
+  expect app.desk.layout.value == box_roller(plain([38, 62]), pack: [2, 0])
   expect shape_names(app) == "Plain Iced"
 }
 
 test "T needs a pack" {
-  var app = App.new(box_roller([14, 38]))
+  var app = App.new(box_roller(plain([14, 38])))
   expect press(edit app, "T").contains("Set up a pack first, with P.")
-  expect app.desk.layout.value == box_roller([14, 38])
+  expect app.desk.layout.value == box_roller(plain([14, 38]))
   expect press(edit app, "u").contains("There's nothing to undo.")
 }
 
 test "T finds no spares on an empty roller, and leaves a step there to be redone" {
-  var app = App.new(boxes([1, 1], []))
+  var app = App.new(box_roller([], pack: [1, 1]))
   expect press(edit app, "\ruT").contains("There are no spare pieces.")
   _ = press(edit app, "U")
-  expect app.desk.layout.value == boxes([1, 1], [(plain, 74)])
+  expect app.desk.layout.value == box_roller(plain([74]), pack: [1, 1])
 }
 
 test "a piece that's carried is no newer, and T puts it down and isn't part of its carry" {
-  var app = App.new(boxes([1, 1], [(plain, 14), (plain, 38), (iced, 62)]))
+  var app = App.new(box_roller(plain([14, 38]) + iced([62]), pack: [1, 1]))
   expect press(edit app, "\t {"L".repeat(12)}").contains("134, 12 mm   holding Plain")
   _ = press(edit app, "T")
-  expect app.desk.layout.value == boxes([1, 1], [(plain, 134), (iced, 62)])
+  expect app.desk.layout.value == box_roller(plain([134]) + iced([62]), pack: [1, 1])
   expect app.desk.held is none and (app.desk.x, app.desk.y) == (134, 12)
   _ = press(edit app, "u")
-  expect app.desk.layout.value == boxes([1, 1], [(plain, 134), (plain, 38), (iced, 62)])
+  expect app.desk.layout.value == box_roller(plain([134, 38]) + iced([62]), pack: [1, 1])
 }
 
 test "a piece that's turned and mirrored is no newer, and stays so" {
-  var app = App.new(boxes([1, 1], [(plain, 14), (plain, 38), (iced, 62)]))
+  var app = App.new(box_roller(plain([14, 38]) + iced([62]), pack: [1, 1]))
   _ = press(edit app, "\trm")
   pieces = copy app.desk.layout.pieces
   _ = press(edit app, "T")
@@ -510,7 +508,7 @@ test "a piece that's turned and mirrored is no newer, and stays so" {
 
 test "T puts down a held piece, whether it then removes that one or none" {
   (pack, left) = each(([0, 0], 3), ([2, 1], 3), ([1, 1], 2))
-  var app = App.new(boxes([pack[0], pack[1]], [(plain, 14), (iced, 38)]))
+  var app = App.new(box_roller(plain([14]) + iced([38]), pack: [pack[0], pack[1]]))
   _ = press(edit app, "\rLT")
   expect app.desk.held is none and app.desk.layout.pieces.size == left
   expect (app.desk.x, app.desk.y) == (84, 12)
@@ -518,10 +516,10 @@ test "T puts down a held piece, whether it then removes that one or none" {
 }
 
 test "T can clear a lane's mark" {
-  var app = App.new(boxes([1, 1], [(iced, 14), (plain, 86), (plain, 110), (plain, 134)], 8))
+  var app = App.new(box_roller(iced([14]) + plain([86, 110, 134]), pack: [1, 1], lane_limit: 8))
   expect press(edit app, "").contains("2▲")
   expect not press(edit app, "T").contains("▲")
-  expect app.desk.layout.value == boxes([1, 1], [(iced, 14), (plain, 86)], 8)
+  expect app.desk.layout.value == box_roller(iced([14]) + plain([86]), pack: [1, 1], lane_limit: 8)
 }
 
 test "T trims a full roller to a new assortment" {
@@ -533,24 +531,24 @@ test "T trims a full roller to a new assortment" {
 }
 
 test "T asks before it removes all the pieces, and one u brings them back" {
-  start = boxes([2, 1], [(plain, 14), (plain, 38), (plain, 62)])
+  start = box_roller(plain([14, 38, 62]), pack: [2, 1])
   var app = App.new(start)
   screen = press(edit app, "T")
   expect screen.contains("every piece is spare.") and screen.contains("Remove all 3 pieces?")
   expect not press(edit app, each("n", escape)).contains("Remove all")
   expect press(edit app, "u").contains("nothing to undo") and app.desk.layout.value == start
   expect press(edit app, "Ty").contains("Removed 3 spare pieces, leaving 0 packs per turn.")
-  expect app.desk.layout.value == boxes([2, 1], [])
+  expect app.desk.layout.value == box_roller([], pack: [2, 1])
   _ = press(edit app, "u")
   expect app.desk.layout.value == start
 }
 
 test "T asks about an only piece too, which it has put down" {
-  var app = App.new(boxes([2, 1], []))
+  var app = App.new(box_roller([], pack: [2, 1]))
   expect press(edit app, "\rLT").contains("Remove the 1 piece?") and app.desk.held is none
   expect press(edit app, "y").contains("Removed 1 spare piece, leaving 0 packs per turn.")
   _ = press(edit app, "u")
-  expect app.desk.layout.value == boxes([2, 1], [(plain, 84)])
+  expect app.desk.layout.value == box_roller(plain([84]), pack: [2, 1])
 }
 
 // Does by hand what T is for: reads each shape's spares from the report, and removes its last
