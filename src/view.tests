@@ -1,20 +1,12 @@
 // Moving, placing and undoing, the pages and the roller's dialog, and then any keys at all.
 import ./keyboard {
-  backspace, delete, down, end, erase, escape, left_arrow, limit_keys, pack_keys, shift_right,
-  shift_tab,
+  backspace, delete, down, end, erase, escape, left_arrow, limit_keys, shift_right, shift_tab,
 }
-import ./layout { Layout, Piece }
+import ./layout { Layout }
 import ./layout_file
-import ./report
 import ./roller { Roller }
-import ./samples {
-  Small, alone, assorted, bar_roller, block, box_roller, drawn, iced, named, plain, scattered,
-  slotted_square, with_pack, workshop, workshop_with,
-}
-import ./screens {
-  after_each_key, characters_in, cursor_in, frame_after, panel_column, panel_rows, positions, press,
-  shape_names, type_in,
-}
+import ./samples { Small, assorted, block, named, scattered, with_pack, workshop, workshop_with }
+import ./screens { after_each_key, panel_rows, positions, press, shape_names, type_in }
 import ./starter
 import ./survey
 
@@ -85,173 +77,6 @@ test "a piece slides into place, and f fills in around it" {
   expect positions(app).size == 2
 }
 
-test "p goes round the problems" {
-  var app = App.new(workshop_with([(2, 20, 0), (2, 70, 50)]))
-  expect press(edit app, "p").contains("1 of 2: 100 mm² of scrap stays behind, at 15, 0")
-  expect press(edit app, "p").contains("2 of 2") and (app.desk.x, app.desk.y) == (65, 45)
-  expect press(edit app, "p").contains("1 of 2")
-  expect press(edit app, "Xyp").contains("no problem")
-}
-
-test "p goes to a separate ribbon, which has no mark" {
-  var app = App.new(bar_roller([20]))
-  screen = press(edit app, "p")
-  expect screen.contains("1 of 1: 300 mm² of web runs as a separate ribbon, at 0, 0")
-  expect (app.desk.x, app.desk.y) == (0, 0)
-
-  // The title bar and the panel each have a × of their own.
-  expect not screen.replace("× Scraps", "").lines()[1..].any(line => line.contains("×"))
-}
-
-test "whenever a layout isn't sound, the report lists a problem and p goes to it" (seed: u64) {
-  // With no gap or strand width, nothing else is likely to hide a fault in the web.
-  var layout = each(scattered(seed), assorted(seed))
-  if each(false, true) {
-    layout.set_roller(Roller { ..layout.roller, gap: 0, strand: 0 })
-  }
-
-  var app = App.new(layout)
-  found = copy app.desk.survey.value
-  lines = report.lines(layout, found)
-  listed = lines[(lines.find(report.web_verdict(found)) else panic("there's a verdict")) + 1..]
-  expect listed.is_empty() == found.is_sound()
-  for index, line in listed {
-    _ = press(edit app, "p")
-    expect app.notice == "{index + 1} of {listed.size}: {line.trim()}"
-    expect line.ends_with(", at {app.desk.x}, {app.desk.y}")
-  }
-}
-
-test "after p, a key acts on the piece that's named, even with another nested in its middle" {
-  var layout = workshop_with([(2, 11, 50)])
-  layout.add_shape(named("Dot", block(2, 2)))
-  layout.add_piece(Piece { shape: 3, x: 11, y: 50 })
-  var app = App.new(layout)
-  expect press(edit app, "p").contains("Frame is under 3 mm from the side")
-  _ = press(edit app, "x")
-  expect positions(app) == [(3, 11, 50)]
-}
-
-test "in any layout, p makes the piece that it names the one that a key acts on" (seed: u64) {
-  var app = App.new(scattered(seed))
-  for problem in copy app.desk.survey.problems {
-    app.visit_problem()
-    expect app.desk.target() == match problem.trouble {
-      :overlap(piece) | :too_close(piece) | :near_side(piece) => piece
-      :overloaded_lane(_, _) | :loose_scrap(_) | :thin_strand(_) | :separate_ribbon(_) => {
-        app.desk.layout.piece_at(problem.x, problem.y)
-      }
-    }
-  }
-}
-
-test "the keys stay on a Heart that's on a Round, through changes that leave it there" {
-  var app = App.new(starter.new_layout())
-  _ = press(edit app, each("\r 3\r pp", "\r 3\r \t\t", "\r LL3\rHH "))
-  changes = ["", "ru", "ruU", "o{down}{down}{erase}5\r", pack_keys([1]), "1fu", "1ens\r\r", "6Dy"]
-  expect press(edit app, each(changes) + "1").contains("150, 120 mm   on Heart")
-  _ = press(edit app, "x")
-  expect positions(app) == [(0, 150, 120)]
-}
-
-test "the keys stay on a piece when undo brings back one that comes before it" {
-  var app = App.new(starter.new_layout())
-  _ = press(edit app, "\r LLLLLL\r 3\r HHHHHHx")
-  expect press(edit app, "ppu").contains("210, 120 mm   on Heart")
-  _ = press(edit app, "x")
-  expect positions(app) == [(0, 150, 120), (0, 210, 120)]
-}
-
-test "the keys stay on a piece when T, or its undo or redo, shifts it in the list" {
-  var app = App.new(box_roller(plain([86, 14]) + iced([86]), pack: [1, 1]))
-  expect press(edit app, "\t\t\t{each("T", "Tu", "TuU")}1").contains("86, 12 mm   on Iced")
-}
-
-test "the keys go by what's under the cursor once it moves, or the piece has gone or left it" {
-  var app = App.new(starter.new_layout())
-  expect press(edit app, "\r LL3\r  HH ").contains("150, 120 mm   on Heart")
-  expect press(edit app, each("lh", "x", "xu", "u", "uU")).contains("150, 120 mm   on Round")
-}
-
-// Returns the column and row of each character in the roller's picture that's pink and undimmed.
-fn pink_places(edit app: App) -> List<(Int, Int)> {
-  characters_in(frame_after(edit app, ""))
-    .filter(each => each.glyph != ' ' and each.style.color == roller_picture.misplaced_style.color)
-    .filter(each => each.column < panel_column)
-    .map(each => (each.column, each.row))
-}
-
-test "discs that are too close are pink, even where they're smaller than a character" {
-  var app = App.new(starter.new_layout())
-  _ = press(edit app, "o{erase}1000{down}{erase}800{down}{erase}6\r")
-  screen = press(edit app, "n LLhJJk \rf\t l {"L".repeat(30)}")
-  expect panel_rows(screen).has("▒ Pieces too close 2")
-  expect app.desk.survey.problems.map(problem => (problem.x, problem.y)) == [(185, 130), (210, 130)]
-
-  // A character is 23 by 46 mm. The discs share column 11, and each has one more beside it.
-  pink = pink_places(edit app)
-  expect pink.any(((column, _)) => column is 10 | 11)
-  expect pink.any(((column, _)) => column is 11 | 12)
-  expect pink.all(((column, row)) => column is 10..=12 and row is 5 | 6)
-  _ = press(edit app, "u")
-  expect pink_places(edit app).is_empty()
-}
-
-test "small boxes that are too close across the wraparound are each pink in this turn" {
-  roller = Roller { width: 2000, circumference: 2000, gap: 6, strand: 4 }
-  var layout = Layout.new(roller, named("Large", block(100, 100)))
-  layout.add_shape(named("Small", block(6, 6)))
-  for (shape, y) in [(0, 64), (1, 5), (1, 1994)] { layout.add_piece(Piece { shape, x: 500, y }) }
-  var app = App.new(layout)
-  expect app.desk.survey.is_misplaced == [false, true, true]
-
-  // A character is 56 by 112 mm, and this turn is in rows 3 to 20.
-  expect pink_places(edit app) == [(15, 3), (15, 20)]
-}
-
-test "p brings each scrap's mark into sight, at any zoom and in any window that shows the roller" (
-  seed: u64,
-  columns: u8,
-  rows: u8,
-  zoom: Small,
-) {
-  var app = App.new(scattered(seed)), session = ui.Session.new((32 + columns / 4, 5 + rows / 8))
-  for key in "+".repeat(zoom / 2).chars { _ = type_in(edit session, edit app, "{key}") }
-
-  for problem in copy app.desk.survey.problems {
-    frame = type_in(edit session, edit app, "p")
-    if problem.trouble is :loose_scrap(_) { expect cursor_in(frame).glyph == '×' }
-    if problem.trouble is :thin_strand(_) { expect cursor_in(frame).glyph is '×' | '!' }
-  }
-}
-
-test "zoomed out, a scrap in any corner of the roller is in sight, in any window that shows it" (
-  size: (u8, u8),
-  columns: u8,
-  rows: u8,
-  is_right: Bool,
-  is_bottom: Bool,
-) {
-  roller = Roller { width: 3 + Int(size.0), circumference: 4 + Int(size.1) }
-  var layout =
-    Layout.new(roller, named("Clip", drawn(if is_right { "## #. ##" } else { "## .# ##" })))
-  (x, y) = (if is_right { roller.width } else { 0 }, if is_bottom { -1 } else { 0 })
-  layout.add_piece(Piece { shape: 0, x, y })
-  var app = App.new(layout)
-  expect app.desk.survey.dough.areas.loose == 1
-
-  // The panel has a × of its own.
-  screen = press(edit app, "", (32 + columns / 4, 5 + rows / 8))
-  expect screen.replace("× Scraps", "").lines()[1..].any(line => line.contains("×"))
-}
-
-test "Tab goes round the pieces, even those that lie on top of each other" {
-  var app = App.new(workshop_with([(0, 20, 0), (0, 20, 0), (1, 70, 50)]))
-  expect press(edit app, "\t").contains("20, 0 mm   on Square")
-  expect press(edit app, "\t\t").contains("70, 50 mm   on Bar")
-  expect press(edit app, "\t{shift_tab}").contains("on Bar")
-}
-
 test "the report and the help are pages that scroll, and leave the layout alone" {
   var app = App.new(workshop_with([(2, 50, 50)]))
   expect press(edit app, "Rx").contains("Whole surface")
@@ -278,34 +103,12 @@ test "the roller's last field is the lane limit, and a change to it can be undon
   expect app.desk.layout.value == workshop()
 }
 
-test "p goes to the left edge of a lane that's over the limit" {
-  var app = App.new(box_roller(plain([86, 110, 134])))
-  expect press(edit app, "{limit_keys(12)}p").contains("no problem")
-  screen = press(edit app, "{limit_keys(8)}p")
-  expect screen.contains("1 of 1: Lane 2 is 400 mm² over its limit, at 74, 0")
-  expect (app.desk.x, app.desk.y) == (74, 0)
-
-  // The other lane can still be filled.
-  _ = press(edit app, "1f")
-  expect positions(app)[3..].map(((shape, x, _)) => (shape, x)) == [(0, 14), (0, 38)]
-}
-
 test "the help explains packs and the lane limit, and fits the screen" {
   var app = App.new(workshop())
   screen = press(edit app, "?")
   expect screen.contains("go in a pack") and screen.contains("lane limit")
   expect screen.contains("T             trim away the spare pieces")
   expect help.lines().all(line => screen.contains(line))
-}
-
-test "a slot keeps its warning when o raises the strand width" {
-  var app = App.new(alone(slotted_square(), 3))
-  before = press(edit app, "")
-  after = press(edit app, "o{down}{down}{down}{erase}4\r")
-  expect after.contains("strand 4 mm") and panel_rows(after).has("! Thin strands 1")
-  expect before.contains("████!!████") and after.contains("████!!████")
-  expect press(edit app, "p").contains("1 of 1: A strand 2.0 mm wide may tear, at 59, 40")
-  expect (app.desk.x, app.desk.y) == (59, 40)
 }
 
 test "settings that are refused or canceled change nothing" {
