@@ -20,3 +20,7 @@ pub fn limit_keys(limit: Int) -> Text { "o{down.repeat(5)}{erase}{limit}\r" }
 
 // Returns the keys that give the first shapes these numbers in the pack.
 pub fn pack_keys(pack: [Int]) -> Text { "P{pack.map(count => "{erase}{count}").join(down)}\r" }
+
+// A generated key, as a position in `any_keys`. Enter comes up most, so that there are pieces.
+pub type Keystroke = Int where 0 <= it < any_keys.size
+pub const any_keys = "\r\r\r \t{escape}hjklHJKLwasdrmxXuUf12[]neDobpcy+-R?PFT".char_list()
