@@ -37,10 +37,29 @@ test "q saves and quits, and the terminal is put back" {
   expect Stdout.out.contains("Roller") and saved().pieces.size == 1
 }
 
+test "[ and ] go round the shapes, Esc puts a piece down, Delete removes it, and u is saved" {
+  run_as_written()
+  screens = screens_after(["[", "]", "9", "\rL{escape}", "L{delete}"], "uq")
+  expect screens[0].contains("next piece: Ring")
+  expect screens[1].contains("next piece: Round") and screens[2].contains("next piece: Round")
+  expect screens[3].contains("160, 120 mm   on Round")
+  expect screens[4].contains("170, 120 mm   next piece: Round")
+  expect saved().pieces == [Piece { shape: 0, x: 160, y: 120 }]
+}
+
 test "a missing file isn't made until there's something to save" {
   run_as_written()
   Stdin.after(3s, "llq")
   expect main() == 0 and not Fs.files.has("a.json")
+}
+
+test "a drawing whose name is refused stays open, and Esc then leaves it with nothing to save" {
+  run_as_written()
+  screens = screens_after(["en{erase}Star\r\r", "n{erase}\r\r", escape], "q")
+  expect screens[0].contains("Another shape has that name.")
+  expect screens[1].contains("The shape needs a name, with no control characters.")
+  expect screens.map(screen => screen.contains("keep the shape")) == [true, true, false]
+  expect screens[2].contains("Yield") and not Fs.files.has("a.json")
 }
 
 test "a change is saved within a second, and so is its undoing" {

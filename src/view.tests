@@ -2,9 +2,10 @@
 import ./keyboard {
   Keystroke, any_keys, down, end, erase, escape, left_arrow, limit_keys, shift_right,
 }
+import ./layout { Layout, Piece }
 import ./layout_file
 import ./roller { Roller }
-import ./samples { with_pack, workshop, workshop_with }
+import ./samples { block, named, with_pack, with_pieces, workshop, workshop_with }
 import ./screens { panel_rows, positions, press, type_in }
 import ./survey
 
@@ -73,6 +74,29 @@ test "a piece slides into place, and f fills in around it" {
   expect press(edit app, "f").contains("no room")
   _ = press(edit app, "u")
   expect positions(app).size == 2
+}
+
+// Returns a roller with one upright Bar, 10 mm wide, in its middle.
+fn with_bar(roller: Roller, length: Int) -> Layout {
+  bar = Piece { shape: 0, x: roller.width / 2, y: roller.circumference / 2 }
+  with_pieces(Layout.new(roller, named("Bar", block(10, length))), [bar])
+}
+
+test "a piece that's too near its own next cut has no place to slide to" {
+  roller = Roller { width: 100, circumference: 100, gap: 3, strand: 4 }
+  var app = App.new(with_bar(roller, 96))
+  _ = press(edit app, "a")
+  expect positions(app) == [(0, 9, 50)]
+
+  app = App.new(with_bar(roller, 97))
+  expect press(edit app, "a").contains("There's no place for it to stop that way.")
+  expect positions(app) == [(0, 50, 50)]
+}
+
+test "a turn that's refused makes no step of undo" {
+  var app = App.new(with_bar(Roller { width: 50, circumference: 100 }, 60))
+  expect press(edit app, "r").contains("That would make a piece wider than the roller.")
+  expect press(edit app, "u").contains("There's nothing to undo.")
 }
 
 test "the report and the help are pages that scroll, and leave the layout alone" {

@@ -1,5 +1,6 @@
 // How problems show in the picture, and how p goes to them.
 import extra/term_ui as ui
+import extra/tui
 import ./app { App }
 import ./keyboard { down, erase, limit_keys }
 import ./layout { Layout, Piece }
@@ -51,6 +52,20 @@ test "small boxes that are too close across the wraparound are each pink in this
   expect pink_places(edit app) == [(15, 3), (15, 20)]
 }
 
+test "a held piece is a paler pink, and the one that it hides still has a pink character" {
+  pale: tui.Color = :rgb(255, 175, 200)
+  var app = App.new(starter.new_layout())
+  frame = frame_after(edit app, "\r \r")
+  row = cursor_in(frame).row
+  held = characters_in(frame).filter(each => each.style.color == pale and each.row == row)
+  expect pink_places(edit app) == [(held[0].column - 1, row)]
+  expect frame.text().lines()[row].char_list()[held[0].column - 1] == '·'
+
+  both_down = frame_after(edit app, "xu")
+  expect positions(app) == [(0, 150, 120), (0, 150, 120)] and app.desk.held is none
+  expect not characters_in(both_down).any(each => each.style.color == pale)
+}
+
 test "zoomed out, a scrap in any corner of the roller is in sight, in any window that shows it" (
   size: (u8, u8),
   columns: u8,
@@ -87,6 +102,14 @@ test "p goes round the problems" {
   expect press(edit app, "p").contains("2 of 2") and (app.desk.x, app.desk.y) == (65, 45)
   expect press(edit app, "p").contains("1 of 2")
   expect press(edit app, "Xyp").contains("no problem")
+}
+
+test "p starts again from the first problem after a change" {
+  var app = App.new(starter.new_layout())
+  first = "1 of 2: Round overlaps another cut, at 150, 120"
+  expect press(edit app, "\r 3\r p").contains(first)
+  expect press(edit app, "o{down}{down}{erase}5\rp").contains(first)
+  expect press(edit app, "p").contains("2 of 2: Heart overlaps another cut, at 150, 120")
 }
 
 test "p goes to a separate ribbon, which has no mark" {

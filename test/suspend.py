@@ -46,6 +46,24 @@ try:
     check_report("full.json", 0, "36 biscuits")
     press("fg\n", "Roller")
     press("q", "ready> ")
+
+    # It suspends at "Discard this drawing?" and in the Name dialog, and they're still open after fg.
+    press('"$PROGRAM" asking.json\n', "Roller")
+    press("em\x1b", "Discard this drawing?")
+    press("\x1a", "ready> ")
+    press("fg\n", "Discard this drawing?")
+    press("nn", "Name")
+    press("\x1a", "ready> ")
+    press("fg\n", "Name")
+    press("\r\x1b", "Discard this drawing?")
+    press("y", "Yield")
+
+    # It doesn't at the other questions, so the y that follows is their answer.
+    press("\r X", "Remove the 1 piece?")
+    press("\x1ay", "next piece")
+    press("np L \x1b", "Discard this polygon?")
+    press("\x1ay", "starts the polygon")
+    press("\x03", "ready> ")
 finally:
     os.close(terminal)
     os.kill(shell, signal.SIGHUP)
