@@ -3,6 +3,9 @@
 // A character is `scale` millimetres wide and twice as tall, and shows four quarters. Whatever the
 // scale, one square of loose scrap or of strand is enough to mark its whole character, and a piece
 // that's too close makes at least one character pink.
+//
+// Drawing finds what's in each character's `Patch` of the sheet, and which characters to make pink.
+// `top_layer` then says what covers what, and `character` gives that its glyph and its style.
 part proofs/roller_picture
 
 import extra/tui { Color, Frame, Style }
@@ -17,6 +20,8 @@ type Rgb = (u8, u8, u8)
 const web_color: Rgb = (66, 56, 46)
 const hanging_color: Rgb = (112, 88, 20)
 const misplaced_color: Rgb = (255, 95, 135)
+const held_color: Rgb = (255, 255, 255)
+const held_misplaced_color: Rgb = (255, 175, 200)
 
 const shape_colors: [Rgb; 6] = [
   (232, 186, 112),
@@ -38,6 +43,11 @@ pub const loose_style = Style {
 pub const strand_style = Style { color: :rgb(0, 0, 0), background: :rgb(250, 210, 40), bold: true }
 pub const cursor_style = Style { color: :rgb(0, 0, 0), background: :rgb(80, 230, 240), bold: true }
 
+table Warning | glyph: Str | style: Style {
+  loose       | "×"        | loose_style
+  strand      | "!"        | strand_style
+}
+
 // The bits of an index are the top left, top right, bottom left and bottom right quarters.
 const quarter_glyphs = [
   "·", "▘", "▝", "▀", "▖", "▌", "▞", "▛", "▗", "▚", "▐", "▜", "▄", "▙", "▟", "█",
@@ -45,9 +55,12 @@ const quarter_glyphs = [
 
 pub fn shape_color(shape: Size) -> Color { shaded(shape_colors[shape % shape_colors.size], true) }
 
-fn shaded(color: Rgb, is_this_turn: Bool) -> Color {
+// The other rows of the sheet belong to the turns before and after, which are dimmed.
+fn is_in_this_turn(roller: Roller, y: Int) -> Bool { 0 <= y < roller.circumference }
+
+fn shaded(color: Rgb, is_bright: Bool) -> Color {
   (red, green, blue) = color
-  if is_this_turn { :rgb(red, green, blue) } else { :rgb(red / 2, green / 2, blue / 2) }
+  if is_bright { :rgb(red, green, blue) } else { :rgb(red / 2, green / 2, blue / 2) }
 }
 
 // Returns the smallest scale that shows a whole turn, and a row of the turn on each side. That
@@ -137,16 +150,17 @@ pub fn draw(edit frame: Frame, desk: Desk, scale: Size) {
   (columns, rows) = (window.columns, window.rows)
   indent = (frame.columns - columns) / 2
   draw_lanes(edit frame, indent, roller, window)
-  pieces = pieces_shown(desk, window)
-  var characters = List.filled_by(rows * columns, place => {
+  occupants = occupants_of(desk, window)
+  patches = List.filled_by(rows * columns, place => {
     (x, y) = window.corner(place)
-    character(desk, x, y, scale, pieces[place])
+    Patch.new(desk, x, y, scale, occupants[place])
   })
 
-  mark_misplaced(edit characters, desk, window, pieces)
+  pink_for = choose_pink(desk, window, patches)
   for row in 0..rows {
     for column in 0..columns {
-      (glyph, style) = characters[row * columns + column]
+      place = row * columns + column
+      (glyph, style) = character(desk, patches[place], pink_for[place])
       frame.put(indent + column, row + 1, glyph, style)
     }
 
@@ -155,23 +169,6 @@ pub fn draw(edit frame: Frame, desk: Desk, scale: Size) {
       frame.put(indent + columns, row + 1, "◂", Style { color: :cyan })
     }
   }
-
-  draw_cursor(edit frame, indent, desk, window)
-}
-
-// The cursor takes on a warning's glyph, since that may be the only mark that a scrap has. It's
-// then underlined, for a terminal that has no colors.
-fn draw_cursor(edit frame: Frame, indent: Int, desk: Desk, window: Window) {
-  scale = window.scale
-  (column, row) = (desk.x / scale, desk.y / (2 * scale))
-  (under, _) = character(desk, column * scale, row * 2 * scale, scale, none)
-  is_warning = under is "×" | "!"
-  frame.put(
-    indent + column - window.left,
-    1 + row - window.top,
-    if is_warning { under } else { "+" },
-    Style { ..cursor_style, underline: is_warning },
-  )
 }
 
 fn draw_lanes(edit frame: Frame, indent: Int, roller: Roller, window: Window) {
@@ -194,12 +191,124 @@ fn draw_lanes(edit frame: Frame, indent: Int, roller: Roller, window: Window) {
   }
 }
 
-// The piece that a character shows. `area` is how much of it is there. A fine piece is too thin to
-// fill the quarters at this scale, so it's shown by dots.
+// What's in the part of the sheet that one character stands for.
+type Patch {
+  has_cursor: Bool,
+  warning: Warning?,
+  has_hanging: Bool,
+  // The quarters that are filled with biscuit, as an index of `quarter_glyphs`.
+  quarters: Int,
+  // Its occupant, if there's enough of that to draw.
+  piece: Size?,
+  // The wraparound may run through a character, so these two can differ.
+  is_partly_this_turn: Bool,
+  is_half_this_turn: Bool,
+}
+
+type Layer = cursor | warning(Warning) | pink | piece(Size) | scrap
+
+// Returns what the character shows. Each line covers those below it. `pink_for` is the piece that's
+// too close and that has been given this character, if there is one.
+fn top_layer(desk: Desk, patch: Patch, pink_for: Size?) -> Layer {
+  if patch.has_cursor { return :cursor }
+  if patch.warning is some(warning) { return :warning(warning) }
+  if desk.held is some(held) and patch.piece == held and pink_for != held { return :piece(held) }
+  if pink_for is not none { return :pink }
+  if patch.piece is some(piece) { return :piece(piece) }
+  :scrap
+}
+
+fn character(desk: Desk, patch: Patch, pink_for: Size?) -> (Str, Style) {
+  // A character is dimmed unless at least half of it is in this turn.
+  is_bright = patch.is_half_this_turn
+  background = shaded(if patch.has_hanging { hanging_color } else { web_color }, is_bright)
+  match top_layer(desk, patch, pink_for) {
+    // The cursor takes on a warning's glyph, since that may be the only mark that a scrap has. It's
+    // then underlined, for a terminal that has no colors.
+    :cursor => match patch.warning {
+      some(warning) => (warning.glyph, Style { ..cursor_style, underline: true })
+      none => ("+", cursor_style)
+    }
+    :warning(warning) => (warning.glyph, warning.style)
+    // Pink is bright if any of the character is in this turn, since a small piece may lie in just
+    // that part. It's only the paler pink where the held piece would be drawn anyway.
+    :pink => {
+      is_held = desk.held is some(held) and patch.piece == held
+      pink = if is_held { held_misplaced_color } else { misplaced_color }
+      color = shaded(pink, patch.is_partly_this_turn)
+      (biscuit_glyph(patch.quarters, true), Style { color, background })
+    }
+    :piece(piece) => {
+      color = shaded(piece_color(desk, piece), is_bright)
+      (biscuit_glyph(patch.quarters, desk.survey.is_misplaced[piece]), Style { color, background })
+    }
+    :scrap => (if patch.has_hanging { "?" } else { " " }, Style { background })
+  }
+}
+
+// Whatever else is in a character, it has a × or a ! exactly when its squares call for one.
+pub proof fn warnings_always_show(
+  desk: Desk,
+  x: Int,
+  y: Int,
+  scale: Size,
+  occupant: Occupant?,
+  pink_for: Size?,
+) {
+  claim if Patch.new(desk, x, y, scale, occupant) returns patch {
+    if character(desk, patch, pink_for) returns shown {
+      (shown.0 == "×") == has_fate(desk, :loose, x, y, scale, 2 * scale)
+        and (shown.0 == "!") == (has_fate(desk, :strand, x, y, scale, 2 * scale) and shown.0 != "×")
+    }
+  }
+}
+
+// Glyphs tell the same story as the colors, for a terminal that has none.
+fn biscuit_glyph(quarters: Int, is_misplaced: Bool) -> Str {
+  if quarters == 15 and is_misplaced { "▒" } else { quarter_glyphs[quarters] }
+}
+
+fn piece_color(desk: Desk, piece: Size) -> Rgb {
+  match (desk.held == piece, desk.survey.is_misplaced[piece]) {
+    (true, true) => held_misplaced_color
+    (true, false) => held_color
+    (false, true) => misplaced_color
+    (false, false) => shape_colors[desk.layout.pieces[piece].shape % shape_colors.size]
+  }
+}
+
+// A small piece may fill no quarter, or lose every character to a larger one. So each piece that's
+// too close is given the character that has the most of it, of those where its pink would show.
+// That's in this turn if it can be. Returns, for each character, the piece that it's given to.
+fn choose_pink(desk: Desk, window: Window, patches: [Patch]) -> List<Size?> {
+  roller = desk.layout.roller
+  this_turn_then_any = [
+    window.screen_rows(roller, y => is_in_this_turn(roller, y)),
+    window.screen_rows(roller, _ => true),
+  ]
+
+  var pink_for = List<Size?>.filled(patches.size, none)
+  for piece, is_misplaced in desk.survey.is_misplaced {
+    if not is_misplaced { continue }
+    cutter = desk.layout.cutter(desk.layout.pieces[piece])
+    for screen_rows in this_turn_then_any {
+      var areas = areas_shown(cutter, roller, window, screen_rows)
+      areas.retain((at, _) => top_layer(desk, patches[at], piece) is :pink)
+      place = areas.keys().max_by(at => areas[at]) else continue
+      pink_for[place] = piece
+      break
+    }
+  }
+
+  pink_for
+}
+
+// The piece that a character has the most of. `area` is how much of it is there. A fine piece is
+// too thin to fill the quarters at this scale, so it's shown by dots.
 type Occupant { piece: Size, area: Size, is_fine: Bool }
 
 // Returns, for each character, the piece with the most in it. The held piece is always on top.
-fn pieces_shown(desk: Desk, window: Window) -> List<Occupant?> {
+fn occupants_of(desk: Desk, window: Window) -> List<Occupant?> {
   roller = desk.layout.roller
   screen_rows = window.screen_rows(roller, _ => true)
   var pieces = List<Occupant?>.filled(window.columns * window.rows, none)
@@ -214,54 +323,6 @@ fn pieces_shown(desk: Desk, window: Window) -> List<Occupant?> {
   }
 
   pieces
-}
-
-// A small piece may fill no quarter, or lose every character to a larger one. So each piece that's
-// too close is given the character that has the most of it, of those that aren't covered. That's in
-// this turn if it can be.
-fn mark_misplaced(
-  edit characters: [(Str, Style)],
-  desk: Desk,
-  window: Window,
-  pieces: [Occupant?],
-) {
-  (roller, scale) = (desk.layout.roller, window.scale)
-  cursor = (desk.x / scale * scale, desk.y / (2 * scale) * 2 * scale)
-  is_covered = List.filled_by(characters.size, place => {
-    characters[place].0 is "×" | "!" or window.corner(place) == cursor
-  })
-
-  shows_held = List.filled_by(characters.size, place => {
-    pieces[place] is some(shown)
-      and desk.held == shown.piece
-      and characters[place].0 is not " " | "?"
-  })
-
-  this_turn_then_any = [
-    window.screen_rows(roller, y => 0 <= y < roller.circumference),
-    window.screen_rows(roller, _ => true),
-  ]
-
-  for piece, is_misplaced in desk.survey.is_misplaced {
-    if not is_misplaced { continue }
-    cutter = desk.layout.cutter(desk.layout.pieces[piece])
-    for screen_rows in this_turn_then_any {
-      var areas = areas_shown(cutter, roller, window, screen_rows)
-      areas.retain((at, _) => not is_covered[at] and (desk.held == piece or not shows_held[at]))
-      place = areas.keys().max_by(at => areas[at]) else continue
-      color = if shows_held[place] { piece_color(desk, piece) } else { misplaced_color }
-      is_this_turn = 0 <= window.corner(place).1 < roller.circumference
-      (glyph, style) = characters[place]
-      characters[place] = (marked(glyph), Style { ..style, color: shaded(color, is_this_turn) })
-      break
-    }
-  }
-}
-
-table marked(glyph: Str) -> Str {
-  " " or "?" => "·"
-  "█"        => "▒"
-  else       => glyph
 }
 
 // A piece is fine if it's thin on the whole, or if no part of it is sure to fill a quarter.
@@ -309,10 +370,12 @@ spec fn row_has_fate(desk: Desk, fate: Fate, left: Int, right: Int, y: Int) -> B
   }
 }
 
-// Returns what to show for the character whose top left square is (x, y) on the sheet.
-fn character(desk: Desk, x: Int, y: Int, scale: Size, occupant: Occupant?) -> (Str, Style) {
-  claim (result.0 == "×") == has_fate(desk, :loose, x, y, scale, 2 * scale)
-  claim (result.0 == "!") == (has_fate(desk, :strand, x, y, scale, 2 * scale) and result.0 != "×")
+// (x, y) is the character's top left square on the sheet.
+fn Patch.new(desk: Desk, x: Int, y: Int, scale: Size, occupant: Occupant?) -> Patch {
+  claim (result.warning == :loose) == has_fate(desk, :loose, x, y, scale, 2 * scale)
+  claim (result.warning is not none)
+    == (has_fate(desk, :loose, x, y, scale, 2 * scale)
+      or has_fate(desk, :strand, x, y, scale, 2 * scale))
 
   var quarters = 0, has_loose = false, has_strand = false, has_hanging = false
   for quarter in 0..4 {
@@ -334,30 +397,19 @@ fn character(desk: Desk, x: Int, y: Int, scale: Size, occupant: Occupant?) -> (S
 
   proof quarters_make_a_character(desk, :loose, x, y, scale)
   proof quarters_make_a_character(desk, :strand, x, y, scale)
-  if has_loose { return ("×", loose_style) }
-  if has_strand { return ("!", strand_style) }
-
-  is_this_turn = -scale < y and y + scale <= desk.layout.roller.circumference
-  background = shaded(if has_hanging { hanging_color } else { web_color }, is_this_turn)
-  if occupant is some(shown) and (quarters > 0 or shown.is_fine) {
-    // Glyphs tell the same story as the colors, for a terminal that has none.
-    is_shaded = quarters == 15 and desk.survey.is_misplaced[shown.piece]
-    glyph = if is_shaded { "▒" } else { quarter_glyphs[quarters] }
-    return (
-      glyph,
-      Style { color: shaded(piece_color(desk, shown.piece), is_this_turn), background },
-    )
-  }
-
-  (if has_hanging { "?" } else { " " }, Style { background })
-}
-
-fn piece_color(desk: Desk, piece: Size) -> Rgb {
-  match (desk.held == piece, desk.survey.is_misplaced[piece]) {
-    (true, true) => (255, 175, 200)
-    (true, false) => (255, 255, 255)
-    (false, true) => misplaced_color
-    (false, false) => shape_colors[desk.layout.pieces[piece].shape % shape_colors.size]
+  Patch {
+    has_cursor: x <= desk.x < x + scale and y <= desk.y < y + 2 * scale,
+    warning: if has_loose { :loose } else if has_strand { :strand } else { none },
+    has_hanging,
+    quarters,
+    piece: if occupant is some(shown) and (quarters > 0 or shown.is_fine) {
+      shown.piece
+    } else {
+      none
+    },
+    // This turn starts at the top of a character, so only its end can be inside one.
+    is_partly_this_turn: is_in_this_turn(desk.layout.roller, y),
+    is_half_this_turn: is_in_this_turn(desk.layout.roller, y + scale - 1),
   }
 }
 
