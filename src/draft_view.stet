@@ -6,6 +6,7 @@ import ./draft { Draft, Tool }
 import ./keys { is_typed }
 import ./report
 import ./sketch { Sketch, board_size }
+import ./yes_no
 
 const key_list = """
   Arrows  move, Shift for 10
@@ -53,15 +54,10 @@ pub fn show(edit app: App, take drawing: Drawing) {
       if ui.text_input("name", edit drawing.draft.name) { drawing.question = none }
       if ui.is_pressed(:escape) { (drawing.draft.name, drawing.question) = (opened_with, none) }
     })
-    :discard => {
-      var is_discarded = false
-      ui.dialog("discard", "Discard this drawing?", width: :fixed(36), () => {
-        ui.label("y discard   n keep drawing")
-        is_discarded = is_typed('y')
-        if is_typed('n') or ui.is_pressed(:escape) { drawing.question = none }
-      })
-
-      if is_discarded { return app.show_roller() }
+    :discard => match yes_no.ask(:discard_drawing) {
+      :yes => return app.show_roller()
+      :no => drawing.question = none
+      none => {}
     }
     :discard_polygon(next) => polygon_dialog(edit drawing, next)
   }
@@ -70,16 +66,9 @@ pub fn show(edit app: App, take drawing: Drawing) {
 }
 
 fn polygon_dialog(edit drawing: Drawing, next: Tool?) {
-  ui.dialog("polygon", "Discard this polygon?", width: :fixed(36), () => {
-    ui.label("y discard   n keep drawing")
-    if is_typed('y') {
-      abandon(edit drawing.draft, next)
-      drawing.question = none
-    }
-
-    if is_typed('n') or ui.is_pressed(:escape) { drawing.question = none }
-    keys.ignore_ctrl_z()
-  })
+  answer = yes_no.ask(:discard_polygon) else return
+  if answer is :yes { abandon(edit drawing.draft, next) }
+  drawing.question = none
 }
 
 // Only a polygon has two corners or more, and undo wouldn't bring them back.

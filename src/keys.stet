@@ -29,9 +29,6 @@ pub fn movement() -> (Int, Int)? {
 
 pub fn is_typed(char: Char) -> Bool { ui.is_pressed(:char(char)) }
 
-// Takes Ctrl-Z, which would otherwise suspend the program.
-pub fn ignore_ctrl_z() { _ = ui.is_pressed(:char('z'), mods: :ctrl) }
-
 // A terminal sends Alt with a key as Esc and that key. The widgets know that for every key but Esc
 // itself, which they'd take for two presses. So this makes a run of them one Alt, for whichever key
 // comes next. An arrow's own sequence begins with Esc too, and keeps that.

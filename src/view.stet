@@ -1,6 +1,6 @@
 // The main screen, which shows the roller, and what each key does there.
 import extra/term_ui as ui
-import extra/tui { Style }
+import extra/tui { Run, Style }
 import ./app { App, Removal }
 import ./desk { Desk }
 import ./draft_view
@@ -10,6 +10,7 @@ import ./pack_form { PackForm }
 import ./roller_form { RollerForm }
 import ./roller_picture
 import ./side_panel
+import ./yes_no
 
 const help = """
   The sheet runs up the screen. ▸ ◂ mark the wraparound, with the turns before
@@ -119,14 +120,14 @@ fn removal_dialog(edit app: App, removal: Removal) {
   }
 
   // The question isn't the title, which would cut a long name short.
-  ui.dialog("removal", "", () => {
-    if removal is :all_as_spares { ui.text("{desk.Miss.all_spare.message}") }
-    ui.text(question, style: Style { bold: true })
-    ui.label("y yes   n no")
-    if is_typed('y') { app.remove(removal) }
-    if is_typed('n') or ui.is_pressed(:escape) { app.show_roller() }
-    keys.ignore_ctrl_z()
-  })
+  var details = List<Run>()
+  if removal is :all_as_spares { details.push(Run { text: "{desk.Miss.all_spare.message}" }) }
+  details.push(Run { text: question, style: Style { bold: true } })
+  match yes_no.ask(:remove, details) {
+    :yes => app.remove(removal)
+    :no => app.show_roller()
+    none => {}
+  }
 }
 
 fn settings_dialog(edit app: App, take form: RollerForm) {
