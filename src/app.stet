@@ -8,13 +8,13 @@ import ./roller_form { RollerForm }
 import ./shape
 import ./stamp
 
-pub type Question =
-  | name(opened_with: Text)
-  | discard
-  | discard_polygon(next: Tool?)  // the tool that's to take over from it, if any
+// What ends a figure before it's finished: Esc, or the choice of another tool.
+pub type Interruption = escape | tool(Tool)
+
+pub type DrawingDialog = name(opened_with: Text) | discard_drawing | discard_polygon(Interruption)
 
 // `scale` is the millimetres to a column of the screen.
-pub data Drawing { draft: Draft, scale: Size = 1, question: Question? = none }
+pub data Drawing { draft: Draft, scale: Size = 1, dialog: DrawingDialog? = none }
 
 pub type Removal = all_pieces | all_as_spares | chosen_shape
 

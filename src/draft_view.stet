@@ -1,8 +1,8 @@
 // The screen on which a shape is drawn, and what each key does there.
 import extra/term_ui as ui
 import extra/tui { Color, Frame, Style }
-import ./app { App, Drawing }
-import ./draft { Draft, Tool }
+import ./app { App, Drawing, Interruption }
+import ./draft { Draft }
 import ./keys { is_typed }
 import ./report
 import ./sketch { Sketch, board_size }
@@ -23,74 +23,38 @@ const key_list = """
 
 const max_scale = 6
 
+// How a drawing is left.
+type Exit = keep | discard
+
 pub fn show(edit app: App, take drawing: Drawing) {
+  drawing_screen(drawing, app.notice)
+  exit = drawing_keys(edit drawing) else show_dialog(edit drawing)
+  match exit {
+    none => app.screen = :drawing(drawing)
+    :keep => app.keep(drawing.draft)
+    :discard => app.show_roller()
+  }
+}
+
+fn drawing_screen(drawing: Drawing, notice: Str) {
   ui.row(height: :fill, gap: 1, () => {
     ui.canvas((edit frame) => draw_board(edit frame, drawing.draft, drawing.scale))
     ui.column(width: :fixed(28), () => side_panel(drawing.draft))
   })
 
-  if app.notice.is_empty() {
+  if notice.is_empty() {
     ui.label(progress(drawing.draft))
   } else {
-    ui.label(app.notice, style: Style { color: :yellow, bold: true })
-  }
-
-  drawing_keys(edit drawing)
-  is_entered = ui.is_pressed(:enter)
-  is_escaped = ui.is_pressed(:escape)
-  if not drawing.draft.corners.is_empty() {
-    if is_entered { drawing.draft.finish_figure() }
-    if is_escaped { ask_or_abandon(edit drawing, none) }
-  } else if is_entered {
-    return app.keep(drawing.draft)
-  } else if is_escaped {
-    if not drawing.draft.has_changes() { return app.show_roller() }
-    drawing.question = :discard
-  }
-
-  match copy drawing.question {
-    none => {}
-    :name(opened_with) => ui.dialog("name", "Name", width: :fixed(36), () => {
-      if ui.text_input("name", edit drawing.draft.name) { drawing.question = none }
-      if ui.is_pressed(:escape) { (drawing.draft.name, drawing.question) = (opened_with, none) }
-    })
-    :discard => match yes_no.ask(:discard_drawing) {
-      :yes => return app.show_roller()
-      :no => drawing.question = none
-      none => {}
-    }
-    :discard_polygon(next) => polygon_dialog(edit drawing, next)
-  }
-
-  app.screen = :drawing(drawing)
-}
-
-fn polygon_dialog(edit drawing: Drawing, next: Tool?) {
-  answer = yes_no.ask(:discard_polygon) else return
-  if answer is :yes { abandon(edit drawing.draft, next) }
-  drawing.question = none
-}
-
-// Only a polygon has two corners or more, and undo wouldn't bring them back.
-fn ask_or_abandon(edit drawing: Drawing, next: Tool?) {
-  if drawing.draft.corners.size >= 2 {
-    drawing.question = :discard_polygon(next)
-  } else {
-    abandon(edit drawing.draft, next)
+    ui.label(notice, style: Style { color: :yellow, bold: true })
   }
 }
 
-// Drops the figure that has been started. If another tool takes over, that keeps the first corner.
-fn abandon(edit current: Draft, next: Tool?) {
-  if next is some(tool) { current.choose(tool) } else { current.drop_figure() }
-}
-
-fn drawing_keys(edit drawing: Drawing) {
+fn drawing_keys(edit drawing: Drawing) -> Exit? {
   if is_typed('+') or is_typed('=') { drawing.scale = max(drawing.scale - 1, 1) }
   if is_typed('-') { drawing.scale = min(drawing.scale + 1, max_scale) }
-  if is_typed('n') { drawing.question = :name(drawing.draft.name) }
-  if is_typed('b') { ask_or_abandon(edit drawing, :box) }
-  if is_typed('o') { ask_or_abandon(edit drawing, :oval) }
+  if is_typed('n') { drawing.dialog = :name(drawing.draft.name) }
+  if is_typed('b') { ask_or_abandon(edit drawing, :tool(:box)) }
+  if is_typed('o') { ask_or_abandon(edit drawing, :tool(:oval)) }
 
   edit current = drawing.draft
   if keys.movement() is some((right, down)) { current.move_by(right, down) }
@@ -99,6 +63,68 @@ fn drawing_keys(edit drawing: Drawing) {
   if is_typed('c') { current.is_cutting = not current.is_cutting }
   if is_typed('m') { current.reflect() }
   if is_typed('u') { current.undo() }
+
+  // Enter and Esc end a figure that has been started, or else the drawing.
+  has_figure = not current.corners.is_empty()
+  if ui.is_pressed(:enter) {
+    if not has_figure { return :keep }
+    current.finish_figure()
+  }
+
+  if ui.is_pressed(:escape) {
+    if has_figure {
+      ask_or_abandon(edit drawing, :escape)
+    } else if drawing.draft.has_changes() {
+      drawing.dialog = :discard_drawing
+    } else {
+      return :discard
+    }
+  }
+
+  none
+}
+
+// Only a polygon has two corners or more, and undo wouldn't bring them back.
+fn ask_or_abandon(edit drawing: Drawing, interruption: Interruption) {
+  if drawing.draft.corners.size >= 2 {
+    drawing.dialog = :discard_polygon(interruption)
+  } else {
+    abandon(edit drawing.draft, interruption)
+  }
+}
+
+// Drops the figure that has been started. If another tool takes over, that keeps the first corner.
+fn abandon(edit current: Draft, interruption: Interruption) {
+  match interruption {
+    :escape => current.drop_figure()
+    :tool(tool) => current.choose(tool)
+  }
+}
+
+// Shows the dialog that's open, if there is one.
+fn show_dialog(edit drawing: Drawing) -> Exit? {
+  match try copy drawing.dialog {
+    :name(opened_with) => name_dialog(edit drawing, opened_with)
+    :discard_drawing => {
+      answer = try yes_no.ask(:discard_drawing)
+      if answer is :yes { return :discard }
+      drawing.dialog = none
+    }
+    :discard_polygon(interruption) => {
+      answer = try yes_no.ask(:discard_polygon)
+      if answer is :yes { abandon(edit drawing.draft, interruption) }
+      drawing.dialog = none
+    }
+  }
+
+  none
+}
+
+fn name_dialog(edit drawing: Drawing, opened_with: Str) {
+  ui.dialog("name", "Name", width: :fixed(36), () => {
+    if ui.text_input("name", edit drawing.draft.name) { drawing.dialog = none }
+    if ui.is_pressed(:escape) { (drawing.draft.name, drawing.dialog) = (opened_with, none) }
+  })
 }
 
 fn side_panel(current: Draft) {
