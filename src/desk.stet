@@ -88,14 +88,15 @@ fn on_roller(roller: Roller, x: Int, y: Int) -> (Int, Int) {
   (x.clamp(0, roller.width - 1), roller.wrap(y))
 }
 
-// Makes a change that can be undone, and removes no piece. If it fails, the layout stays as it was.
-fn Desk.change<E>(edit self, apply: fn(edit Layout) fails E) {
-  var changed = copy @layout.value
-  apply(edit changed)
-  @step_to(changed, [])
-}
+// A copy of the layout that's being changed. If pieces are removed, `removed` has their positions.
+type Change { layout: Layout, removed: List<Size> = [] }
 
-fn Desk.step_to(edit self, take changed: Layout, take removed: List<Size>) {
+// Every command changes the layout through this, as a step that can be undone. If `apply` fails or
+// changes nothing, there's no step, and the layout stays as it was.
+fn Desk.change<E>(edit self, apply: fn(edit Change) fails E) {
+  var next = Change { layout: copy @layout.value }
+  apply(edit next)
+  Change { layout: changed, removed } = take next
   if changed == @layout.value { return }
   visited = @visited_without(removed)
   if not @is_step_open {
@@ -140,7 +141,7 @@ fn Desk.visited_with(self, removed: [Size]) -> Size? {
 pub fn Desk.move_by(edit self, right: Int, down: Int) {
   index = @held else return @point_at(@x + right, @y + down)
   piece = @layout.pieces[index]
-  @change((edit layout) => layout.set_piece(index, Piece {
+  @change((edit next) => next.layout.set_piece(index, Piece {
     ..piece,
     x: piece.x + right,
     y: piece.y + down,
@@ -190,7 +191,7 @@ pub fn Desk.choose(edit self, shape: Size) {
 pub fn Desk.place(edit self) {
   @put_down()
   piece = Piece { shape: @chosen, x: @x, y: @y, orientation: @orientation }
-  @change((edit layout) => layout.add_piece(piece))
+  @change((edit next) => next.layout.add_piece(piece))
   @hold(@layout.pieces.size - 1)
   @is_step_open = true
 }
@@ -216,18 +217,18 @@ pub fn Desk.turn(edit self) { @reorient(orientation => orientation.turned(1)) }
 
 pub fn Desk.mirror(edit self) { @reorient(orientation => orientation.mirrored()) }
 
-fn Desk.reorient(edit self, next: fn(Orientation) -> Orientation) {
+fn Desk.reorient(edit self, reoriented: fn(Orientation) -> Orientation) {
   index = @target() else fail Miss.no_piece
   piece = @layout.pieces[index]
-  turned = Piece { ..piece, orientation: next(piece.orientation) }
-  @change((edit layout) => layout.set_piece(index, turned))
+  turned = Piece { ..piece, orientation: reoriented(piece.orientation) }
+  @change((edit next) => next.layout.set_piece(index, turned))
   @attend_to(index)
 }
 
 pub fn Desk.slide(edit self, right: Int, down: Int) {
   index = @target() else fail Miss.no_piece
   slid = nesting.slide(@layout.value, index, right, down) else fail Miss.no_stop
-  @change((edit layout) => layout.set_piece(index, slid))
+  @change((edit next) => next.layout.set_piece(index, slid))
   @attend_to(index)
 }
 
@@ -282,7 +283,7 @@ fn Desk.add_pieces(edit self, pieces: [Piece]) {
   claim layout.has_gained(old @layout.value, @layout.value, pieces)
   claim is_filled_safely(old @layout.value, @layout.value)
 
-  @change((edit layout) => layout.add_pieces(pieces))
+  @change((edit next) => next.layout.add_pieces(pieces))
 }
 
 // Removes the spare pieces, and returns how many there were. It won't remove every piece, since no
@@ -323,34 +324,28 @@ fn Desk.remove_newest(edit self, counts: [Size]) {
   claim layout.has_lost(old @layout.value, @layout.value, counts)
   claim @held is none and (@x, @y) == (old @x, old @y)
 
-  var changed = copy @layout.value
-  removed = changed.remove_newest(counts)
-  @step_to(changed, removed)
+  @change((edit next) => next.removed = next.layout.remove_newest(counts))
 }
 
 pub fn Desk.remove(edit self) {
   index = @target() else fail Miss.no_piece
   @put_down()
-  var changed = copy @layout.value
-  changed.remove_piece(index)
-  @step_to(changed, [index])
+  @change((edit next) => next.removed = next.layout.remove_piece(index))
 }
 
 pub fn Desk.clear(edit self) {
   @put_down()
-  var changed = copy @layout.value
-  changed.clear_pieces()
-  @step_to(changed, List.filled_by(@layout.pieces.size, index => index))
+  @change((edit next) => next.removed = next.layout.clear_pieces())
 }
 
 pub fn Desk.set_roller(edit self, roller: Roller) {
   @put_down()
-  @change((edit layout) => layout.set_roller(roller))
+  @change((edit next) => next.layout.set_roller(roller))
 }
 
 pub fn Desk.set_pack(edit self, pack: List<PerPack>) {
   @put_down()
-  @change((edit layout) => layout.set_pack(pack))
+  @change((edit next) => next.layout.set_pack(pack))
 }
 
 // Replaces a shape or adds a new one, and chooses it.
@@ -358,9 +353,9 @@ pub fn Desk.keep_shape(edit self, replaces: Size?, shape: Shape) {
   claim layout.lie_as_before(@layout.pieces, old @layout.pieces)
 
   @put_down()
-  @change((edit layout) => match replaces {
-    some(index) => layout.set_shape(index, shape)
-    none => layout.add_shape(shape)
+  @change((edit next) => match replaces {
+    some(index) => next.layout.set_shape(index, shape)
+    none => next.layout.add_shape(shape)
   })
 
   @choose(replaces else (@layout.shapes.size - 1))
@@ -369,5 +364,5 @@ pub fn Desk.keep_shape(edit self, replaces: Size?, shape: Shape) {
 pub fn Desk.remove_chosen_shape(edit self) {
   @put_down()
   index = @chosen
-  @change((edit layout) => layout.remove_shape(index))
+  @change((edit next) => next.layout.remove_shape(index))
 }

@@ -110,7 +110,11 @@ pub fn Layout.add_pieces(edit self, added: [Piece]) {
 
 pub fn Layout.set_piece(edit self, index: Size, piece: Piece) { @pieces[index] = @fitted(piece) }
 
-pub fn Layout.remove_piece(edit self, index: Size) { _ = @pieces.remove(index) }
+// Like the other ways to remove pieces, this returns the positions that they had, in order.
+pub fn Layout.remove_piece(edit self, index: Size) -> List<Size> {
+  _ = @pieces.remove(index)
+  [index]
+}
 
 // A piece stays if at least `counts[shape]` pieces of its shape come after it.
 pub spec fn without_newest(pieces: [Piece], counts: [Size]) -> [Piece] {
@@ -159,7 +163,12 @@ pub fn Layout.remove_newest(edit self, counts: [Size]) -> List<Size> {
   removed.reversed()
 }
 
-pub fn Layout.clear_pieces(edit self) { @pieces.clear() }
+// Returns the positions that the pieces had, in order.
+pub fn Layout.clear_pieces(edit self) -> List<Size> {
+  count = @pieces.size
+  @pieces.clear()
+  List.filled_by(count, index => index)
+}
 
 // Returns whether there's such a piece, and it cuts this square or has its middle there.
 pub fn Layout.is_at(self, index: Size, x: Int, y: Int) -> Bool {

@@ -65,7 +65,7 @@ test "removing a shape leaves the other pieces as they were" {
   layout.remove_shape(0)
   layout.remove_shape(0)
   expect layout.cutters() == before
-  layout.clear_pieces()
+  _ = layout.clear_pieces()
   expect layout.remove_shape(0) fails :last_shape
 }
 
@@ -96,7 +96,7 @@ test "in any layout, removing the newest is like removing each shape's last piec
   for shape, count in counts {
     for _ in 0..count {
       if model.pieces.find_last_where(piece => piece.shape == shape) is some(last) {
-        model.remove_piece(last)
+        _ = model.remove_piece(last)
       }
     }
   }

@@ -26,7 +26,7 @@ fn trimmed_by_hand(app: App) -> Layout {
     [name, _, "a", "pack", spare, "spare"] = row.words().list() else continue
     shape = layout.find_shape(name) else panic("the report names a shape")
     for _ in 0..(spare.to_int() else panic("it's a count")) {
-      layout.remove_piece(
+      _ = layout.remove_piece(
         layout.pieces.find_last_where(piece => piece.shape == shape) else panic("it has one")
       )
     }
