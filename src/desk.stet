@@ -1,5 +1,6 @@
 // The layout that's being worked on, with its survey, the cursor and the history of changes.
 import ./batch
+import ./history { History, Step }
 import ./layout { Layout, PerPack, Piece }
 import ./nesting
 import ./pack_fill
@@ -8,10 +9,6 @@ import ./production
 import ./roller { Roller }
 import ./shape { Orientation, Shape }
 import ./survey { Survey }
-
-// A layout that undo or redo leads to. `removed` has the pieces that the change took out, by their
-// positions before it, in order. New pieces go at the end, so nothing else shifts a position.
-type Step { layout: Frozen<Layout>, removed: Frozen<List<Size>> }
 
 // These are Frozen because the interface copies its state for each key.
 pub type Desk {
@@ -26,13 +23,11 @@ pub type Desk {
   orientation: Orientation = Orientation {},
   // The last piece that was gone to or held. It stays the target for as long as it and the cursor
   // stay together, so that one can be reached under another.
-  visited_piece: Size? = none,
+  followed_piece: Size? = none,
   // The last problem that the cursor was taken to.
   visited_problem: Size? = none,
-  past: List<Step> = [],
-  future: List<Step> = [],
-  // All that happens to a piece while it's held is undone as one step.
-  is_step_open: Bool = false,
+  // A step stays open while a piece is held, so that all that happens to it is undone at once.
+  history: History = History.new(),
 }
   // What's shown is never out of date.
   claim @survey.value == survey.of(@layout.value)
@@ -57,9 +52,9 @@ pub fn Desk.new(take layout: Layout) -> Desk {
   Desk { survey: Frozen.of(survey.of(layout)), layout: Frozen.of(layout), x, y }
 }
 
-// Every change to the layout comes through here, so the survey is never out of date. `visited` is
-// the visited piece's position in this layout.
-fn Desk.show(edit self, take layout: Frozen<Layout>, visited: Size?) {
+// Every change, undo and redo ends here, so the survey is never out of date. `followed` is the
+// followed piece's position in this layout.
+fn Desk.switch_to(edit self, take layout: Frozen<Layout>, followed: Size?) {
   @survey = Frozen.of(survey.of(layout.value))
   @layout = layout
   @visited_problem = none
@@ -71,7 +66,7 @@ fn Desk.show(edit self, take layout: Frozen<Layout>, visited: Size?) {
   }
 
   (@x, @y) = on_roller(@layout.roller, x, y)
-  @visited_piece = if visited is some(index) and @layout.is_at(index, @x, @y) {
+  @followed_piece = if followed is some(index) and @layout.is_at(index, @x, @y) {
     index
   } else {
     none
@@ -80,7 +75,7 @@ fn Desk.show(edit self, take layout: Frozen<Layout>, visited: Size?) {
 
 fn Desk.point_at(edit self, x: Int, y: Int) {
   place = on_roller(@layout.roller, x, y)
-  if place != (@x, @y) { @visited_piece = none }
+  if place != (@x, @y) { @followed_piece = none }
   (@x, @y) = place
 }
 
@@ -96,46 +91,24 @@ type Change { layout: Layout, removed: List<Size> = [] }
 fn Desk.change<E>(edit self, apply: fn(edit Change) fails E) {
   var next = Change { layout: copy @layout.value }
   apply(edit next)
-  Change { layout: changed, removed } = take next
-  if changed == @layout.value { return }
-  visited = @visited_without(removed)
-  if not @is_step_open {
-    @past.push(Step { layout: @layout, removed: Frozen.of(removed) })
-  }
-
-  @is_step_open = @held is not none
-  @future.clear()
-  @show(Frozen.of(changed), visited)
+  if next.layout == @layout.value { return }
+  step = Step { layout: @layout, removed: Frozen.of(take next.removed) }
+  followed = step.position_after(@followed_piece)
+  @history.record(step)
+  @history.is_step_open = @held is not none
+  @switch_to(Frozen.of(take next.layout), followed)
 }
 
 pub fn Desk.undo(edit self) {
-  earlier = @past.pop() else fail Miss.no_undo
+  earlier = @history.undo(@layout) else fail Miss.no_undo
   @put_down()
-  @future.push(Step { ..earlier, layout: @layout })
-  @show(earlier.layout, @visited_with(earlier.removed.value))
+  @switch_to(earlier.layout, earlier.position_before(@followed_piece))
 }
 
 pub fn Desk.redo(edit self) {
-  later = @future.pop() else fail Miss.no_redo
+  later = @history.redo(@layout) else fail Miss.no_redo
   @put_down()
-  @past.push(Step { ..later, layout: @layout })
-  @show(later.layout, @visited_without(later.removed.value))
-}
-
-// Returns the visited piece's position once these are removed, unless it's one of them.
-fn Desk.visited_without(self, removed: [Size]) -> Size? {
-  index = try @visited_piece
-  if removed.has(index) { none } else { index - removed.count(gone => gone < index) }
-}
-
-// Returns the visited piece's position once these are put back.
-fn Desk.visited_with(self, removed: [Size]) -> Size? {
-  var index = try @visited_piece
-  for back in removed {
-    if back <= index { index += 1 }
-  }
-
-  index
+  @switch_to(later.layout, later.position_after(@followed_piece))
 }
 
 pub fn Desk.move_by(edit self, right: Int, down: Int) {
@@ -149,7 +122,7 @@ pub fn Desk.move_by(edit self, right: Int, down: Int) {
 }
 
 // Returns the piece that a key would act on.
-pub fn Desk.target(self) -> Size? { @held else @visited_piece else @layout.piece_at(@x, @y) }
+pub fn Desk.target(self) -> Size? { @held else @followed_piece else @layout.piece_at(@x, @y) }
 
 // Takes the cursor to the piece after the one that it's on, or to the one before.
 pub fn Desk.visit_piece(edit self, step: Int) {
@@ -172,7 +145,7 @@ pub fn Desk.visit_problem(edit self) -> Size {
   @put_down()
   problem = @survey.problems[next]
   @point_at(problem.x, problem.y)
-  @visited_piece = match problem.trouble {
+  @followed_piece = match problem.trouble {
     :overlap(piece) | :too_close(piece) | :near_side(piece) => piece
     else => none
   }
@@ -193,7 +166,7 @@ pub fn Desk.place(edit self) {
   piece = Piece { shape: @chosen, x: @x, y: @y, orientation: @orientation }
   @change((edit next) => next.layout.add_piece(piece))
   @hold(@layout.pieces.size - 1)
-  @is_step_open = true
+  @history.is_step_open = true
 }
 
 fn Desk.hold(edit self, index: Size) {
@@ -206,12 +179,12 @@ fn Desk.attend_to(edit self, index: Size) {
   piece = @layout.pieces[index]
   (@chosen, @orientation) = (piece.shape, piece.orientation)
   @point_at(piece.x, piece.y)
-  @visited_piece = index
+  @followed_piece = index
 }
 
 pub fn Desk.pick_up(edit self) { @hold(@target() else fail Miss.no_piece) }
 
-pub fn Desk.put_down(edit self) { (@held, @is_step_open) = (none, false) }
+pub fn Desk.put_down(edit self) { (@held, @history.is_step_open) = (none, false) }
 
 pub fn Desk.turn(edit self) { @reorient(orientation => orientation.turned(1)) }
 

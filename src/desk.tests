@@ -105,12 +105,12 @@ test "keys act on the piece last gone to or put down, for as long as it and the 
     var is_done = true
     desk.act(action, edit rng) catch _ { is_done = false }
     if action is not :undo | :redo and desk.layout != before.layout {
-      changed = retagged(history[before.past.size], before, action, desk, step)
-      history.truncate(desk.past.size)
+      changed = retagged(history[before.history.past.size], before, action, desk, step)
+      history.truncate(desk.history.past.size)
       history.push(changed)
     }
 
-    tags = history[desk.past.size]
+    tags = history[desk.history.past.size]
     has_moved = action is :move and desk.held is none and (desk.x, desk.y) != (before.x, before.y)
     if has_moved or (is_done and action is :problem) { followed = none }
     if is_done and attended(before, action, desk) is some(index) { followed = tags[index] }
