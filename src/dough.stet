@@ -85,6 +85,8 @@ spec fn without_strands(web: Mask, strand_width: Int) -> Mask {
   }
 }
 
+// Product is exactly what the cutters cut. Every scrap that's cut off from the continuing web is
+// marked as loose, and nothing else is.
 pub spec fn fate_of(scrap: Mask, strand_width: Int, square: Int) -> Fate {
   web = regions.continuing_part(scrap)
   if scrap.squares.get(square) != true { return :product }
@@ -122,6 +124,7 @@ pub spec fn is_dough_of(found: Dough, scrap: Mask, strand_width: Int) -> Bool {
     and found.is_whole() == lifts_off_whole(scrap, strand_width)
 }
 
+// Product and scrap areas add up to the roller's whole surface, and each counts its own squares.
 spec fn are_areas_of(areas: Areas, fates: [Fate]) -> Bool {
   areas.product == fates.count(fate => fate == :product)
     and areas.loose == fates.count(fate => fate == :loose)
@@ -130,24 +133,8 @@ spec fn are_areas_of(areas: Areas, fates: [Fate]) -> Bool {
 
 pub fn examine(roller: Roller, cutters: [Cutter]) -> Dough {
   proved require every cutter in cutters { cutter.right() <= roller.width }
-  claim result.fates.size == roller.width * roller.circumference
 
-  // Product is exactly what the cutters cut.
-  claim every square, fate in result.fates {
-    (fate == :product) == any cutter in cutters { mask.cuts(roller, cutter, square) }
-  }
-
-  // Every scrap that's cut off from the continuing web is marked, and nothing else is.
-  claim every square, fate in result.fates {
-    (fate == :loose)
-      == (fate != :product and not regions.continues(mask.uncut(roller, cutters), square))
-  }
-
-  claim result.areas.product == result.fates.count(fate => fate == :product)
-  claim result.areas.loose == result.fates.count(fate => fate == :loose)
-  claim result.areas.product + result.areas.web + result.areas.loose
-    == roller.width * roller.circumference
-
+  // `fate_of` has the rule for which scrap is marked, and `are_areas_of` the one for the areas.
   claim is_dough_of(result, mask.uncut(roller, cutters), roller.strand)
 
   scrap = mask.scrap_of(roller, cutters)

@@ -29,13 +29,7 @@ pub spec fn uncut(roller: Roller, cutters: [Cutter]) -> Mask {
 
 // Returns the squares that no cutter cuts.
 pub fn scrap_of(roller: Roller, cutters: [Cutter]) -> Mask {
-  require every cutter in cutters { cutter.right() <= roller.width }
   proved require every cutter in cutters { cutter.right() <= roller.width }
-  claim result.width == roller.width and result.circumference == roller.circumference
-  claim every square, is_scrap in result.squares {
-    is_scrap == not any cutter in cutters { cuts(roller, cutter, square) }
-  }
-
   claim result == uncut(roller, cutters)
 
   var squares = List.filled(roller.width * roller.circumference, true)

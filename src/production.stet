@@ -57,17 +57,14 @@ pub spec fn are_lanes_of(lanes: [Load], layout: Layout, pieces: [Piece]) -> Bool
 }
 
 pub fn of(layout: Layout) -> Production {
-  // Each piece counts once under its shape and once in the lanes, wherever it is on the roller.
-  claim result.mix.size == layout.shapes.size and result.lanes.size == layout.roller.lanes
+  claim is_mix_of(result.mix, layout, layout.pieces)
+  claim are_lanes_of(result.lanes, layout, layout.pieces)
+
+  // Each piece counts once under its shape and once in the lanes, even across the wraparound. The
+  // claims above are about one load at a time, so they don't say that none is missed or doubled.
   claim result.mix.sum(load => load.count) == layout.pieces.size
   claim result.lanes.sum(load => load.count) == layout.pieces.size
   claim result.lanes.sum(load => load.area) == result.mix.sum(load => load.area)
-  claim every shape, load in result.mix {
-    load.count == layout.pieces.count(piece => piece.shape == shape)
-  }
-
-  claim is_mix_of(result.mix, layout, layout.pieces)
-  claim are_lanes_of(result.lanes, layout, layout.pieces)
 
   var mix = List.filled(layout.shapes.size, Load {})
   var lanes = List.filled(layout.roller.lanes, Load {})

@@ -116,6 +116,7 @@ pub spec fn is_labelled_endless(labels: [i32], all: [Region], square: Int) -> Bo
   0 <= square < labels.size and 0 <= labels[square] < all.size and all[labels[square]].is_endless
 }
 
+// Each square of the mask has the label of its region, and no other square has one.
 pub spec fn are_regions_of(mask: Mask, found: Regions) -> Bool {
   found.labels.size == mask.squares.size
     and (every square, label in found.labels {
@@ -149,16 +150,6 @@ pub spec fn is_by_first_square(all: [Region]) -> Bool {
 }
 
 pub fn find(mask: Mask) -> Regions {
-  claim result.labels.size == mask.squares.size
-  claim every square, label in result.labels {
-    no_region <= label < result.all.size and (label != no_region) == mask.squares[square]
-  }
-
-  // A square's region is endless exactly when the square continues along the sheet.
-  claim every square in 0..mask.squares.size {
-    is_labelled_endless(result.labels, result.all, square) == continues(mask, square)
-  }
-
   claim are_regions_of(mask, result)
   claim are_in_order(result)
 

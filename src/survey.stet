@@ -95,6 +95,8 @@ pub fn of(layout: Layout) -> Survey {
   )
   claim result.production == production.of(layout)
   claim result.packs == packs.of(layout)
+
+  // The wraparound is like anywhere else for this, as `spacing.rolling_changes_nothing` shows.
   claim result.is_misplaced.size == layout.pieces.size
   claim every index, is_misplaced in result.is_misplaced {
     is_misplaced == breaks_spacing(layout.roller, layout.cutters(), index)
@@ -118,9 +120,7 @@ pub fn of(layout: Layout) -> Survey {
         .filter(ribbon => is_lesser(ribbon, result.dough.ribbons))
         .map(ribbon => at_square(:separate_ribbon(ribbon.area), ribbon.first, layout.roller.width))
 
-  claim result.is_sound() == (can_be_made(layout.roller, layout.cutters()) and can_be_baked(layout))
-
-  // Whatever is wrong with a layout, there's a problem to go to.
+  // A layout is sound exactly when it has no problem, so whatever is wrong, there's one to go to.
   claim result.problems.is_empty()
     == (can_be_made(layout.roller, layout.cutters()) and can_be_baked(layout))
 
