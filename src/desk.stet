@@ -2,12 +2,13 @@
 import ./batch
 import ./history { History, Step }
 import ./layout { Layout, PerPack, Piece }
-import ./nesting
 import ./pack_fill
 import ./packs
 import ./production
 import ./roller { Roller }
 import ./shape { Orientation, Shape }
+import ./shape_fill
+import ./sliding
 import ./survey { Survey }
 
 // These are Frozen because the interface copies its state for each key.
@@ -200,7 +201,7 @@ fn Desk.reorient(edit self, reoriented: fn(Orientation) -> Orientation) {
 
 pub fn Desk.slide(edit self, right: Int, down: Int) {
   index = @target() else fail Miss.no_piece
-  slid = nesting.slide(@layout.value, index, right, down) else fail Miss.no_stop
+  slid = sliding.slide(@layout.value, index, right, down) else fail Miss.no_stop
   @change((edit next) => next.layout.set_piece(index, slid))
   @attend_to(index)
 }
@@ -210,7 +211,7 @@ pub fn Desk.fill(edit self) {
   claim is_filled_safely(old @layout.value, @layout.value)
 
   @put_down()
-  pieces = nesting.fill(@layout.value, @chosen)
+  pieces = shape_fill.fill(@layout.value, @chosen)
   if pieces.is_empty() { fail Miss.no_room }
   @add_pieces(pieces)
 }

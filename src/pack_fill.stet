@@ -1,8 +1,8 @@
 // Fills the roller with whole packs.
 import ./batch { Batch }
 import ./layout { Layout, Piece }
-import ./nesting { Sweep }
 import ./packs { count_of }
+import ./shape_fill { Sweep }
 
 // The added pieces are just those that the layout lacks for this many packs.
 pub spec fn complete(layout: Layout, added: [Piece], count: Int) -> Bool {
@@ -115,7 +115,7 @@ fn top_up(start: Filled, goal: Size, order: [Size], sweep: Sweep) -> Filled? {
     while added.total(shape) < wanted {
       invariant is_under_way(added, layout, goal, order[..index])
 
-      more = nesting.add_pieces(added, shape, wanted - added.total(shape), [sweep])
+      more = shape_fill.add_pieces(added, shape, wanted - added.total(shape), [sweep])
       if more.pieces.size == added.pieces.size { return none }
       added = more
     }

@@ -50,7 +50,7 @@ test "a pack of one shape makes at least as many as f does" {
   shape = each(0..6)
   layout =
     with_pack(starter.new_layout(), List.filled_by(6, other => if other == shape { 1 } else { 0 }))
-  expect fill(layout).size >= nesting.fill(layout, shape).size
+  expect fill(layout).size >= shape_fill.fill(layout, shape).size
 }
 
 test "each shape is turned its own way" {

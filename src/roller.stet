@@ -38,6 +38,9 @@ pub fn Roller.wrap(self, y: Int) -> Size {
   y.floor_mod(@circumference)
 }
 
+// Returns how far sliding and filling keep a piece from the others, and from the sides.
+pub fn Roller.clearance(self) -> Clearance { max(@gap, @strand) }
+
 // Returns the lane limit in square millimetres, if there is one.
 pub fn Roller.most_lane_area(self) -> Size? {
   if @lane_limit == 0 { none } else { @lane_limit * 100 }

@@ -1,28 +1,9 @@
+import ./roller { Roller }
 import ./samples {
-  Doodle, Small, assorted, block, box_roller, doodle, drawn, named, plain, scattered, with_pieces,
-  workshop, workshop_with,
+  Small, assorted, block, box_roller, drawn, named, plain, scattered, with_pieces, workshop,
 }
 import ./starter
 import ./survey
-
-fn slid(layout: Layout, right: Int, down: Int) -> (Int, Int)? {
-  slide(layout, 0, right, down).map(piece => (piece.x, piece.y))
-}
-
-test "a piece slides up to a side, or to another piece across the wraparound" {
-  layout = workshop_with([(0, 50, 20), (0, 50, 70)])
-  expect slid(layout, -1, 0) == (14, 20) and slid(layout, 1, 0) == (86, 20)
-  expect slid(layout, 0, 1) == (50, 46) and slid(layout, 0, -1) == (50, 94)
-}
-
-test "a piece without room slides until it has some" {
-  expect slid(workshop_with([(0, 50, 50), (0, 50, 50)]), 1, 0) == (74, 50)
-  expect slid(workshop_with([(0, 80, 50), (0, 80, 50)]), 1, 0) is none
-}
-
-test "a piece with nothing in its way stays put" {
-  expect slid(workshop_with([(0, 50, 50)]), 0, 1) is none
-}
 
 fn filled_with(layout: Layout, shape: Size) -> Layout { with_pieces(layout, fill(layout, shape)) }
 
@@ -114,20 +95,4 @@ test "with a quota, it stops there, and turns the pieces so as to take up the le
   }
 
   expect add_pieces(start, 0, 17, [:by_rows]).pieces.size == 16
-}
-
-test "a zone has just the places where the two stamps clash" (
-  a: Doodle,
-  b: Doodle,
-  room: Clearance,
-) {
-  (placed, next) = (doodle(a), doodle(b))
-  strips = Zone.new(placed, next, room).strips
-  for down in -room - 5..=room + 5 {
-    row = strips.filter(strip => strip.down == down)
-    for right in -room - 5..=room + 5 {
-      expect row.any(strip => strip.start <= right < strip.end)
-        == spacing.stamps_clash(placed, next, right, down, room)
-    }
-  }
 }
