@@ -115,7 +115,7 @@ fn top_up(start: Filled, goal: Size, order: [Size], sweep: Sweep) -> Filled? {
     while added.total(shape) < wanted {
       invariant is_under_way(added, layout, goal, order[..index])
 
-      more = shape_fill.add_pieces(added, shape, wanted - added.total(shape), [sweep])
+      more = shape_fill.find_room(added, shape, wanted - added.total(shape), [sweep])
       if more.pieces.size == added.pieces.size { return none }
       added = more
     }

@@ -15,7 +15,7 @@ import ./zone { Zone }
 pub fn fill(layout: Layout, shape: Size) -> List<Piece> {
   claim batch.can_be_added(layout, result)
 
-  add_pieces(Batch.new(layout), shape, none, [:by_rows, :by_columns]).pieces
+  find_room(Batch.new(layout), shape, none, [:by_rows, :by_columns]).pieces
 }
 
 // How to go over the roller in search of room.
@@ -34,9 +34,10 @@ pub spec fn adds_only(before: Batch, after: Batch, shape: Int, quota: Quota?) ->
     }
 }
 
-// Adds as many pieces of the shape as it finds room for, or stops at the `quota` if there is one.
-// Of the ways that reach that, it keeps the one that leaves the most of the roller untouched.
-pub fn add_pieces(start: Batch, shape: Size, quota: Quota?, sweeps: [Sweep]) -> Batch {
+// Returns the batch with as many more pieces of the shape as it finds room for, up to the `quota`
+// if there is one. Of the ways that reach that, it keeps the one that leaves the most of the roller
+// untouched.
+pub fn find_room(start: Batch, shape: Size, quota: Quota?, sweeps: [Sweep]) -> Batch {
   claim adds_only(start, result, shape, quota)
 
   var best = Nest { added: start, lines_left: 0 }
@@ -59,8 +60,8 @@ type Nest { added: Batch, lines_left: Int }
 
 fn Nest.score(self) -> (Size, Int) { (@added.pieces.size, @lines_left) }
 
-// One orientation of the new shape. `has_room` says which squares its top left corner could be on.
-type Pose { orientation: Orientation, stamp: Frozen<Stamp>, has_room: Places }
+// One orientation of the new shape. `free` has the squares that its top left corner could be on.
+type Pose { orientation: Orientation, stamp: Frozen<Stamp>, free: Places }
 
 fn Pose.new(added: Batch, shape: Size, orientation: Orientation) -> Pose {
   layout = added.layout.value
@@ -81,7 +82,7 @@ fn Pose.new(added: Batch, shape: Size, orientation: Orientation) -> Pose {
     zone.rule_out(roller, cutter.left, cutter.top, edit free)
   }
 
-  Pose { orientation, stamp, has_room: free }
+  Pose { orientation, stamp, free }
 }
 
 fn nest(start: Batch, shape: Size, quota: Quota?, poses: [Pose], sweep: Sweep) -> Nest {
@@ -91,7 +92,7 @@ fn nest(start: Batch, shape: Size, quota: Quota?, poses: [Pose], sweep: Sweep) -
   zones = poses.map(
     placed => poses.map(next => Zone.new(placed.stamp.value, next.stamp.value, roller.clearance()))
   )
-  var free = poses.map(pose => copy pose.has_room), added = copy start
+  var free = poses.map(pose => copy pose.free), added = copy start
   lines = if is_by_rows { roller.circumference } else { roller.width }
   for line in 0..lines {
     invariant adds_only(start, added, shape, quota)

@@ -90,9 +90,9 @@ test "in any layout, filling leaves no lane that it adds to over the limit" (see
 test "with a quota, it stops there, and turns the pieces so as to take up the least of the roller" {
   start = Batch.new(workshop())
   for (sweep, quarter_turns) in [(Sweep.by_columns, 1), (:by_rows, 0)] {
-    bars = add_pieces(start, 1, 3, [sweep]).pieces
+    bars = find_room(start, 1, 3, [sweep]).pieces
     expect bars.map(bar => bar.orientation.quarter_turns) == List.filled(3, quarter_turns)
   }
 
-  expect add_pieces(start, 0, 17, [:by_rows]).pieces.size == 16
+  expect find_room(start, 0, 17, [:by_rows]).pieces.size == 16
 }

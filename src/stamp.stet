@@ -57,7 +57,8 @@ pub fn Stamp.of_squares(width: Side, height: Side, is_cut: fn(Int, Int) -> Bool)
   Stamp { width: right - left, rows }
 }
 
-type Bounds { left: Int, right: Int, top: Int, bottom: Int }
+// Like the end of a span, `right` and `bottom` are just past the last column and row.
+pub data Bounds { left: Int, right: Int, top: Int, bottom: Int }
 
 fn bounds_of(width: Side, height: Side, is_cut: fn(Int, Int) -> Bool) -> Bounds? {
   claim every y in 0..height {

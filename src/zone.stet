@@ -2,7 +2,7 @@
 import ./places { Places }
 import ./roller { Clearance, Roller }
 import ./spacing
-import ./stamp { Stamp }
+import ./stamp { Bounds, Stamp }
 
 // A set of offsets. Each strip has those from `start` up to `end` to the right, in one row.
 pub type Zone { strips: List<Strip> }
@@ -49,15 +49,18 @@ fn Zone.negated(self) -> Zone {
   }
 }
 
-// The least and the greatest offsets each way.
-type Bounds { left: Int, right: Int, top: Int, bottom: Int }
-
 fn Zone.bounds(self) -> Bounds {
   first = @strips[0]
-  var found = Bounds { left: first.start, right: first.start, top: first.down, bottom: first.down }
+  var found = Bounds {
+    left: first.start,
+    right: first.end,
+    top: first.down,
+    bottom: first.down + 1,
+  }
+
   for strip in @strips {
-    (found.left, found.right) = (min(found.left, strip.start), max(found.right, strip.end - 1))
-    (found.top, found.bottom) = (min(found.top, strip.down), max(found.bottom, strip.down))
+    (found.left, found.right) = (min(found.left, strip.start), max(found.right, strip.end))
+    (found.top, found.bottom) = (min(found.top, strip.down), max(found.bottom, strip.down + 1))
   }
 
   found
@@ -67,7 +70,10 @@ fn Zone.bounds(self) -> Bounds {
 fn Zone.plus(self, other: Zone) -> Zone {
   (own, others) = (@bounds(), other.bounds())
   (left, top) = (own.left + others.left, own.top + others.top)
-  (columns, rows) = (own.right + others.right - left + 2, own.bottom + others.bottom - top + 1)
+  (right, bottom) = (own.right + others.right - 1, own.bottom + others.bottom - 1)
+
+  // The extra column is where a strip that reaches the right edge ends.
+  (columns, rows) = (right - left + 1, bottom - top)
 
   // Two strips add up to a strip. Note how many more of those start at each place than end there.
   var changes = List.filled(columns * rows, 0)
@@ -81,11 +87,11 @@ fn Zone.plus(self, other: Zone) -> Zone {
 
   var strips = List<Strip>(), depth = 0, start = 0
   for place, change in changes {
-    right = left + place % columns
-    if depth == 0 { start = right }
+    across = left + place % columns
+    if depth == 0 { start = across }
     depth += change
     if change < 0 and depth == 0 {
-      strips.push(Strip { down: top + place / columns, start, end: right })
+      strips.push(Strip { down: top + place / columns, start, end: across })
     }
   }
 
