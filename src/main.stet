@@ -7,8 +7,8 @@ import io
 import screen_io { ScreenIo }
 import terminal
 import extra/term_ui as ui
+import ./alt_escape { WithoutAltEscape }
 import ./app { App }
-import ./keys
 import ./layout_file { Stored }
 import ./report
 import ./survey
@@ -70,20 +70,6 @@ fn autosave(path: Path, edit state: State) {
   // The timer waits for all the keys that are queued, which can take long on a large roller.
   is_late = Clock.monotonic() - state.last_save >= save_interval
   if ui.every("save", save_interval) or is_late { try_saving(path, edit state) }
-}
-
-// The terminal, except that Alt-Esc isn't passed on.
-type WithoutAltEscape {}
-
-WithoutAltEscape is ScreenIo {
-  forward size, palette, is_full_screen, hold, release, draw, write, wait_for_resize, suspend
-
-  fn read(self, max_bytes: Size) -> ScreenIo.read {
-    match ScreenIo.read(max_bytes) {
-      :bytes(typed) => :bytes(keys.without_alt_escape(typed))
-      other => other
-    }
-  }
 }
 
 fn edit_layout(path: Path) -> u8 {
