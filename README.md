@@ -1,9 +1,27 @@
 # Rolling Cutter Layout
-A full-screen terminal program for laying out biscuit shapes on a cutting roller. You draw the
-shapes and nest them on the unrolled surface, where anything that leaves the top comes back at the
-bottom. After each key it marks pieces that are too close, scraps that would stay behind and strands
-that are likely to tear, and shows the yield, the mix per turn and the load on each oven lane.
-It can fill the roller with whole assorted packs, within a limit on each lane's load.
+This is a full-screen terminal program for laying out biscuit shapes on a cutting roller. A bakery
+stamps biscuits from a moving sheet of dough with such a roller, and then lifts the leftover scrap,
+called the *web*, away in one piece. A good layout wastes little dough, and leaves a web that holds.
+
+You arrange the pieces on the roller's unrolled surface, where anything that leaves the top comes
+back at the bottom. After each key, the program marks pieces that are too close, scraps that would
+stay behind, and thin *strands* of web that are likely to tear. It also shows the yield, the mix of
+shapes per turn and the load on each oven lane.
+
+## From a new file to a sound layout
+Build the program and open a new file, in a terminal of at least 80 by 24 characters.
+
+```sh
+stet build -o tmp/cutter
+tmp/cutter tmp/demo.json
+```
+
+A new file has an empty roller and six shapes. It's made at your first change, and saved as you work.
+
+1. Press `6` to choose the Ring, Enter to place one, and Space to put it down.
+2. Press `1` to choose the Round, and `f` to fill the rest of the roller with those.
+3. The panel now says "Web leaves scrap behind". Press `p` to go to that problem, which is the dough
+   in the Ring's hole. The screen then looks like this.
 
 ```text
  Roller 300 × 240 mm   gap 3 mm   strand 4 mm
@@ -32,15 +50,50 @@ It can fill the roller with whole assorted packs, within a limit on each lane's 
 ? help  Enter place  Space lift  1-9 shape  n draw  f fill  o roller  q quit
 ```
 
-## Running it
+4. Press `x` to remove the Ring, and `f` to put a Round in its place. The panel now says "Web lifts
+   off whole", and its three counts of problems are all 0.
+5. Press `q` to quit, and then print the report.
 
-    stet build -o tmp/cutter
-    tmp/cutter tmp/demo.json            # saved as you work, and made at the first change
-    tmp/cutter tmp/demo.json --report   # prints the figures, and exits with 3 if there are problems
+```sh
+tmp/cutter tmp/demo.json --report
+```
 
-A new file has an empty roller and six shapes. For the screen above, press `6`, Enter and Space to
-place a ring, `1` and `f` to fill in with rounds, and `p` to go to the ring's hole. It's best with at
-least 80 by 24 characters, and a larger window shows more detail.
+```text
+Roller 300 mm wide and 240 mm around
+Gap 3 mm, strand width 4 mm
+
+Yield 61.4%
+  Product            44,240 mm²
+  Scrap in the web   27,760 mm²
+  Scrap left behind       0 mm²
+  Whole surface      72,000 mm²
+
+Mix per turn: 35 biscuits
+  Round   35  44,240 mm²
+  Finger   0       0 mm²
+  Heart    0       0 mm²
+  Star     0       0 mm²
+  Wedge    0       0 mm²
+  Ring     0       0 mm²
+
+Oven lanes per turn
+  Lane 1  10  12,640 mm²
+  Lane 2  10  12,640 mm²
+  Lane 3   8  10,112 mm²
+  Lane 4   7   8,848 mm²
+
+Web lifts off whole
+```
+
+This layout is *sound*, which means that it has no problems, so the command exits with 0. For a
+layout that isn't, the report ends with a list of its problems, and the command exits with 3.
+
+For a layout of your own, press `o` to set the roller's size, and `n` to draw a shape. `?` lists the
+keys. The sections below have the fine points, and the last two say [what's proved](#whats-proved)
+and [what's only tested](#whats-only-tested).
+
+## Marks and keys
+The picture uses these marks. A larger window shows more detail.
 
 | Mark | Meaning |
 |-|-|
@@ -52,6 +105,9 @@ least 80 by 24 characters, and a larger window shows more detail.
 | `▲`, red | In the panel, a lane that's over the lane limit |
 | `·` | A piece that's too thin or too small to draw at this zoom |
 | `+`, cyan | The cursor. On a `×` or a `!`, it colors and underlines that mark and doesn't hide it |
+
+If the web runs in separate ribbons, each but the largest is a problem that the report lists and `p`
+visits. Ribbons aren't cut off, so they have no mark.
 
 | Key | On the roller |
 |-|-|
@@ -81,10 +137,9 @@ field it may move in the text or edit it. A terminal sends it as Esc and then th
 another key within 50 ms is taken as Alt. So are Esc and the next key if you type both while the
 program is busy, as in a long fill.
 
-If the web runs in separate ribbons, each but the largest is a problem that the report lists and `p`
-visits. Ribbons aren't cut off, so they have no mark.
-
 ## Packs and the lane limit
+The program can fill the roller with whole assorted packs, within a limit on each lane's load.
+
 `P` gives each shape a number from 0 to 99, which is how many go in one pack. All zeros means no
 pack. The panel and the report then show the packs per turn, which is the most whole packs that the
 pieces make up, and how many pieces are spare. Spares aren't problems.
@@ -105,11 +160,12 @@ all spare, so `T` asks for a `y` before it removes them, as `X` does.
 The last field of `o` is the lane limit, from 0 to 40,000 cm², where 0 means no limit. `f` and `F`
 never add a piece that leaves its lane over it, and still fill the other lanes. You can overload a
 lane by hand. It's then marked `▲` in the panel, and is a problem that the report lists first and
-`p` visits. The verdict on the web doesn't change.
+`p` visits. The verdict on the web doesn't change. `u` undoes a change to the pack or the limit.
 
-The pack and the limit are saved with the layout, and `u` undoes a change to either. Older files
-open with neither, and a file with either out of range is refused. Earlier versions of the program
-refuse a file that this one has saved.
+## The file
+A layout is saved as JSON, along with its pack and its lane limit. Older files open with neither, and
+a file with either out of range is refused. Earlier versions of the program refuse a file that this
+one has saved.
 
 A file with a key that the program doesn't know is refused, and left alone. The message gives the key
 and its place, such as `pieces[1].mirored`, counting from 0.
@@ -140,9 +196,9 @@ its width plus 3 mm. A diagonal step on the grid counts as 1 mm. That gives thes
 - A 200 mm piece among tens of thousands of tiny ones makes each change take seconds, or longer.
 
 ## What's proved
-These hold for any layout on any roller. They're about the answers that the program gives, and don't
-say that it never panics. Where a rule names a key, the proof is of that key's command. That the key
-runs that command is only tested.
+Stet's prover has shown that these hold for any layout on any roller. They're about the answers that
+the program gives, and don't say that it never panics. Where a rule names a key, the proof is of that
+key's command. That the key runs that command is only tested. `stet prove` checks the proofs.
 
 **Pieces**
 - Every piece is between the sides of the sheet, after any change. It cuts its shape as drawn,
@@ -220,29 +276,31 @@ runs that command is only tested.
 - The commands that remove all the pieces and that delete a shape only ever run at a `y`.
 
 ## What's only tested
-- Putting those characters in their places on the screen, which is checked for generated layouts,
-  zooms and windows. A window under 32 columns or 5 rows may have no room for the roller
-- The figures and the words in the panel and the report, and that the cursor after `p` is at the
-  place that the report gives
-- Slots with their own outline just in front of them, and that shallow slots and right angles aren't
-  strands. The limits for notches were measured, at many headings and places on the grid
-- That every piece shows in the picture, and that one that's too close is pink at every zoom
-- Which piece a key acts on, which is checked against a model for generated sessions
-- That `X`, `D` and `T` ask, what the keys do meanwhile, and that no other key but undo and redo
-  takes away a shape or more than one piece
-- That new pieces go at the end of the list, and keep their place in it when they're moved or turned
-- That Esc in a dialog changes nothing, that Esc asks before it discards what was drawn, and that Esc,
-  `b` and `o` ask before they discard a polygon
-- That Alt with a key leaves the dialogs, the layout and the drawing alone
-- Drawing, sliding and undo. That a shape has the squares of its drawing, or of its picture in the
-  file, and is one biscuit
-- That filling keeps its clearance, how much it finds room for and how fast, that `F` mirrors
-  nothing, and that a second `F` finds no more
-- The dialogs for the roller and the pack, and the panel's mark on a lane that's over the limit
-- That the layout on the screen is saved in time and before Ctrl-Z suspends, or else printed at the
-  end, and that a change to the file by something else is noticed
-- That a saved layout reads back as it was, that an unknown key in it is named, and what a power cut
-  or a failing disk leaves
+Tests check the following on examples and generated inputs, but no proof covers them.
+`stet test --scripts` runs the tests.
+
+- The picture's characters go in their right places on the screen, at any zoom and in any window. A
+  window under 32 columns or 5 rows may have no room for the roller.
+- Every piece shows in the picture, and one that's too close is pink at every zoom.
+- The panel and the report have the right figures and words, and the panel marks a lane that's over
+  the limit. After `p`, the cursor is at the place that the report gives.
+- A slot with its own outline just in front of it is a strand, and shallow slots and right angles
+  aren't. The limits for notches were measured, at many headings and places on the grid.
+- A key acts on the right piece, which is checked against a model for generated sessions.
+- `X`, `D` and `T` ask, and other keys wait for the answer. No other key but undo and redo takes away
+  a shape or more than one piece.
+- New pieces go at the end of the list, and keep their place in it when they're moved or turned.
+- The dialogs set the roller and the pack, and Esc in a dialog changes nothing. Esc asks before it
+  discards what was drawn, and Esc, `b` and `o` ask before they discard a polygon.
+- Alt with a key leaves the dialogs, the layout and the drawing alone.
+- Drawing, sliding and undo work as described. A shape has the squares of its drawing, or of its
+  picture in the file, and is one biscuit.
+- Filling keeps its clearance, `F` mirrors nothing, and a second `F` finds no more. How much filling
+  finds room for, and how fast, is checked on examples.
+- The layout on the screen is saved in time and before Ctrl-Z suspends, or else is printed at the
+  end. A change to the file by something else is noticed.
+- A saved layout reads back as it was, and an unknown key in it is named. A power cut or a failing
+  disk leaves the old layout or the new one.
 
 The findings, including the strands, are also tested against plain models, in src/survey.tests and
 src/strands.tests, in case a claim has the same mistake as the code.

@@ -417,6 +417,17 @@ test "it says so if there's no terminal" {
   expect main() == 1 and has_logged("can't use the terminal")
 }
 
+test "the README's example goes from a new file to a sound layout and its report" {
+  run_as_written()
+  screens = screens_after(["6\r 1fp", "xf"], "q")
+  expect screens[0].contains("Web leaves scrap behind")
+  expect screens[0].contains("1 of 1: 208 mm² of scrap stays behind, at 147, 112")
+  expect screens[1].contains("Web lifts off whole")
+  Env.arguments = ["a.json", "--report"]
+  expect main() == 0 and Stdout.out.contains("Yield 61.4%")
+  expect Stdout.out.ends_with("  Lane 4   7   8,848 mm²\n\nWeb lifts off whole\n")
+}
+
 test "--report needs no terminal, and its exit code says whether there are problems" {
   run_as_written()
   Terminal.attached = false

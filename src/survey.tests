@@ -1,6 +1,6 @@
-// A plain model of the survey, from the notes. It starts from the shapes' pictures, and works a
-// square at a time on the endless sheet. Strands have their own model, which is taken as given
-// here.
+// A plain model of the survey, from the rules in README.md and NOTES.md. It starts from the shapes'
+// pictures, and works a square at a time on the endless sheet. Strands have their own model, which
+// is taken as given here.
 import ./dough { Fate }
 import ./layout { Piece }
 import ./mask { Mask }
